@@ -1,0 +1,25 @@
+# Notes
+
+## Open questions about the spec
+- **Does case matter?** Visitors won't type capitals, so it doesn't. Titles are matched by a key: the
+  title with its case folded, in Unicode's composed form (NFC). Accents do count. Two titles with
+  the same key are the same book.
+- **What is text order?** The order of the keys' code points, so "apple" comes before "Banana". It
+  isn't any one language's dictionary order.
+- **What is a character?** One Unicode code point of a key. An accent that has no composed form is a
+  character of its own.
+- **How short is a shortlist, how few are the reserves, and how many titles are enough?** 10, 4 and
+  32, unless others are chosen when the catalog is created.
+- **When have the reserves run out?** When a place on the shortlist falls empty and no reserve is
+  left to take it.
+
+## Rules that must always hold
+1. The suggestions for a prefix are the top matches of a full scan: most loans first, with ties in
+   text order.
+2. A withdrawn book never appears after its commit.
+3. A prefix has a shortlist only while it covers enough titles.
+4. No stored prefix ends in the middle of a character.
+5. A commit happens whole or not at all, and one that was reported as done survives a crash or a
+   power cut.
+6. Commands that run at the same time act as if one ran after the other, so no loan is lost.
+7. A damaged page is reported, and never used for an answer.
