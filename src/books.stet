@@ -1,0 +1,66 @@
+// Books, the order that they rank in, and what each kind of change does to one.
+import bytes { Bytes }
+import unicode
+
+// A title has no control characters, so that it can be printed on one line, after a tab.
+pub type Title = Text where not it.is_empty() and not it.has_controls()
+pub type Loans = Int where it >= 0
+
+// `key` is the title as it's matched and ordered. It identifies the book.
+pub data Book { key: Text, title: Text, loans: Loans }
+pub Book is Bytes
+
+pub type Action = add(Loans) | loan | correct(Loans) | withdraw
+pub data Change { title: Title, action: Action }
+
+pub table Refusal | message: Str {
+  already_added   | "is already in the catalog"
+  unknown_title   | "isn't in the catalog"
+  too_many_loans  | "has too many loans to count another"
+}
+
+// Returns the title without the spaces around it, or none if it can't be a title.
+pub fn parse_title(typed: Str) -> Title? { Title.of(unicode.trim(typed)) }
+
+// Returns the key of a title, or of its first letters. This isn't `unicode.name_key`, which would
+// drop the space that ends a prefix such as "the ".
+pub fn key_of(text: Str) -> Text {
+  if text.is_ascii() { return text.lower_ascii() }
+  unicode.nfc(unicode.fold_full(unicode.nfd(text)))
+}
+
+// The more borrowed book comes first, and ties are in text order. No two books in a catalog have
+// the same key, so the titles are only compared to make the order total.
+pub fn ranks_before(first: Book, second: Book) -> Bool {
+  claim if first.loans != second.loans { result == (first.loans > second.loans) }
+  claim if first.loans == second.loans and first.key != second.key {
+    result == (first.key < second.key)
+  }
+
+  if first.loans != second.loans { return first.loans > second.loans }
+  if first.key != second.key { first.key < second.key } else { first.title < second.title }
+}
+
+// Returns what the catalog should hold under `key` after this change, given what it holds now.
+pub fn Change.outcome(self, key: Str, held: Book?) -> Book? {
+  // A book that's already there is never replaced, and only an add brings one in.
+  claim if succeeds { (held is none) == (@action is :add(_)) }
+  claim if succeeds { (result is none) == (@action is :withdraw) }
+
+  // A loan counts exactly once.
+  claim if @action is :loan and held is some(book) and book.loans < Int.max_value() {
+    succeeds and result is some(lent) and lent.loans == book.loans + 1
+  }
+
+  book = held else {
+    :add(loans) = @action else fail Refusal.unknown_title
+    return Book { key, title: @title, loans }
+  }
+
+  match @action {
+    :add(_) => fail Refusal.already_added
+    :loan => Book { ..book, loans: book.loans.checked_add(1) else fail Refusal.too_many_loans }
+    :correct(loans) => Book { ..book, loans }
+    :withdraw => none
+  }
+}
