@@ -67,6 +67,88 @@ pub fn Shortlist.adjust(edit self, key: Str, now: Book?, capacity: Size) {
   if is_admitted and now is some(book) { @insert(book, capacity) }
 }
 
+// Returns the list for the books of two lists together. It stops where a list that isn't whole runs
+// out, even if there's room, since that list's unlisted books may beat the rest of the other's.
+pub fn merge(left: Shortlist, right: Shortlist, capacity: Size) -> Shortlist {
+  claim every book: Book {
+    if left.accounts_for(book) or right.accounts_for(book) { result.accounts_for(book) }
+  }
+
+  claim every book in result.books { left.books.has(book) or right.books.has(book) }
+  claim result.books.size <= capacity
+
+  // A refill always brings enough books.
+  claim every places in 0..=capacity {
+    if left.can_fill(places) and right.can_fill(places) { result.can_fill(places) }
+  }
+
+  var merged = List<Book>(), from_left: Size = 0, from_right: Size = 0
+  loop {
+    invariant from_left <= left.books.size and from_right <= right.books.size
+    invariant max(from_left, from_right) <= merged.size <= capacity and is_ranked(merged)
+    invariant every book in merged { left.books.has(book) or right.books.has(book) }
+    invariant every i in 0..from_left { merged.has(left.books[i]) }
+    invariant every i in 0..from_right { merged.has(right.books[i]) }
+    invariant left.rest_is_below(from_left, merged) and right.rest_is_below(from_right, merged)
+
+    next_left = left.books.get(from_left)
+    next_right = right.books.get(from_right)
+    if next_left is none and not left.is_whole { break }
+    if next_right is none and not right.is_whole { break }
+    next = better(next_left, next_right) else return Shortlist { books: merged, is_whole: true }
+    if merged.size == capacity { break }
+
+    if next_left == next { from_left += 1 }
+    if next_right == next { from_right += 1 }
+    merged.push(next)
+  }
+
+  Shortlist { books: merged, is_whole: false }
+}
+
+fn better(first: Book?, second: Book?) -> Book? {
+  (some(one), some(other)) = (first, second) else return first else second
+  if ranks_before(other, one) { other } else { one }
+}
+
+// The merged books beat all that this list has yet to give, whether it's listed or not.
+spec fn Shortlist.rest_is_below(self, given: Int, merged: [Book]) -> Bool {
+  (every i in given..@books.size {
+    every book in merged { ranks_before(book, @books[i]) }
+  }) and (@is_whole or every book in merged { @admits(book) })
+}
+
+// A list that's right, and long enough, starts just as a full scan of its prefix does.
+pub proof fn best_equals_full_scan(list: Shortlist, scan: [Book], places: Size) {
+  require is_ranked(scan), list.can_fill(places)
+  require every book in scan { list.accounts_for(book) }
+  require every book in list.books { scan.has(book) }
+  claim list.best(places).size == min(places, scan.size)
+  claim every i in 0..list.best(places).size { list.best(places)[i] == scan[i] }
+
+  first_places_agree(list, scan, list.books.size)
+  if list.books.size < scan.size { prove not list.books.has(scan[list.books.size]) }
+}
+
+proof fn first_places_agree(list: Shortlist, scan: [Book], places: Int) {
+  require is_ranked(scan), 0 <= places <= list.books.size
+  require every book in scan { list.accounts_for(book) }
+  require every book in list.books { scan.has(book) }
+  claim places <= scan.size and every i in 0..places { list.books[i] == scan[i] }
+
+  if places > 0 {
+    last = places - 1
+    first_places_agree(list, scan, last)
+    prove is_ranked(list.books)
+    prove scan.has(list.books[last])
+    prove every i in 0..last { ranks_before(scan[i], list.books[last]) }
+    prove last < scan.size and not ranks_before(list.books[last], scan[last])
+    prove list.accounts_for(scan[last])
+    prove every i in 0..last { ranks_before(list.books[i], scan[last]) }
+    prove not ranks_before(scan[last], list.books[last])
+  }
+}
+
 // Returns true if no unlisted book can beat this one.
 fn Shortlist.admits(self, book: Book) -> Bool {
   claim result == (@is_whole or any listed in @books { not ranks_before(listed, book) })

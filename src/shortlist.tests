@@ -36,3 +36,18 @@ test "a withdrawal moves a reserve up" {
   list.adjust("a", none, 3)
   expect list.best(2) == [book("b", 6), book("c", 4)]
 }
+
+test "a merge of whole lists is whole if it fits" {
+  left = Shortlist.of([book("a", 5), book("c", 1)], 3)
+  right = Shortlist.of([book("b", 5)], 3)
+  expect titles(merge(left, right, 3)) == "a b c" and merge(left, right, 3).is_whole
+  expect titles(merge(left, right, 2)) == "a b" and not merge(left, right, 2).is_whole
+}
+
+test "a merge doesn't let a book pass one that the other list left out" {
+  other = Shortlist.of([book("x", 5), book("y", 1)], 9)
+
+  // y mustn't follow c, since the unlisted d beats it.
+  expect titles(merge(three_of_four(), other, 9)) == "a b x c"
+  expect titles(merge(other, three_of_four(), 9)) == "a b x c"
+}
