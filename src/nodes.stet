@@ -6,12 +6,16 @@ import ./pager { Damaged }
 import ./records { Id, Records }
 import ./shortlist { Shortlist }
 
-pub type Places = Size where it >= 1
-pub type Threshold = Size where it >= 2
+// This is far more than a file can hold. It only keeps the sum of places and reserves a Size.
+const max_list_size = 1 << 48
+
+pub type Places = Int where 1 <= it <= max_list_size
+pub type Reserves = Int where 0 <= it <= max_list_size
+pub type Threshold = Int where it >= 2
 
 // A shortlist has `places` suggestions, and up to `reserves` more books behind them. A prefix has
 // one while it covers at least `threshold` titles.
-pub data Settings { places: Places, reserves: Size, threshold: Threshold }
+pub data Settings { places: Places, reserves: Reserves, threshold: Threshold }
 
 // A leaf is a prefix that isn't busy, and simply holds all its books, in the order of their keys.
 pub type Node = leaf(List<Book>) | branch(Branch)

@@ -6,7 +6,7 @@ import ./records { Records }
 
 with Fs, Disk, FileInfo, FileControl = FakeDisk.new()
 
-fn create(places: nodes.Places, reserves: Size, threshold: nodes.Threshold) -> Nodes {
+fn create(places: nodes.Places, reserves: nodes.Reserves, threshold: nodes.Threshold) -> Nodes {
   store = Records.create(Pager.open_to_write("db", create: true))
   Nodes.create(store, Settings { places, reserves, threshold })
 }
