@@ -4,6 +4,7 @@
 import cli
 import io
 import system
+import ./batch { Mistake }
 import ./books { Action, Book, Change, Loans }
 import ./catalog { Committed, Refused }
 import ./nodes { Places, Reserves, Settings, Threshold }
@@ -22,6 +23,7 @@ type Command =
   | loan(title: Text)                   // count a loan
   | correct(title: Text, loans: Loans)  // replace a book's count of loans
   | withdraw(title: Text)               // remove a book
+  | apply                               // make the changes on standard input, in one commit
   | suggest(prefix: Text?)              // print the most borrowed matches
   | scan(prefix: Text?)                 // print every match, by reading the whole catalog
 
@@ -41,7 +43,8 @@ table Exit  | code: u8 {
   in_doubt  | 5
 }
 
-data BadInput { message: Text }
+data BadLine { number: Int, mistake: Mistake }
+data RefusedLine { number: Int, refused: Refused }
 
 fn run(folder: Path, command: Command) {
   match command {
@@ -52,6 +55,7 @@ fn run(folder: Path, command: Command) {
     :loan(title) => commit_one(folder, title, :loan)
     :correct(title, loans) => commit_one(folder, title, :correct(loans))
     :withdraw(title) => commit_one(folder, title, :withdraw)
+    :apply => commit_input(folder)
     :suggest(prefix) => print_books(catalog.suggest(folder, as_utf8(prefix else "")))
     :scan(prefix) => print_books(catalog.scan(folder, as_utf8(prefix else "")))
   }
@@ -59,15 +63,33 @@ fn run(folder: Path, command: Command) {
 
 // An argument's invalid bytes arrive as private characters, which mustn't end up in a title.
 fn as_utf8(argument: Str) -> Text {
-  system.raw_name_bytes(argument).into_text() else fail BadInput { message: "that isn't UTF-8" }
+  system.raw_name_bytes(argument).into_text() else fail Mistake.not_utf8
 }
 
-fn commit_one(folder: Path, typed: Str, action: Action) {
-  title = books.parse_title(as_utf8(typed))
-    else fail BadInput { message: "a title can't be blank, or have control characters" }
-
-  warn_if_unfinished(catalog.commit(folder, [Change { title, action }]))
+fn commit_one(folder: Path, title: Str, action: Action) {
+  warn_if_unfinished(catalog.commit(folder, [batch.change(as_utf8(title), action)]))
 }
+
+// Reads all the changes before it locks the catalog, so that slow input doesn't hold up visitors.
+fn commit_input(folder: Path) {
+  var changes = List<Change>(), line_numbers = List<Int>(), number = 0
+  io.each_stdin_line(line => {
+    number += 1
+    parsed = batch.parse_line(line) catch mistake { fail BadLine { number, mistake } }
+    if parsed is some(change) {
+      changes.push(change)
+      line_numbers.push(number)
+    }
+  })
+
+  committed = catalog.commit(folder, changes) catch Refused(refused) {
+    fail RefusedLine { number: line_numbers[refused.index], refused }
+  }
+
+  warn_if_unfinished(committed)
+}
+
+fn describe(refused: Refused) -> Text { "\"{refused.title}\" {refused.reason.message}" }
 
 fn warn_if_unfinished(committed: Committed) {
   if committed.still_in_journal is some(cause) {
@@ -87,11 +109,13 @@ fn main() -> u8 {
   options = cli.read<Options>("titles") catch e { return cli.report(e) }
   run(options.catalog.path(), options.command) catch failure {
     return match failure {
-      Refused(refused) => report(:refused, "\"{refused.title}\" {refused.reason.message}")
+      Refused(refused) => report(:refused, describe(refused))
+      RefusedLine(line) => report(:refused, "line {line.number}: {describe(line.refused)}")
       Problem(:already_created) => report(:refused, "there's a catalog in that folder already")
       Problem(:out_of_ids) => report(:refused, "the catalog can't grow any larger")
       Problem(:not_created) => report(:bad_input, "there's no catalog in that folder")
-      BadInput(bad) => report(:bad_input, bad.message)
+      Mistake(mistake) => report(:bad_input, mistake.message)
+      BadLine(line) => report(:bad_input, "line {line.number}: {line.mistake.message}")
       io.Error(cause) => report(:io_failed, "{cause}")
       Damaged(damage) => report(:damaged, "the catalog is damaged: {damage.detail}")
       InDoubt(doubt) => report(:in_doubt, "this may or may not have been saved: {doubt.cause}")

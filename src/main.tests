@@ -1,7 +1,9 @@
 // These tests run the real main on a simulated machine.
 import server/scenarios { CommandResult, run_command, start_command }
 
-fn run_quietly(arguments: Str) { expect run_command(arguments) == CommandResult {} }
+fn run_quietly(arguments: Str, input: Str = "") {
+  expect run_command(arguments, input) == CommandResult {}
+}
 
 fn output_of(arguments: Str) -> Text {
   outcome = run_command(arguments)
@@ -9,8 +11,8 @@ fn output_of(arguments: Str) -> Text {
   outcome.stdout
 }
 
-fn expect_failure(arguments: Str, exit_code: Int, message: Str) {
-  expect run_command(arguments) == CommandResult { exit_code, stderr: "titles: {message}\n" }
+fn expect_failure(arguments: Str, exit_code: Int, message: Str, input: Str = "") {
+  expect run_command(arguments, input) == CommandResult { exit_code, stderr: "titles: {message}\n" }
 }
 
 // The catalog in db has one shortlist, at "em". It has no reserves, and leaves out Emil.
@@ -61,6 +63,24 @@ test "a command that's refused says why, and changes nothing" with scenarios {
     expect run_command("db correct Emma -1").exit_code == 2
     expect run_command("other create --places 0").exit_code == 2
     expect run_command("other create --threshold 1").exit_code == 2
+    expect output_of("db scan") == before
+  })
+}
+
+test "a batch's changes are made in order" with scenarios {
+  with_catalog(() => {
+    run_quietly("db apply", "withdraw\tEmma\r\n\nadd\tEMMA\t1\nloan\temma\ncorrect\tEmil\t7")
+    run_quietly("db apply", "")
+    expect output_of("db scan") == "7\tEmil\n3\tEmpire Falls\n2\tEMMA\n"
+  })
+}
+
+test "one bad line stops a whole batch" with scenarios {
+  with_catalog(() => {
+    before = output_of("db scan")
+    twice = "withdraw\tEmma\n\nwithdraw\tEmma\n"
+    expect_failure("db apply", 1, "line 3: \"Emma\" isn't in the catalog", twice)
+    expect_failure("db apply", 2, "line 2: {Mistake.bad_title.message}", "loan\tEmma\nadd\t \n")
     expect output_of("db scan") == before
   })
 }
