@@ -1,5 +1,6 @@
 // The storage engine's front door. A catalog is a folder, and each call here is one transaction.
 import io
+import ./audit
 import ./books { Book, Change, Refusal, Title }
 import ./nodes { Nodes, Settings }
 import ./pager { Pager }
@@ -33,6 +34,7 @@ pub fn commit(folder: Path, changes: [Change]) -> Committed {
 
 pub fn suggest(folder: Path, typed: Str) -> List<Book> { tree.suggest(open_to_read(folder), typed) }
 pub fn scan(folder: Path, typed: Str) -> List<Book> { tree.scan(open_to_read(folder), typed) }
+pub fn check(folder: Path) -> audit.Report { audit.check(open_to_read(folder)) }
 
 fn open_to_read(folder: Path) -> Nodes { open(() => Pager.open_to_read(folder)) }
 

@@ -4,6 +4,7 @@
 import cli
 import io
 import system
+import ./audit
 import ./batch { Mistake }
 import ./books { Action, Book, Change, Loans }
 import ./catalog { Committed, Refused }
@@ -26,6 +27,11 @@ type Command =
   | apply                               // make the changes on standard input, in one commit
   | suggest(prefix: Text?)              // print the most borrowed matches
   | scan(prefix: Text?)                 // print every match, by reading the whole catalog
+  | check(Check)                        // test every page and every shortlist
+
+data Check {
+  prefixes: Bool,  // list the prefixes that have shortlists
+}
 
 data Create {
   places: Places = 10,        // how many suggestions to give
@@ -58,6 +64,7 @@ fn run(folder: Path, command: Command) {
     :apply => commit_input(folder)
     :suggest(prefix) => print_books(catalog.suggest(folder, as_utf8(prefix else "")))
     :scan(prefix) => print_books(catalog.scan(folder, as_utf8(prefix else "")))
+    :check(Check { prefixes }) => print_report(catalog.check(folder), prefixes)
   }
 }
 
@@ -99,6 +106,19 @@ fn warn_if_unfinished(committed: Committed) {
 
 fn print_books(list: [Book]) {
   io.with_stdout(add => for book in list { add("{book.loans}\t{book.title}\n") })
+}
+
+fn print_report(found: audit.Report, lists_prefixes: Bool) {
+  io.with_stdout(add => {
+    if lists_prefixes {
+      for busy in found.shortlists {
+        add("\"{busy.prefix}\" lists {busy.listed} of {busy.covered}\n")
+      }
+    }
+
+    shortlists = found.shortlists.size.with_noun("shortlist", "shortlists")
+    add("ok: {found.titles.with_noun("title", "titles")}, {shortlists}\n")
+  })
 }
 
 fn report(exit: Exit, message: Str) -> u8 {

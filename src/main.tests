@@ -85,6 +85,16 @@ test "one bad line stops a whole batch" with scenarios {
   })
 }
 
+test "a check lists the busy prefixes" with scenarios {
+  with_catalog(() => {
+    run_quietly("db add Dune")
+    expect output_of("db check --prefixes")
+      == "\"\" lists 2 of 4\n\"em\" lists 2 of 3\nok: 4 titles, 2 shortlists\n"
+    run_quietly("db withdraw Emma")
+    expect output_of("db check") == "ok: 3 titles, 1 shortlist\n"
+  })
+}
+
 test "a reader that goes away ends the tool with 141" with scenarios {
   with_catalog(() => {
     process = start_command("db scan")

@@ -82,6 +82,17 @@ pub fn Records.write(edit self, id: Id, contents: [u8]) {
 
 pub fn Records.remove(edit self, id: Id) { @free(@chain(id)) }
 
+// Fails unless each cell is either free or in one of these records, and only once. That reads every
+// page.
+pub fn Records.check_cells(self, ids: [Id]) {
+  var cells = if @first_free == end_of_chain { List<Id>() } else { @chain(@first_free) }
+  for id in ids { cells.append(@chain(id)) }
+  cells.sort()
+  if cells != List.filled_by((@pages.count - 1) * cells_per_page, index => first_id + Id(index)) {
+    fail Damaged { detail: "a cell is lost, or is used twice" }
+  }
+}
+
 fn page_of(cell: Id) -> Size { Int(cell) / cells_per_page }
 fn offset_of(cell: Id) -> Size { Int(cell) % cells_per_page * cell_size }
 

@@ -35,6 +35,7 @@ test "records act as a plain map does" (steps: List<Step>) {
     }
 
     for _, (id, contents) in model { expect records.read(id) == contents }
+    records.check_cells(model.map((_, held) => held.0))
   }
 }
 

@@ -1,5 +1,6 @@
 import random
 import system { FakeDisk }
+import ./audit
 import ./nodes { Settings }
 import ./pager { Pager }
 import ./records { Records }
@@ -137,5 +138,6 @@ test "suggestions equal a full scan's, as a catalog grows and shrinks" {
     expect_as_in_model(tree, model, change.title)
     expect_as_in_model(tree, model, random_title(edit rng))
     expect as_in_model(scan(tree, "")) == model_matches(model, "")
+    expect audit.check(tree).titles == model.size
   }
 }
