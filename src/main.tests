@@ -1,5 +1,9 @@
 // These tests run the real main on a simulated machine.
-import server/scenarios { CommandResult, run_command, start_command }
+import tasks
+import server/scenarios {
+  CommandResult, check_all_or_nothing, check_concurrent, power_loss, read_file_bytes, run_command,
+  start_command, write_file,
+}
 
 fn run_quietly(arguments: Str, input: Str = "") {
   expect run_command(arguments, input) == CommandResult {}
@@ -100,5 +104,95 @@ test "a reader that goes away ends the tool with 141" with scenarios {
     process = start_command("db scan")
     process.close_output()
     expect process.wait_for_exit(1m) == 141
+  })
+}
+
+const reads: List<Text> = ["db suggest em", "db scan", "db check"]
+
+// Each is safe to repeat, which `check_all_or_nothing` does. Loans have their own test.
+table Write      | arguments: Str {
+  forks_a_branch | "db add Dune 7"
+  refills_a_list | "db correct Emma 0"
+  drops_a_list   | "db withdraw Emma"
+}
+
+test "whatever fails, a change is made whole or not at all" with scenarios {
+  set_time_limit(120s)
+  with_catalog(() => check_all_or_nothing(each(Write.all).arguments, reads: reads))
+}
+
+test "whatever fails, a batch that grows the file is made whole or not at all" with scenarios {
+  set_time_limit(120s)
+  var input = "withdraw\tEmma\n"
+  for number in 0..30 { input.add("add\tVolume {number}\t{number}\n") }
+  with_catalog(() => check_all_or_nothing("db apply", input, reads: reads))
+}
+
+test "whatever fails, a catalog is created whole or not at all" with scenarios {
+  set_time_limit(120s)
+  scenarios.run(main, autostart: false, () => check_all_or_nothing("db create", reads: [
+    "db check",
+  ]))
+}
+
+test "whatever fails, the exit code tells the truth about a loan" with scenarios {
+  set_time_limit(120s)
+  with_catalog(() => {
+    loan = simulate(() => run_command("db loan Emma"))
+    seen = output_of("db suggest emma")
+    if loan.exit_code == 0 { expect seen == "6\tEmma\n" }
+    if loan.exit_code == Exit.io_failed.code { expect seen == "5\tEmma\n" }
+    expect seen == "5\tEmma\n" or seen == "6\tEmma\n"
+
+    // A later commit builds on what was seen, and lasts.
+    run_quietly("db withdraw 'Empire Falls'")
+    power_loss()
+    expect output_of("db suggest e") == "{seen}0\tEmil\n"
+    expect output_of("db check") == "ok: 2 titles, 0 shortlists\n"
+  })
+}
+
+table Concurrent | arguments: Str {
+  loan           | "db loan Emma"
+  withdraw       | "db withdraw Emma"
+  add            | "db add Dune 7"
+  suggest        | "db suggest e"
+}
+
+test "two commands at once act as if one ran after the other" (
+  first: Concurrent,
+  second: Concurrent,
+) with scenarios {
+  set_time_limit(120s)
+  with_catalog(() => check_concurrent(first.arguments, second.arguments, reads))
+}
+
+test "of two commands that create a catalog at once, one wins" with scenarios {
+  scenarios.run(main, autostart: false, () => {
+    check_concurrent("db create", "db create --places 1", ["db check"])
+  })
+}
+
+test "no loan is lost when many are made at once" with scenarios {
+  with_catalog(() => {
+    _ = tasks.map_index(8, _ => run_quietly("db loan Emil"))
+    expect output_of("db suggest e") == "8\tEmil\n5\tEmma\n"
+  })
+}
+
+// Changes one byte of the file, or cuts it off there.
+test "damage is reported, and never gives a wrong answer" (position: u16, flipped: u8?)
+    with scenarios {
+  with_catalog(() => {
+    var saved = read_file_bytes("db/pages") else panic("the catalog was just created")
+    at = Int(position) % saved.size
+    if flipped is some(bits) { saved[at] ^= max(bits, 1) } else { saved.truncate(at) }
+    write_file("db/pages", saved)
+
+    // A file without one whole page looks like a catalog whose creation was cut short.
+    expected = if saved.size < pager.page_size { Exit.bad_input } else { Exit.damaged }
+    outcome = run_command(each("db suggest e", "db loan Emma", "db check"))
+    expect outcome.exit_code == expected.code and outcome.stdout == ""
+    expect read_file_bytes("db/pages") == saved
   })
 }

@@ -51,12 +51,7 @@ pub fn Pager.open_to_write(folder: Path, create: Bool = false) -> Pager {
   if create { io.make_folders(folder) }
   lock = io.lock("{folder}/")
   file = io.open_to_write("{folder}/pages", create)
-  if load_journal(folder) is some(unfinished) {
-    // Its writer may have been killed before the journal's name reached the disk.
-    io.sync_parent("{folder}/journal")
-    checkpoint(folder, file, unfinished)
-  }
-
+  if load_journal(folder) is some(unfinished) { checkpoint(folder, file, unfinished) }
   count = file.size() / page_size
   Pager { folder, lock, file, journal: Journal { old_count: count }, count }
 }
@@ -127,6 +122,10 @@ fn checkpoint(folder: Path, file: io.File, journal: Journal) {
 
 fn load_journal(folder: Path) -> Journal? {
   saved = io.read("{folder}/journal") catch io.Error { reason: :missing, .. } { return none }
+
+  // Its writer may have been killed before its name reached the disk. Nobody may act on it or show
+  // it while a power cut could still take it back.
+  io.sync_parent("{folder}/journal")
   body = unsealed(saved, 0) else fail Damaged { detail: "the journal has the wrong checksum" }
   bytes.try_decode<Journal>(body) else fail Damaged { detail: "the journal can't be read" }
 }
