@@ -39,7 +39,7 @@ pub fn Pager.open_to_read(folder: Path) -> Pager {
 
   lock = io.lock("{folder}/", shared: true)
   file = io.open("{folder}/pages")
-  journal = load_journal(folder) else Journal { old_count: file.size() / page_size }
+  journal = load_journal(folder) else Journal { old_count: count_pages(file) }
   count = journal.new_count()
   Pager { folder, lock, file, journal, count }
 }
@@ -52,7 +52,7 @@ pub fn Pager.open_to_write(folder: Path, create: Bool = false) -> Pager {
   lock = io.lock("{folder}/")
   file = io.open_to_write("{folder}/pages", create)
   if load_journal(folder) is some(unfinished) { checkpoint(folder, file, unfinished) }
-  count = file.size() / page_size
+  count = count_pages(file)
   Pager { folder, lock, file, journal: Journal { old_count: count }, count }
 }
 
@@ -118,6 +118,16 @@ fn checkpoint(folder: Path, file: io.File, journal: Journal) {
   // If a power cut brings the journal back, it's just copied again. The next commit replaces it
   // durably before it changes a page.
   io.remove("{folder}/journal", durable: false)
+}
+
+// Only a commit that's still in the journal can leave part of a page.
+fn count_pages(file: io.File) -> Size {
+  size = file.size()
+  if size % page_size != 0 {
+    fail Damaged { detail: "the file ends in the middle of a page" }
+  }
+
+  size / page_size
 }
 
 fn load_journal(folder: Path) -> Journal? {

@@ -82,6 +82,25 @@ test "a commit counts exactly if it returns, whichever one change to the disk fa
   expect marks() == expected
 }
 
+test "a commit says so if it can neither save its journal nor take it back" {
+  _ = commit_marks(1, 7)
+  var pages = Pager.open_to_write("db")
+  pages.write(0, 0, [8])
+  Disk.syncs_before_failure = 1
+  expect pages.commit() fails InDoubt { .. }
+}
+
+test "a commit counts once its journal is saved, even if its pages can't be" {
+  _ = commit_marks(1, 7)
+  var pages = Pager.open_to_write("db")
+  pages.write(0, 0, [8])
+  Disk.syncs_before_failure = 2
+  expect pages.commit() is not none
+  Disk.syncs_before_failure = none
+  Disk.restart(each(0..3))
+  expect marks() == [8]
+}
+
 test "a changed byte is noticed" {
   _ = commit_marks(2, 7)
   var saved = io.read("db/pages")
