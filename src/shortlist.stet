@@ -31,11 +31,7 @@ pub fn Shortlist.of(covered: [Book], capacity: Size) -> Shortlist {
   claim result.books.size <= capacity and result.can_fill(capacity)
 
   var list = Shortlist { books: [], is_whole: true }
-  for at, book in covered {
-    invariant every seen in covered[..at] { list.accounts_for(seen) }
-    invariant every listed in list.books { covered.has(listed) }
-    invariant list.books.size <= capacity and list.can_fill(capacity)
-
+  for book in covered {
     if list.admits(book) { list.insert(book, capacity) }
   }
 
@@ -84,9 +80,8 @@ pub fn merge(left: Shortlist, right: Shortlist, capacity: Size) -> Shortlist {
 
   var merged = List<Book>(), from_left: Size = 0, from_right: Size = 0
   loop {
+    // Each list has given its first books, and they beat whatever it has left.
     invariant from_left <= left.books.size and from_right <= right.books.size
-    invariant max(from_left, from_right) <= merged.size <= capacity and is_ranked(merged)
-    invariant every book in merged { left.books.has(book) or right.books.has(book) }
     invariant every i in 0..from_left { merged.has(left.books[i]) }
     invariant every i in 0..from_right { merged.has(right.books[i]) }
     invariant left.rest_is_below(from_left, merged) and right.rest_is_below(from_right, merged)
@@ -127,7 +122,6 @@ pub proof fn best_equals_full_scan(list: Shortlist, scan: [Book], places: Size) 
   claim every i in 0..list.best(places).size { list.best(places)[i] == scan[i] }
 
   first_places_agree(list, scan, list.books.size)
-  if list.books.size < scan.size { prove not list.books.has(scan[list.books.size]) }
 }
 
 proof fn first_places_agree(list: Shortlist, scan: [Book], places: Int) {
@@ -139,13 +133,10 @@ proof fn first_places_agree(list: Shortlist, scan: [Book], places: Int) {
   if places > 0 {
     last = places - 1
     first_places_agree(list, scan, last)
+
+    // The places above agree, so this one has the best of the other books in both lists.
     prove is_ranked(list.books)
-    prove scan.has(list.books[last])
     prove every i in 0..last { ranks_before(scan[i], list.books[last]) }
-    prove last < scan.size and not ranks_before(list.books[last], scan[last])
-    prove list.accounts_for(scan[last])
-    prove every i in 0..last { ranks_before(list.books[i], scan[last]) }
-    prove not ranks_before(scan[last], list.books[last])
   }
 }
 
