@@ -23,3 +23,19 @@
    power cut.
 6. Commands that run at the same time act as if one ran after the other, so no loan is lost.
 7. A damaged page is reported, and never used for an answer.
+
+## Other rules
+- A title is trimmed, can't be blank, and can't have control characters. A prefix isn't trimmed, and
+  an empty one matches every title. Both have to be UTF-8.
+- A title is shown as it was spelled when it was added. To respell it, withdraw it and add it again.
+- A withdrawn book's count is forgotten. Adding a title that's there already is refused.
+- Counts go from 0 to 2^63 - 1, and a loan past that is refused.
+- Prefixes that cover just the same titles share one shortlist, stored at the longest of them.
+- A catalog's settings can't be changed after `create`.
+- Blank lines in a batch are skipped.
+- If a commit reaches the journal but can't be copied into the pages, as on a full disk, the command
+  warns and exits with 0, since the commit counts. Suggestions go on working, and the next change has
+  to finish the copy first.
+- To back a catalog up, copy its whole folder while no change is running, since the latest commit
+  may still be in the journal.
+- The file never shrinks. The space of withdrawn books is used again. It can grow to about 560 GB.
