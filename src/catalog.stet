@@ -1,11 +1,14 @@
 // The storage engine's front door. A catalog is a folder, and each call here is one transaction.
 import io
-import ./audit
+import ./plain/audit
 import ./books { Book, Change, Refusal, Title }
-import ./nodes { Nodes, Settings }
-import ./pager { Pager }
-import ./records { Problem, Records }
-import ./tree
+import ./plain/nodes { Nodes }
+import ./plain/pager { Pager }
+import ./plain/records { Records }
+import ./plain/tree
+import ./catalog_settings { Settings }
+import ./problems { Damaged, Problem }
+import ./reports { Report }
 
 // The change at this position was refused, and so none was made.
 pub data Refused { index: Size, title: Title, reason: Refusal }
@@ -34,11 +37,11 @@ pub fn commit(folder: Path, changes: [Change]) -> Committed {
 
 pub fn suggest(folder: Path, typed: Str) -> List<Book> { tree.suggest(open_to_read(folder), typed) }
 pub fn scan(folder: Path, typed: Str) -> List<Book> { tree.scan(open_to_read(folder), typed) }
-pub fn check(folder: Path) -> audit.Report { audit.check(open_to_read(folder)) }
+pub fn check(folder: Path) -> Report { audit.check(open_to_read(folder)) }
 
 fn open_to_read(folder: Path) -> Nodes { open(() => Pager.open_to_read(folder)) }
 
-fn open(open_pages: fn() -> Pager fails io.Error | pager.Damaged) -> Nodes {
+fn open(open_pages: fn() -> Pager fails io.Error | Damaged) -> Nodes {
   pages = open_pages() catch io.Error { reason: :missing, .. } { fail Problem.not_created }
   Nodes.open(Records.open(pages))
 }

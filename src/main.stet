@@ -4,13 +4,12 @@
 import cli
 import io
 import system
-import ./audit
 import ./batch { Mistake }
 import ./books { Action, Book, Change, Loans }
 import ./catalog { Committed, Refused }
-import ./nodes { Places, Reserves, Settings, Threshold }
-import ./pager { Damaged, InDoubt }
-import ./records { Problem }
+import ./catalog_settings { Places, Reserves, Settings, Threshold }
+import ./problems { Damaged, InDoubt, Problem }
+import ./reports { Report }
 
 // Suggests the most borrowed titles that start with a few letters.
 data Options {
@@ -108,7 +107,7 @@ fn print_books(list: [Book]) {
   io.with_stdout(add => for book in list { add("{book.loans}\t{book.title}\n") })
 }
 
-fn print_report(found: audit.Report, lists_prefixes: Bool) {
+fn print_report(found: Report, lists_prefixes: Bool) {
   io.with_stdout(add => {
     if lists_prefixes {
       for busy in found.shortlists {

@@ -6,7 +6,8 @@
 //   header   magic (16 bytes), number of pages (4), first free cell (4)
 //   cell     next cell (4), bytes used (1), data (127)
 import io
-import ./pager { Damaged, Pager }
+import ./pager { Pager }
+import ../problems { Damaged, Problem }
 
 const magic = "best-titles v1\r\n"
 const cell_size = 132
@@ -20,8 +21,6 @@ const end_of_chain: Id = 0
 
 // The id of the first record that's ever added.
 pub const first_id: Id = cells_per_page
-
-pub type Problem = not_created | already_created | out_of_ids
 
 pub type Records { pages: Pager, first_free: Id }
 
@@ -103,6 +102,7 @@ fn Records.each_cell(self, first: Id, visit: fn(Id, [u8])) {
     saved = page[offset_of(cell)..][..cell_size]
     used = saved[4]
     if cell < first_id or used > cell_room { fail Damaged { detail: "cell {cell} isn't valid" } }
+
     visit(cell, saved[cell_header_size..][..used])
 
     next = saved.load_le32(0)

@@ -3,7 +3,7 @@
 // A list doesn't see the books that it leaves out. It only knows that they all rank below its last
 // book, and each function here is proved to keep that true.
 import bytes { Bytes }
-import ./books { Book, ranks_before }
+import ../books { Book, ranks_before }
 
 // `is_whole` is true if the list is known to leave out none of the books that its prefix covers.
 pub type Shortlist { pub readonly books: List<Book>, pub readonly is_whole: Bool }

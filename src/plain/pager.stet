@@ -6,6 +6,7 @@
 import bytes { Bytes }
 import crc
 import io
+import ../problems { Damaged, InDoubt }
 
 pub const page_size = 4096
 const checksum_size = 4
@@ -13,12 +14,6 @@ pub const body_size = page_size - checksum_size
 
 // What a page holds, without its checksum.
 pub type Body = List<u8> where it.size == body_size
-
-// The files don't hold what was written to them.
-pub data Damaged { detail: Text }
-
-// The journal could be neither saved nor taken back, so the commit may or may not count.
-pub data InDoubt { cause: io.Error }
 
 // The pages that a commit changes, and the number that the file had before it.
 data Journal { old_count: Size, changed: Map<Size, Body> = Map() }

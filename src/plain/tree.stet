@@ -2,7 +2,7 @@
 //
 // Its shape depends only on the titles that it has. A prefix is a branch while it covers enough of
 // them, and is otherwise a leaf.
-import ./books { Book, Change, ranks_before }
+import ../books { Book, Change, ranks_before }
 import ./nodes { Branch, Child, Node, Nodes }
 import ./records { Id }
 import ./shortlist { Shortlist }

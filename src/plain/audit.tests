@@ -1,9 +1,10 @@
 import system { FakeDisk }
-import ./books { Change }
+import ../books { Change }
 import ./nodes { Child }
 import ./records { Records }
 import ./shortlist { Shortlist }
 import ./tree
+import ./pager
 
 with Fs, Disk, FileInfo, FileControl = FakeDisk.new()
 

@@ -1,21 +1,11 @@
 // The nodes of the title tree, and where they're kept: each is one record.
 import bytes { Bytes }
 import io
-import ./books { Book }
-import ./pager { Damaged }
+import ../books { Book }
 import ./records { Id, Records }
 import ./shortlist { Shortlist }
-
-// This is far more than a file can hold. It only keeps the sum of places and reserves a Size.
-const max_list_size = 1 << 48
-
-pub type Places = Int where 1 <= it <= max_list_size
-pub type Reserves = Int where 0 <= it <= max_list_size
-pub type Threshold = Int where it >= 2
-
-// A shortlist has `places` suggestions, and up to `reserves` more books behind them. A prefix has
-// one while it covers at least `threshold` titles.
-pub data Settings { places: Places, reserves: Reserves, threshold: Threshold }
+import ../catalog_settings { Settings }
+import ../problems { Damaged }
 
 // A leaf is a prefix that isn't busy, and simply holds all its books, in the order of their keys.
 pub type Node = leaf(List<Book>) | branch(Branch)
@@ -46,14 +36,12 @@ pub type Nodes {
   changed: Map<Id, Node> = Map(),
 }
   // Every node is saved from `changed`, so no shortlist is ever saved for too few titles.
-  claim every _, node in @changed { @settings.allows(node) }
+  claim every _, node in @changed { is_allowed(node, @settings) }
 
-pub fn Settings.capacity(self) -> Size { @places + @reserves }
-
-pub fn Settings.allows(self, node: Node) -> Bool {
+pub fn is_allowed(node: Node, settings: Settings) -> Bool {
   match node {
     :leaf(_) => true
-    :branch(branch) => branch.count >= @threshold
+    :branch(branch) => branch.count >= settings.threshold
   }
 }
 
@@ -88,19 +76,19 @@ pub fn Nodes.read(self, id: Id) -> Node {
 
 // Returns a node without copying it. The caller has to `put` one in its place, or `remove` it.
 pub fn Nodes.take_out(edit self, id: Id) -> Node {
-  claim if succeeds { @settings.allows(result) }
+  claim if succeeds { is_allowed(result, @settings) }
 
   @changed.swap_remove(id) else @load(id)
 }
 
 pub fn Nodes.put(edit self, id: Id, take node: Node) {
-  proved require @settings.allows(node)
+  proved require is_allowed(node, @settings)
 
   @changed[id] = node
 }
 
 pub fn Nodes.add(edit self, take node: Node) -> Id {
-  proved require @settings.allows(node)
+  proved require is_allowed(node, @settings)
 
   id = @records.add()
   @put(id, node)
@@ -109,7 +97,7 @@ pub fn Nodes.add(edit self, take node: Node) -> Id {
 
 // Frees the node's record, and returns the node.
 pub fn Nodes.remove(edit self, id: Id) -> Node {
-  claim if succeeds { @settings.allows(result) }
+  claim if succeeds { is_allowed(result, @settings) }
 
   node = @take_out(id)
   @records.remove(id)
@@ -117,12 +105,12 @@ pub fn Nodes.remove(edit self, id: Id) -> Node {
 }
 
 fn Nodes.load(self, id: Id) -> Node {
-  claim if succeeds { @settings.allows(result) }
+  claim if succeeds { is_allowed(result, @settings) }
 
   node = bytes.try_decode<Node>(@records.read(id))
     else fail Damaged { detail: "node {id} can't be read" }
 
-  if not @settings.allows(node) {
+  if not is_allowed(node, @settings) {
     fail Damaged { detail: "node {id} has a shortlist for too few titles" }
   }
 

@@ -1,13 +1,13 @@
 import random
 import system { FakeDisk }
 import ./audit
-import ./nodes { Settings }
 import ./pager { Pager }
 import ./records { Records }
+import ../catalog_settings { Places, Reserves, Settings, Threshold }
 
 with Fs, Disk, FileInfo, FileControl = FakeDisk.new()
 
-fn create(places: nodes.Places, reserves: nodes.Reserves, threshold: nodes.Threshold) -> Nodes {
+fn create(places: Places, reserves: Reserves, threshold: Threshold) -> Nodes {
   store = Records.create(Pager.open_to_write("db", create: true))
   Nodes.create(store, Settings { places, reserves, threshold })
 }

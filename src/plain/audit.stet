@@ -1,12 +1,11 @@
 // Reads a whole catalog, and tests every rule about what's stored. It works out each shortlist
 // again by sorting, and uses none of the code that keeps them up.
-import ./books { Book, ranks_before }
-import ./nodes { Branch, Nodes, Settings }
-import ./pager { Damaged }
+import ../books { Book, ranks_before }
+import ./nodes { Branch, Nodes }
 import ./records { Id }
-
-pub data Report { titles: Size, shortlists: List<BusyPrefix> }
-pub data BusyPrefix { prefix: Text, covered: Size, listed: Size }
+import ../catalog_settings { Settings }
+import ../problems { Damaged }
+import ../reports { BusyPrefix, Report }
 
 type Walk { ids: List<Id>, shortlists: List<BusyPrefix> = [] }
 

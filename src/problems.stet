@@ -1,0 +1,10 @@
+// The ways in which a catalog's files can let a command down.
+import io
+
+// The files don't hold what was written to them.
+pub data Damaged { detail: Text }
+
+// The journal could be neither saved nor taken back, so the commit may or may not count.
+pub data InDoubt { cause: io.Error }
+
+pub type Problem = not_created | already_created | out_of_ids
