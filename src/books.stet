@@ -25,8 +25,41 @@ pub fn parse_title(typed: Str) -> Title? { Title.of(unicode.trim(typed)) }
 // Returns the key of a title, or of its first letters. This isn't `unicode.name_key`, which would
 // drop the space that ends a prefix such as "the ".
 pub fn key_of(text: Str) -> Text {
+  tested claim same as plain_key_of
+
   if text.is_ascii() { return text.lower_ascii() }
-  unicode.nfc(unicode.fold_full(unicode.nfd(text)))
+  latin_key_of(text) else plain_key_of(text)
+}
+
+fn plain_key_of(text: Str) -> Text { unicode.nfc(unicode.fold_full(unicode.nfd(text))) }
+
+// No character below this one combines with the one before it, so each has a key of its own.
+const latin_end = 0x250
+
+// Each of those characters' keys, or 0 if that isn't one character, as for ß.
+const latin_keys: [u16; latin_end] = make_latin_keys()
+
+fn make_latin_keys() -> [u16; latin_end] {
+  var keys = [u16(0); latin_end]
+  for code in 0..latin_end {
+    letter = Char.of(u32(code)) else panic("these are all characters")
+    if plain_key_of("{letter}").char_list() is [key] { keys[code] = u16(Int(key)) }
+  }
+
+  keys
+}
+
+// Returns none if the text has a character whose key isn't in the table.
+fn latin_key_of(text: Str) -> Text? {
+  var key = ""
+  key.reserve(text.size)
+  for letter in text.chars {
+    code = try latin_keys.get(Int(letter))
+    if code == 0 { return none }
+    key.push_char(try Char.of(code))
+  }
+
+  key
 }
 
 // The more borrowed book comes first, and ties are in text order. No two books in a catalog have

@@ -12,6 +12,20 @@ test "a key ignores case and how an accent was typed, but not the accent" {
   expect key_of("The ") == "the "
 }
 
+test "every Latin letter has its plain key, beside each other one and before an accent" {
+  set_time_limit(120s)
+  letters = List.filled_by(latin_end + 16, code => Char.of(u32(code)) else panic("a character"))
+  for first in letters {
+    var text = ""
+    for second in letters {
+      if latin_key_of("{second}") is not none { text.add("{first}{second}") }
+    }
+
+    expect key_of(text) == plain_key_of(text)
+    expect key_of("{first}\u{301}") == plain_key_of("{first}\u{301}")
+  }
+}
+
 test "a title is trimmed, and has to fit on a line" {
   expect parse_title("  Emma ") == "Emma"
   expect parse_title(each("", " ", "a\tb", "a\nb", "a\u{1b}[2J")) is none
