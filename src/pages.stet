@@ -1,0 +1,363 @@
+// The file `pages`, as memory that's read in on demand, and changed all at once through the
+// journal.
+//
+// The file is a row of blocks. A block is one page, or several if something larger has to fit, and
+// starts with its checksum (4 bytes) and its number of pages (4). An *address* is a position in the
+// file. `locate` turns it into an *offset* in `bytes`, where each block that was read stays put.
+//
+// A small commit is only a list of patches in the journal's head, each an address and the word that
+// belongs there. They add up until the head is full. A large commit first syncs its new blocks past
+// the end of the file, and its other blocks in the journal's body. Once its head is synced too, it
+// copies those into their places.
+import crc
+import hint
+import io
+import ./journal { Head, Journal }
+import ./problems { Damaged, InDoubt, Problem }
+
+pub const page_size = 4096
+pub const block_header_size = 8
+pub const address_bits = 40
+const max_pages = (1 << address_bits) / page_size
+
+// A multiple of 8.
+pub type Address = Int where 0 <= it < 1 << address_bits
+
+const patch_size = 16
+const max_write_size = 64 * page_size
+
+// What's in one page of `bytes`.
+data Frame { number: Size, is_first: Bool, is_changed: Bool }
+
+// The caller has to hold the folder's lock for as long as it has this.
+pub type Pages {
+  folder: Path,
+  file: io.File,
+  journal: Journal?,  // none until the first commit
+  pub readonly count: Size,
+  written_count: Size,  // the file has this many, which may include some that aren't committed
+  pub readonly bytes: List<u8> = [],
+  frames: List<Frame> = [],
+  offsets: Map<Size, Size> = Map(),  // by the number of each block's first page
+}
+
+pub fn lock_to_read(folder: Path) -> io.Lock { io.lock("{folder}/", shared: true) }
+
+pub fn lock_to_write(folder: Path, create: Bool = false) -> io.Lock {
+  if create { io.make_folders(folder) }
+  io.lock("{folder}/")
+}
+
+// Starts with no pages. Its first commit replaces whatever the file has.
+pub fn Pages.new(folder: Path) -> Pages {
+  file = io.open_to_write("{folder}/pages")
+  Pages { folder, file, journal: none, count: 0, written_count: 0 }
+}
+
+// Returns none if nothing was committed in this format. A writer finishes any commit that was cut
+// short. A reader writes nothing, so it also works on a full disk, and beside other readers.
+pub fn Pages.open(folder: Path, to_write: Bool) -> Pages? {
+  path: Path = "{folder}/pages"
+  file = (if to_write {
+    io.open_to_write(path, create: false)
+  } else {
+    io.open(path)
+  }) catch io.Error { reason: :missing, .. } {
+    return none
+  }
+
+  log = try Journal.open(folder, to_write)
+  (count, settled_count) = (log.head().page_count, log.head().settled_count)
+  size = file.size()
+  if size < settled_count * page_size {
+    if size == 0 { return none }
+    fail Damaged { detail: "the file has {size / page_size} pages, and should have {count}" }
+  }
+
+  body = if log.head().body.size > 0 { log.read_body() } else { List<u8>() }
+  var pages = Pages { folder, file, journal: log, count, written_count: count }
+  pages.adopt(body)
+  if to_write {
+    // A commit that never counted may have left blocks here, which a failed sync may have spoiled.
+    if size > settled_count * page_size { pages.file.resize(settled_count * page_size) }
+    if not body.is_empty() { pages.checkpoint() }
+  }
+
+  pages
+}
+
+pub inline fn Pages.locate(edit self, address: Address) -> Size {
+  number = address / page_size
+  (@offsets.get(number) else @load(number)) + address % page_size
+}
+
+// Returns true if that many bytes from this offset are all in one block.
+pub inline fn Pages.has_room(self, offset: Size, size: Size) -> Bool {
+  within = offset % page_size
+  within + size <= page_size or within + size <= @block_at(offset - within).size
+}
+
+pub inline fn Pages.word(self, offset: Size) -> u64 { @bytes.load_le64(offset) }
+
+pub inline fn Pages.set_word(edit self, offset: Size, word: u64) {
+  @frames[offset / page_size].is_changed = true
+  @bytes.store_le64(offset, word)
+}
+
+// The bytes have to be in one block, here and in `move`.
+pub inline fn Pages.write(edit self, offset: Size, part: [u8]) {
+  @frames[offset / page_size].is_changed = true
+  @bytes[offset..offset + part.size].copy_from(part)
+}
+
+pub fn Pages.move(edit self, from: Size, to: Size, size: Size) {
+  if size == 0 or from == to { return }
+  @frames[to / page_size].is_changed = true
+  @bytes.copy_items(from, to, size)
+}
+
+// Adds a block of zeros with this many pages, and returns the address after its header.
+pub fn Pages.append(edit self, span: Size) -> Address {
+  number = @count
+  if number + span > max_pages { fail Problem.out_of_ids }
+  offset = @bytes.size
+  @bytes.grow_by(span * page_size, 0)
+  @bytes.store_le32(offset + 4, u32(span))
+  @add_frames(number, span, is_changed: true)
+  @count += span
+  number * page_size + block_header_size
+}
+
+// Makes the changes durable. If they couldn't then be copied out of the journal, this returns why.
+// That isn't a failure, since the commit counts, and a caller who tried again would repeat it.
+pub fn Pages.commit(take self) -> io.Error? {
+  // No committed page is overwritten until the journal has what will take its place.
+  claim before Pages.checkpoint(_) { Journal.commit returned _ or Journal.create returned _ }
+
+  var pages = self
+  if pages.journal is none {
+    var body = List<u8>()
+    pages.seal()
+    pages.each_piece_of_body(piece => body.extend(piece))
+    pages.journal = Journal.create(pages.folder, pages.count, body)
+    pages.file.resize(0) catch cause { return cause }
+  } else if pages.count == pages.log().head().page_count and pages.patches() is some(patches) {
+    head = Head { page_count: pages.count, settled_count: pages.count, patches }
+    if head != pages.log().head() { pages.log().commit(head) }
+    return none
+  } else {
+    head = pages.prepare_large_commit()
+    pages.log().commit(head)
+  }
+
+  pages.checkpoint() catch cause { return cause }
+  none
+}
+
+fn Pages.log(self) -> edit Journal { @journal else panic("there has been a commit") }
+
+fn Pages.block_at(self, offset: Size) -> [u8] {
+  @bytes[offset..][..Int(@bytes.load_le32(offset + 4)) * page_size]
+}
+
+fn Pages.add_frames(edit self, number: Size, span: Size, is_changed: Bool) {
+  @offsets[number] = @frames.size * page_size
+  for index in 0..span {
+    @frames.push(Frame { number, is_first: index == 0, is_changed })
+  }
+}
+
+fn Pages.load(edit self, number: Size) -> Size {
+  hint.no_inline()
+  offset = @bytes.size
+  read_block(@file, number, @written_count, edit @bytes) catch failure {
+    @bytes.truncate(offset)
+    fail failure
+  }
+
+  @add_frames(number, (@bytes.size - offset) / page_size, is_changed: false)
+  apply_patches(edit @bytes[offset..], number, @log().head().patches)
+  offset
+}
+
+// Appends a block as the file has it.
+fn read_block(file: io.File, number: Size, count: Size, edit into: List<u8>) {
+  offset = into.size
+  if number >= count or not read_pages(file, number, 1, edit into) {
+    fail Damaged { detail: "page {number} is missing" }
+  }
+
+  span = Int(into.load_le32(offset + 4))
+  is_whole =
+    span == 1 or (1 < span <= count - number and read_pages(file, number + 1, span - 1, edit into))
+
+  if not is_whole or not is_sealed(into[offset..], number) {
+    fail Damaged { detail: "page {number} has the wrong checksum" }
+  }
+}
+
+fn read_pages(file: io.File, first: Size, count: Size, edit into: List<u8>) -> Bool {
+  offset = into.size
+  into.grow_by(count * page_size, 0)
+  file.read_at(first * page_size, edit into[offset..]) == count * page_size
+}
+
+// The checksum starts from the page's number, to catch a page that was written in the wrong place.
+fn checksum(block: [u8], number: Size) -> u32 { crc.crc32c(u32(number), block[4..]) }
+fn is_sealed(block: [u8], number: Size) -> Bool { block.load_le32(0) == checksum(block, number) }
+
+// The patches are in the order of their addresses. They include the block's new checksum, so ones
+// that were meant for another version of it are noticed.
+fn apply_patches(edit block: [u8], number: Size, patches: [u8]) {
+  start = number * page_size
+  mine = patches[first_patch(patches, start)..first_patch(patches, start + block.size)]
+  for patch in mine.chunks(patch_size) {
+    block.store_le64(Int(patch.load_le64(0)) - start, patch.load_le64(8))
+  }
+
+  if not mine.is_empty() and not is_sealed(block, number) {
+    fail Damaged { detail: "page {number} doesn't match the journal" }
+  }
+}
+
+// Returns the position of the first patch that's at this address or after it.
+fn first_patch(patches: [u8], address: Size) -> Size {
+  count = patches.size / patch_size
+  count.partition_point(index => patches.load_le64(index * patch_size) < address) * patch_size
+}
+
+// Returns each changed block's number and offset, in the order of their numbers.
+fn Pages.changed_blocks(self) -> List<(Size, Size)> {
+  var changed = List<(Size, Size)>(), offset: Size = 0
+  for index, frame in @frames {
+    if frame.is_first { offset = index * page_size }
+    if frame.is_changed and changed.last()?.1 != offset { changed.push((frame.number, offset)) }
+  }
+
+  changed.sort_by_int(((number, _)) => number)
+  changed
+}
+
+fn Pages.seal(edit self) {
+  for (number, offset) in @changed_blocks() {
+    @bytes.store_le32(offset, checksum(@block_at(offset), number))
+  }
+}
+
+// Returns how the pages differ from the file, or none if that's too much for the journal's head.
+fn Pages.patches(edit self) -> List<u8>? {
+  changed = @changed_blocks()
+  if changed.size * 2 * patch_size > journal.max_patch_bytes { return none }
+  @seal()
+  earlier = @log().head().patches
+  var patches = List<u8>(), saved = List<u8>(), next_earlier: Size = 0
+  for (number, offset) in changed {
+    (start, block) = (number * page_size, @block_at(offset))
+    patches.extend(earlier[next_earlier..first_patch(earlier, start)])
+    next_earlier = first_patch(earlier, start + block.size)
+    saved.clear()
+    read_block(@file, number, @written_count, edit saved)
+    if block == saved { continue }
+    for at in 0..block.size by 8 {
+      // A block's first patch is always for its first word, which is how the block is found.
+      if at > 0 and block.load_le64(at) == saved.load_le64(at) { continue }
+      patches.put_le_i64(start + at)
+      patches.put_le64(block.load_le64(at))
+      if patches.size > journal.max_patch_bytes { return none }
+    }
+  }
+
+  patches.extend(earlier[next_earlier..])
+  if patches.size > journal.max_patch_bytes { none } else { patches }
+}
+
+// Syncs all that a large commit needs, and returns the head that will make it count.
+fn Pages.prepare_large_commit(edit self) -> Head {
+  // The new head has no patches, so the blocks that have some are written too.
+  patches = copy @log().head().patches
+  var next: Size = 0
+  while next < patches.size {
+    start = Address(patches.load_le64(next))
+    offset = @locate(start)
+    @frames[offset / page_size].is_changed = true
+    next = first_patch(patches, start + @block_at(offset).size)
+  }
+
+  @seal()
+  if @count > @log().head().page_count {
+    @write_new_blocks()
+    @file.sync()
+  }
+
+  var log = @journal.take() else panic("there has been a commit")
+  body = log.write_body(add => @each_piece_of_body(add))
+  @journal = log
+  Head { page_count: @count, settled_count: @count, body }
+}
+
+// The body has the changed blocks, each after its number.
+fn Pages.each_piece_of_body<E>(self, add: fn([u8]) fails E) {
+  var piece = List<u8>()
+  for (number, offset) in @changed_blocks() {
+    piece.put_le_i64(number)
+    piece.extend(@block_at(offset))
+    if piece.size >= max_write_size {
+      add(piece)
+      piece.clear()
+    }
+  }
+
+  if not piece.is_empty() { add(piece) }
+}
+
+// Takes a body's blocks in place of the file's.
+fn Pages.adopt(edit self, body: [u8]) {
+  var at: Size = 0
+  while at < body.size {
+    span = Size(body.load_le32(at + 8 + 4))
+    @add_frames(Size(body.load_le64(at)), span, is_changed: true)
+    @bytes.extend(body[at + 8..][..span * page_size])
+    at += 8 + span * page_size
+  }
+}
+
+// Nothing that's committed is past the old end of the file, so these needn't be in the journal.
+fn Pages.write_new_blocks(edit self) {
+  old_count = @log().head().page_count
+  @write_blocks(old_count)
+  for edit frame in @frames {
+    if frame.number >= old_count { frame.is_changed = false }
+  }
+
+  @written_count = @count
+}
+
+// Writes the changed blocks from this page on, with neighbors in one write.
+fn Pages.write_blocks(self, first: Size) {
+  var run = List<u8>(), run_start: Size = 0
+  for (number, offset) in @changed_blocks() {
+    if number < first { continue }
+    if run_start + run.size != number * page_size or run.size >= max_write_size {
+      if not run.is_empty() { @file.write_at(run_start, run) }
+      run.clear()
+      run_start = number * page_size
+    }
+
+    run.extend(@block_at(offset))
+  }
+
+  if not run.is_empty() { @file.write_at(run_start, run) }
+}
+
+// Copies the blocks of the journal's body into the file. It's safe to repeat this.
+fn Pages.checkpoint(edit self) {
+  claim before Journal.commit(_, _) { last io.File.sync returned _ }
+
+  @write_blocks(0)
+  @file.sync()
+
+  // The catalog is the same whether or not this counts.
+  head = Head { page_count: @count, settled_count: @count }
+  @log().commit(head) catch InDoubt(doubt) { fail doubt.cause }
+  for edit frame in @frames { frame.is_changed = false }
+}
