@@ -1,0 +1,333 @@
+// The title tree's nodes and cards, which are read and changed where they lie in the pages.
+//
+// A node is a busy prefix: the longest one that all its books share. It has a link to each busy
+// prefix below it, and holds the rest of its books *loose*. While the whole catalog has too few
+// titles to be busy, the root is a node with no prefix, links or list.
+//
+//   node    count of titles, size of the prefix, and the numbers of links, listed books and loose
+//           books (a word each), the prefix, and then a word for each of those
+//   link    the letter that follows the prefix, and the child's address. They're in order.
+//   entry   a book's loans, its tag and its card's address. The listed ones are best first, and the
+//           loose ones are in the order of their keys.
+import io
+import ./books { Loans }
+import ./cards { Card }
+import ./catalog_settings { Places, Reserves, Settings, Threshold }
+import ./pages { Address, Pages }
+import ./problems { Damaged }
+import ./space { Extent, Space }
+
+// Addresses are multiples of 8, so their low bits aren't kept.
+const address_bits = pages.address_bits - 3
+const loans_shift = address_bits + 8
+
+// An entry has this in place of any count that's as large, and the card has the real one.
+pub const many_loans = (1 << (64 - loans_shift)) - 1
+
+pub type Entry = u64
+pub type Link = u64
+
+pub inline fn address_of(word: u64) -> Address { Int(word & ((1 << address_bits) - 1)) * 8 }
+pub inline fn tag_of(entry: Entry) -> u8 { u8.wrap(entry >> address_bits) }
+pub inline fn capped_loans(entry: Entry) -> Loans { Int(entry >> loans_shift) }
+pub inline fn letter_of(link: Link) -> Int { Int(link >> address_bits) }
+
+pub fn link_to(letter: Int, child: Address) -> Link {
+  (u64(letter) << address_bits) | u64(child / 8)
+}
+
+fn entry_for(card: Address, tag: u8, loans: Loans) -> Entry {
+  (u64(min(loans, many_loans)) << loans_shift) | (u64(tag) << address_bits) | u64(card / 8)
+}
+
+const header_words = 5
+
+// A copy of a node's header, and where the node is. `is_whole` is true if its list is known to
+// leave out none of the books that it covers.
+pub type Node {
+  pub readonly address: Address,
+  offset: Size,
+  pub readonly count: Size,
+  pub readonly prefix_size: Size,
+  pub readonly links: Size,
+  pub readonly listed: Size,
+  pub readonly is_whole: Bool,
+  pub readonly loose: Size,
+}
+
+pub type Part = links | listed | loose
+
+inline fn Node.start_of(self, part: Part) -> Size {
+  links_start = header_words + (@prefix_size + 7) / 8
+  match part {
+    :links => links_start
+    :listed => links_start + @links
+    :loose => links_start + @links + @listed
+  }
+}
+
+inline fn Node.offset_of(self, part: Part, index: Size) -> Size {
+  @offset + 8 * (@start_of(part) + index)
+}
+
+inline fn Node.words(self) -> Size { @start_of(:loose) + @loose }
+
+pub inline fn Node.size_of(self, part: Part) -> Size {
+  match part {
+    :links => @links
+    :listed => @listed
+    :loose => @loose
+  }
+}
+
+pub fn Node.extent(self) -> Extent {
+  Extent { address: @address, words: space.room_for(@words()) }
+}
+
+pub type Nodes { pub space: Space, pub readonly settings: Settings }
+
+const root_index = 3
+
+// Starts a tree that has no books.
+pub fn Nodes.create(take blank: Pages, settings: Settings) -> Nodes {
+  var tree = Nodes { space: Space.create(blank), settings }
+  for index, number in [settings.places, settings.reserves, settings.threshold] {
+    tree.space.set_front(index, u64(number))
+  }
+
+  tree.set_root(tree.add_node("", 0).address)
+  tree
+}
+
+pub fn Nodes.open(take saved: Pages) -> Nodes {
+  opened = Space.open(saved)
+  settings = read_settings(opened) else fail Damaged { detail: "the settings can't be read" }
+  Nodes { space: opened, settings }
+}
+
+fn read_settings(opened: Space) -> Settings? {
+  Settings {
+    places: try Places.of(opened.front(0)),
+    reserves: try Reserves.of(opened.front(1)),
+    threshold: try Threshold.of(opened.front(2)),
+  }
+}
+
+// See `Pages.commit`.
+pub fn Nodes.commit(take self) -> io.Error? { (take @space.pages).commit() }
+
+pub inline fn Nodes.root(self) -> Address { address_of(@space.front(root_index)) }
+
+pub inline fn Nodes.set_root(edit self, address: Address) {
+  if address != @root() { @space.set_front(root_index, u64(address / 8)) }
+}
+
+pub inline fn Nodes.is_busy(self, node: Node) -> Bool { node.count >= @settings.threshold }
+
+// Fails unless the node's prefix has at least `depth` bytes, so that no walk can go in a circle.
+pub inline fn Nodes.node(edit self, address: Address, depth: Size = 0) -> Node {
+  offset = @space.pages.locate(address)
+  if not @space.pages.has_room(offset, 8 * header_words) { fail unreadable(address) }
+  header = @space.pages.bytes[offset..offset + 8 * header_words]
+  (count, prefix_size, links) = (header.load_le64(0), header.load_le64(8), header.load_le64(16))
+  (list, loose) = (header.load_le64(24), header.load_le64(32))
+  if (count | prefix_size | links | list | loose) >> pages.address_bits != 0 {
+    fail unreadable(address)
+  }
+
+  node = Node {
+    address,
+    offset,
+    count: Size(count),
+    prefix_size: Size(prefix_size),
+    links: Size(links),
+    listed: Size(list / 2),
+    is_whole: list % 2 == 1,
+    loose: Size(loose),
+  }
+
+  is_sound = node.prefix_size >= depth and @space.pages.has_room(offset, 8 * node.words())
+  if not is_sound or not (@is_busy(node) or node.listed + node.links == 0) {
+    fail unreadable(address)
+  }
+
+  node
+}
+
+fn unreadable(address: Address) -> Damaged { Damaged { detail: "node {address} can't be read" } }
+
+pub inline fn Nodes.child(edit self, parent: Node, index: Size) -> Node {
+  @node(address_of(@get(parent, :links, index)), parent.prefix_size + 1)
+}
+
+pub inline fn Nodes.prefix(self, node: Node) -> [u8] {
+  from self
+
+  @space.pages.bytes[node.offset + 8 * header_words..][..node.prefix_size]
+}
+
+// A part's words, as bytes.
+pub inline fn Nodes.part(self, node: Node, part: Part) -> [u8] {
+  from self
+
+  @space.pages.bytes[node.offset_of(part, 0)..][..8 * node.size_of(part)]
+}
+
+pub fn Nodes.words(self, node: Node, part: Part) -> List<u64> {
+  @part(node, part).load_le64s(word => word)
+}
+
+pub inline fn Nodes.get(self, node: Node, part: Part, index: Size) -> u64 {
+  require index < node.size_of(part)
+
+  @space.pages.word(node.offset_of(part, index))
+}
+
+pub inline fn Nodes.set(edit self, node: Node, part: Part, index: Size, word: u64) {
+  require index < node.size_of(part)
+
+  @space.pages.set_word(node.offset_of(part, index), word)
+}
+
+pub fn Nodes.add_node(
+  edit self,
+  prefix: Str,
+  count: Size,
+  links: [Link] = [],
+  listed: [Entry] = [],
+  is_whole: Bool = false,
+  loose: [Entry] = [],
+) -> Node {
+  require count >= @settings.threshold or listed.is_empty()
+
+  var node = Node {
+    address: 0,
+    offset: 0,
+    count,
+    prefix_size: prefix.size,
+    links: links.size,
+    listed: listed.size,
+    is_whole,
+    loose: loose.size,
+  }
+
+  @place(edit node)
+  @save_header(node)
+  @space.pages.write(node.offset + 8 * header_words, prefix)
+  @put_words(node.offset_of(:links, 0), links)
+  @put_words(node.offset_of(:listed, 0), listed)
+  @put_words(node.offset_of(:loose, 0), loose)
+  node
+}
+
+pub fn Nodes.remove_node(edit self, node: Node) { @space.free(:node, node.address, node.words()) }
+
+pub fn Nodes.set_count(edit self, edit node: Node, count: Size) {
+  require count >= @settings.threshold or node.listed == 0
+
+  node.count = count
+  @save_header(node)
+}
+
+pub inline fn Nodes.set_whole(edit self, edit node: Node, is_whole: Bool) {
+  if node.is_whole == is_whole { return }
+  node.is_whole = is_whole
+  @save_header(node)
+}
+
+// Replaces a part's words from `start` to `end`. That may move the node, and then the caller has to
+// mend the link to it.
+pub fn Nodes.splice(edit self, edit node: Node, part: Part, start: Size, end: Size, words: [u64]) {
+  require start <= end <= node.size_of(part)
+  require part is not :listed or @is_busy(node)
+
+  before = copy node
+  size = node.size_of(part) - (end - start) + words.size
+  match part {
+    :links => node.links = size
+    :listed => node.listed = size
+    :loose => node.loose = size
+  }
+
+  is_moving = space.room_for(node.words()) != space.room_for(before.words())
+  if is_moving { @place(edit node) }
+
+  (head_size, tail) = (before.offset_of(part, start) - before.offset, before.offset_of(part, end))
+  @space.pages.move(before.offset, node.offset, head_size)
+  @space.pages.move(
+    tail,
+    node.offset + head_size + 8 * words.size,
+    before.offset + 8 * before.words() - tail,
+  )
+  @put_words(node.offset + head_size, words)
+  @save_header(node)
+  if is_moving { @remove_node(before) }
+}
+
+fn Nodes.place(edit self, edit node: Node) {
+  node.address = @space.allocate(:node, node.words())
+  node.offset = @space.pages.locate(node.address)
+}
+
+fn Nodes.save_header(edit self, node: Node) {
+  list = 2 * node.listed + Int(node.is_whole)
+  for index, number in [node.count, node.prefix_size, node.links, list, node.loose] {
+    @space.pages.set_word(node.offset + 8 * index, u64(number))
+  }
+}
+
+fn Nodes.put_words(edit self, offset: Size, words: [u64]) {
+  for index, word in words { @space.pages.set_word(offset + 8 * index, word) }
+}
+
+// Reads in a book's card, and returns the offset that `card_at` takes.
+pub inline fn Nodes.find_card(edit self, entry: Entry) -> Size {
+  @space.pages.locate(address_of(entry))
+}
+
+pub inline fn Nodes.card_at(self, offset: Size) -> Card { cards.read(@space.pages.bytes, offset) }
+
+pub inline fn Nodes.loans(edit self, entry: Entry) -> Loans {
+  if capped_loans(entry) < many_loans {
+    capped_loans(entry)
+  } else {
+    @card_at(@find_card(entry)).loans
+  }
+}
+
+pub fn Nodes.add_book(edit self, text: [u8], title: [u8], loans: Loans) -> Entry {
+  var card = List<u8>()
+  cards.put(edit card, text, title, if loans < many_loans { 0 } else { loans })
+  address = @space.allocate(:card, card.size.ceil_div(8))
+  offset = @space.pages.locate(address)
+  @space.pages.write(offset, card)
+  entry_for(address, cards.tag_of(text), loans)
+}
+
+// Returns the book's entry with another count. A card never changes, so a count that's kept on one
+// takes a new card, and then the caller has to remove the old one.
+pub inline fn Nodes.recounted(edit self, entry: Entry, loans: Loans) -> Entry {
+  if capped_loans(entry) < many_loans and loans < many_loans {
+    entry_for(address_of(entry), tag_of(entry), loans)
+  } else {
+    @copied_book(entry, loans)
+  }
+}
+
+fn Nodes.copied_book(edit self, entry: Entry, loans: Loans) -> Entry {
+  card = @card_at(@find_card(entry))
+  (text, title) = (copy card.text, copy card.title)
+  @add_book(text, title, loans)
+}
+
+pub fn Nodes.card_extent(edit self, entry: Entry) -> Extent {
+  Extent {
+    address: address_of(entry),
+    words: space.room_for(@card_at(@find_card(entry)).size.ceil_div(8)),
+  }
+}
+
+pub fn Nodes.remove_book(edit self, entry: Entry) {
+  extent = @card_extent(entry)
+  @space.free(:card, extent.address, extent.words)
+}

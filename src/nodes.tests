@@ -1,0 +1,65 @@
+import sim
+import system { FakeDisk }
+
+with Fs, Disk, FileInfo, FileControl = FakeDisk.new()
+
+const small = Settings { places: 2, reserves: 1, threshold: 3 }
+
+fn create() -> Nodes {
+  io.make_folders("db")
+  Nodes.create(Pages.new("db"), small)
+}
+
+fn reopen(take tree: Nodes) -> Nodes {
+  expect tree.commit() is none
+  Nodes.open(Pages.open("db", to_write: true) else panic("it was committed"))
+}
+
+test "the settings and a node read back after a commit" {
+  var tree = create()
+  added = tree.add_node("émile", 3, [link_to(0x10ffff, 8000)], [5, 6], is_whole: true, loose: [7])
+  tree = reopen(tree)
+  node = tree.node(added.address)
+  expect tree.settings == small and tree.prefix(node) == "émile".bytes
+  expect node.count == 3 and node.is_whole
+  expect tree.words(node, :listed) == [5, 6] and tree.words(node, :loose) == [7]
+  link = tree.get(node, :links, 0)
+  expect letter_of(link) == 0x10ffff and address_of(link) == 8000
+}
+
+test "a node's parts act as lists do, however far they grow" (steps: u8) {
+  var tree = create(), model = List.filled(3, List<u64>())
+  root = tree.node(tree.root())
+  var node = tree.add_node("prefix", 3)
+  for step in 0..steps {
+    part = sim.one_of(Part.all)
+    end = Sim.below(node.size_of(part) + 1)
+    start = sim.one_of([end, Sim.below(end + 1)])
+    words = List.filled_by(sim.one_of([0, 1, 2, 300]), index => u64(Int(step) * 1000 + index))
+    tree.splice(edit node, part, start, end, words)
+    model[Int(part)].replace_range(start, end, words)
+    expect tree.node(node.address) == node and tree.prefix(node) == "prefix".bytes
+    expect Part.all.map(each => tree.words(node, each)) == model
+  }
+
+  tree.space.check([root.extent(), node.extent()])
+}
+
+test "a book keeps any count" {
+  var tree = create()
+  counts = [0, many_loans - 1, many_loans, Int.max_value()]
+  (first, second) = (each(counts), each(counts))
+  entry = tree.add_book("émile", "Émile", first)
+  changed = tree.recounted(entry, second)
+  expect tree.loans(entry) == first and tree.loans(changed) == second
+  expect tree.card_at(tree.find_card(changed)).title == "Émile".bytes
+    and tag_of(changed) == cards.tag_of("émile")
+}
+
+test "a node that's too large, too shallow, or has a list for too few titles is refused" {
+  var tree = create()
+  node = tree.add_node("em", 3, listed: [1])
+  expect tree.node(node.address, depth: 3) fails Damaged { .. }
+  tree.save_header(each(Node { ..node, count: 2 }, Node { ..node, loose: 600 }))
+  expect tree.node(node.address) fails Damaged { .. }
+}
