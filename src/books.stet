@@ -97,3 +97,23 @@ pub fn Change.outcome(self, key: Str, held: Book?) -> Book? {
     :withdraw => none
   }
 }
+
+// Like `Change.outcome`, for a caller that keeps a book's title apart from its count.
+pub inline fn Action.loans_after(self, held: Loans?) -> Loans? {
+  // A book that's already there is never replaced, and only an add brings one in.
+  claim if succeeds { (held is none) == (self is :add(_)) }
+  claim if succeeds { (result is none) == (self is :withdraw) }
+
+  // A loan counts exactly once.
+  claim if self is :loan and held is some(loans) and loans < Int.max_value() {
+    succeeds and result == loans + 1
+  }
+
+  match (self, held) {
+    (:add(loans), none) | (:correct(loans), some(_)) => loans
+    (:loan, some(loans)) => loans.checked_add(1) else fail Refusal.too_many_loans
+    (:withdraw, some(_)) => none
+    (:add(_), some(_)) => fail Refusal.already_added
+    (_, none) => fail Refusal.unknown_title
+  }
+}

@@ -331,3 +331,10 @@ pub fn Nodes.remove_book(edit self, entry: Entry) {
   extent = @card_extent(entry)
   @space.free(:card, extent.address, extent.words)
 }
+
+// Takes out the listed entry at `from`, and puts this one in at `to`.
+pub inline fn Nodes.relist(edit self, node: Node, from: Size, to: Size, entry: Entry) {
+  for index in reverse to..from { @set(node, :listed, index + 1, @get(node, :listed, index)) }
+  for index in from..to { @set(node, :listed, index, @get(node, :listed, index + 1)) }
+  @set(node, :listed, to, entry)
+}

@@ -1,0 +1,71 @@
+import io
+import system { FakeDisk }
+import ./batch { Batch }
+import ./books { Change }
+import ./catalog_settings { Settings }
+import ./pages { Pages }
+import ./tree as changes
+
+with Fs, Disk, FileInfo, FileControl = FakeDisk.new()
+
+// The root has a and b loose, and links to c and d.
+fn sound_tree() -> Nodes {
+  io.make_folders("db")
+  var tree = Nodes.create(Pages.new("db"), Settings { places: 2, reserves: 0, threshold: 2 })
+  var trail = changes.Trail.new()
+  for title in ["a", "b", "c1", "c2", "d1", "d2"] {
+    changes.apply(edit tree, edit trail, Batch.of([Change { title, action: :add(1) }]).item(0))
+  }
+
+  tree
+}
+
+// Returns what a check says after the root has been spoiled.
+fn fault_after(
+  spoil: fn(edit Nodes, edit Node) fails Damaged | io.Error | problems.Problem,
+) -> Text {
+  var tree = sound_tree()
+  var root = tree.node(tree.root())
+  spoil(edit tree, edit root)
+  tree.set_root(root.address)
+  _ = check(edit tree) catch Damaged(damage) { return damage.detail }
+  "no fault"
+}
+
+// The same, after a part of the root has been replaced with what `spoil` makes of it.
+fn fault_in(part: nodes.Part, spoil: fn(List<u64>) -> List<u64>) -> Text {
+  fault_after((edit tree, edit root) => {
+    words = tree.words(root, part)
+    tree.splice(edit root, part, 0, words.size, spoil(words))
+  })
+}
+
+test "a sound tree passes" {
+  var tree = sound_tree()
+  report = check(edit tree)
+  expect report.titles == 6 and report.shortlists.map(busy => busy.prefix) == ["", "c", "d"]
+  expect report.shortlists[0] == BusyPrefix { prefix: "", covered: 6, listed: 2 }
+}
+
+test "a wrong shortlist is found" {
+  expect fault_in(:listed, list => list.reversed()) == `"" has the wrong books listed`
+  expect fault_in(:listed, list => [list[0]]) == `"" has a shortlist of the wrong length`
+  expect fault_after((edit tree, edit root) => tree.set_whole(edit root, true))
+    == `"" has a shortlist of the wrong length`
+}
+
+test "a wrong shape is found" {
+  expect fault_after((edit tree, edit root) => tree.set_count(edit root, 7))
+    == `"" has the wrong count of titles`
+  expect fault_in(:links, links => links.reversed()) == `"" has its letters out of order`
+  expect fault_in(:links, links => [links[0], nodes.link_to(0x65, nodes.address_of(links[1]))])
+    == `"d" is in the wrong place`
+  expect fault_in(:loose, loose => loose.reversed()) == `"a" is out of order`
+  expect fault_in(:loose, loose => [loose[0] ^ (1 << 40), loose[1]]) == `"a" has the wrong tag`
+}
+
+test "a node or a card that nothing leads to is found" {
+  var tree = sound_tree()
+  if each(true, false) { _ = tree.add_node("", 0) } else { _ = tree.add_book("e", "e", 0) }
+  expect check(edit tree) fails Damaged { .. }
+}

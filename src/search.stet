@@ -1,0 +1,115 @@
+// Finds books in the tree.
+import ./books { Loans }
+import ./cards
+import ./nodes { Entry, Node, Nodes }
+import ./shortlists
+
+// With more loose books than this, a binary search of their cards beats reading all their tags.
+const max_tags_to_read = 1024
+
+// Shows the most borrowed books whose keys start with `wanted`. It reads only the nodes on the way
+// to that prefix.
+pub fn suggest(edit tree: Nodes, wanted: Str, show: fn(Loans, [u8])) {
+  for entry in best_matches(edit tree, wanted) { show_book(edit tree, entry, show) }
+}
+
+fn best_matches(edit tree: Nodes, wanted: Str) -> List<Entry> {
+  places = tree.settings.places
+  var node = tree.node(tree.root())
+  loop {
+    shared = cards.shared_size(tree.prefix(node), wanted)
+    if shared == wanted.size and tree.is_busy(node) {
+      return List.filled_by(min(places, node.listed), index => tree.get(node, :listed, index))
+    }
+
+    if shared < node.prefix_size { return [] }
+    index = find_link(tree, node, wanted) else break
+    node = tree.child(node, index)
+  }
+
+  (start, end) = loose_range(edit tree, node, wanted)
+  matches = List.filled_by(end - start, index => tree.get(node, :loose, start + index))
+  shortlists.best_of(edit tree, matches, places).entries
+}
+
+// Shows every book whose key starts with `wanted`, best first. It reads the whole tree, and uses no
+// shortlist.
+pub fn scan(edit tree: Nodes, wanted: Str, show: fn(Loans, [u8])) {
+  var found = List<(Loans, Size)>(), waiting: List<Node> = [tree.node(tree.root())]
+  while waiting.pop() is some(node) {
+    for index in 0..node.links { waiting.push(tree.child(node, index)) }
+    for entry in tree.words(node, :loose) {
+      offset = tree.find_card(entry)
+      if cards.starts_with(tree.card_at(offset).text, wanted) {
+        found.push((tree.loans(entry), offset))
+      }
+    }
+  }
+
+  found.sort_with((first, second) => if first.0 != second.0 {
+    first.0 > second.0
+  } else {
+    cards.is_before(tree.card_at(first.1).text, tree.card_at(second.1).text)
+  })
+
+  for (loans, offset) in found { show(loans, tree.card_at(offset).title) }
+}
+
+fn show_book(edit tree: Nodes, entry: Entry, show: fn(Loans, [u8])) {
+  loans = tree.loans(entry)
+  show(loans, tree.card_at(tree.find_card(entry)).title)
+}
+
+// Returns the index of the link that a text follows, given that it starts with the node's prefix.
+pub inline fn find_link(tree: Nodes, node: Node, text: [u8]) -> Size? {
+  if node.links == 0 or text.size == node.prefix_size { return none }
+  (letter, _) = cards.letter_at(text, node.prefix_size)
+  index = links_before(tree, node, letter)
+  if index < node.links and nodes.letter_of(tree.get(node, :links, index)) == letter {
+    index
+  } else {
+    none
+  }
+}
+
+pub inline fn links_before(tree: Nodes, node: Node, letter: Int) -> Size {
+  links = tree.part(node, :links)
+  node.links.partition_point(index => nodes.letter_of(links.load_le64(8 * index)) < letter)
+}
+
+// Returns the index of the loose book that has this text's key.
+pub inline fn find_loose(edit tree: Nodes, node: Node, text: [u8]) -> Size? {
+  tag = cards.tag_of(text)
+  is_many = node.loose > max_tags_to_read
+  start = if is_many { loose_before(edit tree, node, text) } else { 0 }
+  for index in start..(if is_many { min(start + 1, node.loose) } else { node.loose }) {
+    entry = tree.get(node, :loose, index)
+    if nodes.tag_of(entry) == tag
+        and cards.is_same(tree.card_at(tree.find_card(entry)).text, text) {
+      return index
+    }
+  }
+
+  none
+}
+
+// Returns how many of the node's loose books come before this text.
+pub fn loose_before(edit tree: Nodes, node: Node, text: [u8]) -> Size {
+  node.loose.partition_point(index => {
+    cards.is_before(tree.card_at(tree.find_card(tree.get(node, :loose, index))).text, text)
+  })
+}
+
+// Returns where the loose books that have this prefix start and end.
+pub fn loose_range(edit tree: Nodes, node: Node, prefix: [u8]) -> (Size, Size) {
+  start = loose_before(edit tree, node, prefix)
+
+  // They're too few to be busy, apart from one that has just been added.
+  most = min(node.loose - start, tree.settings.threshold)
+  count = most.partition_point(index => has_prefix(edit tree, node, start + index, prefix))
+  (start, start + count)
+}
+
+pub fn has_prefix(edit tree: Nodes, node: Node, index: Size, prefix: [u8]) -> Bool {
+  cards.starts_with(tree.card_at(tree.find_card(tree.get(node, :loose, index))).text, prefix)
+}

@@ -1,0 +1,150 @@
+// These tests make the same changes in this tree and in the plain one, and compare all that shows.
+import io
+import random
+import system { FakeDisk }
+import ./audit
+import ./batch { Batch }
+import ./books { Action, Book, Change }
+import ./catalog_settings { Settings }
+import ./pages { Pages }
+import ./plain/audit as plain_audit
+import ./plain/nodes as plain_nodes
+import ./plain/pager { Pager }
+import ./plain/records { Records }
+import ./plain/tree as plain_tree
+
+with Fs, Disk, FileInfo, FileControl = FakeDisk.new()
+
+type Pair { fast: Nodes, plain: plain_nodes.Nodes }
+
+fn Pair.new(settings: Settings) -> Pair {
+  io.make_folders("fast")
+  store = Records.create(Pager.open_to_write("plain", create: true))
+  Pair {
+    fast: Nodes.create(Pages.new("fast"), settings),
+    plain: plain_nodes.Nodes.create(store, settings),
+  }
+}
+
+fn Pair.reopened(take self) -> Pair {
+  Pair { fast, plain } = take self
+  expect fast.commit() is none
+  Pair {
+    fast: Nodes.open(Pages.open("fast", to_write: true) else panic("it was committed")),
+    plain,
+  }
+}
+
+fn apply_one(edit tree: Nodes, change: Change) {
+  var trail = Trail.new()
+  apply(edit tree, edit trail, Batch.of([change]).item(0))
+}
+
+fn Pair.apply(edit self, title: Str, action: Action) {
+  apply_one(edit @fast, Change { title, action })
+  plain_tree.apply(edit @plain, Change { title, action })
+}
+
+fn lines(list: [Book]) -> List<Text> { list.map(book => "{book.loans} {book.title}") }
+
+fn Pair.expect_same_suggestions(edit self, title: Str) {
+  for length in 0..=title.char_count() {
+    prefix = title.first_chars(length)
+    var shown = List<Text>()
+    search.suggest(
+      edit @fast,
+      books.key_of(prefix),
+      (loans, found) => shown.push("{loans} {found.utf8_lossy()}"),
+    )
+    expect shown == lines(plain_tree.suggest(@plain, prefix))
+  }
+}
+
+// The reports have the length of every shortlist.
+fn Pair.expect_same_contents(edit self, prefix: Str = "") {
+  var shown = List<Text>()
+  search.scan(
+    edit @fast,
+    books.key_of(prefix),
+    (loans, found) => shown.push("{loans} {found.utf8_lossy()}"),
+  )
+  expect shown == lines(plain_tree.scan(@plain, prefix))
+  expect audit.check(edit @fast) == plain_audit.check(@plain)
+}
+
+// There are few letters, so that prefixes get busy. Some differ only in case or in their last byte.
+const letters: List<Text> = [
+  "a", "a", "A", "a", "b", "é", "É", "è", "📗", "📘", "ß", "s", "Long Words",
+]
+
+fn random_title(edit rng: random.Rng) -> Text {
+  var title = ""
+  for _ in 0..=rng.below(4) { title.add(letters[rng.below(letters.size)]) }
+  title
+}
+
+// Makes a change that's allowed, and returns its title. It often picks on the favorite.
+fn Pair.apply_random(edit self, edit rng: random.Rng, least_loans: Int, is_growing: Bool) -> Text {
+  ranked = plain_tree.scan(@plain, "")
+  title = if ranked.is_empty() or rng.below(10) < (if is_growing { 7 } else { 1 }) {
+    random_title(edit rng)
+  } else {
+    ranked[if rng.below(2) == 0 { 0 } else { rng.below(ranked.size) }].title
+  }
+
+  (key, loans) = (books.key_of(title), least_loans + rng.below(6))
+  @apply(title, match (ranked.any(book => book.key == key), rng.below(4)) {
+    (false, _) => :add(loans)
+    (_, 0) => :loan
+    (_, 1) => :correct(loans)
+    else => :withdraw
+  })
+
+  title
+}
+
+test "the tree gives the plain one's answers, as a catalog grows and shrinks" {
+  set_time_limit(120s)
+  (places, reserves, threshold) = (each(1, 3), each(0, 2), each(2, 3, 7))
+
+  // The second kind of count is on both sides of what an entry can hold.
+  least_loans = each(0, nodes.many_loans - 3)
+  var rng = random.new(u64(least_loans + places * 100 + reserves * 10 + threshold))
+  var pair = Pair.new(Settings { places, reserves, threshold })
+  for step in 0..500 {
+    title = pair.apply_random(edit rng, least_loans, is_growing: step < 250)
+    if rng.below(10) == 0 { pair = pair.reopened() }
+    pair.expect_same_suggestions(title)
+    pair.expect_same_suggestions(random_title(edit rng))
+    pair.expect_same_contents(title.first_chars(rng.below(2)))
+  }
+}
+
+test "a node with too many loose books to read their tags is searched by their cards" {
+  set_time_limit(120s)
+  var pair = Pair.new(Settings { places: 2, reserves: 1, threshold: each(3, 5000) })
+  titles =
+    List.filled_by(1100, index => "{Char.of(u32(0x4e00 + index * 7 % 1100)) else panic("CJK")}")
+  for title in titles { pair.apply(title, :add(0)) }
+  pair = pair.reopened()
+  for title in titles { pair.apply(title, :loan) }
+  expect apply_one(edit pair.fast, Change {
+    title: each("a", "📗"),
+    action: :loan,
+  }) fails :unknown_title
+
+  pair.expect_same_suggestions(titles[5])
+  pair.expect_same_contents()
+}
+
+test "a change that makes no sense is refused" {
+  var pair = Pair.new(Settings { places: 2, reserves: 1, threshold: each(2, 9) })
+  pair.apply("Emma", :add(Int.max_value()))
+  pair.apply("Emil", :add(1))
+  expect pair.apply("EMMA", :add(1)) fails Refusal.already_added
+  expect pair.apply("emma", :loan) fails Refusal.too_many_loans
+  expect pair.apply(
+    each("E", "Em", "Emm", "Dune"),
+    each(:loan, :withdraw),
+  ) fails Refusal.unknown_title
+}
