@@ -1,47 +1,92 @@
 // The storage engine's front door. A catalog is a folder, and each call here is one transaction.
+//
+// A catalog that's still in the first format is read by the plain engine, until a change upgrades
+// it.
 import io
-import ./plain/audit
-import ./books { Book, Change, Refusal, Title }
-import ./plain/nodes { Nodes }
-import ./plain/pager { Pager }
-import ./plain/records { Records }
-import ./plain/tree
+import ./audit
+import ./batch { Batch }
+import ./books { Loans, Refusal }
 import ./catalog_settings { Settings }
-import ./problems { Damaged, Problem }
+import ./nodes { Nodes }
+import ./pages { Pages }
+import ./plain/audit as plain_audit
+import ./plain/tree as plain_tree
+import ./problems { Problem }
 import ./reports { Report }
+import ./search
+import ./tree { Trail }
+import ./upgrade
 
-// The change at this position was refused, and so none was made.
-pub data Refused { index: Size, title: Title, reason: Refusal }
+// The change at this offset in the batch was refused, and so none was made.
+pub data Refused { offset: Size, title: Text, reason: Refusal }
 
 // A commit that counts. If `still_in_journal` has a cause, the next commit finishes its copying.
 pub data Committed { still_in_journal: io.Error? }
 
 pub fn create(folder: Path, settings: Settings) -> Committed {
-  store = Records.create(Pager.open_to_write(folder, create: true))
-  Committed { still_in_journal: Nodes.create(store, settings).commit() }
+  _lock = pages.lock_to_write(folder, create: true)
+  if Pages.open(folder, to_write: true) is not none or upgrade.has_old_catalog(folder) {
+    fail Problem.already_created
+  }
+
+  Committed { still_in_journal: Nodes.create(Pages.new(folder), settings).commit() }
 }
 
 // Makes these changes in order, and all or none of them.
-pub fn commit(folder: Path, changes: [Change]) -> Committed {
+pub fn commit(folder: Path, changes: Batch) -> Committed {
   claim before Nodes.commit(_) { tree.apply never failed }
 
-  var titles = open(() => Pager.open_to_write(folder))
-  for index, change in changes {
-    tree.apply(edit titles, change) catch Refusal(reason) {
-      fail Refused { index, title: change.title, reason }
+  _lock = lock(folder, to_write: true)
+  var titles = open(folder, to_write: true) else upgrade.converted(folder)
+  var trail = Trail.new(), offset: Size = 0
+  while offset < changes.bytes.size {
+    change = changes.item(offset)
+    tree.apply(edit titles, edit trail, change) catch Refusal(reason) {
+      fail Refused { offset, title: change.card.title.utf8_lossy(), reason }
     }
+
+    offset = change.end
   }
 
   Committed { still_in_journal: titles.commit() }
 }
 
-pub fn suggest(folder: Path, typed: Str) -> List<Book> { tree.suggest(open_to_read(folder), typed) }
-pub fn scan(folder: Path, typed: Str) -> List<Book> { tree.scan(open_to_read(folder), typed) }
-pub fn check(folder: Path) -> Report { audit.check(open_to_read(folder)) }
+// These two call `show` with each book's loans and title.
+pub fn suggest(folder: Path, typed: Str, show: fn(Loans, [u8])) {
+  _lock = lock(folder, to_write: false)
+  var titles = open(folder, to_write: false) else {
+    for book in plain_tree.suggest(upgrade.open_old(folder), typed) { show(book.loans, book.title) }
+    return
+  }
 
-fn open_to_read(folder: Path) -> Nodes { open(() => Pager.open_to_read(folder)) }
-
-fn open(open_pages: fn() -> Pager fails io.Error | Damaged) -> Nodes {
-  pages = open_pages() catch io.Error { reason: :missing, .. } { fail Problem.not_created }
-  Nodes.open(Records.open(pages))
+  search.suggest(edit titles, books.key_of(typed), show)
 }
+
+pub fn scan(folder: Path, typed: Str, show: fn(Loans, [u8])) {
+  _lock = lock(folder, to_write: false)
+  var titles = open(folder, to_write: false) else {
+    for book in plain_tree.scan(upgrade.open_old(folder), typed) { show(book.loans, book.title) }
+    return
+  }
+
+  search.scan(edit titles, books.key_of(typed), show)
+}
+
+pub fn check(folder: Path) -> Report {
+  _lock = lock(folder, to_write: false)
+  var titles = open(folder, to_write: false) else return plain_audit.check(upgrade.open_old(folder))
+  audit.check(edit titles)
+}
+
+fn lock(folder: Path, to_write: Bool) -> io.Lock {
+  (if to_write {
+    pages.lock_to_write(folder)
+  } else {
+    pages.lock_to_read(folder)
+  }) catch io.Error { reason: :missing, .. } {
+    fail Problem.not_created
+  }
+}
+
+// Returns none unless the catalog is in today's format.
+fn open(folder: Path, to_write: Bool) -> Nodes? { Nodes.open(try Pages.open(folder, to_write)) }

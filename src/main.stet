@@ -4,8 +4,8 @@
 import cli
 import io
 import system
-import ./batch { Mistake }
-import ./books { Action, Book, Change, Loans }
+import ./batch { Batch, Mistake }
+import ./books { Action, Loans }
 import ./catalog { Committed, Refused }
 import ./catalog_settings { Places, Reserves, Settings, Threshold }
 import ./problems { Damaged, InDoubt, Problem }
@@ -61,8 +61,8 @@ fn run(folder: Path, command: Command) {
     :correct(title, loans) => commit_one(folder, title, :correct(loans))
     :withdraw(title) => commit_one(folder, title, :withdraw)
     :apply => commit_input(folder)
-    :suggest(prefix) => print_books(catalog.suggest(folder, as_utf8(prefix else "")))
-    :scan(prefix) => print_books(catalog.scan(folder, as_utf8(prefix else "")))
+    :suggest(prefix) => print_books(show => catalog.suggest(folder, as_utf8(prefix else ""), show))
+    :scan(prefix) => print_books(show => catalog.scan(folder, as_utf8(prefix else ""), show))
     :check(Check { prefixes }) => print_report(catalog.check(folder), prefixes)
   }
 }
@@ -73,23 +73,19 @@ fn as_utf8(argument: Str) -> Text {
 }
 
 fn commit_one(folder: Path, title: Str, action: Action) {
-  warn_if_unfinished(catalog.commit(folder, [batch.change(as_utf8(title), action)]))
+  warn_if_unfinished(catalog.commit(folder, Batch.of([batch.change(as_utf8(title), action)])))
 }
 
 // Reads all the changes before it locks the catalog, so that slow input doesn't hold up visitors.
 fn commit_input(folder: Path) {
-  var changes = List<Change>(), line_numbers = List<Int>(), number = 0
+  var changes = Batch.new(), number = 0
   io.each_stdin_line(line => {
     number += 1
-    parsed = batch.parse_line(line) catch mistake { fail BadLine { number, mistake } }
-    if parsed is some(change) {
-      changes.push(change)
-      line_numbers.push(number)
-    }
+    changes.add_line(line) catch mistake { fail BadLine { number, mistake } }
   })
 
   committed = catalog.commit(folder, changes) catch Refused(refused) {
-    fail RefusedLine { number: line_numbers[refused.index], refused }
+    fail RefusedLine { number: changes.line_number(refused.offset), refused }
   }
 
   warn_if_unfinished(committed)
@@ -103,8 +99,16 @@ fn warn_if_unfinished(committed: Committed) {
   }
 }
 
-fn print_books(list: [Book]) {
-  io.with_stdout(add => for book in list { add("{book.loans}\t{book.title}\n") })
+fn print_books<E>(find: fn(fn(Loans, [u8])) fails E) {
+  var lines = List<u8>()
+  find((loans, title) => {
+    lines.extend_number(loans, 10)
+    lines.push('\t')
+    lines.extend(title)
+    lines.push('\n')
+  })
+
+  io.with_stdout(add => add(lines))
 }
 
 fn print_report(found: Report, lists_prefixes: Bool) {

@@ -4,6 +4,12 @@ import server/scenarios {
   CommandResult, check_all_or_nothing, check_concurrent, power_loss, read_file_bytes, run_command,
   start_command, write_file,
 }
+import system { FakeDisk }
+import ./books { Change }
+import ./plain/nodes { Nodes }
+import ./plain/pager { Pager }
+import ./plain/records { Records }
+import ./plain/tree
 
 fn run_quietly(arguments: Str, input: Str = "") {
   expect run_command(arguments, input) == CommandResult {}
@@ -201,5 +207,55 @@ test "creating a catalog doesn't overwrite someone's file that has the same name
   scenarios.run(main, autostart: false, files: [("db/pages", "my notes")], () => {
     expect run_command("db create").exit_code == Exit.damaged.code
     expect read_file_bytes("db/pages") == "my notes".bytes
+  })
+}
+
+// Returns the file that the plain engine writes for these titles, each with as many loans as
+// letters.
+fn old_pages(titles: [Str]) -> List<u8> {
+  with Fs, Disk, FileInfo, FileControl = FakeDisk.new() {
+    store = Records.create(Pager.open_to_write("db", create: true))
+    var plain = Nodes.create(store, Settings { places: 2, reserves: 1, threshold: 3 })
+    for title in titles {
+      tree.apply(edit plain, Change { title, action: :add(title.size) })
+    }
+
+    tree.apply(edit plain, Change { title: titles[0], action: :withdraw })
+    _ = plain.commit()
+    io.read("db/pages")
+  }
+}
+
+const old_titles: List<Text> = ["Empire Falls", "Emma", "Em", "Emil", "Embers", "Émile", "Dune"]
+
+fn with_old_catalog(titles: [Str], scene: fn()) {
+  saved = old_pages(titles)
+  scenarios.run(main, autostart: false, () => {
+    write_file("db/pages", saved)
+    scene()
+  })
+}
+
+test "a catalog in the first format reads the same before and after its upgrade" with scenarios {
+  with_old_catalog(old_titles.map(title => title[..]).first_items(each(1, 3, 7)), () => {
+    saved = read_file_bytes("db/pages")
+    commands = ["db suggest em", "db suggest É", "db scan", "db check --prefixes"]
+    before = commands.map(command => output_of(command))
+    expect_failure("db loan Ulysses", 1, "\"Ulysses\" isn't in the catalog")
+    expect_failure("db create", 1, "there's a catalog in that folder already")
+    expect read_file_bytes("db/pages") == saved
+
+    run_quietly("db apply")
+    expect read_file_bytes("db/pages") != saved
+    expect commands.map(command => output_of(command)) == before
+    run_quietly("db add Emu 20")
+    expect output_of("db suggest emu") == "20\tEmu\n"
+  })
+}
+
+test "whatever fails, an upgrade is made whole or not at all" with scenarios {
+  set_time_limit(120s)
+  with_old_catalog(old_titles.map(title => title[..]), () => {
+    check_all_or_nothing("db correct Emma 9", reads: reads)
   })
 }
