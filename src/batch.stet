@@ -1,6 +1,6 @@
 // Reads a list of changes. Each is a line with a command's words, and tabs between them.
 import leb128
-import ./books { Action, Change, Loans }
+import ./books { Action, Change, Loans, Refusal }
 import ./cards { Card }
 
 pub table Mistake | message: Str {
@@ -20,6 +20,9 @@ pub type Batch {
 
 // `end` is the offset of the next change.
 pub data Item { action: Action, card: Card, end: Size }
+
+// The change at this offset was refused, and so none was made.
+pub data Refused { offset: Size, title: Text, reason: Refusal }
 
 const add_code = 0
 const loan_code = 1
@@ -68,6 +71,10 @@ pub inline fn Batch.item(self, offset: Size) -> Item {
 
   card = cards.read(@bytes, at) catch _ { panic("a card was put here") }
   Item { action, card, end: at + card.size }
+}
+
+pub fn Batch.refused(self, offset: Size, reason: Refusal) -> Refused {
+  Refused { offset, title: @item(offset).card.title.utf8_lossy(), reason }
 }
 
 // Returns the number of the line that a change came from, counting from 1.

@@ -6,6 +6,7 @@ import io
 import ./audit
 import ./batch { Batch }
 import ./books { Loans, Refusal }
+import ./bulk
 import ./catalog_settings { Settings }
 import ./nodes { Nodes }
 import ./pages { Pages }
@@ -16,9 +17,6 @@ import ./reports { Report }
 import ./search
 import ./tree { Trail }
 import ./upgrade
-
-// The change at this offset in the batch was refused, and so none was made.
-pub data Refused { offset: Size, title: Text, reason: Refusal }
 
 // A commit that counts. If `still_in_journal` has a cause, the next commit finishes its copying.
 pub data Committed { still_in_journal: io.Error? }
@@ -34,15 +32,15 @@ pub fn create(folder: Path, settings: Settings) -> Committed {
 
 // Makes these changes in order, and all or none of them.
 pub fn commit(folder: Path, changes: Batch) -> Committed {
-  claim before Nodes.commit(_) { tree.apply never failed }
+  claim before Nodes.commit(_) { bulk.load returned _ and tree.apply never failed }
 
   _lock = lock(folder, to_write: true)
   var titles = open(folder, to_write: true) else upgrade.converted(folder)
-  var trail = Trail.new(), offset: Size = 0
+  var trail = Trail.new(), offset = bulk.load(edit titles, changes)
   while offset < changes.bytes.size {
     change = changes.item(offset)
     tree.apply(edit titles, edit trail, change) catch Refusal(reason) {
-      fail Refused { offset, title: change.card.title.utf8_lossy(), reason }
+      fail changes.refused(offset, reason)
     }
 
     offset = change.end

@@ -4,9 +4,9 @@
 import cli
 import io
 import system
-import ./batch { Batch, Mistake }
+import ./batch { Batch, Mistake, Refused }
 import ./books { Action, Loans }
-import ./catalog { Committed, Refused }
+import ./catalog { Committed }
 import ./catalog_settings { Places, Reserves, Settings, Threshold }
 import ./problems { Damaged, InDoubt, Problem }
 import ./reports { Report }

@@ -5,6 +5,7 @@ import server/scenarios {
   start_command, write_file,
 }
 import system { FakeDisk }
+import unicode
 import ./books { Change }
 import ./plain/nodes { Nodes }
 import ./plain/pager { Pager }
@@ -92,6 +93,21 @@ test "one bad line stops a whole batch" with scenarios {
     expect_failure("db apply", 1, "line 3: \"Emma\" isn't in the catalog", twice)
     expect_failure("db apply", 2, "line 2: {Mistake.bad_title.message}", "loan\tEmma\nadd\t \n")
     expect output_of("db scan") == before
+  })
+}
+
+test "a first load is refused at its earliest repeat, and may be followed by other changes"
+    with scenarios {
+  scenarios.run(main, autostart: false, () => {
+    run_quietly("db create --threshold 2")
+    title = each("Emma", "Emmas", "The Old Curiosity Shop", "Émile")
+    adds = "add\tDune\t4\nadd\t{title}\nadd\t{title} II\t1\n"
+    shouted = unicode.upper(title)
+    repeats = "{adds}\nadd\t{shouted}\nadd\tDune\nadd\t{title}\n"
+    expect_failure("db apply", 1, "line 5: \"{shouted}\" is already in the catalog", repeats)
+    expect_failure("db apply", 1, "line 4: \"Em\" isn't in the catalog", "{adds}loan\tEm\n")
+    run_quietly("db apply", "{adds}withdraw\t{title}\nadd\t{shouted}\t2\n")
+    expect output_of("db scan") == "4\tDune\n2\t{shouted}\n1\t{title} II\n"
   })
 }
 

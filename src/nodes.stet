@@ -84,7 +84,8 @@ pub fn Node.extent(self) -> Extent {
   Extent { address: @address, words: space.room_for(@words()) }
 }
 
-pub type Nodes { pub space: Space, pub readonly settings: Settings }
+// `draft` is only kept so that adding a book needn't allocate.
+pub type Nodes { pub space: Space, pub readonly settings: Settings, draft: List<u8> = [] }
 
 const root_index = 3
 
@@ -296,11 +297,11 @@ pub inline fn Nodes.loans(edit self, entry: Entry) -> Loans {
 }
 
 pub fn Nodes.add_book(edit self, text: [u8], title: [u8], loans: Loans) -> Entry {
-  var card = List<u8>()
-  cards.put(edit card, text, title, if loans < many_loans { 0 } else { loans })
-  address = @space.allocate(:card, card.size.ceil_div(8))
+  @draft.clear()
+  cards.put(edit @draft, text, title, if loans < many_loans { 0 } else { loans })
+  address = @space.allocate(:card, @draft.size.ceil_div(8))
   offset = @space.pages.locate(address)
-  @space.pages.write(offset, card)
+  @space.pages.write(offset, @draft)
   entry_for(address, cards.tag_of(text), loans)
 }
 

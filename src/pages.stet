@@ -25,6 +25,7 @@ pub type Address = Int where 0 <= it < 1 << address_bits
 
 const patch_size = 16
 const max_write_size = 64 * page_size
+const spill_pages = 256
 
 // What's in one page of `bytes`.
 data Frame { number: Size, is_first: Bool, is_changed: Bool }
@@ -126,6 +127,27 @@ pub fn Pages.append(edit self, span: Size) -> Address {
   @add_frames(number, span, is_changed: true)
   @count += span
   number * page_size + block_header_size
+}
+
+// Keeps a long run of appends from filling memory. Now and then it writes the new blocks, which
+// don't count until the commit, and forgets all that it can. After that, only the first block that
+// was read is where it was.
+pub fn Pages.spill(edit self) {
+  if @journal is none or @count - @written_count < spill_pages { return }
+  @frames[0].is_changed = true
+  @seal()
+  @write_new_blocks()
+  var kept = @changed_blocks()
+  kept.sort_by_int(((_, offset)) => offset)
+  @frames.clear()
+  @offsets.clear()
+  for (number, offset) in kept {
+    size = @block_at(offset).size
+    @bytes.copy_items(offset, @frames.size * page_size, size)
+    @add_frames(number, size / page_size, is_changed: true)
+  }
+
+  @bytes.truncate(@frames.size * page_size)
 }
 
 // Makes the changes durable. If they couldn't then be copied out of the journal, this returns why.

@@ -150,3 +150,23 @@ test "patches aren't applied to an older copy of their block" {
   io.save("db/pages", older)
   expect marks() fails Damaged { detail: "page 0 doesn't match the journal" }
 }
+
+test "blocks that were spilled read back, and count only after a commit" {
+  _ = commit_marks(2, 7)
+  var pages = open(to_write: true)
+  _ = pages.locate(0)
+  for block in 1..spill_pages {
+    if block >= 2 { _ = pages.append(span) }
+    pages.set_word(pages.locate(block * block_size) + block_size - 8, u64(block))
+    pages.spill()
+  }
+
+  expect pages.frames.size < pages.count - spill_pages + 2 * span + 1 and marks() == [7, 7]
+  pages.set_word(pages.locate(2 * block_size) + block_size - 8, 99)
+  expect pages.commit() is none
+  expect marks() == List.filled_by(spill_pages, block => u64(match block {
+    0 => 7
+    2 => 99
+    else => block
+  }))
+}

@@ -5,6 +5,7 @@ import system { FakeDisk }
 import ./audit
 import ./batch { Batch }
 import ./books { Action, Book, Change }
+import ./bulk
 import ./catalog_settings { Settings }
 import ./pages { Pages }
 import ./plain/audit as plain_audit
@@ -147,4 +148,29 @@ test "a change that makes no sense is refused" {
     each("E", "Em", "Emm", "Dune"),
     each(:loan, :withdraw),
   ) fails Refusal.unknown_title
+}
+
+test "a sorted load gives the tree that the plain one's adds do, and later changes agree too" {
+  set_time_limit(120s)
+  (places, reserves, threshold) = (each(1, 3), each(0, 6), each(2, 3, 7))
+  least_loans = each(0, nodes.many_loans - 3)
+  var rng = random.new(u64(least_loans + places * 100 + reserves * 10 + threshold))
+  var pair = Pair.new(Settings { places, reserves, threshold }).reopened(), adds = Batch.new()
+  count = each(7, 200)
+  while adds.count < count {
+    change = Change { title: random_title(edit rng), action: :add(least_loans + rng.below(6)) }
+    if plain_tree.scan(pair.plain, change.title)
+        .any(book => book.key == books.key_of(change.title)) {
+      continue
+    }
+
+    adds.add(change)
+    plain_tree.apply(edit pair.plain, change)
+  }
+
+  expect bulk.load(edit pair.fast, adds) == adds.bytes.size
+  for _ in 0..40 {
+    pair.expect_same_contents()
+    pair.expect_same_suggestions(pair.apply_random(edit rng, least_loans, is_growing: false))
+  }
 }
