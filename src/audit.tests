@@ -12,9 +12,8 @@ with Fs, Disk, FileInfo, FileControl = FakeDisk.new()
 fn sound_tree() -> Nodes {
   io.make_folders("db")
   var tree = Nodes.create(Pages.new("db"), Settings { places: 2, reserves: 0, threshold: 2 })
-  var trail = changes.Trail.new()
   for title in ["a", "b", "c1", "c2", "d1", "d2"] {
-    changes.apply(edit tree, edit trail, Batch.of([Change { title, action: :add(1) }]).item(0))
+    changes.apply(edit tree, Batch.of([Change { title, action: :add(1) }]))
   }
 
   tree

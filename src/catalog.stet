@@ -5,7 +5,7 @@
 import io
 import ./audit
 import ./batch { Batch }
-import ./books { Loans, Refusal }
+import ./books { Loans }
 import ./bulk
 import ./catalog_settings { Settings }
 import ./nodes { Nodes }
@@ -15,7 +15,7 @@ import ./plain/tree as plain_tree
 import ./problems { Problem }
 import ./reports { Report }
 import ./search
-import ./tree { Trail }
+import ./tree
 import ./upgrade
 
 // A commit that counts. If `still_in_journal` has a cause, the next commit finishes its copying.
@@ -36,16 +36,12 @@ pub fn commit(folder: Path, changes: Batch) -> Committed {
 
   _lock = lock(folder, to_write: true)
   var titles = open(folder, to_write: true) else upgrade.converted(folder)
-  var trail = Trail.new(), offset = bulk.load(edit titles, changes)
-  while offset < changes.bytes.size {
-    change = changes.item(offset)
-    tree.apply(edit titles, edit trail, change) catch Refusal(reason) {
-      fail changes.refused(offset, reason)
-    }
-
-    offset = change.end
+  start = bulk.load(edit titles, changes)
+  if start == 0 {
+    titles.space.pages.reserve(min(titles.space.pages.count, 3 * changes.count) + 8)
   }
 
+  tree.apply(edit titles, changes, start)
   Committed { still_in_journal: titles.commit() }
 }
 

@@ -4,8 +4,8 @@
 // prefix below it, and holds the rest of its books *loose*. While the whole catalog has too few
 // titles to be busy, the root is a node with no prefix, links or list.
 //
-//   node    count of titles, size of the prefix, and the numbers of links, listed books and loose
-//           books (a word each), the prefix, and then a word for each of those
+//   node    is_whole (1 byte), count of titles (7), size of the prefix, and the numbers of links, listed books and
+//           loose books (4 each), the prefix, and then a word for each of those
 //   link    the letter that follows the prefix, and the child's address. They're in order.
 //   entry   a book's loans, its tag and its card's address. The listed ones are best first, and the
 //           loose ones are in the order of their keys.
@@ -13,8 +13,8 @@ import io
 import ./books { Loans }
 import ./cards { Card }
 import ./catalog_settings { Places, Reserves, Settings, Threshold }
-import ./pages { Address, Pages }
-import ./problems { Damaged }
+import ./pages { Address, Offset, Pages }
+import ./problems { Damaged, Problem }
 import ./space { Extent, Space }
 
 // Addresses are multiples of 8, so their low bits aren't kept.
@@ -40,19 +40,21 @@ fn entry_for(card: Address, tag: u8, loans: Loans) -> Entry {
   (u64(min(loans, many_loans)) << loans_shift) | (u64(tag) << address_bits) | u64(card / 8)
 }
 
-const header_words = 5
+const header_words = 3
+
+pub type Length = Int where 0 <= it < 1 << 32
 
 // A copy of a node's header, and where the node is. `is_whole` is true if its list is known to
 // leave out none of the books that it covers.
 pub type Node {
   pub readonly address: Address,
-  offset: Size,
+  pub readonly offset: Offset,
   pub readonly count: Size,
-  pub readonly prefix_size: Size,
-  pub readonly links: Size,
-  pub readonly listed: Size,
+  pub readonly prefix_size: Length,
+  pub readonly links: Length,
+  pub readonly listed: Length,
   pub readonly is_whole: Bool,
-  pub readonly loose: Size,
+  pub readonly loose: Length,
 }
 
 pub type Part = links | listed | loose
@@ -72,7 +74,7 @@ inline fn Node.offset_of(self, part: Part, index: Size) -> Size {
 
 inline fn Node.words(self) -> Size { @start_of(:loose) + @loose }
 
-pub inline fn Node.size_of(self, part: Part) -> Size {
+pub inline fn Node.size_of(self, part: Part) -> Length {
   match part {
     :links => @links
     :listed => @listed
@@ -84,8 +86,12 @@ pub fn Node.extent(self) -> Extent {
   Extent { address: @address, words: space.room_for(@words()) }
 }
 
-// `draft` is only kept so that adding a book needn't allocate.
-pub type Nodes { pub space: Space, pub readonly settings: Settings, draft: List<u8> = [] }
+pub type Nodes {
+  pub space: Space,
+  pub readonly settings: Settings,
+  pub readonly reshapings: Size = 0,  // how many times a node has been added, moved or removed
+  draft: List<u8> = [],               // only kept so that adding a book needn't allocate
+}
 
 const root_index = 3
 
@@ -125,34 +131,35 @@ pub inline fn Nodes.set_root(edit self, address: Address) {
 
 pub inline fn Nodes.is_busy(self, node: Node) -> Bool { node.count >= @settings.threshold }
 
+pub fn Nodes.node(edit self, address: Address, depth: Size = 0) -> Node {
+  @checked_node(address, @space.pages.locate(address), depth)
+}
+
 // Fails unless the node's prefix has at least `depth` bytes, so that no walk can go in a circle.
-pub inline fn Nodes.node(edit self, address: Address, depth: Size = 0) -> Node {
-  offset = @space.pages.locate(address)
+pub inline fn Nodes.checked_node(self, address: Address, offset: Offset, depth: Size) -> Node {
   if not @space.pages.has_room(offset, 8 * header_words) { fail unreadable(address) }
-  header = @space.pages.bytes[offset..offset + 8 * header_words]
-  (count, prefix_size, links) = (header.load_le64(0), header.load_le64(8), header.load_le64(16))
-  (list, loose) = (header.load_le64(24), header.load_le64(32))
-  if (count | prefix_size | links | list | loose) >> pages.address_bits != 0 {
-    fail unreadable(address)
-  }
-
-  node = Node {
-    address,
-    offset,
-    count: Size(count),
-    prefix_size: Size(prefix_size),
-    links: Size(links),
-    listed: Size(list / 2),
-    is_whole: list % 2 == 1,
-    loose: Size(loose),
-  }
-
+  node = @node_at(address, offset)
   is_sound = node.prefix_size >= depth and @space.pages.has_room(offset, 8 * node.words())
   if not is_sound or not (@is_busy(node) or node.listed + node.links == 0) {
     fail unreadable(address)
   }
 
   node
+}
+
+// Reads a node again that has been checked.
+pub inline fn Nodes.node_at(self, address: Address, offset: Offset) -> Node {
+  header = @space.pages.bytes[offset..offset + 8 * header_words]
+  Node {
+    address,
+    offset,
+    count: Size(header.load_le64(0) >> 8),
+    is_whole: header[0] != 0,
+    prefix_size: header.load_le32(8),
+    links: header.load_le32(12),
+    listed: header.load_le32(16),
+    loose: header.load_le32(20),
+  }
 }
 
 fn unreadable(address: Address) -> Damaged { Damaged { detail: "node {address} can't be read" } }
@@ -205,11 +212,11 @@ pub fn Nodes.add_node(
     address: 0,
     offset: 0,
     count,
-    prefix_size: prefix.size,
-    links: links.size,
-    listed: listed.size,
+    prefix_size: length_of(prefix.size),
+    links: length_of(links.size),
+    listed: length_of(listed.size),
     is_whole,
-    loose: loose.size,
+    loose: length_of(loose.size),
   }
 
   @place(edit node)
@@ -221,7 +228,21 @@ pub fn Nodes.add_node(
   node
 }
 
-pub fn Nodes.remove_node(edit self, node: Node) { @space.free(:node, node.address, node.words()) }
+pub fn Nodes.remove_node(edit self, node: Node) {
+  @reshapings += 1
+  @space.free(:node, node.address, node.words())
+}
+
+const line_size = 64
+
+// Asks the processor for the bytes from one offset to another.
+pub inline fn Nodes.prefetch(self, start: Size, end: Size) {
+  for at in start / line_size..=(end - 1) / line_size {
+    @space.pages.bytes.prefetch(at * line_size)
+  }
+}
+
+pub inline fn Node.end(self) -> Size { @offset + 8 * @words() }
 
 pub fn Nodes.set_count(edit self, edit node: Node, count: Size) {
   require count >= @settings.threshold or node.listed == 0
@@ -243,7 +264,7 @@ pub fn Nodes.splice(edit self, edit node: Node, part: Part, start: Size, end: Si
   require part is not :listed or @is_busy(node)
 
   before = copy node
-  size = node.size_of(part) - (end - start) + words.size
+  size = length_of(node.size_of(part) - (end - start) + words.size)
   match part {
     :links => node.links = size
     :listed => node.listed = size
@@ -266,16 +287,21 @@ pub fn Nodes.splice(edit self, edit node: Node, part: Part, start: Size, end: Si
 }
 
 fn Nodes.place(edit self, edit node: Node) {
+  @reshapings += 1
   node.address = @space.allocate(:node, node.words())
   node.offset = @space.pages.locate(node.address)
 }
 
 fn Nodes.save_header(edit self, node: Node) {
-  list = 2 * node.listed + Int(node.is_whole)
-  for index, number in [node.count, node.prefix_size, node.links, list, node.loose] {
-    @space.pages.set_word(node.offset + 8 * index, u64(number))
-  }
+  @put_words(node.offset, [
+    (u64(node.count) << 8) | u64(Int(node.is_whole)),
+    (u64(node.links) << 32) | u64(node.prefix_size),
+    (u64(node.loose) << 32) | u64(node.listed),
+  ])
 }
+
+// It would take 4 GB of prefix, or 32 GB of entries in one node, for this to fail.
+fn length_of(size: Int) -> Length { Length.of(size) else fail Problem.out_of_ids }
 
 fn Nodes.put_words(edit self, offset: Size, words: [u64]) {
   for index, word in words { @space.pages.set_word(offset + 8 * index, word) }

@@ -13,6 +13,7 @@ import crc
 import hint
 import io
 import ./journal { Head, Journal }
+import ./page_table { PageTable }
 import ./problems { Damaged, InDoubt, Problem }
 
 pub const page_size = 4096
@@ -22,6 +23,8 @@ const max_pages = (1 << address_bits) / page_size
 
 // A multiple of 8.
 pub type Address = Int where 0 <= it < 1 << address_bits
+
+pub type Offset = Int where 0 <= it < 1 << 44
 
 const patch_size = 16
 const max_write_size = 64 * page_size
@@ -39,7 +42,7 @@ pub type Pages {
   written_count: Size,  // the file has this many, which may include some that aren't committed
   pub readonly bytes: List<u8> = [],
   frames: List<Frame> = [],
-  offsets: Map<Size, Size> = Map(),  // by the number of each block's first page
+  table: PageTable = PageTable.new(),  // the frame of each block's first page
 }
 
 pub fn lock_to_read(folder: Path) -> io.Lock { io.lock("{folder}/", shared: true) }
@@ -87,10 +90,13 @@ pub fn Pages.open(folder: Path, to_write: Bool) -> Pages? {
   pages
 }
 
-pub inline fn Pages.locate(edit self, address: Address) -> Size {
+pub inline fn Pages.locate(edit self, address: Address) -> Offset {
   number = address / page_size
-  (@offsets.get(number) else @load(number)) + address % page_size
+  Int(@table.get(number) else @load(number)) * page_size + address % page_size
 }
+
+// Makes room for about this many more pages, so that `bytes` needn't be copied as they're read.
+pub fn Pages.reserve(edit self, count: Size) { @bytes.reserve_exact(count * page_size) }
 
 // Returns true if that many bytes from this offset are all in one block.
 pub inline fn Pages.has_room(self, offset: Size, size: Size) -> Bool {
@@ -140,7 +146,7 @@ pub fn Pages.spill(edit self) {
   var kept = @changed_blocks()
   kept.sort_by_int(((_, offset)) => offset)
   @frames.clear()
-  @offsets.clear()
+  @table = PageTable.new()
   for (number, offset) in kept {
     size = @block_at(offset).size
     @bytes.copy_items(offset, @frames.size * page_size, size)
@@ -183,13 +189,14 @@ fn Pages.block_at(self, offset: Size) -> [u8] {
 }
 
 fn Pages.add_frames(edit self, number: Size, span: Size, is_changed: Bool) {
-  @offsets[number] = @frames.size * page_size
+  @table.put(number, u32(@frames.size))
   for index in 0..span {
     @frames.push(Frame { number, is_first: index == 0, is_changed })
   }
 }
 
-fn Pages.load(edit self, number: Size) -> Size {
+// Returns the block's first frame.
+fn Pages.load(edit self, number: Size) -> u32 {
   hint.no_inline()
   offset = @bytes.size
   read_block(@file, number, @written_count, edit @bytes) catch failure {
@@ -199,7 +206,7 @@ fn Pages.load(edit self, number: Size) -> Size {
 
   @add_frames(number, (@bytes.size - offset) / page_size, is_changed: false)
   apply_patches(edit @bytes[offset..], number, @log().head().patches)
-  offset
+  u32(offset / page_size)
 }
 
 // Appends a block as the file has it.

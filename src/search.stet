@@ -5,7 +5,7 @@ import ./nodes { Entry, Node, Nodes }
 import ./shortlists
 
 // With more loose books than this, a binary search of their cards beats reading all their tags.
-const max_tags_to_read = 1024
+pub const max_tags_to_read = 1024
 
 // Shows the most borrowed books whose keys start with `wanted`. It reads only the nodes on the way
 // to that prefix.
@@ -77,20 +77,39 @@ pub inline fn links_before(tree: Nodes, node: Node, letter: Int) -> Size {
   node.links.partition_point(index => nodes.letter_of(links.load_le64(8 * index)) < letter)
 }
 
-// Returns the index of the loose book that has this text's key.
-pub inline fn find_loose(edit tree: Nodes, node: Node, text: [u8]) -> Size? {
+// Returns the index of the loose book that has this text's key. `guess` is tried first.
+pub inline fn find_loose(edit tree: Nodes, node: Node, text: [u8], guess: Size) -> Size? {
+  if guess < node.loose and has_key(edit tree, node, guess, text) { return guess }
+  find_loose_again(edit tree, node, text)
+}
+
+fn find_loose_again(edit tree: Nodes, node: Node, text: [u8]) -> Size? {
+  if node.loose > max_tags_to_read {
+    index = loose_before(edit tree, node, text)
+    return if index < node.loose and has_key(edit tree, node, index, text) { index } else { none }
+  }
+
   tag = cards.tag_of(text)
-  is_many = node.loose > max_tags_to_read
-  start = if is_many { loose_before(edit tree, node, text) } else { 0 }
-  for index in start..(if is_many { min(start + 1, node.loose) } else { node.loose }) {
-    entry = tree.get(node, :loose, index)
-    if nodes.tag_of(entry) == tag
-        and cards.is_same(tree.card_at(tree.find_card(entry)).text, text) {
-      return index
-    }
+  var index = find_tag(tree.part(node, :loose), tag, 0)
+  while index < node.loose {
+    if has_key(edit tree, node, index, text) { return index }
+    index = find_tag(tree.part(node, :loose), tag, index + 1)
   }
 
   none
+}
+
+// Returns the index of the first entry from `start` on that has this tag, or the number of entries.
+pub simd fn find_tag(entries: [u8], tag: u8, start: Size) -> Size {
+  for index in start..entries.size / 8 {
+    if nodes.tag_of(entries.load_le64(8 * index)) == tag { return index }
+  }
+
+  entries.size / 8
+}
+
+inline fn has_key(edit tree: Nodes, node: Node, index: Size, text: [u8]) -> Bool {
+  cards.is_same(tree.card_at(tree.find_card(tree.get(node, :loose, index))).text, text)
 }
 
 // Returns how many of the node's loose books come before this text.

@@ -1,28 +1,51 @@
-// How a change goes down the prefix tree to its book, and mends each node on the way back up.
+// How a change is made to its book, and mends each node from there up to the root.
 //
 // The tree's shape depends only on the titles that it has. A prefix has a node while it covers
 // enough of them, and otherwise its books are loose in the node above.
-import ./batch { Item }
+import ./batch { Batch, Item }
 import ./books { Refusal }
 import ./cards
 import ./nodes { Entry, Node, Nodes }
+import ./pages { Address }
 import ./problems { Damaged }
+import ./routes { Route, Routes, Step }
 import ./search
 import ./shortlists { Contender }
 
-// A node on the way down, and the link that was followed out of it.
-data Step { node: Node, link: Size }
+// How many changes have their routes found together.
+const group_size = 32
 
-// It's only kept between changes so that they needn't allocate.
-pub type Trail { steps: List<Step> = [] }
+// Makes a batch's changes in order, from this offset on. If this fails, the tree may be half
+// changed, and mustn't be committed.
+pub fn apply(edit tree: Nodes, batch: Batch, start: Size = 0) {
+  var group = Routes.new(batch), single = Routes.new(batch), offset = start
+  while offset < batch.bytes.size {
+    group.find(edit tree, offset, group_size)
+    reshapings = copy tree.reshapings
+    for planned in group.routes {
+      // Once a node has moved, the rest of the group's routes may be wrong.
+      is_stale = tree.reshapings != reshapings
+      if is_stale { single.find(edit tree, offset, 1) }
+      (route, steps) = if is_stale {
+        (single.routes[0], single.steps[..])
+      } else {
+        (planned, group.steps[..])
+      }
 
-pub fn Trail.new() -> Trail { Trail {} }
+      change = batch.item(offset)
+      apply_one(edit tree, change, route, steps) catch Refusal(reason) {
+        fail batch.refused(offset, reason)
+      }
 
-// If this fails, the tree may be half changed, and mustn't be committed.
-pub inline fn apply(edit tree: Nodes, edit trail: Trail, change: Item) {
+      offset = change.end
+    }
+  }
+}
+
+inline fn apply_one(edit tree: Nodes, change: Item, route: Route, steps: [Step]) {
   text = change.card.text
-  var node = descend(edit tree, edit trail, text, may_fork: change.action is :add(_))
-  index = search.find_loose(edit tree, node, text)
+  var node = tree.node_at(steps[route.step].address, steps[route.step].offset)
+  index = search.find_loose(edit tree, node, text, route.guess)
   was: Entry? = if index is some(at) { tree.get(node, :loose, at) } else { none }
   after = change.action.loans_after(if was is some(entry) { tree.loans(entry) } else { none })
   now: Contender? = match (index, after) {
@@ -32,6 +55,7 @@ pub inline fn apply(edit tree: Nodes, edit trail: Trail, change: Item) {
       Contender { entry, loans, text }
     }
     (none, some(loans)) => {
+      if not cards.starts_with(text, tree.prefix(node)) { node = fork(edit tree, node, text) }
       entry = tree.add_book(text, change.card.title, loans)
       insert(edit tree, edit node, entry, text)
       Contender { entry, loans, text }
@@ -43,46 +67,56 @@ pub inline fn apply(edit tree: Nodes, edit trail: Trail, change: Item) {
     (none, none) => panic("a book that isn't there can only be added")
   }
 
-  ascend(edit tree, edit trail, node, was, now)
-  if was is some(entry)
-      and not (now is some(book) and nodes.address_of(book.entry) == nodes.address_of(entry)) {
-    tree.remove_book(entry)
+  if was is some(entry) and now is some(book) {
+    ascend_for_count(edit tree, steps, route.step, entry, book)
+    if nodes.address_of(book.entry) != nodes.address_of(entry) { tree.remove_book(entry) }
+  } else {
+    ascend_for_title(edit tree, steps, route.step, node, was, now)
+    if was is some(entry) { tree.remove_book(entry) }
   }
 }
 
-// Returns the node in which this text's book is loose, or would be.
-inline fn descend(edit tree: Nodes, edit trail: Trail, text: [u8], may_fork: Bool) -> Node {
-  trail.steps.clear()
-  var node = tree.node(tree.root()), known: Size = 0
+// Mends the lists after a book's count has changed, from its own node up to the root.
+inline fn ascend_for_count(
+  edit tree: Nodes,
+  steps: [Step],
+  bottom: Size,
+  was: Entry,
+  now: Contender,
+) {
+  var step = steps[bottom]
   loop {
-    if cards.shared_size(tree.prefix(node), text, known) < node.prefix_size {
-      if not may_fork { fail Refusal.unknown_title }
-      return fork(edit tree, node, text)
-    }
-
-    link = search.find_link(tree, node, text) else return node
-    trail.steps.push(Step { node, link })
-    known = node.prefix_size + 1
-    node = tree.child(node, link)
+    var node = tree.node_at(step.address, step.offset)
+    if not tree.is_busy(node) { return }
+    shortlists.adjust(edit tree, edit node, was, now)
+    if node.address != step.address { relink(edit tree, steps, step, node.address) }
+    step = steps[step.parent else return]
   }
 }
 
-// Mends the counts, the lists and the links, from the book's own node up to the root.
-inline fn ascend(edit tree: Nodes, edit trail: Trail, bottom: Node, was: Entry?, now: Contender?) {
+// Mends the counts, the lists and the shape after a book has come or gone, from its own node up.
+fn ascend_for_title(
+  edit tree: Nodes,
+  steps: [Step],
+  bottom: Size,
+  changed: Node,
+  was: Entry?,
+  now: Contender?,
+) {
   growth = Int(now is not none) - Int(was is not none)
-  var node = bottom
-  loop {
-    parent = trail.steps.pop()
-    if not tree.is_busy(node) {
-      return tree.set_root(recount_quiet_root(edit tree, node, growth).address)
-    }
+  if not tree.is_busy(changed) {
+    return tree.set_root(recount_quiet_root(edit tree, changed, growth).address)
+  }
 
+  var node = copy changed, step = steps[bottom]
+  loop {
     if node.count + growth < tree.settings.threshold {
-      node = dissolve(edit tree, node, parent) else return
+      node = dissolve(edit tree, node, steps, step) else return
+      step = steps[step.parent else panic("a parent took its books")]
       continue
     }
 
-    if growth != 0 { tree.set_count(edit node, node.count + growth) }
+    tree.set_count(edit node, node.count + growth)
     if node.loose == 0 and node.links == 1 {
       // All its books now share a longer prefix, so that one takes its place.
       only = tree.child(node, 0)
@@ -92,14 +126,18 @@ inline fn ascend(edit tree: Nodes, edit trail: Trail, bottom: Node, was: Entry?,
       shortlists.adjust(edit tree, edit node, was, now)
     }
 
-    step = parent else return tree.set_root(node.address)
-    link = tree.get(step.node, :links, step.link)
-    if nodes.address_of(link) != node.address {
-      tree.set(step.node, :links, step.link, nodes.link_to(nodes.letter_of(link), node.address))
-    }
-
-    node = copy step.node
+    if node.address != step.address { relink(edit tree, steps, step, node.address) }
+    step = steps[step.parent else return]
+    node = tree.node_at(step.address, step.offset)
   }
+}
+
+// Makes the link that led to a step lead to this address.
+fn relink(edit tree: Nodes, steps: [Step], step: Step, address: Address) {
+  above = steps[step.parent else return tree.set_root(address)]
+  parent = tree.node_at(above.address, above.offset)
+  letter = nodes.letter_of(tree.get(parent, :links, step.link))
+  tree.set(parent, :links, step.link, nodes.link_to(letter, address))
 }
 
 // Returns a new parent for the node, at the character where the text leaves its prefix.
@@ -166,15 +204,15 @@ fn recount_quiet_root(edit tree: Nodes, root: Node, growth: Int) -> Node {
 
 // Removes a node that's no longer busy, and so has no children. Returns its parent, which takes its
 // books, or none if it was the root.
-fn dissolve(edit tree: Nodes, node: Node, parent: Step?) -> Node? {
+fn dissolve(edit tree: Nodes, node: Node, steps: [Step], step: Step) -> Node? {
   (held, prefix) = (tree.words(node, :loose), copy tree.prefix(node))
   tree.remove_node(node)
-  step = parent else {
+  parent = step.parent else {
     tree.set_root(tree.add_node("", held.size, loose: held).address)
     return none
   }
 
-  var above = step.node
+  var above = tree.node_at(steps[parent].address, steps[parent].offset)
   at = search.loose_before(edit tree, above, prefix)
   tree.splice(edit above, :links, step.link, step.link + 1, [])
   tree.splice(edit above, :loose, at, at, held)

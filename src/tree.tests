@@ -3,7 +3,7 @@ import io
 import random
 import system { FakeDisk }
 import ./audit
-import ./batch { Batch }
+import ./batch { Refused }
 import ./books { Action, Book, Change }
 import ./bulk
 import ./catalog_settings { Settings }
@@ -36,13 +36,12 @@ fn Pair.reopened(take self) -> Pair {
   }
 }
 
-fn apply_one(edit tree: Nodes, change: Change) {
-  var trail = Trail.new()
-  apply(edit tree, edit trail, Batch.of([change]).item(0))
+fn make(edit tree: Nodes, change: Change) {
+  apply(edit tree, Batch.of([change])) catch Refused(refused) { fail refused.reason }
 }
 
 fn Pair.apply(edit self, title: Str, action: Action) {
-  apply_one(edit @fast, Change { title, action })
+  make(edit @fast, Change { title, action })
   plain_tree.apply(edit @plain, Change { title, action })
 }
 
@@ -84,8 +83,15 @@ fn random_title(edit rng: random.Rng) -> Text {
   title
 }
 
-// Makes a change that's allowed, and returns its title. It often picks on the favorite.
+// Makes a change that's allowed, and returns its title.
 fn Pair.apply_random(edit self, edit rng: random.Rng, least_loans: Int, is_growing: Bool) -> Text {
+  change = @random_change(edit rng, least_loans, is_growing)
+  @apply(change.title, change.action)
+  change.title
+}
+
+// It often picks on the favorite.
+fn Pair.random_change(self, edit rng: random.Rng, least_loans: Int, is_growing: Bool) -> Change {
   ranked = plain_tree.scan(@plain, "")
   title = if ranked.is_empty() or rng.below(10) < (if is_growing { 7 } else { 1 }) {
     random_title(edit rng)
@@ -94,14 +100,14 @@ fn Pair.apply_random(edit self, edit rng: random.Rng, least_loans: Int, is_growi
   }
 
   (key, loans) = (books.key_of(title), least_loans + rng.below(6))
-  @apply(title, match (ranked.any(book => book.key == key), rng.below(4)) {
+  action: Action = match (ranked.any(book => book.key == key), rng.below(4)) {
     (false, _) => :add(loans)
     (_, 0) => :loan
     (_, 1) => :correct(loans)
     else => :withdraw
-  })
+  }
 
-  title
+  Change { title, action }
 }
 
 test "the tree gives the plain one's answers, as a catalog grows and shrinks" {
@@ -129,10 +135,7 @@ test "a node with too many loose books to read their tags is searched by their c
   for title in titles { pair.apply(title, :add(0)) }
   pair = pair.reopened()
   for title in titles { pair.apply(title, :loan) }
-  expect apply_one(edit pair.fast, Change {
-    title: each("a", "📗"),
-    action: :loan,
-  }) fails :unknown_title
+  expect make(edit pair.fast, Change { title: each("a", "📗"), action: :loan }) fails :unknown_title
 
   pair.expect_same_suggestions(titles[5])
   pair.expect_same_contents()
@@ -172,5 +175,24 @@ test "a sorted load gives the tree that the plain one's adds do, and later chang
   for _ in 0..40 {
     pair.expect_same_contents()
     pair.expect_same_suggestions(pair.apply_random(edit rng, least_loans, is_growing: false))
+  }
+}
+
+test "changes whose routes are found together give the plain tree's answers" {
+  set_time_limit(120s)
+  (places, reserves, threshold) = (each(1, 3), each(0, 2), each(2, 7, 20))
+  var rng = random.new(u64(places * 100 + reserves * 10 + threshold))
+  var pair = Pair.new(Settings { places, reserves, threshold })
+  for round in 0..20 {
+    var changes = Batch.new()
+    for _ in 0..rng.below(3 * group_size) {
+      change = pair.random_change(edit rng, 0, is_growing: round < 12)
+      changes.add(change)
+      plain_tree.apply(edit pair.plain, change)
+    }
+
+    apply(edit pair.fast, changes)
+    pair = pair.reopened()
+    pair.expect_same_contents()
   }
 }
