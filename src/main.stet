@@ -13,7 +13,7 @@ import ./reports { Report }
 
 // Suggests the most borrowed titles that start with a few letters.
 data Options {
-  catalog: cli.File,  // the folder that holds the catalog
+  catalog: Text,  // the folder that holds the catalog
   command: Command,
 }
 
@@ -50,6 +50,35 @@ table Exit  | code: u8 {
 
 data BadLine { number: Int, mistake: Mistake }
 data RefusedLine { number: Int, refused: Refused }
+
+// Most of a suggestion's time goes on starting the program, so the two commonest commands don't
+// wait for the parser. Returns none for any other.
+fn usual_command(arguments: [Str]) -> Command? {
+  [folder, verb, operand] = arguments else return none
+  if folder.is_empty() or folder.starts_with("-") or operand.starts_with("-") { return none }
+  match verb {
+    "suggest" => :suggest(operand)
+    "loan" => :loan(operand)
+    else => none
+  }
+}
+
+// With `cli.read` and a `cli.File`, every run would take a fifth longer, as the runtime would parse
+// the command line too. So this refuses what a `cli.File` does, and the folder is the first
+// argument.
+fn parse_command(arguments: [Str]) -> Command {
+  Options { catalog: folder, command } = cli.parse<Options>("titles", arguments)
+  if folder.is_empty() { fail cli.invalid("titles", "CATALOG: the path is empty") }
+  if folder == "-" {
+    fail cli.invalid(
+      "titles",
+      "CATALOG: - isn't accepted in place of a file. For a file with that name, write ./-",
+    )
+  }
+
+  if folder.starts_with("-") { fail cli.invalid("titles", "unknown option {folder}") }
+  command
+}
 
 fn run(folder: Path, command: Command) {
   match command {
@@ -129,8 +158,10 @@ fn report(exit: Exit, message: Str) -> u8 {
 }
 
 fn main() -> u8 {
-  options = cli.read<Options>("titles") catch e { return cli.report(e) }
-  run(options.catalog.path(), options.command) catch failure {
+  arguments = Env.args()
+  words = arguments.map(argument => argument[..])
+  command = usual_command(words) else (parse_command(words) catch e { return cli.report(e) })
+  run("{arguments[0]}", command) catch failure {
     return match failure {
       Refused(refused) => report(:refused, describe(refused))
       RefusedLine(line) => report(:refused, "line {line.number}: {describe(line.refused)}")

@@ -78,6 +78,23 @@ test "a command that's refused says why, and changes nothing" with scenarios {
   })
 }
 
+test "the shortcut reads a command line as the parser does" (other: Text) {
+  words: List<Text> = ["db", "", "-", "--", "-3", "-h", "help", "a=b", "The H", "+a", other]
+  line = [each(words), each("suggest", "loan", "scan"), each(words)]
+  arguments = line.map(word => word[..])
+  if usual_command(arguments) is some(command) { expect parse_command(arguments) == command }
+  expect usual_command(["db", "suggest", "the h"]) == :suggest("the h")
+}
+
+test "a catalog's name can't be empty, or start with a dash" with scenarios {
+  scenarios.run(main, autostart: false, () => {
+    expect_failure("'' suggest e", 2, "CATALOG: the path is empty (see --help)")
+    expect_failure("-3 create", 2, "unknown option -3 (see --help)")
+    expect run_command(each("- create", "-- db create", "-x db create", "")).exit_code == 2
+    expect output_of("--help").starts_with("usage: titles CATALOG COMMAND\n")
+  })
+}
+
 test "a batch's changes are made in order" with scenarios {
   with_catalog(() => {
     run_quietly("db apply", "withdraw\tEmma\r\n\nadd\tEMMA\t1\nloan\temma\ncorrect\tEmil\t7")
