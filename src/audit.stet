@@ -2,7 +2,7 @@
 // again by sorting, and uses none of the code that keeps them up.
 import ./books { Loans }
 import ./cards
-import ./nodes { Entry, Node, Nodes }
+import ./nodes { Entry, Node, Nodes, Reader }
 import ./problems { Damaged }
 import ./reports { BusyPrefix, Report }
 import ./space { Extent }
@@ -20,7 +20,7 @@ type Walk {
 // Fails with the first fault that it finds. The report's prefixes are in text order.
 pub fn check(edit tree: Nodes) -> Report {
   var walk = Walk {}
-  root = tree.node(tree.root())
+  root = tree.root_node()
   _ = walk.visit(edit tree, root, "")
   tree.space.check(walk.extents.take())
   Report { titles: walk.titles, shortlists: walk.shortlists.sorted_by(busy => busy.prefix[..]) }

@@ -5,6 +5,7 @@ import ./books { Change }
 import ./catalog_settings { Settings }
 import ./pages { Pages }
 import ./tree as changes
+import ./nodes { Reader }
 
 with Fs, Disk, FileInfo, FileControl = FakeDisk.new()
 
@@ -24,7 +25,7 @@ fn fault_after(
   spoil: fn(edit Nodes, edit Node) fails Damaged | io.Error | problems.Problem,
 ) -> Text {
   var tree = sound_tree()
-  var root = tree.node(tree.root())
+  var root = tree.root_node()
   spoil(edit tree, edit root)
   tree.set_root(root.address)
   _ = check(edit tree) catch Damaged(damage) { return damage.detail }

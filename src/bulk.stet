@@ -4,7 +4,7 @@ import sorted/numbers
 import ./batch { Batch }
 import ./books { Refusal }
 import ./cards
-import ./nodes { Entry, Link, Nodes }
+import ./nodes { Entry, Link, Nodes, Reader }
 import ./pages { Address }
 import ./shortlists
 import ./tree as changes
@@ -15,7 +15,7 @@ const prefetch_distance = 48
 // Makes the adds that a batch starts with, if the catalog is empty and they'd make it busy. Returns
 // the offset of the first change that it left.
 pub fn load(edit tree: Nodes, batch: Batch) -> Size {
-  root = tree.node(tree.root())
+  root = tree.root_node()
   if root.count > 0 { return 0 }
   var adds = Adds { batch, order: [], offset_bits: batch.bytes.size.bit_width() }, end: Size = 0
   adds.order.reserve_exact(batch.count)

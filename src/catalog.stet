@@ -2,12 +2,15 @@
 //
 // A catalog that's still in the first format is read by the plain engine, until a change upgrades
 // it.
+import hint
 import io
 import ./audit
 import ./batch { Batch }
-import ./books { Loans }
+import ./books
 import ./bulk
 import ./catalog_settings { Settings }
+import ./glance
+import ./listing { Listing }
 import ./nodes { Nodes }
 import ./pages { Pages }
 import ./plain/audit as plain_audit
@@ -45,25 +48,25 @@ pub fn commit(folder: Path, changes: Batch) -> Committed {
   Committed { still_in_journal: titles.commit() }
 }
 
-// These two call `show` with each book's loans and title.
-pub fn suggest(folder: Path, typed: Str, show: fn(Loans, [u8])) {
+pub fn suggest(folder: Path, typed: Str) -> Listing {
   _lock = lock(folder, to_write: false)
-  var titles = open(folder, to_write: false) else {
-    for book in plain_tree.suggest(upgrade.open_old(folder), typed) { show(book.loans, book.title) }
-    return
-  }
-
-  search.suggest(edit titles, books.key_of(typed), show)
+  glance.suggest(folder, books.key_of(typed)) else suggest_in_full(folder, typed)
 }
 
-pub fn scan(folder: Path, typed: Str, show: fn(Loans, [u8])) {
-  _lock = lock(folder, to_write: false)
-  var titles = open(folder, to_write: false) else {
-    for book in plain_tree.scan(upgrade.open_old(folder), typed) { show(book.loans, book.title) }
-    return
-  }
+fn suggest_in_full(folder: Path, typed: Str) -> Listing {
+  hint.no_inline()
+  var titles = open(folder, to_write: false)
+    else return Listing.of(plain_tree.suggest(upgrade.open_old(folder), typed))
 
-  search.scan(edit titles, books.key_of(typed), show)
+  search.suggest(edit titles, books.key_of(typed))
+}
+
+pub fn scan(folder: Path, typed: Str) -> Listing {
+  _lock = lock(folder, to_write: false)
+  var titles = open(folder, to_write: false)
+    else return Listing.of(plain_tree.scan(upgrade.open_old(folder), typed))
+
+  search.scan(edit titles, books.key_of(typed))
 }
 
 pub fn check(folder: Path) -> Report {

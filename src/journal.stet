@@ -11,7 +11,7 @@ import crc
 import io
 import ./problems { Damaged, InDoubt }
 
-const slot_size = 4096
+pub const slot_size = 4096
 const body_start = 2 * slot_size
 
 //   slot   checksum (4 bytes), size (4), then 8 each for the sequence number, `room` and the
@@ -41,7 +41,10 @@ pub type Journal { path: Path, file: io.File, slot: Slot }
 pub fn Journal.open(folder: Path, to_write: Bool) -> Journal? {
   path: Path = "{folder}/log"
   file = open_file(path, to_write) catch io.Error { reason: :missing, .. } { return none }
-  if read_agreed_slot(file) is some(slot) { return Journal { path, file, slot } }
+  var saved = [u8(0); slot_size]
+  if read_agreed_slot(file, edit saved) is some(size) and decoded(saved[..size]) is some(slot) {
+    return Journal { path, file, slot }
+  }
 
   // A commit was cut short, or a slot is damaged. Nobody may act on the head or show it while a
   // power cut could still take it back.
@@ -158,18 +161,30 @@ fn open_file(path: Path, to_write: Bool) -> io.File {
   if to_write { io.open_to_write(path, create: false) } else { io.open(path) }
 }
 
-// The usual case, which reads as little as it can.
-fn read_agreed_slot(file: io.File) -> Slot? {
-  stamp = try file.read_exact(slot_size, stamp_size)
-  size = stamp.load_le32(4)
-  if size > slot_size { return none }
-  saved = try file.read_exact(0, size)
-  if saved.starts_with(stamp) { decoded(saved) } else { none }
+// Reads the first slot and returns its size, if it starts as the second does.
+fn read_agreed_slot(file: io.File, edit saved: [u8]) -> Size? {
+  require saved.size == slot_size
+
+  var stamp = [u8(0); stamp_size]
+  if file.read_at(slot_size, edit stamp) < stamp_size { return none }
+  size = Int(stamp.load_le32(4))
+  if size > slot_size or file.read_at(0, edit saved[..size]) < size { return none }
+  if saved.starts_with(stamp) { size } else { none }
+}
+
+// Reads the head without allocating, if it's known to be on the disk and has no body. Returns its
+// page count, and where its patches start and end in `saved`.
+pub fn peek(file: io.File, edit saved: [u8]) -> (Size, Size, Size)? {
+  require saved.size == slot_size
+
+  size = try read_agreed_slot(file, edit saved)
+  (slot, _) = try decoded_numbers(saved[..size])
+  if slot.head.body.size > 0 { none } else { (slot.head.page_count, patches_start, size) }
 }
 
 fn read_latest_slot(file: io.File) -> Slot {
   slots = file.read_exact(0, body_start) else fail Damaged { detail: "the journal is cut short" }
-  valid = slots.chunks(slot_size).filter_map(saved => decoded(copy saved))
+  valid = slots.chunks(slot_size).filter_map(saved => decoded(saved))
   valid.max_by(slot => slot.sequence)
     else fail Damaged { detail: "the journal has the wrong checksum" }
 }
@@ -192,7 +207,13 @@ fn Slot.encoded(self) -> List<u8> {
   saved
 }
 
-fn decoded(take saved: List<u8>) -> Slot? {
+fn decoded(saved: [u8]) -> Slot? {
+  (slot, size) = try decoded_numbers(saved)
+  Slot { ..slot, head: Head { ..slot.head, patches: saved[patches_start..size] } }
+}
+
+// Checks the whole slot, and returns it without its patches, and its size.
+fn decoded_numbers(saved: [u8]) -> (Slot, Size)? {
   size = Int(try saved.le32(4))
   if not (patches_start <= size <= saved.size) { return none }
   if saved.load_le32(0) != crc.crc32c(0, saved[4..size]) { return none }
@@ -200,7 +221,5 @@ fn decoded(take saved: List<u8>) -> Slot? {
   for index in 0..6 { numbers[index] = try Size.of(saved.load_le64(8 + 8 * index)) }
   [sequence, room, page_count, settled_count, body_size, body_checksum] = numbers
   body = Body { size: body_size, checksum: try u32.of(body_checksum) }
-  saved.truncate(size)
-  saved.remove_range(0, patches_start)
-  Slot { sequence, room, head: Head { page_count, settled_count, body, patches: saved } }
+  (Slot { sequence, room, head: Head { page_count, settled_count, body } }, size)
 }

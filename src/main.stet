@@ -8,6 +8,7 @@ import ./batch { Batch, Mistake, Refused }
 import ./books { Action, Loans }
 import ./catalog { Committed }
 import ./catalog_settings { Places, Reserves, Settings, Threshold }
+import ./listing { Listing }
 import ./problems { Damaged, InDoubt, Problem }
 import ./reports { Report }
 
@@ -90,8 +91,8 @@ fn run(folder: Path, command: Command) {
     :correct(title, loans) => commit_one(folder, title, :correct(loans))
     :withdraw(title) => commit_one(folder, title, :withdraw)
     :apply => commit_input(folder)
-    :suggest(prefix) => print_books(show => catalog.suggest(folder, as_utf8(prefix else ""), show))
-    :scan(prefix) => print_books(show => catalog.scan(folder, as_utf8(prefix else ""), show))
+    :suggest(prefix) => print_books(catalog.suggest(folder, as_utf8(prefix else "")))
+    :scan(prefix) => print_books(catalog.scan(folder, as_utf8(prefix else "")))
     :check(Check { prefixes }) => print_report(catalog.check(folder), prefixes)
   }
 }
@@ -128,17 +129,7 @@ fn warn_if_unfinished(committed: Committed) {
   }
 }
 
-fn print_books<E>(find: fn(fn(Loans, [u8])) fails E) {
-  var lines = List<u8>()
-  find((loans, title) => {
-    lines.extend_number(loans, 10)
-    lines.push('\t')
-    lines.extend(title)
-    lines.push('\n')
-  })
-
-  io.with_stdout(add => add(lines))
-}
+fn print_books(found: Listing) { io.with_stdout(add => add(found.lines)) }
 
 fn print_report(found: Report, lists_prefixes: Bool) {
   io.with_stdout(add => {

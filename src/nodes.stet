@@ -9,6 +9,7 @@
 //   link    the letter that follows the prefix, and the child's address. They're in order.
 //   entry   a book's loans, its tag and its card's address. The listed ones are best first, and the
 //           loose ones are in the order of their keys.
+import hint
 import io
 import ./books { Loans }
 import ./cards { Card }
@@ -86,11 +87,119 @@ pub fn Node.extent(self) -> Extent {
   Extent { address: @address, words: space.room_for(@words()) }
 }
 
+// What a search needs. A node can only be read until the next one is, and a card's offset is only
+// good until the next card is found, unless the reader is `Nodes`, which keeps all that it reads.
+pub trait Reader {
+  settings(self) -> Settings
+  root(self) -> Address
+
+  // Fails unless the node's prefix has at least `depth` bytes, so that no walk can go in a circle.
+  node(edit self, address: Address, depth: Size) -> Node fails Damaged | io.Error
+
+  // What a node's offset is in.
+  node_bytes(self) -> [u8]
+
+  // Reads in a book's card, and returns the offset that `card_at` takes.
+  find_card(edit self, entry: Entry) -> Size fails Damaged | io.Error
+  card_at(self, offset: Size) -> Card fails Damaged
+}
+
+// `has_room` says whether that many bytes from the offset are all in the node's block.
+pub inline fn checked_node(
+  reader: any Reader,
+  address: Address,
+  offset: Offset,
+  depth: Size,
+  has_room: fn(Size) -> Bool,
+) -> Node {
+  if not has_room(8 * header_words) { fail unreadable(address) }
+  node = reader.node_at(address, offset)
+  is_sound = node.prefix_size >= depth and has_room(8 * node.words())
+  if not is_sound or not (reader.is_busy(node) or node.listed + node.links == 0) {
+    fail unreadable(address)
+  }
+
+  node
+}
+
+fn unreadable(address: Address) -> Damaged { Damaged { detail: "node {address} can't be read" } }
+
+// Reads a node again that has been checked.
+pub inline fn Reader.node_at(self, address: Address, offset: Offset) -> Node {
+  header = @node_bytes()[offset..offset + 8 * header_words]
+  Node {
+    address,
+    offset,
+    count: Size(header.load_le64(0) >> 8),
+    is_whole: header[0] != 0,
+    prefix_size: header.load_le32(8),
+    links: header.load_le32(12),
+    listed: header.load_le32(16),
+    loose: header.load_le32(20),
+  }
+}
+
+pub inline fn Reader.is_busy(self, node: Node) -> Bool { node.count >= @settings().threshold }
+pub fn Reader.root_node(edit self) -> Node { @node(@root(), 0) }
+
+pub fn Reader.child(edit self, parent: Node, index: Size) -> Node {
+  @node(address_of(@get(parent, :links, index)), parent.prefix_size + 1)
+}
+
+pub inline fn Reader.prefix(self, node: Node) -> [u8] {
+  from self
+
+  @node_bytes()[node.offset + 8 * header_words..][..node.prefix_size]
+}
+
+// A part's words, as bytes.
+pub inline fn Reader.part(self, node: Node, part: Part) -> [u8] {
+  from self
+
+  @node_bytes()[node.offset_of(part, 0)..][..8 * node.size_of(part)]
+}
+
+pub fn Reader.words(self, node: Node, part: Part) -> List<u64> {
+  @part(node, part).load_le64s(word => word)
+}
+
+pub inline fn Reader.get(self, node: Node, part: Part, index: Size) -> u64 {
+  require index < node.size_of(part)
+
+  @node_bytes().load_le64(node.offset_of(part, index))
+}
+
+pub inline fn Reader.loans(edit self, entry: Entry) -> Loans {
+  if capped_loans(entry) < many_loans { capped_loans(entry) } else { @loans_on_card(entry) }
+}
+
+fn Reader.loans_on_card(edit self, entry: Entry) -> Loans {
+  hint.no_inline()
+  card = @find_card(entry)
+  @card_at(card).loans
+}
+
 pub type Nodes {
   pub space: Space,
   pub readonly settings: Settings,
   pub readonly reshapings: Size = 0,  // how many times a node has been added, moved or removed
   draft: List<u8> = [],               // only kept so that adding a book needn't allocate
+}
+
+pub Nodes is Reader {
+  inline fn settings(self) -> Settings { @settings }
+  inline fn root(self) -> Address { address_of(space.front(@space.pages.bytes, root_index)) }
+  inline fn node_bytes(self) -> [u8] { @space.pages.bytes }
+  inline fn find_card(edit self, entry: Entry) -> Size { @space.pages.locate(address_of(entry)) }
+  inline fn card_at(self, offset: Size) -> Card { cards.read(@space.pages.bytes, offset) }
+
+  fn node(edit self, address: Address, depth: Size) -> Node {
+    @located_node(address, @space.pages.locate(address), depth)
+  }
+}
+
+pub inline fn Nodes.located_node(self, address: Address, offset: Offset, depth: Size) -> Node {
+  checked_node(self, address, offset, depth, size => @space.pages.has_room(offset, size))
 }
 
 const root_index = 3
@@ -108,87 +217,30 @@ pub fn Nodes.create(take blank: Pages, settings: Settings) -> Nodes {
 
 pub fn Nodes.open(take saved: Pages) -> Nodes {
   opened = Space.open(saved)
-  settings = read_settings(opened) else fail Damaged { detail: "the settings can't be read" }
+  (settings, _) = read_front(opened.pages.bytes)
   Nodes { space: opened, settings }
 }
 
-fn read_settings(opened: Space) -> Settings? {
+// Returns the settings and the root.
+pub fn read_front(first_page: [u8]) -> (Settings, Address) {
+  if not space.has_magic(first_page) { fail Damaged { detail: "the file has another format" } }
+  settings = read_settings(first_page) else fail Damaged { detail: "the settings can't be read" }
+  (settings, address_of(space.front(first_page, root_index)))
+}
+
+fn read_settings(first_page: [u8]) -> Settings? {
   Settings {
-    places: try Places.of(opened.front(0)),
-    reserves: try Reserves.of(opened.front(1)),
-    threshold: try Threshold.of(opened.front(2)),
+    places: try Places.of(space.front(first_page, 0)),
+    reserves: try Reserves.of(space.front(first_page, 1)),
+    threshold: try Threshold.of(space.front(first_page, 2)),
   }
 }
 
 // See `Pages.commit`.
 pub fn Nodes.commit(take self) -> io.Error? { (take @space.pages).commit() }
 
-pub inline fn Nodes.root(self) -> Address { address_of(@space.front(root_index)) }
-
 pub inline fn Nodes.set_root(edit self, address: Address) {
   if address != @root() { @space.set_front(root_index, u64(address / 8)) }
-}
-
-pub inline fn Nodes.is_busy(self, node: Node) -> Bool { node.count >= @settings.threshold }
-
-pub fn Nodes.node(edit self, address: Address, depth: Size = 0) -> Node {
-  @checked_node(address, @space.pages.locate(address), depth)
-}
-
-// Fails unless the node's prefix has at least `depth` bytes, so that no walk can go in a circle.
-pub inline fn Nodes.checked_node(self, address: Address, offset: Offset, depth: Size) -> Node {
-  if not @space.pages.has_room(offset, 8 * header_words) { fail unreadable(address) }
-  node = @node_at(address, offset)
-  is_sound = node.prefix_size >= depth and @space.pages.has_room(offset, 8 * node.words())
-  if not is_sound or not (@is_busy(node) or node.listed + node.links == 0) {
-    fail unreadable(address)
-  }
-
-  node
-}
-
-// Reads a node again that has been checked.
-pub inline fn Nodes.node_at(self, address: Address, offset: Offset) -> Node {
-  header = @space.pages.bytes[offset..offset + 8 * header_words]
-  Node {
-    address,
-    offset,
-    count: Size(header.load_le64(0) >> 8),
-    is_whole: header[0] != 0,
-    prefix_size: header.load_le32(8),
-    links: header.load_le32(12),
-    listed: header.load_le32(16),
-    loose: header.load_le32(20),
-  }
-}
-
-fn unreadable(address: Address) -> Damaged { Damaged { detail: "node {address} can't be read" } }
-
-pub inline fn Nodes.child(edit self, parent: Node, index: Size) -> Node {
-  @node(address_of(@get(parent, :links, index)), parent.prefix_size + 1)
-}
-
-pub inline fn Nodes.prefix(self, node: Node) -> [u8] {
-  from self
-
-  @space.pages.bytes[node.offset + 8 * header_words..][..node.prefix_size]
-}
-
-// A part's words, as bytes.
-pub inline fn Nodes.part(self, node: Node, part: Part) -> [u8] {
-  from self
-
-  @space.pages.bytes[node.offset_of(part, 0)..][..8 * node.size_of(part)]
-}
-
-pub fn Nodes.words(self, node: Node, part: Part) -> List<u64> {
-  @part(node, part).load_le64s(word => word)
-}
-
-pub inline fn Nodes.get(self, node: Node, part: Part, index: Size) -> u64 {
-  require index < node.size_of(part)
-
-  @space.pages.word(node.offset_of(part, index))
 }
 
 pub inline fn Nodes.set(edit self, node: Node, part: Part, index: Size, word: u64) {
@@ -305,21 +357,6 @@ fn length_of(size: Int) -> Length { Length.of(size) else fail Problem.out_of_ids
 
 fn Nodes.put_words(edit self, offset: Size, words: [u64]) {
   for index, word in words { @space.pages.set_word(offset + 8 * index, word) }
-}
-
-// Reads in a book's card, and returns the offset that `card_at` takes.
-pub inline fn Nodes.find_card(edit self, entry: Entry) -> Size {
-  @space.pages.locate(address_of(entry))
-}
-
-pub inline fn Nodes.card_at(self, offset: Size) -> Card { cards.read(@space.pages.bytes, offset) }
-
-pub inline fn Nodes.loans(edit self, entry: Entry) -> Loans {
-  if capped_loans(entry) < many_loans {
-    capped_loans(entry)
-  } else {
-    @card_at(@find_card(entry)).loans
-  }
 }
 
 pub fn Nodes.add_book(edit self, text: [u8], title: [u8], loans: Loans) -> Entry {

@@ -19,7 +19,7 @@ test "the settings and a node read back after a commit" {
   var tree = create()
   added = tree.add_node("émile", 3, [link_to(0x10ffff, 8000)], [5, 6], is_whole: true, loose: [7])
   tree = reopen(tree)
-  node = tree.node(added.address)
+  node = tree.node(added.address, 0)
   expect tree.settings == small and tree.prefix(node) == "émile".bytes
   expect node.count == 3 and node.is_whole
   expect tree.words(node, :listed) == [5, 6] and tree.words(node, :loose) == [7]
@@ -29,7 +29,7 @@ test "the settings and a node read back after a commit" {
 
 test "a node's parts act as lists do, however far they grow" (steps: u8) {
   var tree = create(), model = List.filled(3, List<u64>())
-  root = tree.node(tree.root())
+  root = tree.root_node()
   var node = tree.add_node("prefix", 3)
   for step in 0..steps {
     part = sim.one_of(Part.all)
@@ -38,7 +38,7 @@ test "a node's parts act as lists do, however far they grow" (steps: u8) {
     words = List.filled_by(sim.one_of([0, 1, 2, 300]), index => u64(Int(step) * 1000 + index))
     tree.splice(edit node, part, start, end, words)
     model[Int(part)].replace_range(start, end, words)
-    expect tree.node(node.address) == node and tree.prefix(node) == "prefix".bytes
+    expect tree.node(node.address, 0) == node and tree.prefix(node) == "prefix".bytes
     expect Part.all.map(each => tree.words(node, each)) == model
   }
 
@@ -61,5 +61,5 @@ test "a node that's too large, too shallow, or has a list for too few titles is 
   node = tree.add_node("em", 3, listed: [1])
   expect tree.node(node.address, depth: 3) fails Damaged { .. }
   tree.save_header(each(Node { ..node, count: 2 }, Node { ..node, loose: 600 }))
-  expect tree.node(node.address) fails Damaged { .. }
+  expect tree.node(node.address, 0) fails Damaged { .. }
 }

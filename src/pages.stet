@@ -225,6 +225,18 @@ fn read_block(file: io.File, number: Size, count: Size, edit into: List<u8>) {
   }
 }
 
+// Reads a block as of the latest commit, for a caller that has no room for one of several pages.
+pub fn read_single_page(file: io.File, number: Size, patches: [u8], edit page: [u8]) {
+  require page.size == page_size
+
+  is_read = file.read_at(number * page_size, edit page) == page_size
+  if not is_read or page.load_le32(4) != 1 or not is_sealed(page, number) {
+    fail Damaged { detail: "page {number} isn't a sound block by itself" }
+  }
+
+  apply_patches(edit page, number, patches)
+}
+
 fn read_pages(file: io.File, first: Size, count: Size, edit into: List<u8>) -> Bool {
   offset = into.size
   into.grow_by(count * page_size, 0)

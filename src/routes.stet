@@ -4,7 +4,7 @@
 // asks for its next node before the others move.
 import ./batch { Batch }
 import ./cards
-import ./nodes { Node, Nodes }
+import ./nodes { Node, Nodes, Reader }
 import ./pages { Address, Offset }
 import ./search
 
@@ -66,7 +66,7 @@ inline fn Routes.step_all(edit self, edit tree: Nodes) {
   for index in 0..@walking.size {
     walker = copy @walking[index]
     (at, text) = (copy @routes[walker.route].step, walker.text)
-    node = tree.checked_node(@steps[at].address, @steps[at].offset, walker.depth)
+    node = tree.located_node(@steps[at].address, @steps[at].offset, walker.depth)
     is_inside = node.prefix_size == walker.depth
       or cards.shared_size(tree.prefix(node), text, walker.depth) == node.prefix_size
 

@@ -1,21 +1,28 @@
 // Finds books in the tree.
 import ./books { Loans }
 import ./cards
-import ./nodes { Entry, Node, Nodes }
+import ./listing { Listing }
+import ./nodes { Entry, Node, Nodes, Reader }
 import ./shortlists
 
 // With more loose books than this, a binary search of their cards beats reading all their tags.
 pub const max_tags_to_read = 1024
 
-// Shows the most borrowed books whose keys start with `wanted`. It reads only the nodes on the way
+// Lists the most borrowed books whose keys start with `wanted`. It reads only the nodes on the way
 // to that prefix.
-pub fn suggest(edit tree: Nodes, wanted: Str, show: fn(Loans, [u8])) {
-  for entry in best_matches(edit tree, wanted) { show_book(edit tree, entry, show) }
+pub fn suggest(edit tree: any Reader, wanted: Str) -> Listing {
+  var found = Listing.new()
+  for entry in best_matches(edit tree, wanted) {
+    (loans, card) = (tree.loans(entry), tree.find_card(entry))
+    found.add(loans, tree.card_at(card).title)
+  }
+
+  found
 }
 
-fn best_matches(edit tree: Nodes, wanted: Str) -> List<Entry> {
-  places = tree.settings.places
-  var node = tree.node(tree.root())
+fn best_matches(edit tree: any Reader, wanted: Str) -> List<Entry> {
+  places = tree.settings().places
+  var node = tree.root_node()
   loop {
     shared = cards.shared_size(tree.prefix(node), wanted)
     if shared == wanted.size and tree.is_busy(node) {
@@ -32,10 +39,10 @@ fn best_matches(edit tree: Nodes, wanted: Str) -> List<Entry> {
   shortlists.best_of(edit tree, matches, places).entries
 }
 
-// Shows every book whose key starts with `wanted`, best first. It reads the whole tree, and uses no
+// Lists every book whose key starts with `wanted`, best first. It reads the whole tree, and uses no
 // shortlist.
-pub fn scan(edit tree: Nodes, wanted: Str, show: fn(Loans, [u8])) {
-  var found = List<(Loans, Size)>(), waiting: List<Node> = [tree.node(tree.root())]
+pub fn scan(edit tree: Nodes, wanted: Str) -> Listing {
+  var found = List<(Loans, Size)>(), waiting: List<Node> = [tree.root_node()]
   while waiting.pop() is some(node) {
     for index in 0..node.links { waiting.push(tree.child(node, index)) }
     for entry in tree.words(node, :loose) {
@@ -52,16 +59,13 @@ pub fn scan(edit tree: Nodes, wanted: Str, show: fn(Loans, [u8])) {
     cards.is_before(tree.card_at(first.1).text, tree.card_at(second.1).text)
   })
 
-  for (loans, offset) in found { show(loans, tree.card_at(offset).title) }
-}
-
-fn show_book(edit tree: Nodes, entry: Entry, show: fn(Loans, [u8])) {
-  loans = tree.loans(entry)
-  show(loans, tree.card_at(tree.find_card(entry)).title)
+  var ranked = Listing.new()
+  for (loans, offset) in found { ranked.add(loans, tree.card_at(offset).title) }
+  ranked
 }
 
 // Returns the index of the link that a text follows, given that it starts with the node's prefix.
-pub inline fn find_link(tree: Nodes, node: Node, text: [u8]) -> Size? {
+pub inline fn find_link(tree: any Reader, node: Node, text: [u8]) -> Size? {
   if node.links == 0 or text.size == node.prefix_size { return none }
   (letter, _) = cards.letter_at(text, node.prefix_size)
   index = links_before(tree, node, letter)
@@ -72,7 +76,7 @@ pub inline fn find_link(tree: Nodes, node: Node, text: [u8]) -> Size? {
   }
 }
 
-pub inline fn links_before(tree: Nodes, node: Node, letter: Int) -> Size {
+pub inline fn links_before(tree: any Reader, node: Node, letter: Int) -> Size {
   links = tree.part(node, :links)
   node.links.partition_point(index => nodes.letter_of(links.load_le64(8 * index)) < letter)
 }
@@ -113,22 +117,24 @@ inline fn has_key(edit tree: Nodes, node: Node, index: Size, text: [u8]) -> Bool
 }
 
 // Returns how many of the node's loose books come before this text.
-pub fn loose_before(edit tree: Nodes, node: Node, text: [u8]) -> Size {
+pub fn loose_before(edit tree: any Reader, node: Node, text: [u8]) -> Size {
   node.loose.partition_point(index => {
-    cards.is_before(tree.card_at(tree.find_card(tree.get(node, :loose, index))).text, text)
+    card = tree.find_card(tree.get(node, :loose, index))
+    cards.is_before(tree.card_at(card).text, text)
   })
 }
 
 // Returns where the loose books that have this prefix start and end.
-pub fn loose_range(edit tree: Nodes, node: Node, prefix: [u8]) -> (Size, Size) {
+pub fn loose_range(edit tree: any Reader, node: Node, prefix: [u8]) -> (Size, Size) {
   start = loose_before(edit tree, node, prefix)
 
   // They're too few to be busy, apart from one that has just been added.
-  most = min(node.loose - start, tree.settings.threshold)
+  most = min(node.loose - start, tree.settings().threshold)
   count = most.partition_point(index => has_prefix(edit tree, node, start + index, prefix))
   (start, start + count)
 }
 
-pub fn has_prefix(edit tree: Nodes, node: Node, index: Size, prefix: [u8]) -> Bool {
-  cards.starts_with(tree.card_at(tree.find_card(tree.get(node, :loose, index))).text, prefix)
+pub fn has_prefix(edit tree: any Reader, node: Node, index: Size, prefix: [u8]) -> Bool {
+  card = tree.find_card(tree.get(node, :loose, index))
+  cards.starts_with(tree.card_at(card).text, prefix)
 }

@@ -2,7 +2,7 @@
 // where the rules are stated and proved. Here a title is only read to settle a tie.
 import ./books { Loans }
 import ./cards
-import ./nodes { Entry, Node, Nodes, capped_loans }
+import ./nodes { Entry, Node, Nodes, Reader, capped_loans }
 
 // A book that has just been added or recounted.
 pub data Contender { entry: Entry, loans: Loans, text: [u8] }
@@ -10,7 +10,7 @@ pub data Contender { entry: Entry, loans: Loans, text: [u8] }
 pub data Ranking { entries: List<Entry>, is_whole: Bool }
 
 // Lists the best of these books, which have to be in the order of their keys.
-pub fn best_of(edit tree: Nodes, covered: [Entry], capacity: Size) -> Ranking {
+pub fn best_of(edit tree: any Reader, covered: [Entry], capacity: Size) -> Ranking {
   var best = List<Entry>()
   best.reserve_exact(min(covered.size, capacity))
   for entry in covered {

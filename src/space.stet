@@ -43,15 +43,14 @@ pub fn Space.create(take blank: Pages) -> Space {
 
 pub fn Space.open(take saved: Pages) -> Space {
   var space = Space { pages: saved }
-  if space.pages.locate(0) != 0 or not space.pages.bytes[block_header_size..].starts_with(magic) {
-    fail Damaged { detail: "the file has another format" }
-  }
-
+  _ = space.pages.locate(0)
   space
 }
 
 // The front is a few words that are the caller's own.
-pub fn Space.front(self, index: Size) -> u64 { @pages.word(front_start + 8 * index) }
+pub fn front(first_page: [u8], index: Size) -> u64 { first_page.load_le64(front_start + 8 * index) }
+
+pub fn has_magic(first_page: [u8]) -> Bool { first_page[block_header_size..].starts_with(magic) }
 
 pub fn Space.set_front(edit self, index: Size, word: u64) {
   require index < front_words

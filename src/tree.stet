@@ -5,7 +5,7 @@
 import ./batch { Batch, Item }
 import ./books { Refusal }
 import ./cards
-import ./nodes { Entry, Node, Nodes }
+import ./nodes { Entry, Node, Nodes, Reader }
 import ./pages { Address }
 import ./problems { Damaged }
 import ./routes { Route, Routes, Step }

@@ -4,9 +4,11 @@ import random
 import system { FakeDisk }
 import ./audit
 import ./batch { Refused }
-import ./books { Action, Book, Change }
+import ./books { Action, Change }
 import ./bulk
 import ./catalog_settings { Settings }
+import ./glance
+import ./listing { Listing }
 import ./pages { Pages }
 import ./plain/audit as plain_audit
 import ./plain/nodes as plain_nodes
@@ -45,30 +47,29 @@ fn Pair.apply(edit self, title: Str, action: Action) {
   plain_tree.apply(edit @plain, Change { title, action })
 }
 
-fn lines(list: [Book]) -> List<Text> { list.map(book => "{book.loans} {book.title}") }
-
 fn Pair.expect_same_suggestions(edit self, title: Str) {
   for length in 0..=title.char_count() {
     prefix = title.first_chars(length)
-    var shown = List<Text>()
-    search.suggest(
-      edit @fast,
-      books.key_of(prefix),
-      (loans, found) => shown.push("{loans} {found.utf8_lossy()}"),
-    )
-    expect shown == lines(plain_tree.suggest(@plain, prefix))
+    expected = Listing.of(plain_tree.suggest(@plain, prefix))
+    expect search.suggest(edit @fast, books.key_of(prefix)) == expected
   }
+}
+
+// Returns false if a glance at what was last committed gives up.
+fn Pair.glances_agree(self, title: Str) -> Bool {
+  for length in 0..=title.char_count() {
+    prefix = title.first_chars(length)
+    found = glance.suggest("fast", books.key_of(prefix)) else return false
+    expect found == Listing.of(plain_tree.suggest(@plain, prefix))
+  }
+
+  true
 }
 
 // The reports have the length of every shortlist.
 fn Pair.expect_same_contents(edit self, prefix: Str = "") {
-  var shown = List<Text>()
-  search.scan(
-    edit @fast,
-    books.key_of(prefix),
-    (loans, found) => shown.push("{loans} {found.utf8_lossy()}"),
-  )
-  expect shown == lines(plain_tree.scan(@plain, prefix))
+  expect search.scan(edit @fast, books.key_of(prefix))
+    == Listing.of(plain_tree.scan(@plain, prefix))
   expect audit.check(edit @fast) == plain_audit.check(@plain)
 }
 
@@ -120,7 +121,11 @@ test "the tree gives the plain one's answers, as a catalog grows and shrinks" {
   var pair = Pair.new(Settings { places, reserves, threshold })
   for step in 0..500 {
     title = pair.apply_random(edit rng, least_loans, is_growing: step < 250)
-    if rng.below(10) == 0 { pair = pair.reopened() }
+    if rng.below(10) == 0 {
+      pair = pair.reopened()
+      expect pair.glances_agree(title)
+    }
+
     pair.expect_same_suggestions(title)
     pair.expect_same_suggestions(random_title(edit rng))
     pair.expect_same_contents(title.first_chars(rng.below(2)))
@@ -134,6 +139,7 @@ test "a node with too many loose books to read their tags is searched by their c
     List.filled_by(1100, index => "{Char.of(u32(0x4e00 + index * 7 % 1100)) else panic("CJK")}")
   for title in titles { pair.apply(title, :add(0)) }
   pair = pair.reopened()
+  expect not pair.glances_agree(titles[5])
   for title in titles { pair.apply(title, :loan) }
   expect make(edit pair.fast, Change { title: each("a", "📗"), action: :loan }) fails :unknown_title
 

@@ -1,7 +1,7 @@
 // Opens a catalog that the plain engine wrote. The caller has to hold the folder's lock.
 import io
 import ./books { Book }
-import ./nodes { Entry, Link, Nodes }
+import ./nodes { Entry, Link, Nodes, Reader }
 import ./pages { Address, Pages }
 import ./plain/audit
 import ./plain/nodes as plain
@@ -31,7 +31,7 @@ pub fn converted(folder: Path) -> Nodes {
   source = open_old(folder, to_write: true)
   _ = audit.check(source)
   var copier = Copier { tree: Nodes.create(Pages.new(folder), source.settings) }
-  empty_root = copier.tree.node(copier.tree.root())
+  empty_root = copier.tree.root_node()
   copier.tree.remove_node(empty_root)
   root = match source.read(source.root) {
     :branch(branch) => copier.add_branch(source, branch)

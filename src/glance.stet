@@ -1,0 +1,71 @@
+// Answers a suggestion with three pages of memory, on the stack. The program has just started, and
+// each new page that it touches costs more than reading several from the file.
+//
+// It checks what it reads as the full reader does, but only handles the usual case. For any other,
+// including any damage, it gives up, and leaves the answer or the report to the full reader.
+import hint
+import io
+import ./cards { Card }
+import ./catalog_settings { Settings }
+import ./journal
+import ./listing { Listing }
+import ./nodes { Entry, Node, Reader }
+import ./pages { Address, page_size }
+import ./problems { Damaged }
+import ./search
+
+type Glance {
+  file: read io.File,
+  patches: [u8],
+  count: Size,
+  settings: Settings = Settings { places: 1, reserves: 0, threshold: 2 },  // until page 0 is read
+  root: Address = 0,
+  node_page: Page = Page {},
+  card_page: Page = Page {},
+}
+
+type Page { number: Size? = none, bytes: [u8; page_size] = [0; page_size] }
+
+// The caller has to hold the folder's lock.
+pub fn suggest(folder: Path, wanted: Str) -> Listing? {
+  suggest_from(io.open("{folder}/log"), io.open("{folder}/pages"), wanted) catch _ { none }
+}
+
+// It isn't inlined, so that opening the files doesn't touch the stack that's beyond these pages.
+fn suggest_from(log: io.File, file: io.File, wanted: Str) -> Listing? {
+  hint.no_inline()
+  var slot = [u8(0); journal.slot_size]
+  (count, start, end) = try journal.peek(log, edit slot)
+  if file.size() < count * page_size { return none }
+  var glance = Glance { file, patches: slot[start..end], count }
+  glance.node_page.turn_to(0, file, count, glance.patches)
+  (glance.settings, glance.root) = nodes.read_front(glance.node_page.bytes)
+  search.suggest(edit glance, wanted)
+}
+
+fn Page.turn_to(edit self, address: Address, file: io.File, count: Size, patches: [u8]) {
+  number = address / page_size
+  if @number == number { return }
+  if number >= count { fail Damaged { detail: "page {number} is missing" } }
+  pages.read_single_page(file, number, patches, edit @bytes)
+  @number = number
+}
+
+Glance is Reader {
+  fn settings(self) -> Settings { @settings }
+  fn root(self) -> Address { @root }
+  fn node_bytes(self) -> [u8] { @node_page.bytes }
+
+  fn node(edit self, address: Address, depth: Size) -> Node {
+    @node_page.turn_to(address, @file, @count, @patches)
+    offset = address % page_size
+    nodes.checked_node(self, address, offset, depth, size => offset + size <= page_size)
+  }
+
+  fn find_card(edit self, entry: Entry) -> Size {
+    @card_page.turn_to(nodes.address_of(entry), @file, @count, @patches)
+    nodes.address_of(entry) % page_size
+  }
+
+  fn card_at(self, offset: Size) -> Card { cards.read(@card_page.bytes, offset) }
+}
