@@ -15,6 +15,7 @@ type Walk {
   shortlists: List<BusyPrefix> = [],
   titles: Size = 0,
   last_key: Text? = none,
+  last_filed: Size = 0,
 }
 
 // Fails with the first fault that it finds. The report's prefixes are in text order.
@@ -63,6 +64,11 @@ fn Walk.visit(edit self, edit tree: Nodes, node: Node, path: Str) -> List<Found>
     letters.increment(letter)
     ensure(@last_key is not some(last) or last < key, key, "is out of order")
     covered.push(Found { entry, loans: tree.loans(entry), position: @titles })
+    if nodes.is_filed(entry) {
+      ensure(@last_filed < nodes.address_of(entry), key, "is filed out of order")
+      @last_filed = nodes.address_of(entry)
+    }
+
     @titles += 1
     @last_key = key
   }

@@ -69,3 +69,11 @@ test "a node or a card that nothing leads to is found" {
   if each(true, false) { _ = tree.add_node("", 0) } else { _ = tree.add_book("e", "e", 0) }
   expect check(edit tree) fails Damaged { .. }
 }
+
+test "books that are said to be filed, but whose cards are out of order, are found" {
+  expect fault_after((edit tree, edit root) => {
+    later = tree.add_book("a", "a", 1)
+    tree.set(root, :loose, 0, nodes.filed(later))
+    tree.set(root, :loose, 1, nodes.filed(tree.get(root, :loose, 1)))
+  }) == `"b" is filed out of order`
+}

@@ -29,13 +29,13 @@ pub fn load(edit tree: Nodes, batch: Batch) -> Size {
   if adds.order.size < tree.settings.threshold { return 0 }
   if adds.sort() is some(repeat) { fail batch.refused(repeat, Refusal.already_added) }
   tree.remove_node(root)
-  (address, _) = adds.build(edit tree, 0, adds.order.size)
+  (address, _) = adds.build(edit tree, 0, copy adds.order.size)
   tree.set_root(address)
   end
 }
 
 // Each number in `order` has an add's offset in its low bits, and a piece of its key above them.
-type Adds { batch: read Batch, order: List<u64>, offset_bits: Size }
+type Adds { batch: read Batch, order: List<u64>, offset_bits: Size, last_filed: Address = 0 }
 
 inline fn Adds.offset(self, index: Size) -> Size { Size(@order[index] & ((1 << @offset_bits) - 1)) }
 
@@ -97,7 +97,7 @@ fn Adds.sort(edit self) -> Size? {
 }
 
 // Adds the node for a busy range of the books, and all that's below it. Returns its list too.
-fn Adds.build(self, edit tree: Nodes, start: Size, end: Size) -> (Address, List<Entry>) {
+fn Adds.build(edit self, edit tree: Nodes, start: Size, end: Size) -> (Address, List<Entry>) {
   depth = cards.shared_characters_size(@text(start), @text(end - 1))
   threshold = tree.settings.threshold
 
@@ -118,7 +118,7 @@ fn Adds.build(self, edit tree: Nodes, start: Size, end: Size) -> (Address, List<
     } else {
       @prefetch(at + prefetch_distance)
       :add(loans) = change.action else panic("only adds were gathered")
-      entry = tree.add_book(change.card.text, change.card.title, loans)
+      entry = @file(tree.add_book(change.card.text, change.card.title, loans))
       loose.push(entry)
       offered.push(entry)
       at += 1
@@ -131,6 +131,13 @@ fn Adds.build(self, edit tree: Nodes, start: Size, end: Size) -> (Address, List<
   address = tree.add_node(prefix, count, links, listed, count <= capacity, loose).address
   tree.space.pages.spill()
   (address, listed)
+}
+
+// A card that went into a gap further back is out of order.
+inline fn Adds.file(edit self, entry: Entry) -> Entry {
+  if nodes.address_of(entry) < @last_filed { return entry }
+  @last_filed = nodes.address_of(entry)
+  nodes.filed(entry)
 }
 
 const no_letter = -1

@@ -40,10 +40,7 @@ pub fn commit(folder: Path, changes: Batch) -> Committed {
   _lock = lock(folder, to_write: true)
   var titles = open(folder, to_write: true) else upgrade.converted(folder)
   start = bulk.load(edit titles, changes)
-  if start == 0 {
-    titles.space.pages.reserve(min(titles.space.pages.count, 3 * changes.count) + 8)
-  }
-
+  if start == 0 { titles.space.pages.reserve_for(changes.count) }
   tree.apply(edit titles, changes, start)
   Committed { still_in_journal: titles.commit() }
 }

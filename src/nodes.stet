@@ -7,7 +7,7 @@
 //   node    is_whole (1 byte), count of titles (7), size of the prefix, and the numbers of links, listed books and
 //           loose books (4 each), the prefix, and then a word for each of those
 //   link    the letter that follows the prefix, and the child's address. They're in order.
-//   entry   a book's loans, its tag and its card's address. The listed ones are best first, and the
+//   entry   a book's loans, whether it's filed, its tag and its card's address. The listed ones are best first, and the
 //           loose ones are in the order of their keys.
 import hint
 import io
@@ -20,7 +20,8 @@ import ./space { Extent, Space }
 
 // Addresses are multiples of 8, so their low bits aren't kept.
 const address_bits = pages.address_bits - 3
-const loans_shift = address_bits + 8
+const filed_bit: u64 = 1 << (address_bits + 8)
+const loans_shift = address_bits + 9
 
 // An entry has this in place of any count that's as large, and the card has the real one.
 pub const many_loans = (1 << (64 - loans_shift)) - 1
@@ -31,6 +32,13 @@ pub type Link = u64
 pub inline fn address_of(word: u64) -> Address { Int(word & ((1 << address_bits) - 1)) * 8 }
 pub inline fn tag_of(entry: Entry) -> u8 { u8.wrap(entry >> address_bits) }
 pub inline fn capped_loans(entry: Entry) -> Loans { Int(entry >> loans_shift) }
+
+// The cards of the *filed* books are in the order of their keys, as a first load leaves nearly all.
+// So a tie between two of them is settled by their addresses, and neither card has to be read.
+pub inline fn is_filed(entry: Entry) -> Bool { entry & filed_bit != 0 }
+pub inline fn are_filed(first: Entry, second: Entry) -> Bool { is_filed(first & second) }
+pub fn filed(entry: Entry) -> Entry { entry | filed_bit }
+
 pub inline fn letter_of(link: Link) -> Int { Int(link >> address_bits) }
 
 pub fn link_to(letter: Int, child: Address) -> Link {
@@ -372,7 +380,7 @@ pub fn Nodes.add_book(edit self, text: [u8], title: [u8], loans: Loans) -> Entry
 // takes a new card, and then the caller has to remove the old one.
 pub inline fn Nodes.recounted(edit self, entry: Entry, loans: Loans) -> Entry {
   if capped_loans(entry) < many_loans and loans < many_loans {
-    entry_for(address_of(entry), tag_of(entry), loans)
+    (u64(loans) << loans_shift) | (entry & ((1 << loans_shift) - 1))
   } else {
     @copied_book(entry, loans)
   }

@@ -4,18 +4,40 @@
 // No file has more pages than this.
 pub type Number = Int where 0 <= it < 1 << 28
 
-// A slot has its key plus 1 in its high half, or is 0. At most half are used.
-pub type PageTable { slots: List<u64> = List.filled(16, u64(0)), count: Size = 0 }
+pub type Frame = Int where 0 <= it < u32.max_value()
+
+pub type PageTable {
+  direct: List<u32> = [],  // for each of the lowest keys, its value plus 1, or 0
+  slots: List<u64> = List.filled(16, u64(0)),  // a key plus 1 and its value, or 0
+  count: Size = 0,  // of the slots that are used, which is at most half
+}
 
 pub fn PageTable.new() -> PageTable { PageTable {} }
 
-pub inline fn PageTable.get(self, key: Number) -> u32? {
+pub inline fn PageTable.get(self, key: Number) -> Frame? {
+  if @direct.get(key) is some(held) {
+    return if held == 0 { none } else { held - 1 }
+  }
+
   slot = @slots[@position(key)]
-  if slot == 0 { none } else { u32.wrap(slot) }
+  if slot == 0 { none } else { Frame(u32.wrap(slot)) }
+}
+
+// Gives each key below `end` a place of its own. That's denser if many of them will be used.
+pub fn PageTable.expect_keys_below(edit self, end: Size) {
+  for key in @direct.size..end {
+    value = @get(Number(key))
+    @direct.push(if value is some(frame) { u32(frame + 1) } else { 0 })
+  }
 }
 
 // The key has to be new.
-pub fn PageTable.put(edit self, key: Number, value: u32) {
+pub fn PageTable.put(edit self, key: Number, value: Frame) {
+  if key < @direct.size {
+    @direct[key] = u32(value + 1)
+    return
+  }
+
   @count += 1
   if 2 * @count > @slots.size {
     for slot in replace(edit @slots, List.filled(4 * @slots.size, u64(0))) {

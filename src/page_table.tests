@@ -1,10 +1,11 @@
-test "a page table acts as a Map does" (pairs: List<(Number, u32)>, run: u8, other: Number) {
-  var table = PageTable.new(), model = Map<Number, u32>()
-  for (key, value) in pairs + List.filled_by(run, index => (Number(index), u32(index))) {
+test "a page table acts as a Map does" (pairs: List<(Number, Frame)>, run: u8, other: Number) {
+  var table = PageTable.new(), model = Map<Number, Frame>()
+  for (key, value) in pairs + List.filled_by(run, index => (Number(index), Frame(index))) {
     expect table.get(key) == model.get(key)
     if model.has(key) { continue }
     table.put(key, value)
     model[key] = value
+    if key == run / 2 { table.expect_keys_below(run - run / 4) }
   }
 
   for key, value in model { expect table.get(key) == value }

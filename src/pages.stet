@@ -29,6 +29,7 @@ pub type Offset = Int where 0 <= it < 1 << 44
 const patch_size = 16
 const max_write_size = 64 * page_size
 const spill_pages = 256
+const max_reserved_pages = 16_384
 
 // What's in one page of `bytes`.
 data Frame { number: Size, is_first: Bool, is_changed: Bool }
@@ -92,11 +93,15 @@ pub fn Pages.open(folder: Path, to_write: Bool) -> Pages? {
 
 pub inline fn Pages.locate(edit self, address: Address) -> Offset {
   number = address / page_size
-  Int(@table.get(number) else @load(number)) * page_size + address % page_size
+  (@table.get(number) else @load(number)) * page_size + address % page_size
 }
 
-// Makes room for about this many more pages, so that `bytes` needn't be copied as they're read.
-pub fn Pages.reserve(edit self, count: Size) { @bytes.reserve_exact(count * page_size) }
+// Makes room for the pages that this many changes may read, so that `bytes` needn't move as it
+// grows.
+pub fn Pages.reserve_for(edit self, changes: Size) {
+  @bytes.reserve_exact((min(min(@count, max_reserved_pages), 3 * changes) + 8) * page_size)
+  if @count <= 64 * changes { @table.expect_keys_below(@count) }
+}
 
 // Returns true if that many bytes from this offset are all in one block.
 pub inline fn Pages.has_room(self, offset: Size, size: Size) -> Bool {
@@ -141,7 +146,6 @@ pub fn Pages.append(edit self, span: Size) -> Address {
 pub fn Pages.spill(edit self) {
   if @journal is none or @count - @written_count < spill_pages { return }
   @frames[0].is_changed = true
-  @seal()
   @write_new_blocks()
   var kept = @changed_blocks()
   kept.sort_by_int(((_, offset)) => offset)
@@ -165,7 +169,6 @@ pub fn Pages.commit(take self) -> io.Error? {
   var pages = self
   if pages.journal is none {
     var body = List<u8>()
-    pages.seal()
     pages.each_piece_of_body(piece => body.extend(piece))
     pages.journal = Journal.create(pages.folder, pages.count, body)
     pages.file.resize(0) catch cause { return cause }
@@ -189,14 +192,14 @@ fn Pages.block_at(self, offset: Size) -> [u8] {
 }
 
 fn Pages.add_frames(edit self, number: Size, span: Size, is_changed: Bool) {
-  @table.put(number, u32(@frames.size))
+  @table.put(number, @frames.size)
   for index in 0..span {
     @frames.push(Frame { number, is_first: index == 0, is_changed })
   }
 }
 
 // Returns the block's first frame.
-fn Pages.load(edit self, number: Size) -> u32 {
+fn Pages.load(edit self, number: Size) -> page_table.Frame {
   hint.no_inline()
   offset = @bytes.size
   read_block(@file, number, @written_count, edit @bytes) catch failure {
@@ -206,7 +209,7 @@ fn Pages.load(edit self, number: Size) -> u32 {
 
   @add_frames(number, (@bytes.size - offset) / page_size, is_changed: false)
   apply_patches(edit @bytes[offset..], number, @log().head().patches)
-  u32(offset / page_size)
+  offset / page_size
 }
 
 // Appends a block as the file has it.
@@ -279,20 +282,19 @@ fn Pages.changed_blocks(self) -> List<(Size, Size)> {
   changed
 }
 
-fn Pages.seal(edit self) {
-  for (number, offset) in @changed_blocks() {
-    @bytes.store_le32(offset, checksum(@block_at(offset), number))
-  }
+// Each block is sealed just before it's copied, so that it only has to come from memory once.
+fn Pages.seal(edit self, number: Size, offset: Size) {
+  @bytes.store_le32(offset, checksum(@block_at(offset), number))
 }
 
 // Returns how the pages differ from the file, or none if that's too much for the journal's head.
 fn Pages.patches(edit self) -> List<u8>? {
   changed = @changed_blocks()
   if changed.size * 2 * patch_size > journal.max_patch_bytes { return none }
-  @seal()
-  earlier = @log().head().patches
+  earlier = copy @log().head().patches
   var patches = List<u8>(), saved = List<u8>(), next_earlier: Size = 0
   for (number, offset) in changed {
+    @seal(number, offset)
     (start, block) = (number * page_size, @block_at(offset))
     patches.extend(earlier[next_earlier..first_patch(earlier, start)])
     next_earlier = first_patch(earlier, start + block.size)
@@ -324,7 +326,6 @@ fn Pages.prepare_large_commit(edit self) -> Head {
     next = first_patch(patches, start + @block_at(offset).size)
   }
 
-  @seal()
   if @count > @log().head().page_count {
     @write_new_blocks()
     @file.sync()
@@ -337,9 +338,11 @@ fn Pages.prepare_large_commit(edit self) -> Head {
 }
 
 // The body has the changed blocks, each after its number.
-fn Pages.each_piece_of_body<E>(self, add: fn([u8]) fails E) {
+fn Pages.each_piece_of_body<E>(edit self, add: fn([u8]) fails E) {
   var piece = List<u8>()
+  piece.reserve_exact(max_write_size + 2 * page_size)
   for (number, offset) in @changed_blocks() {
+    @seal(number, offset)
     piece.put_le_i64(number)
     piece.extend(@block_at(offset))
     if piece.size >= max_write_size {
@@ -365,6 +368,10 @@ fn Pages.adopt(edit self, body: [u8]) {
 // Nothing that's committed is past the old end of the file, so these needn't be in the journal.
 fn Pages.write_new_blocks(edit self) {
   old_count = @log().head().page_count
+  for (number, offset) in @changed_blocks() {
+    if number >= old_count { @seal(number, offset) }
+  }
+
   @write_blocks(old_count)
   for edit frame in @frames {
     if frame.number >= old_count { frame.is_changed = false }
@@ -376,6 +383,7 @@ fn Pages.write_new_blocks(edit self) {
 // Writes the changed blocks from this page on, with neighbors in one write.
 fn Pages.write_blocks(self, first: Size) {
   var run = List<u8>(), run_start: Size = 0
+  run.reserve_exact(max_write_size)
   for (number, offset) in @changed_blocks() {
     if number < first { continue }
     if run_start + run.size != number * page_size or run.size >= max_write_size {

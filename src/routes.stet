@@ -29,6 +29,7 @@ pub type Routes {
 
 // Enough for a node's header, and usually its links and its list.
 const first_bytes = 256
+const batch_lookahead = 1024
 
 pub fn Routes.new(batch: Batch) -> Routes { Routes { batch } }
 
@@ -41,6 +42,7 @@ pub fn Routes.find(edit self, edit tree: Nodes, start: Size, count: Size) {
   @steps.push(Step { address: root, offset: tree.space.pages.locate(root), parent: none, link: 0 })
   var offset = start
   while offset < @batch.bytes.size and @routes.size < count {
+    @batch.bytes.prefetch(offset + batch_lookahead)
     change = @batch.item(offset)
     @walking.push(Walker { route: @routes.size, text: change.card.text, depth: 0 })
     @routes.push(Route { step: 0 })

@@ -1,4 +1,5 @@
 // Finds books in the tree.
+import masks
 import ./books { Loans }
 import ./cards
 import ./listing { Listing }
@@ -105,11 +106,19 @@ fn find_loose_again(edit tree: Nodes, node: Node, text: [u8]) -> Size? {
 
 // Returns the index of the first entry from `start` on that has this tag, or the number of entries.
 pub simd fn find_tag(entries: [u8], tag: u8, start: Size) -> Size {
-  for index in start..entries.size / 8 {
-    if nodes.tag_of(entries.load_le64(8 * index)) == tag { return index }
+  var index = start
+  while 8 * index + 128 <= entries.size {
+    row = entries[8 * index..][..128]
+    matches = masks.bitmask_x16(lane => nodes.tag_of(row.load_le64(8 * lane)) == tag)
+    if matches != 0 { return index + matches.trailing_zeros() }
+    index += 16
   }
 
-  entries.size / 8
+  while index < entries.size / 8 and nodes.tag_of(entries.load_le64(8 * index)) != tag {
+    index += 1
+  }
+
+  index
 }
 
 inline fn has_key(edit tree: Nodes, node: Node, index: Size, text: [u8]) -> Bool {

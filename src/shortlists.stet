@@ -58,7 +58,12 @@ inline fn admits(edit tree: Nodes, node: Node, book: Contender) -> Bool {
 
 inline fn beats(edit tree: Nodes, listed: Entry, book: Contender) -> Bool {
   loans = tree.loans(listed)
-  if loans != book.loans { loans > book.loans } else { wins_tie(edit tree, listed, book.text) }
+  if loans != book.loans { return loans > book.loans }
+  if nodes.are_filed(listed, book.entry) {
+    return nodes.address_of(listed) < nodes.address_of(book.entry)
+  }
+
+  wins_tie(edit tree, listed, book.text)
 }
 
 fn wins_tie(edit tree: Nodes, listed: Entry, text: [u8]) -> Bool {
@@ -147,6 +152,7 @@ pub fn merge(edit tree: Nodes, left: Ranking, right: Ranking) -> Ranking {
 pub inline fn ranks_before(edit tree: Nodes, first: Entry, second: Entry) -> Bool {
   (first_loans, second_loans) = (tree.loans(first), tree.loans(second))
   if first_loans != second_loans { return first_loans > second_loans }
+  if nodes.are_filed(first, second) { return nodes.address_of(first) < nodes.address_of(second) }
   (one, other) = (tree.find_card(first), tree.find_card(second))
   cards.is_before(tree.card_at(one).text, tree.card_at(other).text)
 }
