@@ -28,7 +28,9 @@ type Page { number: Size? = none, bytes: [u8; page_size] = [0; page_size] }
 
 // The caller has to hold the folder's lock.
 pub fn suggest(folder: Path, wanted: Str) -> Listing? {
-  suggest_from(io.open("{folder}/log"), io.open("{folder}/pages"), wanted) catch _ { none }
+  suggest_from(io.open("{folder}/pages.journal"), io.open("{folder}/pages"), wanted) catch _ {
+    none
+  }
 }
 
 // It isn't inlined, so that opening the files doesn't touch the stack that's beyond these pages.

@@ -1,5 +1,5 @@
-// The file `log`, through which every commit goes. It's kept from one commit to the next, since
-// writing over a file is many times quicker than making one.
+// The file `pages.journal`, through which every commit goes. It's kept from one commit to the next,
+// since writing over a file is many times quicker than making one.
 //
 //   two slots   each has a copy of the head, which says what the latest commit is
 //   body        whole pages, while a large commit is being copied into the file `pages`
@@ -39,7 +39,7 @@ pub type Journal { path: Path, file: io.File, slot: Slot }
 
 // Returns none if there's no such file. It only writes if `to_write` is set.
 pub fn Journal.open(folder: Path, to_write: Bool) -> Journal? {
-  path: Path = "{folder}/log"
+  path: Path = "{folder}/pages.journal"
   file = open_file(path, to_write) catch io.Error { reason: :missing, .. } { return none }
   var saved = [u8(0); slot_size]
   if read_agreed_slot(file, edit saved) is some(size) and decoded(saved[..size]) is some(slot) {
@@ -65,7 +65,7 @@ pub fn Journal.open(folder: Path, to_write: Bool) -> Journal? {
 pub fn Journal.create(folder: Path, page_count: Size, body: [u8]) -> Journal {
   claim if succeeds { io.save_with returned _ }
 
-  path: Path = "{folder}/log"
+  path: Path = "{folder}/pages.journal"
   described = Body { size: body.size, checksum: crc.crc32c(0, body) }
   head = Head { page_count, settled_count: 0, body: described }
   slot = Slot { sequence: 0, room: body_start, head }

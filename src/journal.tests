@@ -23,9 +23,9 @@ fn commit_up_to(last: u8) {
 }
 
 fn flip(at: Size) {
-  var saved = io.read("db/log")
+  var saved = io.read("db/pages.journal")
   saved[at] ^= 1
-  io.save("db/log", saved)
+  io.save("db/pages.journal", saved)
 }
 
 test "a head and its body read back" {

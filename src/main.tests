@@ -162,9 +162,17 @@ test "whatever fails, a change is made whole or not at all" with scenarios {
 
 test "whatever fails, a batch that grows the file is made whole or not at all" with scenarios {
   set_time_limit(120s)
-  var input = "withdraw\tEmma\n"
+  var input = "withdraw\tEmma\nadd\t{"Long ".repeat(1000)}\n"
   for number in 0..30 { input.add("add\tVolume {number}\t{number}\n") }
   with_catalog(() => check_all_or_nothing("db apply", input, reads: reads))
+}
+
+test "whatever fails, a first load is made whole or not at all" with scenarios {
+  set_time_limit(120s)
+  scenarios.run(main, autostart: false, () => {
+    run_quietly("db create --threshold 2")
+    check_all_or_nothing("db apply", "add\tEmma\t2\nadd\tDune\nadd\tEmil\n", reads: reads)
+  })
 }
 
 test "whatever fails, a catalog is created whole or not at all" with scenarios {
@@ -236,6 +244,18 @@ test "damage is reported, and never gives a wrong answer" (position: u16, flippe
   })
 }
 
+test "a catalog whose journal is lost or spoiled is reported, and isn't overwritten"
+    with scenarios {
+  with_catalog(() => {
+    saved = read_file_bytes("db/pages") else panic("the catalog was just created")
+    write_file("other/pages", saved)
+    if each(true, false) { write_file("other/pages.journal", "x".repeat(each(0, 9000))) }
+    outcome = run_command(each("other suggest e", "other loan Emma", "other check"))
+    expect outcome.exit_code == Exit.damaged.code and outcome.stdout == ""
+    expect run_command("other create").exit_code != 0 and read_file_bytes("other/pages") == saved
+  })
+}
+
 test "creating a catalog doesn't overwrite someone's file that has the same name" with scenarios {
   scenarios.run(main, autostart: false, files: [("db/pages", "my notes")], () => {
     expect run_command("db create").exit_code == Exit.damaged.code
@@ -243,9 +263,9 @@ test "creating a catalog doesn't overwrite someone's file that has the same name
   })
 }
 
-// Returns the file that the plain engine writes for these titles, each with as many loans as
-// letters.
-fn old_pages(titles: [Str]) -> List<u8> {
+// Returns the files that the plain engine writes for these titles, each with as many loans as
+// bytes, once the first has been withdrawn. If `is_unfinished`, that's still only in its journal.
+fn old_files(titles: [Text], is_unfinished: Bool) -> Map<Text, List<u8>> {
   with Fs, Disk, FileInfo, FileControl = FakeDisk.new() {
     store = Records.create(Pager.open_to_write("db", create: true))
     var plain = Nodes.create(store, Settings { places: 2, reserves: 1, threshold: 3 })
@@ -253,33 +273,40 @@ fn old_pages(titles: [Str]) -> List<u8> {
       tree.apply(edit plain, Change { title, action: :add(title.size) })
     }
 
-    tree.apply(edit plain, Change { title: titles[0], action: :withdraw })
     _ = plain.commit()
-    io.read("db/pages")
+
+    before = io.read("db/pages")
+    var again = Nodes.open(Records.open(Pager.open_to_write("db")))
+    tree.apply(edit again, Change { title: titles[0], action: :withdraw })
+    if is_unfinished { Disk.syncs_before_failure = 2 }
+    expect (again.commit() is not none) == is_unfinished
+    var files = copy Fs.files
+    if is_unfinished { files["db/pages"] = before }
+    files
   }
 }
 
 const old_titles: List<Text> = ["Empire Falls", "Emma", "Em", "Emil", "Embers", "Émile", "Dune"]
 
-fn with_old_catalog(titles: [Str], scene: fn()) {
-  saved = old_pages(titles)
+fn with_old_catalog(titles: [Text], is_unfinished: Bool = false, scene: fn()) {
+  files = old_files(titles, is_unfinished)
   scenarios.run(main, autostart: false, () => {
-    write_file("db/pages", saved)
+    for path, saved in files { write_file(path, saved) }
     scene()
   })
 }
 
 test "a catalog in the first format reads the same before and after its upgrade" with scenarios {
-  with_old_catalog(old_titles.map(title => title[..]).first_items(each(1, 3, 7)), () => {
-    saved = read_file_bytes("db/pages")
+  with_old_catalog(old_titles.first_items(each(1, 3, 7)), each(true, false), () => {
     commands = ["db suggest em", "db suggest É", "db scan", "db check --prefixes"]
     before = commands.map(command => output_of(command))
+    expect not before[2].contains("Empire Falls")
     expect_failure("db loan Ulysses", 1, "\"Ulysses\" isn't in the catalog")
     expect_failure("db create", 1, "there's a catalog in that folder already")
-    expect read_file_bytes("db/pages") == saved
+    expect read_file_bytes("db/pages.journal") is none
 
     run_quietly("db apply")
-    expect read_file_bytes("db/pages") != saved
+    expect read_file_bytes("db/pages.journal") is not none
     expect commands.map(command => output_of(command)) == before
     run_quietly("db add Emu 20")
     expect output_of("db suggest emu") == "20\tEmu\n"
@@ -288,7 +315,12 @@ test "a catalog in the first format reads the same before and after its upgrade"
 
 test "whatever fails, an upgrade is made whole or not at all" with scenarios {
   set_time_limit(120s)
-  with_old_catalog(old_titles.map(title => title[..]), () => {
-    check_all_or_nothing("db correct Emma 9", reads: reads)
+  with_old_catalog(old_titles, () => check_all_or_nothing("db correct Emma 9", reads: reads))
+}
+
+test "a command that runs during an upgrade acts as if it ran before or after" with scenarios {
+  set_time_limit(120s)
+  with_old_catalog(old_titles, () => {
+    check_concurrent("db loan Emma", each("db loan Emma", "db suggest e"), reads)
   })
 }

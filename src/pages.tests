@@ -49,9 +49,9 @@ test "small commits stay in the journal, and a write that changes nothing is lef
   _ = commit_marks(2, 8, :small)
   _ = commit_marks(1, 9, :small)
   expect marks() == [9, 8] and io.read("db/pages") == file
-  log = io.read("db/log")
+  log = io.read("db/pages.journal")
   _ = commit_marks(1, 9, :small)
-  expect io.read("db/log") == log
+  expect io.read("db/pages.journal") == log
 }
 
 test "a large commit takes the patches of the blocks that it doesn't change" {

@@ -165,7 +165,9 @@ fn size_left(rest: Address) -> Size {
 }
 
 fn Space.address_at(self, offset: Size) -> Address {
-  Address.of(@pages.word(offset)) else fail lost()
+  address = Address.of(@pages.word(offset)) else fail lost()
+  if address % 8 != 0 { fail lost() }
+  address
 }
 
 inline fn Space.unchain(edit self, kind: Kind, words: Size) -> Address? {
