@@ -167,6 +167,26 @@ test "whatever fails, a batch that grows the file is made whole or not at all" w
   with_catalog(() => check_all_or_nothing("db apply", input, reads: reads))
 }
 
+// They're too many for the journal's head, and leave page 0 as it was.
+test "whatever fails, a batch of many corrections is made whole or not at all" with scenarios {
+  set_time_limit(120s)
+  var adds = "", corrections = ""
+  for number in 0..260 {
+    adds.add("add\t{number}\n")
+    corrections.add("correct\t{number}\t1\n")
+  }
+
+  scenarios.run(main, autostart: false, () => {
+    run_quietly("db create --threshold 1000")
+    run_quietly("db apply", adds)
+
+    // The journal keeps the bytes of a body that's no longer needed, which depend on what failed.
+    check_all_or_nothing("db apply", corrections, reads: ["db scan", "db check"], ignored_files: [
+      "db/pages.journal",
+    ])
+  })
+}
+
 test "whatever fails, a first load is made whole or not at all" with scenarios {
   set_time_limit(120s)
   scenarios.run(main, autostart: false, () => {

@@ -4,11 +4,11 @@
 // prefix below it, and holds the rest of its books *loose*. While the whole catalog has too few
 // titles to be busy, the root is a node with no prefix, links or list.
 //
-//   node    is_whole (1 byte), count of titles (7), size of the prefix, and the numbers of links, listed books and
-//           loose books (4 each), the prefix, and then a word for each of those
+//   node    is_whole (1 byte), count of titles (7), size of the prefix (4), and the numbers of
+//           links, listed books and loose books (4 each), the prefix, and a word for each of those
 //   link    the letter that follows the prefix, and the child's address. They're in order.
-//   entry   a book's loans, whether it's filed, its tag and its card's address. The listed ones are best first, and the
-//           loose ones are in the order of their keys.
+//   entry   a book's loans, whether it's filed, its tag and its card's address. The listed ones are
+//           best first, and the loose ones are in the order of their keys.
 import hint
 import io
 import ./books { Loans }

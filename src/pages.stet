@@ -4,6 +4,7 @@
 // The file is a row of blocks. A block is one page, or several if something larger has to fit, and
 // starts with its checksum (4 bytes) and its number of pages (4). An *address* is a position in the
 // file. `locate` turns it into an *offset* in `bytes`, where each block that was read stays put.
+// The first block is always there, at offset 0.
 //
 // A small commit is only a list of patches in the journal's head, each an address and the word that
 // belongs there. They add up until the head is full. A large commit first syncs its new blocks past
@@ -81,6 +82,7 @@ pub fn Pages.open(folder: Path, to_write: Bool) -> Pages? {
 
   body = if log.head().body.size > 0 { log.read_body() } else { List<u8>() }
   var pages = Pages { folder, file, journal: log, count, written_count: count }
+  if body.le64(0) != 0 { _ = pages.locate(0) }
   pages.adopt(body)
   if to_write {
     // A commit that never counted may have left blocks here, which a failed sync may have spoiled.
@@ -141,8 +143,8 @@ pub fn Pages.append(edit self, span: Size) -> Address {
 }
 
 // Keeps a long run of appends from filling memory. Now and then it writes the new blocks, which
-// don't count until the commit, and forgets all that it can. After that, only the first block that
-// was read is where it was.
+// don't count until the commit, and forgets all that it can. After that, only the first block is
+// where it was.
 pub fn Pages.spill(edit self) {
   if @journal is none or @count - @written_count < spill_pages { return }
   @frames[0].is_changed = true
@@ -337,7 +339,7 @@ fn Pages.prepare_large_commit(edit self) -> Head {
   Head { page_count: @count, settled_count: @count, body }
 }
 
-// The body has the changed blocks, each after its number.
+// The body has the changed blocks in order, each after its number.
 fn Pages.each_piece_of_body<E>(edit self, add: fn([u8]) fails E) {
   var piece = List<u8>()
   piece.reserve_exact(max_write_size + 2 * page_size)

@@ -73,6 +73,17 @@ test "a commit counts once its head is synced, even if its blocks can't be copie
   expect marks() == [8, 8, 8] and open(to_write: false).log().head().body.size == 0
 }
 
+test "the first block is at offset 0, even if the journal's body has only others" {
+  _ = commit_marks(2, 7)
+  var pages = open(to_write: true)
+  pages.write(pages.locate(block_size) + 8, List.filled(page_size, u8(1)))
+  Disk.syncs_before_failure = 2
+  expect pages.commit() is not none
+  Disk.syncs_before_failure = none
+  var again = open(each(true, false))
+  expect again.locate(0) == 0
+}
+
 test "a power cut leaves the old pages or the new, and the new if the commit returned" {
   _ = commit_marks(2, 6)
   _ = commit_marks(2, 7, :small)
@@ -154,7 +165,6 @@ test "patches aren't applied to an older copy of their block" {
 test "blocks that were spilled read back, and count only after a commit" {
   _ = commit_marks(2, 7)
   var pages = open(to_write: true)
-  _ = pages.locate(0)
   for block in 1..spill_pages {
     if block >= 2 { _ = pages.append(span) }
     pages.set_word(pages.locate(block * block_size) + block_size - 8, u64(block))

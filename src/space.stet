@@ -14,7 +14,7 @@ const magic = "best-titles v2\r\n"
 const front_start = block_header_size + magic.size
 pub const front_words = 4
 
-// Page 0 is always the first that's read, so its addresses are also its offsets.
+// Page 0's addresses are also its offsets.
 const chains_start = front_start + 8 * front_words
 const no_address: Address = 0
 
@@ -41,11 +41,7 @@ pub fn Space.create(take blank: Pages) -> Space {
   space
 }
 
-pub fn Space.open(take saved: Pages) -> Space {
-  var space = Space { pages: saved }
-  _ = space.pages.locate(0)
-  space
-}
+pub fn Space.open(take saved: Pages) -> Space { Space { pages: saved } }
 
 // The front is a few words that are the caller's own.
 pub fn front(first_page: [u8], index: Size) -> u64 { first_page.load_le64(front_start + 8 * index) }

@@ -1,4 +1,4 @@
-// How a change is made to its book, and mends each node from there up to the root.
+// Makes a change to its book, and mends each node from there up to the root.
 //
 // The tree's shape depends only on the titles that it has. A prefix has a node while it covers
 // enough of them, and otherwise its books are loose in the node above.
