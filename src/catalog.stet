@@ -2,7 +2,6 @@
 //
 // A catalog that's still in the first format is read by the plain engine, until a change upgrades
 // it.
-import hint
 import io
 import ./audit
 import ./batch { Batch }
@@ -51,7 +50,6 @@ pub fn suggest(folder: Path, typed: Str) -> Listing {
 }
 
 fn suggest_in_full(folder: Path, typed: Str) -> Listing {
-  hint.no_inline()
   var titles = open(folder, to_write: false)
     else return Listing.of(plain_tree.suggest(upgrade.open_old(folder), typed))
 

@@ -3,7 +3,6 @@
 //
 // It checks what it reads as the full reader does, but only handles the usual case. For any other,
 // including any damage, it gives up, and leaves the answer or the report to the full reader.
-import hint
 import io
 import ./cards { Card }
 import ./catalog_settings { Settings }
@@ -33,9 +32,9 @@ pub fn suggest(folder: Path, wanted: Str) -> Listing? {
   }
 }
 
-// It isn't inlined, so that opening the files doesn't touch the stack that's beyond these pages.
-fn suggest_from(log: io.File, file: io.File, wanted: Str) -> Listing? {
-  hint.no_inline()
+// `simd` keeps this from being inlined, so that opening the files doesn't touch the stack that's
+// beyond these pages.
+simd fn suggest_from(log: io.File, file: io.File, wanted: Str) -> Listing? {
   var slot = [u8(0); journal.slot_size]
   (count, start, end) = try journal.peek(log, edit slot)
   if file.size() < count * page_size { return none }

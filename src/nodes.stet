@@ -9,7 +9,6 @@
 //   link    the letter that follows the prefix, and the child's address. They're in order.
 //   entry   a book's loans, whether it's filed, its tag and its card's address. The listed ones are
 //           best first, and the loose ones are in the order of their keys.
-import hint
 import io
 import ./books { Loans }
 import ./cards { Card }
@@ -182,7 +181,6 @@ pub inline fn Reader.loans(edit self, entry: Entry) -> Loans {
 }
 
 fn Reader.loans_on_card(edit self, entry: Entry) -> Loans {
-  hint.no_inline()
   card = @find_card(entry)
   @card_at(card).loans
 }

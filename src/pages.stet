@@ -11,7 +11,6 @@
 // the end of the file, and its other blocks in the journal's body. Once its head is synced too, it
 // copies those into their places.
 import crc
-import hint
 import io
 import ./journal { Head, Journal }
 import ./page_table { PageTable }
@@ -202,7 +201,6 @@ fn Pages.add_frames(edit self, number: Size, span: Size, is_changed: Bool) {
 
 // Returns the block's first frame.
 fn Pages.load(edit self, number: Size) -> page_table.Frame {
-  hint.no_inline()
   offset = @bytes.size
   read_block(@file, number, @written_count, edit @bytes) catch failure {
     @bytes.truncate(offset)
