@@ -36,6 +36,14 @@
 - If a commit reaches the journal but can't be copied into the pages, as on a full disk, the command
   warns and exits with 0, since the commit counts. Suggestions go on working, and the next change has
   to finish the copy first.
-- To back a catalog up, copy its whole folder while no change is running, since the latest commit
-  may still be in the journal.
-- The file never shrinks. The space of withdrawn books is used again. It can grow to about 560 GB.
+- To back a catalog up, copy its whole folder while no change is running. The latest commits are
+  usually only in `pages.journal`, and a catalog that has lost that file is reported as damaged.
+- The journal keeps two copies of its latest commit, and if one is damaged the other is used with no
+  report. After a crash there may be only one until the next change, and damage to it then loses that
+  commit.
+- `pages` never gives back space that a commit has used. A withdrawn book's is used again, for a
+  title of about the same length. It can grow to 1 TB, and a busy prefix can be up to 4 GB long.
+- The journal stays about as large as the pages that the largest batch rewrote. What a failed batch
+  added to the files is cut off or used again by later changes.
+- A change to a catalog in the first format checks all of it before upgrading it, and so is refused
+  as damaged if any part is. `apply` with no input upgrades it too.
