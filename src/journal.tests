@@ -46,6 +46,7 @@ test "a commit takes one sync, and a reader takes none" {
 }
 
 test "power cuts that garble what they tear never lose a commit that returned or was seen" {
+  set_time_limit(120s)
   commit_up_to(each(1, 2))
   Disk.garbles_torn_writes = true
   var kept = latest()

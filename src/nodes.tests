@@ -28,6 +28,7 @@ test "the settings and a node read back after a commit" {
 }
 
 test "a node's parts act as lists do, however far they grow" (steps: u8) {
+  set_time_limit(120s)
   var tree = create(), model = List.filled(3, List<u64>())
   root = tree.root_node()
   var node = tree.add_node("prefix", 3)

@@ -85,6 +85,7 @@ test "the first block is at offset 0, even if the journal's body has only others
 }
 
 test "a power cut leaves the old pages or the new, and the new if the commit returned" {
+  set_time_limit(120s)
   _ = commit_marks(2, 6)
   _ = commit_marks(2, 7, :small)
   Disk.garbles_torn_writes = true

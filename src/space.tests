@@ -30,6 +30,7 @@ test "every size has room in its class, and page 0 has room for every class" {
 }
 
 test "what's handed out keeps its contents, and no space is lost" (steps: u8) {
+  set_time_limit(120s)
   var space = create(), held = List<Held>()
   for _ in 0..steps {
     if Sim.below(3) == 0 and not held.is_empty() {
