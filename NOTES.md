@@ -39,8 +39,11 @@
 - To back a catalog up, copy its whole folder while no change is running. The latest commits are
   usually only in `pages.journal`, and a catalog that has lost that file is reported as damaged.
 - The journal keeps two copies of its latest commit, and if one is damaged the other is used with no
-  report. After a crash there may be only one until the next change, and damage to it then loses that
-  commit.
+  report. After a crash there may be only one until the next command, and damage to it then loses
+  that commit.
+- The first command after a crash may have to save the journal again, even if it only reads. One
+  that may not write, or finds the disk full, answers anyway. If a sync had also failed in the last
+  commit, it may then show that commit although a power cut could still take it back.
 - `pages` never gives back space that a commit has used. A withdrawn book's is used again, for a
   title of about the same length. It can grow to 1 TB, and a busy prefix can be up to 4 GB long.
 - The journal stays about as large as the pages that the largest batch rewrote. What a failed batch

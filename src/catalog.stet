@@ -14,7 +14,7 @@ import ./nodes { Nodes }
 import ./pages { Pages }
 import ./plain/audit as plain_audit
 import ./plain/tree as plain_tree
-import ./problems { Problem }
+import ./problems { Damaged, Problem }
 import ./reports { Report }
 import ./search
 import ./tree
@@ -36,7 +36,7 @@ pub fn create(folder: Path, settings: Settings) -> Committed {
 pub fn commit(folder: Path, changes: Batch) -> Committed {
   claim before Nodes.commit(_) { bulk.load returned _ and tree.apply never failed }
 
-  _lock = lock(folder, to_write: true)
+  _lock = lock(() => pages.lock_to_write(folder))
   var titles = open(folder, to_write: true) else upgrade.converted(folder)
   start = bulk.load(edit titles, changes)
   if start == 0 { titles.space.pages.reserve_for(changes.count) }
@@ -45,11 +45,16 @@ pub fn commit(folder: Path, changes: Batch) -> Committed {
 }
 
 pub fn suggest(folder: Path, typed: Str) -> Listing {
-  _lock = lock(folder, to_write: false)
-  glance.suggest(folder, books.key_of(typed)) else suggest_in_full(folder, typed)
+  suggest_at_a_glance(folder, typed) else suggest_in_full(folder, typed)
+}
+
+fn suggest_at_a_glance(folder: Path, typed: Str) -> Listing? {
+  _lock = lock(() => pages.lock_to_read(folder))
+  glance.suggest(folder, books.key_of(typed))
 }
 
 fn suggest_in_full(folder: Path, typed: Str) -> Listing {
+  _lock = lock(() => pages.lock_to_settle(folder))
   var titles = open(folder, to_write: false)
     else return Listing.of(plain_tree.suggest(upgrade.open_old(folder), typed))
 
@@ -57,7 +62,7 @@ fn suggest_in_full(folder: Path, typed: Str) -> Listing {
 }
 
 pub fn scan(folder: Path, typed: Str) -> Listing {
-  _lock = lock(folder, to_write: false)
+  _lock = lock(() => pages.lock_to_settle(folder))
   var titles = open(folder, to_write: false)
     else return Listing.of(plain_tree.scan(upgrade.open_old(folder), typed))
 
@@ -65,19 +70,13 @@ pub fn scan(folder: Path, typed: Str) -> Listing {
 }
 
 pub fn check(folder: Path) -> Report {
-  _lock = lock(folder, to_write: false)
+  _lock = lock(() => pages.lock_to_settle(folder))
   var titles = open(folder, to_write: false) else return plain_audit.check(upgrade.open_old(folder))
   audit.check(edit titles)
 }
 
-fn lock(folder: Path, to_write: Bool) -> io.Lock {
-  (if to_write {
-    pages.lock_to_write(folder)
-  } else {
-    pages.lock_to_read(folder)
-  }) catch io.Error { reason: :missing, .. } {
-    fail Problem.not_created
-  }
+fn lock(take_lock: fn() -> io.Lock fails io.Error | Damaged) -> io.Lock {
+  take_lock() catch io.Error { reason: :missing, .. } { fail Problem.not_created }
 }
 
 // Returns none unless the catalog is in today's format.

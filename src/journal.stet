@@ -54,11 +54,20 @@ pub fn Journal.open(folder: Path, to_write: Bool) -> Journal? {
     journal.save_again()
     _ = journal.confirm()
   } else {
+    // That's all that a reader can do, but it's not enough if the writer's own sync failed.
     journal.file.sync()
     io.sync_parent(journal.path)
   }
 
   journal
+}
+
+// Returns true if there's a journal, and its latest commit isn't known to be on the disk.
+pub fn is_in_doubt(folder: Path) -> Bool {
+  file = io.open("{folder}/pages.journal") catch io.Error { reason: :missing, .. } { return false }
+  var saved = [u8(0); slot_size]
+  size = read_agreed_slot(file, edit saved) else return true
+  decoded_numbers(saved[..size]) is none
 }
 
 // Makes a first commit, whose pages are all in `body`.

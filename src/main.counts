@@ -40,10 +40,12 @@
 =shared_characters_size#9afa116d c933c9d9 8192 10308093a281ec5c803bc37ebb347d1b7482cb1082cb1081bb347d000181cb1082cb1081bb347d00018110dd82bb348100017e0001801b74801b7480035a7ff08001000080
 =starts_with#fec1d681 df8bba84 524288 10308093a280ec5c773bc372bb34771b7481cb107dcb107dbb347900017dcb107dcb107dbb347800017d10dd7dbb347d000180fcdf80
 @./src/catalog
-=commit#07984c73 cfdc23ec 2048 abc380abc38010dd80000180abc301000101abc38010dd80585b80abc380abc3802a328084d90100010100010100010100000180b40100010100010100010100010100000180b40100010100010100010100010100000184d9010001010001010001010000013e8001000101000101000001000201000101000101000001
-=lock#41df649b 4c985420 8192 000280abc37b00017b000101abc37f00017f00008000010110dd01000001000001
+=commit#07984c73 e5dd0020 2048 abc380abc38010dd80000180abc301000101abc38010dd80585b80abc380abc3802a328084d90100010100010100010100000180b40100010100010100010100010100000180b40100010100010100010100010100000184d9010001010001010001010000013e8001000101000101000001000301000101000101000101000001
+=lock#a66ac69e 783b3181 8192 abc38000018000010110dd8000008010dd0110dd01000001000201000101000101000001
+=lock#e336e876 783b3181 2048 abc38000018000010110dd8000008010dd0110dd01000001000201000101000101000001
 =open#f7764acc e2fcba8c 2048 abc38010dd80abc380000080000001000001000001
-=suggest#8da56655 ab171624 8192 abc380825180000180abc3010001012a32802a3201000201000101000101000001
+=suggest#8da56655 c1097623 8192 abc38010dd80000180abc301000101000080000001000001
+=suggest_at_a_glance#ad86e1b2 dedacb88 8192 abc38004ab80000001
 @./src/catalog_settings
 =Places_where#648bc258 ab021bcf 8192 cb1080cdcb80000080
 =Reserves_where#edf545de ab021bcf 8192 cb1080cdcb80000080
@@ -866,7 +868,7 @@
 =four_digits_to_ascii#121f4ab4 35a24ced 16384 71f8801b7485719c84000080
 =mark_groups#3e1f3289 80daac0d 1024 0001801b7488282a88346d83000288000188000080
 =needs_larger_table#a3ba8fd3 87bdb215 2048 197980000201c45380645201000080
-=next_lead#27c4a160 08711906 512 e17b8000010110308010dd800002803bab0120c180000180e76b0199c701fc4701bb3401345001bb34013c8001000101000101cb1d010001801b7480a3b880e8650100020199c701fc4701bb3401345001bb34013c80010001010001017a02011b74804e7480000280137501000080
+=next_lead#27c4a160 08711906 512 e17b8000010110308010dd800002803bab0120c180000180e76b0199c701fc4701bb3401345001bb34013c8001000101000101cb1d010001801b7480a3b880e8656d00026d99c701fc476dbb346d345001bb34013c800100010100016d7a026d1b74804e7480000280137501000080
 =plan_table#f67f095b 57e6c10a 2048 98d48000000100000178a58000018058f580253e80000080000001
 =quick_hash_native#5ea7c945 e6c000c4 65536 9a598055c50165e501000101331480779b80779b01aeb080cb1080c99c807c990165e5011cd301000080
 =rest_is_utf#0082ef52 8ac8f84f 131072 cb1080cb107ebc8173bc8173f2b77300017354c87e54c87e2e167e00027e00027e44e77e1b7480ae927e1b7488e8c18800027ebb347e1b748877a8888e527ebb347810dd7e68080100017e00010100017e00010100007ecb107ecb107ebc8175bc8175f2b77500017554c87e54c87e2e167e00027e00027e44e77e1b7480ae927f1b7487e8c18700027fbb347f1b748777a8878e527fbb347a10dd7f68080100017f00010100017e00010100007e0001791b74801b7480cb1079cb107946ba7910dd7910dd7900017910dd7910dd79000179183779909d791b747900017946ba0193a201cb10011b740100010146ba0193a201cb10010001010001010001010001010001010001791b7480000101bb3480000179000079

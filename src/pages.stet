@@ -48,6 +48,21 @@ pub type Pages {
 
 pub fn lock_to_read(folder: Path) -> io.Lock { io.lock("{folder}/", shared: true) }
 
+// Like `lock_to_read`, but if the latest commit is in doubt, it first saves that again as a writer
+// would, so that nothing is shown that a power cut could take back. It goes on if it may not write.
+pub fn lock_to_settle(folder: Path) -> io.Lock {
+  lock = lock_to_read(folder)
+  if not journal.is_in_doubt(folder) { return lock }
+  _ = take lock
+  exclusive = lock_to_write(folder)
+  _ = Journal.open(folder, to_write: true) catch io.Error {
+    reason: :denied | :read_only | :full,
+    ..,
+  } {}
+
+  exclusive
+}
+
 pub fn lock_to_write(folder: Path, create: Bool = false) -> io.Lock {
   if create { io.make_folders(folder) }
   io.lock("{folder}/")

@@ -181,3 +181,26 @@ test "blocks that were spilled read back, and count only after a commit" {
     else => block
   }))
 }
+
+test "a commit whose sync failed, and that couldn't be taken back, lasts once it has been read" {
+  _ = commit_marks(1, 7)
+  var pages = open(to_write: true)
+  pages.set_word(block_size - 8, 8)
+  Disk.syncs_before_failure = 0
+  expect pages.commit() fails InDoubt { .. }
+  Disk.syncs_before_failure = none
+  _ = lock_to_settle("db")
+  expect marks() == [8]
+  Disk.restart(each(0..6))
+  expect marks() == [8]
+}
+
+test "a reader goes on if there's no room to save a commit that's in doubt" {
+  _ = commit_marks(1, 7)
+  var saved = io.read("db/pages.journal")
+  saved[each(0, journal.slot_size)] ^= 1
+  io.save("db/pages.journal", saved)
+  Fs.free_bytes = 0
+  _lock = lock_to_settle("db")
+  expect journal.is_in_doubt("db") and marks() == [7]
+}
