@@ -104,10 +104,19 @@ pub inline fn Action.loans_after(self, held: Loans?) -> Loans? {
   claim if succeeds { (held is none) == (self is :add(_)) }
   claim if succeeds { (result is none) == (self is :withdraw) }
 
-  // A loan counts exactly once.
-  claim if self is :loan and held is some(loans) and loans < Int.max_value() {
-    succeeds and result == loans + 1
+  // An add or a correction that makes sense is accepted, and gives the count that was asked for.
+  claim if self is :add(loans) and held is none { succeeds and result == loans }
+  claim if self is :correct(loans) and held is not none { succeeds and result == loans }
+  claim if self is :withdraw and held is not none { succeeds }
+
+  // A loan counts exactly once, or else it's refused because the count can't go higher.
+  claim if self is :loan and held is some(loans) {
+    if loans < Int.max_value() { succeeds and result == loans + 1 } else { fails :too_many_loans }
   }
+
+  // Any other refusal gives its real reason.
+  claim (fails :already_added) == (self is :add(_) and held is not none)
+  claim (fails :unknown_title) == (self is not :add(_) and held is none)
 
   match (self, held) {
     (:add(loans), none) | (:correct(loans), some(_)) => loans
