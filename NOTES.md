@@ -12,6 +12,9 @@
   32, unless others are chosen when the catalog is created.
 - **When have the reserves run out?** When a place on the shortlist falls empty and no reserve is
   left to take it.
+- **Is no answer better than one that a power cut could take back?** Yes. If a crash cut a commit
+  short, a visitor who may only read the catalog can't tell whether that commit is on the disk. Their
+  commands exit with 3 until someone who may write runs any command, even a suggestion.
 
 ## Rules that must always hold
 1. The suggestions for a prefix are the top matches of a full scan: most loans first, with ties in
@@ -38,12 +41,11 @@
   to finish the copy first.
 - To back a catalog up, copy its whole folder while no change is running. The latest commits are
   usually only in `pages.journal`, and a catalog that has lost that file is reported as damaged.
-- The journal keeps two copies of its latest commit, and if one is damaged the other is used with no
-  report. After a crash there may be only one until the next command, and damage to it then loses
-  that commit.
-- The first command after a crash may have to save the journal again, even if it only reads. One
-  that may not write, or finds the disk full, answers anyway. If a sync had also failed in the last
-  commit, it may then show that commit although a power cut could still take it back.
+- The journal syncs two copies of each commit before it's reported as done. If one is damaged, the
+  other is used and the journal is mended, with no report. Damage to both, between a crash and the
+  next command, looks like a commit that the crash tore, and loses it.
+- The first command after a crash may have to save the journal again, even if it only reads. That
+  works on a full disk too.
 - `pages` never gives back space that a commit has used. A withdrawn book's is used again, for a
   title of about the same length. It can grow to 1 TB, and a busy prefix can be up to 4 GB long.
 - The journal stays about as large as the pages that the largest batch rewrote. What a failed batch

@@ -75,7 +75,7 @@ pub fn check(folder: Path) -> Report {
   audit.check(edit titles)
 }
 
-fn lock(take_lock: fn() -> io.Lock fails io.Error | Damaged) -> io.Lock {
+fn lock(take_lock: fn() -> io.Lock fails io.Error | Damaged | Problem) -> io.Lock {
   take_lock() catch io.Error { reason: :missing, .. } { fail Problem.not_created }
 }
 

@@ -1,21 +1,28 @@
 // The file `pages.journal`, through which every commit goes. It's kept from one commit to the next,
 // since writing over a file is many times quicker than making one.
 //
-//   two slots   each has a copy of the head, which says what the latest commit is
-//   body        whole pages, while a large commit is being copied into the file `pages`
+//   four slots   each has a copy of the head, which says what the latest commit is
+//   body         whole pages, while a large commit is being copied into the file `pages`
 //
-// A commit counts once its head has been synced to one slot, and the slots take turns at that, so a
-// torn write never spoils the commit before. The head is then copied to the other slot, with no
-// sync. So if the slots agree, the head is known to be on the disk, and a reader needn't sync it.
+// A commit counts once its head has been synced to a pair of slots, so that damage to one can't
+// lose it. The two pairs take turns at that, so a torn write never spoils the commit before. The
+// head is then *confirmed*, by copying it to the other pair with no sync. So if both pairs have the
+// head, it's known to be on the disk, and a reader needn't sync it.
+//
+// The second format had one slot in place of each pair. A writer converts it when it's opened.
 import crc
 import io
-import ./problems { Damaged, InDoubt }
+import ./problems { Damaged, InDoubt, Problem }
 
 pub const slot_size = 4096
-const body_start = 2 * slot_size
+const slot_count = 4
+const body_start = slot_count * slot_size
+const old_body_start = 2 * slot_size
 
-//   slot   checksum (4 bytes), size (4), then 8 each for the sequence number, `room` and the
-//          head's numbers, and then its patches
+//   slot   checksum (4 bytes), size (4), then 8 each for the sequence number, `room`, the two page
+//          counts and the body's size, the body's checksum (4), the format (4), and the patches
+const format = 3
+const old_format = 0
 const stamp_size = 16
 const patches_start = 56
 pub const max_patch_bytes = slot_size - patches_start
@@ -33,41 +40,34 @@ pub data Body { size: Size = 0, checksum: u32 = 0 }
 
 // `room` is how much of the file is known to have been synced. A block that's new to a file when
 // its sync fails may never be saved, unless it's cut off and written again.
-data Slot { sequence: Size, room: Size, head: Head }
+data Slot { sequence: Size, room: Size, head: Head, is_old: Bool = false }
 
 pub type Journal { path: Path, file: io.File, slot: Slot }
 
-// Returns none if there's no such file. It only writes if `to_write` is set.
+// Returns none if there's no such file. It only writes if `to_write` is set, and without that it
+// refuses a head that isn't confirmed.
 pub fn Journal.open(folder: Path, to_write: Bool) -> Journal? {
   path: Path = "{folder}/pages.journal"
   file = open_file(path, to_write) catch io.Error { reason: :missing, .. } { return none }
-  var saved = [u8(0); slot_size]
-  if read_agreed_slot(file, edit saved) is some(size) and decoded(saved[..size]) is some(slot) {
-    return Journal { path, file, slot }
-  }
+  copies = read_slots(file)
+  var journal = Journal { path, file, slot: latest(copies) }
 
-  // A commit was cut short, or a slot is damaged. Nobody may act on the head or show it while a
-  // power cut could still take it back.
-  slot = read_latest_slot(file)
-  var journal = Journal { path, file, slot }
+  // If the slots differ, a commit was cut short, or one of them is damaged. Nobody may act on the
+  // head or show it while a power cut could still take it back. A reader's sync wouldn't do, since
+  // what a failed sync lost still reads back, and no later sync saves it.
   if to_write {
-    journal.save_again()
-    _ = journal.confirm()
-  } else {
-    // That's all that a reader can do, but it's not enough if the writer's own sync failed.
-    journal.file.sync()
-    io.sync_parent(journal.path)
+    if journal.slot.is_old or not all_agree(copies) { journal.settle(copies) }
+  } else if not is_confirmed(journal.slot, copies) {
+    fail Problem.unsettled
   }
 
   journal
 }
 
-// Returns true if there's a journal, and its latest commit isn't known to be on the disk.
+// Returns true if there's a journal, and one of its slots doesn't have the latest commit.
 pub fn is_in_doubt(folder: Path) -> Bool {
   file = io.open("{folder}/pages.journal") catch io.Error { reason: :missing, .. } { return false }
-  var saved = [u8(0); slot_size]
-  size = read_agreed_slot(file, edit saved) else return true
-  decoded_numbers(saved[..size]) is none
+  not all_agree(read_slots(file))
 }
 
 // Makes a first commit, whose pages are all in `body`.
@@ -84,14 +84,17 @@ pub fn Journal.create(folder: Path, page_count: Size, body: [u8]) -> Journal {
     fail cause
   }
 
-  Journal { path, file, slot }
+  journal = Journal { path, file, slot }
+  _ = journal.confirm()
+  journal
 }
 
 pub fn Journal.head(self) -> read Head { @slot.head }
 
 pub fn Journal.read_body(self) -> List<u8> {
   described = @slot.head.body
-  if @file.read_exact(body_start, described.size) is some(body)
+  start = if @slot.is_old { old_body_start } else { body_start }
+  if @file.read_exact(start, described.size) is some(body)
       and crc.crc32c(0, body) == described.checksum {
     return body
   }
@@ -126,11 +129,12 @@ pub fn Journal.commit(edit self, take head: Head) {
   room = max(@slot.room, body_start + head.body.size)
   slot = Slot { sequence: @slot.sequence + 1, room, head }
   {
-    @file.write_at(slot.offset(), slot.encoded())
+    write_pair(@file, slot.pair(), slot.encoded())
     @file.sync()
   } catch cause {
     // The head may read back, or reach the disk later.
     @save_again() catch _ { fail InDoubt { cause } }
+    _ = @confirm()
     fail cause
   }
 
@@ -138,26 +142,59 @@ pub fn Journal.commit(edit self, take head: Head) {
   _ = @confirm()
 }
 
-// Copies a head that's on the disk to the other slot. If that fails, the next run just has to sync.
+// Copies a head that's on the disk to the other pair. If that fails, the next run has to settle it.
 fn Journal.confirm(self) -> io.Error? {
-  @file.write_at(slot_size - @slot.offset(), @slot.encoded()) catch cause { return cause }
+  write_pair(@file, 2 - @slot.pair(), @slot.encoded()) catch cause { return cause }
   none
+}
+
+fn write_pair(file: io.File, first: Size, encoded: [u8]) {
+  file.write_at(first * slot_size, encoded)
+  file.write_at((first + 1) * slot_size, encoded)
+}
+
+// Makes sure that the head is on the disk twice, and confirms it. `copies` is what the slots have.
+fn Journal.settle(edit self, copies: [Slot?]) {
+  is_old = copy @slot.is_old
+  @save_again() catch io.Error(cause) {
+    if cause.reason is not :full or is_old { fail cause }
+    @rewrite_pair(copies)
+  }
+
+  _ = @confirm()
+}
+
+// This needs no room on the disk. It writes one slot at a time, and a sound one last, so that a
+// torn write always leaves a copy.
+fn Journal.rewrite_pair(edit self, copies: [Slot?]) {
+  @file = open_file(@path, to_write: true)
+  first = @slot.pair()
+  for index in if copies[first] == @slot { [first + 1, first] } else { [first, first + 1] } {
+    @file.write_at(index * slot_size, @slot.encoded())
+    @file.sync()
+  }
+
+  io.sync_parent(@path)
 }
 
 // After a sync that failed, or that may have, only a new copy of the file is known to be saved.
 fn Journal.save_again(edit self) {
   body = @read_body()
-  @slot.room = body_start
-  @file = save(@path, @slot, body)
+  slot = Slot { ..@slot, room: body_start, is_old: false }
+  @file = save(@path, slot, body)
+  @slot = slot
 }
 
-// It leaves the other slot empty, as the file's new name may not be on the disk until it returns.
+// It leaves the other pair empty, as the file's new name may not be on the disk until it returns.
 fn save(path: Path, slot: Slot, body: [u8]) -> io.File {
   claim if succeeds { io.save_with returned _ }
 
   var slots = List.filled(body_start, u8(0))
   encoded = slot.encoded()
-  slots[slot.offset()..][..encoded.size].copy_from(encoded)
+  for index in [slot.pair(), slot.pair() + 1] {
+    slots[index * slot_size..][..encoded.size].copy_from(encoded)
+  }
+
   io.save_with(path, add => {
     add(slots)
     add(body)
@@ -170,7 +207,7 @@ fn open_file(path: Path, to_write: Bool) -> io.File {
   if to_write { io.open_to_write(path, create: false) } else { io.open(path) }
 }
 
-// Reads the first slot and returns its size, if it starts as the second does.
+// Reads the first slot and returns its size, if all the others start as it does.
 fn read_agreed_slot(file: io.File, edit saved: [u8]) -> Size? {
   require saved.size == slot_size
 
@@ -178,7 +215,14 @@ fn read_agreed_slot(file: io.File, edit saved: [u8]) -> Size? {
   if file.read_at(slot_size, edit stamp) < stamp_size { return none }
   size = Int(stamp.load_le32(4))
   if size > slot_size or file.read_at(0, edit saved[..size]) < size { return none }
-  if saved.starts_with(stamp) { size } else { none }
+  if not saved.starts_with(stamp) { return none }
+  for index in 2..slot_count {
+    if file.read_at(index * slot_size, edit stamp) < stamp_size or not saved.starts_with(stamp) {
+      return none
+    }
+  }
+
+  size
 }
 
 // Reads the head without allocating, if it's known to be on the disk and has no body. Returns its
@@ -191,15 +235,34 @@ pub fn peek(file: io.File, edit saved: [u8]) -> (Size, Size, Size)? {
   if slot.head.body.size > 0 { none } else { (slot.head.page_count, patches_start, size) }
 }
 
-fn read_latest_slot(file: io.File) -> Slot {
-  slots = file.read_exact(0, body_start) else fail Damaged { detail: "the journal is cut short" }
-  valid = slots.chunks(slot_size).filter_map(saved => decoded(saved))
-  valid.max_by(slot => slot.sequence)
+// Returns what each slot has, or none for one that's spoiled. Each of an old journal's counts
+// twice.
+fn read_slots(file: io.File) -> List<Slot?> {
+  var copies = List<Slot?>()
+  for index in 0..slot_count {
+    saved = file.read_exact(index * slot_size, slot_size)
+      else fail Damaged { detail: "the journal is cut short" }
+
+    copies.push(decoded(saved))
+    if copies is [even, odd] and copies.any(held => held?.is_old == true) {
+      return [even, even, odd, odd]
+    }
+  }
+
+  copies
+}
+
+fn latest(copies: [Slot?]) -> Slot {
+  copies.filter_map(held => held).max_by(slot => slot.sequence)
     else fail Damaged { detail: "the journal has the wrong checksum" }
 }
 
-// Where it's synced.
-fn Slot.offset(self) -> Size { @sequence % 2 * slot_size }
+fn all_agree(copies: [Slot?]) -> Bool { copies.all(held => held is not none and held == copies[0]) }
+
+fn is_confirmed(slot: Slot, copies: [Slot?]) -> Bool { copies[2 - slot.pair()..][..2].has(slot) }
+
+// The first of the two slots that it's synced to.
+fn Slot.pair(self) -> Size { @sequence % 2 * 2 }
 
 fn Slot.encoded(self) -> List<u8> {
   Head { page_count, settled_count, body, patches } = @head
@@ -207,10 +270,12 @@ fn Slot.encoded(self) -> List<u8> {
   saved.reserve_exact(patches_start + patches.size)
   saved.put_le32(0)
   saved.put_le32(u32(patches_start + patches.size))
-  for number in [@sequence, @room, page_count, settled_count, body.size, Size(body.checksum)] {
+  for number in [@sequence, @room, page_count, settled_count, body.size] {
     saved.put_le_i64(number)
   }
 
+  saved.put_le32(body.checksum)
+  saved.put_le32(format)
   saved.extend(patches)
   saved.store_le32(0, crc.crc32c(0, saved[4..]))
   saved
@@ -226,9 +291,11 @@ fn decoded_numbers(saved: [u8]) -> (Slot, Size)? {
   size = Int(try saved.le32(4))
   if not (patches_start <= size <= saved.size) { return none }
   if saved.load_le32(0) != crc.crc32c(0, saved[4..size]) { return none }
-  var numbers = [Size(0); 6]
-  for index in 0..6 { numbers[index] = try Size.of(saved.load_le64(8 + 8 * index)) }
-  [sequence, room, page_count, settled_count, body_size, body_checksum] = numbers
-  body = Body { size: body_size, checksum: try u32.of(body_checksum) }
-  (Slot { sequence, room, head: Head { page_count, settled_count, body } }, size)
+  var numbers = [Size(0); 5]
+  for index in 0..5 { numbers[index] = try Size.of(saved.load_le64(8 + 8 * index)) }
+  [sequence, room, page_count, settled_count, body_size] = numbers
+  body = Body { size: body_size, checksum: saved.load_le32(48) }
+  is_old = saved.load_le32(52) == old_format
+  if not is_old and saved.load_le32(52) != format { return none }
+  (Slot { sequence, room, head: Head { page_count, settled_count, body }, is_old }, size)
 }

@@ -148,6 +148,9 @@ fn report(exit: Exit, message: Str) -> u8 {
   io.report(exit.code, "titles: {system.unquoted_line(message)}")
 }
 
+const unsettled_message =
+  "a commit was cut short, so someone who may write to the catalog has to run a command first"
+
 fn main() -> u8 {
   arguments = Env.args()
   words = arguments.map(argument => argument[..])
@@ -159,6 +162,7 @@ fn main() -> u8 {
       Problem(:already_created) => report(:refused, "there's a catalog in that folder already")
       Problem(:out_of_ids) => report(:refused, "the catalog can't grow any larger")
       Problem(:not_created) => report(:bad_input, "there's no catalog in that folder")
+      Problem(:unsettled) => report(:io_failed, unsettled_message)
       Mistake(mistake) => report(:bad_input, mistake.message)
       BadLine(line) => report(:bad_input, "line {line.number}: {line.mistake.message}")
       io.Error(cause) => report(:io_failed, "{cause}")

@@ -344,3 +344,38 @@ test "a command that runs during an upgrade acts as if it ran before or after" w
     check_concurrent("db loan Emma", each("db loan Emma", "db suggest e"), reads)
   })
 }
+
+// The files that the last version left after adding `old_titles`, a withdrawal and a loan. The last
+// two are only in the journal.
+const second_format = embed "samples/second_format/"
+
+fn with_second_format(scene: fn()) {
+  scenarios.run(main, autostart: false, () => {
+    for (name, saved) in second_format { write_file("db/{name}", saved) }
+    scene()
+  })
+}
+
+test "a catalog in the second format reads the same before and after its upgrade" with scenarios {
+  with_second_format(() => {
+    commands = ["db suggest em", "db scan", "db check --prefixes"]
+    expected: List<Text> = [
+      "6\tEmbers\n5\tEmma\n",
+      "6\tEmbers\n6\tÉmile\n5\tEmma\n4\tDune\n4\tEmil\n2\tEm\n",
+      "\"\" lists 2 of 6\n\"em\" lists 3 of 4\nok: 6 titles, 2 shortlists\n",
+    ]
+
+    expect commands.map(command => output_of(command)) == expected
+    for (name, saved) in second_format { expect read_file_bytes("db/{name}") == saved }
+    run_quietly("db apply")
+    expect commands.map(command => output_of(command)) == expected
+    run_quietly("db add Emu 20")
+    expect output_of("db suggest em") == "20\tEmu\n6\tEmbers\n"
+  })
+}
+
+test "whatever fails, an upgrade from the second format is made whole or not at all"
+    with scenarios {
+  set_time_limit(120s)
+  with_second_format(() => check_all_or_nothing("db correct Emma 9", reads: reads))
+}

@@ -49,7 +49,8 @@ pub type Pages {
 pub fn lock_to_read(folder: Path) -> io.Lock { io.lock("{folder}/", shared: true) }
 
 // Like `lock_to_read`, but if the latest commit is in doubt, it first saves that again as a writer
-// would, so that nothing is shown that a power cut could take back. It goes on if it may not write.
+// would, so that nothing is shown that a power cut could take back. If it can't write, it leaves
+// `Pages.open` to judge whether the commit is safe to show.
 pub fn lock_to_settle(folder: Path) -> io.Lock {
   lock = lock_to_read(folder)
   if not journal.is_in_doubt(folder) { return lock }

@@ -26,7 +26,9 @@ fn commit_marks(count: Size, mark: u64, extent: Extent = :large) -> io.Error? {
   pages.commit()
 }
 
+// Reads as a command does.
 fn marks() -> List<u64> {
+  _lock = lock_to_settle("db")
   var pages = open(to_write: false)
   List.filled_by(pages.count / span, block => {
     offset = pages.locate(block * block_size)
@@ -189,7 +191,6 @@ test "a commit whose sync failed, and that couldn't be taken back, lasts once it
   Disk.syncs_before_failure = 0
   expect pages.commit() fails InDoubt { .. }
   Disk.syncs_before_failure = none
-  _ = lock_to_settle("db")
   expect marks() == [8]
   Disk.restart(each(0..6))
   expect marks() == [8]
@@ -201,6 +202,5 @@ test "a reader goes on if there's no room to save a commit that's in doubt" {
   saved[each(0, journal.slot_size)] ^= 1
   io.save("db/pages.journal", saved)
   Fs.free_bytes = 0
-  _lock = lock_to_settle("db")
   expect journal.is_in_doubt("db") and marks() == [7]
 }

@@ -7,4 +7,5 @@ pub data Damaged { detail: Text }
 // The journal could be neither saved nor taken back, so the commit may or may not count.
 pub data InDoubt { cause: io.Error }
 
-pub type Problem = not_created | already_created | out_of_ids
+// A catalog is `unsettled` if its latest commit may not be on the disk, and this run can't save it.
+pub type Problem = not_created | already_created | out_of_ids | unsettled
