@@ -25,7 +25,7 @@
 5. A commit happens whole or not at all, and one that was reported as done survives a crash or a
    power cut.
 6. Commands that run at the same time act as if one ran after the other, so no loan is lost.
-7. A damaged page is reported, and never used for an answer.
+7. A damaged page is reported, and never used for an answer. An old copy of a page counts as damaged.
 
 ## Other rules
 - A title is trimmed, can't be blank, and can't have control characters. A prefix isn't trimmed, and
@@ -50,5 +50,8 @@
   title of about the same length. It can grow to 1 TB, and a busy prefix can be up to 4 GB long.
 - The journal stays about as large as the pages that the largest batch rewrote. What a failed batch
   added to the files is cut off or used again by later changes.
-- A change to a catalog in the first format checks all of it before upgrading it, and so is refused
-  as damaged if any part is. `apply` with no input upgrades it too.
+- A change to a catalog in an earlier format checks all of it before upgrading it, and so is refused
+  as damaged if any part is. `apply` with no input upgrades it too. Until then, only `check` is sure
+  to notice an old copy of one of its pages.
+- Putting back an old copy of the whole journal is like restoring a backup: if `pages` hasn't changed
+  since, the catalog goes back to that commit with no report. Otherwise it's reported as damaged.

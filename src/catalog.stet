@@ -38,6 +38,9 @@ pub fn commit(folder: Path, changes: Batch) -> Committed {
 
   _lock = lock(() => pages.lock_to_write(folder))
   var titles = open(folder, to_write: true) else upgrade.converted(folder)
+
+  // The ledger that this commit starts mustn't vouch for an old copy of a page.
+  if titles.space.pages.lacks_ledger() { _ = audit.check(edit titles) }
   start = bulk.load(edit titles, changes)
   if start == 0 { titles.space.pages.reserve_for(changes.count) }
   tree.apply(edit titles, changes, start)

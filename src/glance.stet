@@ -1,4 +1,4 @@
-// Answers a suggestion with three pages of memory, on the stack. The program has just started, and
+// Answers a suggestion with five pages of memory, on the stack. The program has just started, and
 // each new page that it touches costs more than reading several from the file.
 //
 // It checks what it reads as the full reader does, but only handles the usual case. For any other,
@@ -7,20 +7,28 @@ import io
 import ./cards { Card }
 import ./catalog_settings { Settings }
 import ./journal
+import ./ledger { Ledger, Seal }
 import ./listing { Listing }
 import ./nodes { Entry, Node, Reader }
 import ./pages { Address, page_size }
-import ./problems { Damaged }
 import ./search
 
 type Glance {
-  file: read io.File,
-  patches: [u8],
-  count: Size,
+  source: Source,
   settings: Settings = Settings { places: 1, reserves: 0, threshold: 2 },  // until page 0 is read
   root: Address = 0,
   node_page: Page = Page {},
   card_page: Page = Page {},
+}
+
+// The file, and what it takes to check a page of it.
+type Source {
+  file: read io.File,
+  patches: [u8],
+  count: Size,
+  ledger: Ledger,
+  lowest_page: Page = Page {},  // of the ledger
+  upper_page: Page = Page {},
 }
 
 type Page { number: Size? = none, bytes: [u8; page_size] = [0; page_size] }
@@ -36,20 +44,39 @@ pub fn suggest(folder: Path, wanted: Str) -> Listing? {
 // beyond these pages.
 simd fn suggest_from(log: io.File, file: io.File, wanted: Str) -> Listing? {
   var slot = [u8(0); journal.slot_size]
-  (count, start, end) = try journal.peek(log, edit slot)
+  (head, start, end) = try journal.peek(log, edit slot)
+  count = head.page_count
   if file.size() < count * page_size { return none }
-  var glance = Glance { file, patches: slot[start..end], count }
-  glance.node_page.turn_to(0, file, count, glance.patches)
+  var glance = Glance {
+    source: Source { file, patches: slot[start..end], count, ledger: try head.ledger },
+  }
+
+  glance.node_page.turn_to(0, edit glance.source)
   (glance.settings, glance.root) = nodes.read_front(glance.node_page.bytes)
   search.suggest(edit glance, wanted)
 }
 
-fn Page.turn_to(edit self, address: Address, file: io.File, count: Size, patches: [u8]) {
+fn Page.turn_to(edit self, address: Address, edit source: Source) {
   number = address / page_size
   if @number == number { return }
-  if number >= count { fail Damaged { detail: "page {number} is missing" } }
-  pages.read_single_page(file, number, patches, edit @bytes)
-  @number = number
+  if number >= source.count { fail ledger.missing(number) }
+  seal = source.recorded(number)
+  @read(source.file, seal, source.patches)
+}
+
+fn Page.read(edit self, file: io.File, seal: Seal, patches: [u8]) {
+  if @number == seal.number { return }
+  pages.read_single_page(file, seal, patches, edit @bytes)
+  @number = seal.number
+}
+
+fn Source.recorded(edit self, number: Size) -> Seal {
+  current = copy @ledger
+  current.find(number, (seal, index, below) => {
+    edit page = if below == 0 { @lowest_page } else { @upper_page }
+    page.read(@file, seal, [])
+    page.bytes.load_le64(pages.seal_offset(0, index))
+  })
 }
 
 Glance is Reader {
@@ -58,13 +85,13 @@ Glance is Reader {
   fn node_bytes(self) -> [u8] { @node_page.bytes }
 
   fn node(edit self, address: Address, depth: Size) -> Node {
-    @node_page.turn_to(address, @file, @count, @patches)
+    @node_page.turn_to(address, edit @source)
     offset = address % page_size
     nodes.checked_node(self, address, offset, depth, size => offset + size <= page_size)
   }
 
   fn find_card(edit self, entry: Entry) -> Size {
-    @card_page.turn_to(nodes.address_of(entry), @file, @count, @patches)
+    @card_page.turn_to(nodes.address_of(entry), edit @source)
     nodes.address_of(entry) % page_size
   }
 

@@ -12,6 +12,7 @@
 // The second format had one slot in place of each pair. A writer converts it when it's opened.
 import crc
 import io
+import ./ledger { Ledger, Levels, Seal }
 import ./problems { Damaged, InDoubt, Problem }
 
 pub const slot_size = 4096
@@ -20,18 +21,21 @@ const body_start = slot_count * slot_size
 const old_body_start = 2 * slot_size
 
 //   slot   checksum (4 bytes), size (4), then 8 each for the sequence number, `room`, the two page
-//          counts and the body's size, the body's checksum (4), the format (4), and the patches
+//          counts and the body's size, the body's checksum (4), the format (2), the ledger's
+//          levels (2) and top seal (8), and the patches. The second format had no top seal.
 const format = 3
 const old_format = 0
 const stamp_size = 16
-const patches_start = 56
+const old_patches_start = 56
+const patches_start = 64
 pub const max_patch_bytes = slot_size - patches_start
 
 // Of the catalog's `page_count` pages, the first `settled_count` are on the disk, apart from what's
-// in the body and the patches.
+// in the body and the patches. `ledger` is none until a catalog in the second format is changed.
 pub data Head {
   page_count: Size,
   settled_count: Size,
+  ledger: Ledger? = none,
   body: Body = Body {},
   patches: List<u8> = [],
 }
@@ -71,12 +75,12 @@ pub fn is_in_doubt(folder: Path) -> Bool {
 }
 
 // Makes a first commit, whose pages are all in `body`.
-pub fn Journal.create(folder: Path, page_count: Size, body: [u8]) -> Journal {
+pub fn Journal.create(folder: Path, page_count: Size, ledger: Ledger?, body: [u8]) -> Journal {
   claim if succeeds { io.save_with returned _ }
 
   path: Path = "{folder}/pages.journal"
   described = Body { size: body.size, checksum: crc.crc32c(0, body) }
-  head = Head { page_count, settled_count: 0, body: described }
+  head = Head { page_count, settled_count: 0, ledger, body: described }
   slot = Slot { sequence: 0, room: body_start, head }
   file = save(path, slot, body) catch cause {
     // A save can fail after the file has its name.
@@ -225,14 +229,14 @@ fn read_agreed_slot(file: io.File, edit saved: [u8]) -> Size? {
   size
 }
 
-// Reads the head without allocating, if it's known to be on the disk and has no body. Returns its
-// page count, and where its patches start and end in `saved`.
-pub fn peek(file: io.File, edit saved: [u8]) -> (Size, Size, Size)? {
+// Reads the head without allocating, if it's known to be on the disk and has no body. Returns it
+// without its patches, and the part of `saved` that has those.
+pub fn peek(file: io.File, edit saved: [u8]) -> (Head, Size, Size)? {
   require saved.size == slot_size
 
   size = try read_agreed_slot(file, edit saved)
-  (slot, _) = try decoded_numbers(saved[..size])
-  if slot.head.body.size > 0 { none } else { (slot.head.page_count, patches_start, size) }
+  (slot, start, end) = try decoded_numbers(saved[..size])
+  if slot.head.body.size > 0 { none } else { (slot.head, start, end) }
 }
 
 // Returns what each slot has, or none for one that's spoiled. Each of an old journal's counts
@@ -265,7 +269,7 @@ fn is_confirmed(slot: Slot, copies: [Slot?]) -> Bool { copies[2 - slot.pair()..]
 fn Slot.pair(self) -> Size { @sequence % 2 * 2 }
 
 fn Slot.encoded(self) -> List<u8> {
-  Head { page_count, settled_count, body, patches } = @head
+  Head { page_count, settled_count, ledger: held, body, patches } = @head
   var saved = List<u8>()
   saved.reserve_exact(patches_start + patches.size)
   saved.put_le32(0)
@@ -275,27 +279,34 @@ fn Slot.encoded(self) -> List<u8> {
   }
 
   saved.put_le32(body.checksum)
-  saved.put_le32(format)
+  saved.put_le16(format)
+  saved.put_le16(u16(held?.levels else 0))
+  saved.put_le64(held?.top.word() else 0)
   saved.extend(patches)
   saved.store_le32(0, crc.crc32c(0, saved[4..]))
   saved
 }
 
 fn decoded(saved: [u8]) -> Slot? {
-  (slot, size) = try decoded_numbers(saved)
-  Slot { ..slot, head: Head { ..slot.head, patches: saved[patches_start..size] } }
+  (slot, start, end) = try decoded_numbers(saved)
+  Slot { ..slot, head: Head { ..slot.head, patches: saved[start..end] } }
 }
 
-// Checks the whole slot, and returns it without its patches, and its size.
-fn decoded_numbers(saved: [u8]) -> (Slot, Size)? {
-  size = Int(try saved.le32(4))
-  if not (patches_start <= size <= saved.size) { return none }
+// Checks the whole slot, and returns it without its patches, and where those start and end.
+fn decoded_numbers(saved: [u8]) -> (Slot, Size, Size)? {
+  (size, version) = (Int(try saved.le32(4)), try saved.le16(52))
+  is_old = version == old_format
+  start = if is_old { old_patches_start } else { patches_start }
+  if not (is_old or version == format) or not (start <= size <= saved.size) { return none }
   if saved.load_le32(0) != crc.crc32c(0, saved[4..size]) { return none }
   var numbers = [Size(0); 5]
   for index in 0..5 { numbers[index] = try Size.of(saved.load_le64(8 + 8 * index)) }
   [sequence, room, page_count, settled_count, body_size] = numbers
   body = Body { size: body_size, checksum: saved.load_le32(48) }
-  is_old = saved.load_le32(52) == old_format
-  if not is_old and saved.load_le32(52) != format { return none }
-  (Slot { sequence, room, head: Head { page_count, settled_count, body }, is_old }, size)
+  var head = Head { page_count, settled_count, body }
+  if not is_old and Levels.of(saved.load_le16(54)) is some(levels) {
+    head.ledger = Ledger { top: Seal.of_word(saved.load_le64(56)), levels }
+  }
+
+  (Slot { sequence, room, head, is_old }, start, size)
 }

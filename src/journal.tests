@@ -23,7 +23,7 @@ fn commit(mark: u8) {
 // Leaves `last` as the latest commit. Whether it's even decides which pair has it.
 fn commit_up_to(last: u8) {
   io.make_folders("db")
-  _ = Journal.create("db", 0, [])
+  _ = Journal.create("db", 0, none, [])
   for mark in 1..=last { commit(mark) }
 }
 
@@ -38,10 +38,19 @@ test "a head and its body read back" {
   commit_up_to(1)
   var journal = open(to_write: true)
   body = journal.write_body(add => for piece in ["one ", "two"] { add(piece) })
-  journal.commit(Head { ..head_of(2), body })
+  head = Head {
+    ..head_of(2),
+    ledger: Ledger { top: Seal { number: 7, checksum: 9 }, levels: 2 },
+    body,
+  }
+
+  journal.commit(head)
   again = open(to_write: false)
-  expect again.head() == Head { ..head_of(2), body } and again.read_body() == "one two".bytes
+  expect again.head() == head and again.read_body() == "one two".bytes
 }
+
+// A patch is 16 bytes. An old journal's head is converted with all that it has.
+expect max_patch_bytes / 16 == (slot_size - old_patches_start) / 16
 
 test "a commit takes one sync, and a reader takes none" {
   commit_up_to(1)
@@ -161,7 +170,7 @@ test "a power cut while a commit is settled on a full disk doesn't tear its last
 
 test "a damaged body is reported" {
   io.make_folders("db")
-  _ = Journal.create("db", 1, "pages")
+  _ = Journal.create("db", 1, none, "pages")
   flip(body_start)
   expect open(to_write: false).read_body() fails Damaged { .. }
 

@@ -7,6 +7,7 @@ import server/scenarios {
 import system { FakeDisk }
 import unicode
 import ./books { Change }
+import ./pages { page_size }
 import ./plain/nodes { Nodes }
 import ./plain/pager { Pager }
 import ./plain/records { Records }
@@ -264,6 +265,44 @@ test "damage is reported, and never gives a wrong answer" (position: u16, flippe
   })
 }
 
+// Puts back one page at a time as it was before the favorites were withdrawn.
+test "an old copy of a page is reported, and never gives a wrong answer" with scenarios {
+  set_time_limit(120s)
+  run_as_written()
+  var adds = "", withdrawals = ""
+  for number in 0..900 {
+    adds.add("add\tVolume {number}\t{number}\n")
+    if number >= 700 { withdrawals.add("withdraw\tVolume {number}\n") }
+  }
+
+  scenarios.run(main, autostart: false, () => {
+    run_quietly("db create")
+    run_quietly("db apply", adds)
+    older = read_file_bytes("db/pages") else panic("the catalog was just created")
+    run_quietly("db apply", withdrawals)
+    latest = read_file_bytes("db/pages") else panic("the catalog was just created")
+    commands = ["db suggest v", "db suggest 'volume 7'", "db suggest 'volume 85'", "db scan"]
+    answers = commands.map(command => output_of(command))
+    var tried = 0
+    for start in 0..older.size by page_size {
+      if older[start..][..page_size] == latest[start..][..page_size] { continue }
+      tried += 1
+      write_file(
+        "db/pages",
+        latest[..start] + older[start..][..page_size] + latest[start + page_size..],
+      )
+      expect run_command("db check").exit_code == Exit.damaged.code
+      for index, command in commands {
+        outcome = run_command(command)
+        expect outcome == CommandResult { stdout: answers[index] }
+          or (outcome.exit_code == Exit.damaged.code and outcome.stdout == "")
+      }
+    }
+
+    expect tried >= 5
+  })
+}
+
 test "a catalog whose journal is lost or spoiled is reported, and isn't overwritten"
     with scenarios {
   with_catalog(() => {
@@ -378,4 +417,16 @@ test "whatever fails, an upgrade from the second format is made whole or not at 
     with scenarios {
   set_time_limit(120s)
   with_second_format(() => check_all_or_nothing("db correct Emma 9", reads: reads))
+}
+
+// The last version withdrew 260 of 300 titles, and then page 0 was put back as it had been.
+const stale_second_format = embed "samples/stale_second_format/"
+
+test "an upgrade from the second format doesn't vouch for an old copy of a page" with scenarios {
+  scenarios.run(main, autostart: false, () => {
+    for (name, saved) in stale_second_format { write_file("db/{name}", saved) }
+    saved = read_file_bytes("db/pages")
+    expect run_command("db apply").exit_code == Exit.damaged.code
+    expect read_file_bytes("db/pages") == saved
+  })
 }

@@ -10,9 +10,13 @@
 // belongs there. They add up until the head is full. A large commit first syncs its new blocks past
 // the end of the file, and its other blocks in the journal's body. Once its head is synced too, it
 // copies those into their places.
+//
+// A block is only used if the ledger has its checksum. The ledger describes the blocks without
+// their patches, so only a large commit changes it. Its own pages are blocks too.
 import crc
 import io
 import ./journal { Head, Journal }
+import ./ledger { Ledger, Levels, Seal }
 import ./page_table { PageTable }
 import ./problems { Damaged, InDoubt, Problem }
 
@@ -43,6 +47,7 @@ pub type Pages {
   written_count: Size,  // the file has this many, which may include some that aren't committed
   pub readonly bytes: List<u8> = [],
   frames: List<Frame> = [],
+  unrecorded: List<Seal> = [],         // what the ledger has yet to be told, oldest first
   table: PageTable = PageTable.new(),  // the frame of each block's first page
 }
 
@@ -97,8 +102,12 @@ pub fn Pages.open(folder: Path, to_write: Bool) -> Pages? {
 
   body = if log.head().body.size > 0 { log.read_body() } else { List<u8>() }
   var pages = Pages { folder, file, journal: log, count, written_count: count }
-  if body.le64(0) != 0 { _ = pages.locate(0) }
+
+  // The first block has to be read before the body is adopted, and the body may have the ledger.
+  is_first_in_file = body.le64(0) != 0
+  if is_first_in_file { _ = pages.fetch(0) }
   pages.adopt(body)
+  if is_first_in_file { pages.admit(0, 0) }
   if to_write {
     // A commit that never counted may have left blocks here, which a failed sync may have spoiled.
     if size > settled_count * page_size { pages.file.resize(settled_count * page_size) }
@@ -113,10 +122,31 @@ pub inline fn Pages.locate(edit self, address: Address) -> Offset {
   (@table.get(number) else @load(number)) * page_size + address % page_size
 }
 
+// Returns true for a catalog in the second format. Its next commit vouches for every block as it
+// is.
+pub fn Pages.lacks_ledger(self) -> Bool { @journal is not none and @ledger() is none }
+
+// Returns the number of each of the ledger's pages.
+pub fn Pages.ledger_pages(edit self) -> List<Size> {
+  Ledger { top, levels } = @ledger() else return []
+  var numbers = List<Size>(), waiting: List<(Seal, Size)> = [(top, levels - 1)]
+  while waiting.pop() is some((page, below)) {
+    numbers.push(page.number)
+    offset = @locate_ledger_page(page)
+    if below == 0 { continue }
+    for index in 0..ledger.seals_per_page {
+      lower = Seal.of_word(@word(seal_offset(offset, index)))
+      if not lower.is_blank() { waiting.push((lower, below - 1)) }
+    }
+  }
+
+  numbers
+}
+
 // Makes room for the pages that this many changes may read, so that `bytes` needn't move as it
 // grows.
 pub fn Pages.reserve_for(edit self, changes: Size) {
-  @bytes.reserve_exact((min(min(@count, max_reserved_pages), 3 * changes) + 8) * page_size)
+  @bytes.reserve_exact((min(min(@count, max_reserved_pages), 3 * changes) + 24) * page_size)
   if @count <= 64 * changes { @table.expect_keys_below(@count) }
 }
 
@@ -152,7 +182,7 @@ pub fn Pages.append(edit self, span: Size) -> Address {
   offset = @bytes.size
   @bytes.grow_by(span * page_size, 0)
   @bytes.store_le32(offset + 4, u32(span))
-  @add_frames(number, span, is_changed: true)
+  @add_block(number, span)
   @count += span
   number * page_size + block_header_size
 }
@@ -163,6 +193,7 @@ pub fn Pages.append(edit self, span: Size) -> Address {
 pub fn Pages.spill(edit self) {
   if @journal is none or @count - @written_count < spill_pages { return }
   @frames[0].is_changed = true
+  @seal_changed_blocks()
   @write_new_blocks()
   var kept = @changed_blocks()
   kept.sort_by_int(((_, offset)) => offset)
@@ -171,7 +202,7 @@ pub fn Pages.spill(edit self) {
   for (number, offset) in kept {
     size = @block_at(offset).size
     @bytes.copy_items(offset, @frames.size * page_size, size)
-    @add_frames(number, size / page_size, is_changed: true)
+    @add_block(number, size / page_size)
   }
 
   @bytes.truncate(@frames.size * page_size)
@@ -185,12 +216,13 @@ pub fn Pages.commit(take self) -> io.Error? {
 
   var pages = self
   if pages.journal is none {
+    recorded = pages.update_ledger()
     var body = List<u8>()
     pages.each_piece_of_body(piece => body.extend(piece))
-    pages.journal = Journal.create(pages.folder, pages.count, body)
+    pages.journal = Journal.create(pages.folder, pages.count, recorded, body)
     pages.file.resize(0) catch cause { return cause }
-  } else if pages.count == pages.log().head().page_count and pages.patches() is some(patches) {
-    head = Head { page_count: pages.count, settled_count: pages.count, patches }
+  } else if pages.patches() is some(patches) {
+    head = Head { ..pages.settled_head(), patches }
     if head != pages.log().head() { pages.log().commit(head) }
     return none
   } else {
@@ -204,19 +236,38 @@ pub fn Pages.commit(take self) -> io.Error? {
 
 fn Pages.log(self) -> edit Journal { @journal else panic("there has been a commit") }
 
+fn Pages.ledger(self) -> Ledger? { (try @journal).head().ledger }
+
+// The head for these pages, with no body or patches.
+fn Pages.settled_head(self) -> Head {
+  Head { page_count: @count, settled_count: @count, ledger: @ledger() }
+}
+
 fn Pages.block_at(self, offset: Size) -> [u8] {
   @bytes[offset..][..Int(@bytes.load_le32(offset + 4)) * page_size]
 }
 
 fn Pages.add_frames(edit self, number: Size, span: Size, is_changed: Bool) {
-  @table.put(number, @frames.size)
   for index in 0..span {
     @frames.push(Frame { number, is_first: index == 0, is_changed })
   }
 }
 
+// Keeps track of a block that the file doesn't have as it is.
+fn Pages.add_block(edit self, number: Size, span: Size) {
+  @table.put(number, @frames.size)
+  @add_frames(number, span, is_changed: true)
+}
+
 // Returns the block's first frame.
 fn Pages.load(edit self, number: Size) -> page_table.Frame {
+  offset = @fetch(number)
+  @admit(number, offset)
+  offset / page_size
+}
+
+// Reads a block that nothing can find until it's in the table, and returns its offset.
+fn Pages.fetch(edit self, number: Size) -> Size {
   offset = @bytes.size
   read_block(@file, number, @written_count, edit @bytes) catch failure {
     @bytes.truncate(offset)
@@ -224,16 +275,51 @@ fn Pages.load(edit self, number: Size) -> page_table.Frame {
   }
 
   @add_frames(number, (@bytes.size - offset) / page_size, is_changed: false)
-  apply_patches(edit @bytes[offset..], number, @log().head().patches)
-  offset / page_size
+  offset
+}
+
+// Checks a fetched block against the ledger, unless this run wrote it, and lays its patches over
+// it.
+fn Pages.admit(edit self, number: Size, offset: Size) {
+  if number < @log().head().page_count and @recorded(number) is some(seal) {
+    check_version(@bytes[offset..], seal)
+  }
+
+  size = @block_at(offset).size
+  apply_patches(edit @bytes[offset..][..size], number, @log().head().patches)
+  @table.put(number, offset / page_size)
+}
+
+// Returns none if there's no ledger.
+fn Pages.recorded(edit self, number: Size) -> Seal? {
+  current = try @ledger()
+  current.find(number, (page, index, _) => {
+    offset = @locate_ledger_page(page)
+    @word(seal_offset(offset, index))
+  })
+}
+
+fn Pages.locate_ledger_page(edit self, seal: Seal) -> Size {
+  if @table.get(seal.number) is some(frame) { return frame * page_size }
+  offset = @fetch(seal.number)
+  check_version(@bytes[offset..], seal)
+  @table.put(seal.number, offset / page_size)
+  offset
+}
+
+// Where a seal is, in the ledger's page that starts at this offset.
+pub fn seal_offset(page: Size, index: Size) -> Size { page + block_header_size + 8 * index }
+
+fn check_version(block: [u8], seal: Seal) {
+  if block.load_le32(0) != seal.checksum {
+    fail Damaged { detail: "page {seal.number} isn't the copy that was last saved" }
+  }
 }
 
 // Appends a block as the file has it.
 fn read_block(file: io.File, number: Size, count: Size, edit into: List<u8>) {
   offset = into.size
-  if number >= count or not read_pages(file, number, 1, edit into) {
-    fail Damaged { detail: "page {number} is missing" }
-  }
+  if number >= count or not read_pages(file, number, 1, edit into) { fail ledger.missing(number) }
 
   span = Int(into.load_le32(offset + 4))
   is_whole =
@@ -245,14 +331,16 @@ fn read_block(file: io.File, number: Size, count: Size, edit into: List<u8>) {
 }
 
 // Reads a block as of the latest commit, for a caller that has no room for one of several pages.
-pub fn read_single_page(file: io.File, number: Size, patches: [u8], edit page: [u8]) {
+pub fn read_single_page(file: io.File, seal: Seal, patches: [u8], edit page: [u8]) {
   require page.size == page_size
 
+  number = seal.number
   is_read = file.read_at(number * page_size, edit page) == page_size
   if not is_read or page.load_le32(4) != 1 or not is_sealed(page, number) {
     fail Damaged { detail: "page {number} isn't a sound block by itself" }
   }
 
+  check_version(page, seal)
   apply_patches(edit page, number, patches)
 }
 
@@ -298,19 +386,92 @@ fn Pages.changed_blocks(self) -> List<(Size, Size)> {
   changed
 }
 
-// Each block is sealed just before it's copied, so that it only has to come from memory once.
-fn Pages.seal(edit self, number: Size, offset: Size) {
-  @bytes.store_le32(offset, checksum(@block_at(offset), number))
+fn Pages.seal(edit self, number: Size, offset: Size) -> Seal {
+  seal = Seal { number, checksum: checksum(@block_at(offset), number) }
+  @bytes.store_le32(offset, seal.checksum)
+  seal
 }
 
-// Returns how the pages differ from the file, or none if that's too much for the journal's head.
+fn Pages.seal_changed_blocks(edit self) {
+  for (number, offset) in @changed_blocks() {
+    seal = @seal(number, offset)
+    @unrecorded.push(seal)
+  }
+}
+
+// Seals the changed blocks, and returns the ledger that has them all.
+fn Pages.update_ledger(edit self) -> Ledger {
+  if @lacks_ledger() { @list_every_block() }
+  @seal_changed_blocks()
+  @record_all(@ledger(), @unrecorded.take())
+}
+
+fn Pages.list_every_block(edit self) {
+  var number: Size = 0
+  while number < @log().head().page_count {
+    block = @block_at(@locate(number * page_size))
+    (sum, span) = (block.load_le32(0), block.size / page_size)
+    @unrecorded.push(Seal { number, checksum: sum })
+    number += span
+  }
+}
+
+// Of two seals for one block, the later one counts.
+fn Pages.record_all(edit self, earlier: Ledger?, take seals: List<Seal>) -> Ledger {
+  seals.sort_by_int(seal => seal.number)
+  var top = earlier?.top else Seal.of_word(0), levels: Levels = earlier?.levels else 1
+  while seals.last() is some(last) and last.number >= ledger.reach(levels) {
+    // The old top becomes the first page below a new one.
+    if not top.is_blank() {
+      (number, offset) = @add_ledger_page()
+      @set_word(seal_offset(offset, 0), top.word())
+      top = @seal(number, offset)
+    }
+
+    levels += 1
+  }
+
+  Ledger { top: @record(top, levels - 1, seals), levels }
+}
+
+// Records sorted seals under one of the ledger's pages, and returns that page's new seal.
+fn Pages.record(edit self, page: Seal, below: Size, seals: [Seal]) -> Seal {
+  (number, offset) = if page.is_blank() {
+    @add_ledger_page()
+  } else {
+    (page.number, @locate_ledger_page(page))
+  }
+
+  for run in seals.chunks_by(seal => ledger.index_of(seal.number, below)) {
+    at = seal_offset(offset, ledger.index_of(run[0].number, below))
+    seal = if below == 0 {
+      run[run.size - 1]
+    } else {
+      @record(Seal.of_word(@word(at)), below - 1, run)
+    }
+
+    @set_word(at, seal.word())
+  }
+
+  @seal(number, offset)
+}
+
+// Returns its number and its offset.
+fn Pages.add_ledger_page(edit self) -> (Size, Size) {
+  place = (copy @count, copy @bytes.size)
+  _ = @append(1)
+  place
+}
+
+// Returns how the pages differ from the file, or none if this takes a large commit.
 fn Pages.patches(edit self) -> List<u8>? {
+  if @count != @log().head().page_count or @lacks_ledger() { return none }
   changed = @changed_blocks()
   if changed.size * 2 * patch_size > journal.max_patch_bytes { return none }
   earlier = copy @log().head().patches
   var patches = List<u8>(), saved = List<u8>(), next_earlier: Size = 0
   for (number, offset) in changed {
-    @seal(number, offset)
+    _ = @seal(number, offset)
     (start, block) = (number * page_size, @block_at(offset))
     patches.extend(earlier[next_earlier..first_patch(earlier, start)])
     next_earlier = first_patch(earlier, start + block.size)
@@ -342,6 +503,7 @@ fn Pages.prepare_large_commit(edit self) -> Head {
     next = first_patch(patches, start + @block_at(offset).size)
   }
 
+  recorded = @update_ledger()
   if @count > @log().head().page_count {
     @write_new_blocks()
     @file.sync()
@@ -350,15 +512,14 @@ fn Pages.prepare_large_commit(edit self) -> Head {
   var log = @journal.take() else panic("there has been a commit")
   body = log.write_body(add => @each_piece_of_body(add))
   @journal = log
-  Head { page_count: @count, settled_count: @count, body }
+  Head { ..@settled_head(), ledger: recorded, body }
 }
 
 // The body has the changed blocks in order, each after its number.
-fn Pages.each_piece_of_body<E>(edit self, add: fn([u8]) fails E) {
+fn Pages.each_piece_of_body<E>(self, add: fn([u8]) fails E) {
   var piece = List<u8>()
   piece.reserve_exact(max_write_size + 2 * page_size)
   for (number, offset) in @changed_blocks() {
-    @seal(number, offset)
     piece.put_le_i64(number)
     piece.extend(@block_at(offset))
     if piece.size >= max_write_size {
@@ -375,19 +536,16 @@ fn Pages.adopt(edit self, body: [u8]) {
   var at: Size = 0
   while at < body.size {
     span = Size(body.load_le32(at + 8 + 4))
-    @add_frames(Size(body.load_le64(at)), span, is_changed: true)
+    @add_block(Size(body.load_le64(at)), span)
     @bytes.extend(body[at + 8..][..span * page_size])
     at += 8 + span * page_size
   }
 }
 
 // Nothing that's committed is past the old end of the file, so these needn't be in the journal.
+// They have to be sealed already.
 fn Pages.write_new_blocks(edit self) {
   old_count = @log().head().page_count
-  for (number, offset) in @changed_blocks() {
-    if number >= old_count { @seal(number, offset) }
-  }
-
   @write_blocks(old_count)
   for edit frame in @frames {
     if frame.number >= old_count { frame.is_changed = false }
@@ -422,7 +580,7 @@ fn Pages.checkpoint(edit self) {
   @file.sync()
 
   // The catalog is the same whether or not this counts.
-  head = Head { page_count: @count, settled_count: @count }
+  head = @settled_head()
   @log().commit(head) catch InDoubt(doubt) { fail doubt.cause }
   for edit frame in @frames { frame.is_changed = false }
 }

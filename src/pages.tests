@@ -1,3 +1,4 @@
+import sim
 import system { FakeDisk }
 
 with Fs, Disk, FileInfo, FileControl = FakeDisk.new()
@@ -13,13 +14,25 @@ table Extent | words: Size {
   large      | 600
 }
 
+// Returns each block's address. The ledger's pages lie among them.
+fn blocks(edit pages: Pages) -> List<Address> {
+  ledger_pages = pages.ledger_pages()
+  var addresses = List<Address>(), number = 0
+  while number < pages.count {
+    if not ledger_pages.has(number) { addresses.push(number * page_size) }
+    number += if ledger_pages.has(number) { 1 } else { span }
+  }
+
+  addresses
+}
+
 // Commits this many blocks, which all end with `mark`.
 fn commit_marks(count: Size, mark: u64, extent: Extent = :large) -> io.Error? {
   io.make_folders("db")
   var pages = Pages.open("db", to_write: true) else Pages.new("db")
-  while pages.count < count * span { _ = pages.append(span) }
-  for block in 0..count {
-    end = pages.locate(block * block_size) + block_size
+  for _ in blocks(edit pages).size..count { _ = pages.append(span) }
+  for address in blocks(edit pages).first_items(count) {
+    end = pages.locate(address) + block_size
     for word in 1..=extent.words { pages.set_word(end - 8 * word, mark) }
   }
 
@@ -30,8 +43,8 @@ fn commit_marks(count: Size, mark: u64, extent: Extent = :large) -> io.Error? {
 fn marks() -> List<u64> {
   _lock = lock_to_settle("db")
   var pages = open(to_write: false)
-  List.filled_by(pages.count / span, block => {
-    offset = pages.locate(block * block_size)
+  blocks(edit pages).map(address => {
+    offset = pages.locate(address)
     pages.word(offset + block_size - 8)
   })
 }
@@ -156,26 +169,90 @@ test "a block in the wrong place is noticed, and so are zeros and a file that's 
   expect marks() fails Damaged { .. }
 }
 
+// Replaces some pages with their copies in an older file.
+fn put_back(older: [u8], first: Size, count: Size) {
+  file = io.open_to_write("db/pages")
+  file.write_at(first * page_size, older[first * page_size..][..count * page_size])
+}
+
+fn log_head() -> Head {
+  (Journal.open("db", to_write: false) else panic("it was created")).head()
+}
+
 test "patches aren't applied to an older copy of their block" {
   _ = commit_marks(1, 6)
   older = io.read("db/pages")
   _ = commit_marks(1, 7)
   _ = commit_marks(1, 8, :small)
-  io.save("db/pages", older)
-  expect marks() fails Damaged { detail: "page 0 doesn't match the journal" }
+  put_back(older, 0, span)
+  expect marks() fails Damaged { detail: "page 0 isn't the copy that was last saved" }
+
+  // The patches notice that by themselves too, as they have to in the second format.
+  var block = copy older[..block_size]
+  expect apply_patches(edit block, 0, log_head().patches) fails Damaged {
+    detail: "page 0 doesn't match the journal",
+  }
+}
+
+test "an older copy of a block is noticed, even with the ledger's page that matches it" {
+  _ = commit_marks(2, 6)
+  older = io.read("db/pages")
+  _ = commit_marks(2, 7)
+  put_back(older, span, span)
+  expect marks() fails Damaged { detail: "page 2 isn't the copy that was last saved" }
+  if each(true, false) { put_back(older, 2 * span, 1) } else { io.save("db/pages", older) }
+  expect marks() fails Damaged { detail: "page 4 isn't the copy that was last saved" }
+}
+
+test "an older copy of the journal is noticed after a large commit, and changes nothing" {
+  _ = commit_marks(2, 6)
+  older = io.read("db/pages.journal")
+  _ = commit_marks(3, 7)
+  io.save("db/pages.journal", older)
+  saved = io.read("db/pages")
+  expect open(each(true, false)) fails Damaged { .. }
+  expect io.read("db/pages") == saved
+}
+
+test "the ledger keeps each block's latest seal as it gains levels" (first: u8, second: u8) {
+  io.make_folders("db")
+  var pages = Pages.new("db"), latest = Map<Size, u32>(), recorded: Ledger? = none
+  _ = pages.append(1)
+  numbers = [0, 1, 510, 511, 512, 511 * 511 - 1, 511 * 511, 511 * 511 * 511, max_pages - 1]
+  for count in [1 + first % 9, 1 + second % 9] {
+    seals = List.filled_by(6, _ => Seal {
+      number: numbers[Sim.below(count)],
+      checksum: u32(Sim.below(3)),
+    })
+
+    current = pages.record_all(recorded, seals)
+    recorded = current
+    for seal in seals { latest[seal.number] = seal.checksum }
+    for number, sum in latest {
+      found = current.find(number, (page, index, _) => {
+        offset = pages.locate_ledger_page(page)
+        expect is_sealed(pages.block_at(offset), page.number)
+        check_version(pages.block_at(offset), page)
+        pages.word(seal_offset(offset, index))
+      })
+
+      expect found == Seal { number, checksum: sum }
+    }
+  }
 }
 
 test "blocks that were spilled read back, and count only after a commit" {
   _ = commit_marks(2, 7)
   var pages = open(to_write: true)
+  var addresses = blocks(edit pages)
   for block in 1..spill_pages {
-    if block >= 2 { _ = pages.append(span) }
-    pages.set_word(pages.locate(block * block_size) + block_size - 8, u64(block))
+    if block >= 2 { addresses.push(pages.append(span) - block_header_size) }
+    pages.set_word(pages.locate(addresses[block]) + block_size - 8, u64(block))
     pages.spill()
   }
 
   expect pages.frames.size < pages.count - spill_pages + 2 * span + 1 and marks() == [7, 7]
-  pages.set_word(pages.locate(2 * block_size) + block_size - 8, 99)
+  pages.set_word(pages.locate(addresses[2]) + block_size - 8, 99)
   expect pages.commit() is none
   expect marks() == List.filled_by(spill_pages, block => u64(match block {
     0 => 7

@@ -86,8 +86,13 @@ pub fn Space.free(edit self, kind: Kind, address: Address, words: Size) {
   @pages.set_word(head, u64(address))
 }
 
-// Fails unless each word is either free or in one of these, and only once. That reads every page.
+// Fails unless each word is free, the ledger's or in one of these, and only once. That reads every
+// page.
 pub fn Space.check(edit self, take used: List<Extent>) {
+  for number in @pages.ledger_pages() {
+    used.push(Extent { address: number * page_size + block_header_size, words: page_words })
+  }
+
   for kind in Kind.all {
     rest = @address_at(rest_at(kind))
     if rest != no_address {

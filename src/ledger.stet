@@ -1,0 +1,53 @@
+// The ledger says which checksum each block in the file should have. An old copy of a block has a
+// good checksum of its own, so only this can tell it from the latest.
+//
+// It's a tree of pages, each a row of seals. The lowest pages have a seal for each block, the
+// others have one for each page below them, and the journal's head has the top one's.
+import ./problems { Damaged }
+
+// A block's number and its checksum, which together name one version of it.
+pub data Seal { number: Size, checksum: u32 }
+
+pub fn Seal.word(self) -> u64 { (u64(@number) << 32) | u64(@checksum) }
+
+pub fn Seal.of_word(word: u64) -> Seal {
+  Seal { number: Size(word >> 32), checksum: u32.wrap(word) }
+}
+
+// Page 0 is never one of the ledger's, so its number stands for a page that isn't there yet.
+pub fn Seal.is_blank(self) -> Bool { @number == 0 }
+
+// As many words as a page has after its header.
+pub const seals_per_page = 511
+
+// Four levels have room for more blocks than a file can have.
+pub type Levels = Int where 1 <= it <= 4
+
+pub data Ledger { top: Seal, levels: Levels }
+
+// How many page numbers that many levels have room for.
+pub fn reach(levels: Size) -> Size { seals_per_page.pow(levels) }
+
+// Returns the index of the seal that leads to a block, in a page with `below` levels under it.
+pub fn index_of(number: Size, below: Size) -> Size { number / reach(below) % seals_per_page }
+
+// Returns the seal that the block should have. `read` checks one of the ledger's pages against its
+// seal, and returns the word that's at an index in it. It's also told how many levels are below.
+pub inline fn Ledger.find<E>(
+  self,
+  number: Size,
+  read: fn(Seal, Size, Size) -> u64 fails E | Damaged,
+) -> Seal {
+  claim if succeeds { result.number == number }
+
+  var seal = @top
+  for below in reverse 0..@levels {
+    if seal.is_blank() { fail missing(number) }
+    seal = Seal.of_word(read(seal, index_of(number, below), below))
+  }
+
+  if seal.number != number { fail missing(number) }
+  seal
+}
+
+pub fn missing(number: Size) -> Damaged { Damaged { detail: "page {number} is missing" } }
