@@ -126,7 +126,44 @@ pub inline fn checked_node(
     fail unreadable(address)
   }
 
+  if reader.fault_in(node) is some(fault) { fail reader.damaged(node, fault) }
   node
+}
+
+pub table Fault | message: Str {
+  split_letter  | "isn't UTF-8"
+  wrong_count   | "has the wrong count of titles"
+  wrong_length  | "has a shortlist of the wrong length"
+  wrong_books   | "has the wrong books listed"
+}
+
+// Tests the rules that a node's own words can show to be broken. Judging a tie takes its cards.
+inline fn Reader.fault_in(self, node: Node) -> Fault? {
+  prefix = @prefix(node)
+  if not prefix.is_ascii() and prefix.utf8() is none { return :split_letter }
+
+  settings = @settings()
+  below = node.count - node.loose
+  if (if node.links == 0 { below != 0 } else { below < settings.threshold }) { return :wrong_count }
+  if not @is_busy(node) { return none }
+
+  fewest = if node.is_whole { node.count } else { settings.places }
+  if not (fewest <= node.listed <= min(settings.capacity(), node.count)) { return :wrong_length }
+  if not has_falling_counts(@part(node, :listed)) { return :wrong_books }
+  none
+}
+
+inline fn has_falling_counts(list: [u8]) -> Bool {
+  var rises = 0
+  for index in 1..list.size / 8 {
+    rises |= capped_loans(list.load_le64(8 * index - 8)) - capped_loans(list.load_le64(8 * index))
+  }
+
+  rises >= 0
+}
+
+pub fn Reader.damaged(self, node: Node, fault: Fault) -> Damaged {
+  Damaged { detail: "\"{@prefix(node).utf8_lossy()}\" {fault.message}" }
 }
 
 fn unreadable(address: Address) -> Damaged { Damaged { detail: "node {address} can't be read" } }

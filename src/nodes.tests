@@ -17,11 +17,12 @@ fn reopen(take tree: Nodes) -> Nodes {
 
 test "the settings and a node read back after a commit" {
   var tree = create()
-  added = tree.add_node("émile", 3, [link_to(0x10ffff, 8000)], [5, 6], is_whole: true, loose: [7])
+  added = tree.add_node("émile", 4, [link_to(0x10ffff, 8000)], [5, 6], is_whole: false, loose: [7])
+  whole = tree.add_node("", 3, listed: [1, 2, 3], is_whole: true, loose: [1, 2, 3])
   tree = reopen(tree)
   node = tree.node(added.address, 0)
   expect tree.settings == small and tree.prefix(node) == "émile".bytes
-  expect node.count == 3 and node.is_whole
+  expect node.count == 4 and not node.is_whole and tree.node(whole.address, 0).is_whole
   expect tree.words(node, :listed) == [5, 6] and tree.words(node, :loose) == [7]
   link = tree.get(node, :links, 0)
   expect letter_of(link) == 0x10ffff and address_of(link) == 8000
@@ -39,7 +40,11 @@ test "a node's parts act as lists do, however far they grow" (steps: u8) {
     words = List.filled_by(sim.one_of([0, 1, 2, 300]), index => u64(Int(step) * 1000 + index))
     tree.splice(edit node, part, start, end, words)
     model[Int(part)].replace_range(start, end, words)
-    expect tree.node(node.address, 0) == node and tree.prefix(node) == "prefix".bytes
+
+    // These words make no sense as books, so this reads the header without judging them.
+    expect tree.space.pages.has_room(node.offset, 8 * node.words())
+    expect tree.node_at(node.address, tree.space.pages.locate(node.address)) == node
+    expect tree.prefix(node) == "prefix".bytes
     expect Part.all.map(each => tree.words(node, each)) == model
   }
 
@@ -59,8 +64,16 @@ test "a book keeps any count" {
 
 test "a node that's too large, too shallow, or has a list for too few titles is refused" {
   var tree = create()
-  node = tree.add_node("em", 3, listed: [1])
+  node = tree.add_node("em", 3, listed: [1, 2], loose: [1, 2, 3])
+  expect tree.node(node.address, depth: 2) == node
   expect tree.node(node.address, depth: 3) fails Damaged { .. }
   tree.save_header(each(Node { ..node, count: 2 }, Node { ..node, loose: 600 }))
   expect tree.node(node.address, 0) fails Damaged { .. }
+}
+
+test "a prefix that ends in the middle of a character is refused when it's read" {
+  var tree = create()
+  node = tree.add_node("café", 3, listed: [1, 2], loose: [1, 2, 3])
+  tree.save_header(Node { ..node, prefix_size: 4 })
+  expect tree.node(node.address, 0) fails Damaged { detail: "\"caf\u{fffd}\" isn't UTF-8" }
 }

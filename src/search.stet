@@ -3,19 +3,32 @@ import masks
 import ./books { Loans }
 import ./cards
 import ./listing { Listing }
-import ./nodes { Entry, Node, Nodes, Reader }
+import ./nodes { Entry, Fault, Node, Nodes, Reader }
+import ./problems { Damaged }
 import ./shortlists
 
 // With more loose books than this, a binary search of their cards beats reading all their tags.
 pub const max_tags_to_read = 1024
 
 // Lists the most borrowed books whose keys start with `wanted`. It reads only the nodes on the way
-// to that prefix.
+// to that prefix, and fails if the books turn out not to match, or not to be in order.
 pub fn suggest(edit tree: any Reader, wanted: Str) -> Listing {
-  var found = Listing.new()
+  var found = Listing.new(), last_loans: Loans? = none, last_text = List<u8>()
   for entry in best_matches(edit tree, wanted) {
-    (loans, card) = (tree.loans(entry), tree.find_card(entry))
-    found.add(loans, tree.card_at(card).title)
+    (loans, offset) = (tree.loans(entry), tree.find_card(entry))
+    card = tree.card_at(offset)
+    is_in_order = last_loans is not some(last)
+      or last > loans
+      or (last == loans and cards.is_before(last_text, card.text))
+
+    if not is_in_order or not cards.starts_with(card.text, wanted) {
+      fail Damaged { detail: "\"{wanted}\" {Fault.wrong_books.message}" }
+    }
+
+    found.add(loans, card.title)
+    last_loans = loans
+    last_text.clear()
+    last_text.extend(card.text)
   }
 
   found

@@ -159,6 +159,37 @@ test "a change that makes no sense is refused" {
   ) fails Refusal.unknown_title
 }
 
+// Returns a tree whose root, "a", lists a3, a1 and a2, after `spoil` has changed that list.
+fn with_spoiled_list(spoil: fn(List<Entry>, Entry) -> List<Entry>) -> Nodes {
+  var pair = Pair.new(Settings { places: 3, reserves: 0, threshold: 2 })
+  for (title, loans) in [("a1", 5), ("a2", 5), ("a3", 9), ("a4", 1)] {
+    pair.apply(title, :add(loans))
+  }
+
+  var tree = take pair.fast
+  var root = tree.root_node()
+  stranger = tree.add_book("b", "b", 2)
+  tree.splice(edit root, :listed, 0, 3, spoil(tree.words(root, :listed), stranger))
+  tree.set_root(root.address)
+  tree
+}
+
+test "a list that's short or out of order is refused by a suggestion and by a change" {
+  var tree = with_spoiled_list((list, _) => each(copy list[..2], list.reversed(), []))
+  expect search.suggest(edit tree, each("", "a", "a4")) fails Damaged { .. }
+  expect make(edit tree, Change { title: "a4", action: :loan }) fails Damaged { .. }
+}
+
+test "a suggestion refuses a tie that's out of order, a repeat, or a book that doesn't match" {
+  var tree = with_spoiled_list((list, stranger) => match each(0..3) {
+    0 => [list[0], list[2], list[1]]
+    1 => [list[0], list[1], list[1]]
+    else => [list[0], list[1], stranger]
+  })
+
+  expect search.suggest(edit tree, "a") fails Damaged { detail: `"a" has the wrong books listed` }
+}
+
 test "a sorted load gives the tree that the plain one's adds do, and later changes agree too" {
   set_time_limit(120s)
   (places, reserves, threshold) = (each(1, 3), each(0, 6), each(2, 3, 7))
