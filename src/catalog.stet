@@ -24,6 +24,8 @@ import ./upgrade
 pub data Committed { still_in_journal: io.Error? }
 
 pub fn create(folder: Path, settings: Settings) -> Committed {
+  claim if succeeds { Pages.commit returned _ }
+
   _lock = pages.lock_to_write(folder, create: true)
   if Pages.open(folder, to_write: true) is not none or upgrade.has_old_catalog(folder) {
     fail Problem.already_created
@@ -34,7 +36,11 @@ pub fn create(folder: Path, settings: Settings) -> Committed {
 
 // Makes these changes in order, and all or none of them.
 pub fn commit(folder: Path, changes: Batch) -> Committed {
-  claim before Nodes.commit(_) { bulk.load returned _ and tree.apply never failed }
+  claim before Nodes.commit(_) {
+    bulk.load returned _ and tree.apply returned _ and tree.apply never failed
+  }
+
+  claim if succeeds { Pages.commit returned _ }
 
   _lock = lock(() => pages.lock_to_write(folder))
   var titles = open(folder, to_write: true) else upgrade.converted(folder)

@@ -51,6 +51,14 @@ pub type Journal { path: Path, file: io.File, slot: Slot }
 // Returns none if there's no such file. It only writes if `to_write` is set, and without that it
 // refuses a head that isn't confirmed.
 pub fn Journal.open(folder: Path, to_write: Bool) -> Journal? {
+  claim if not to_write { Journal.settle never called }
+
+  // Nobody gets a head that isn't known to be on the disk.
+  claim if succeeds and result is some(journal) {
+    Journal.settle returned _
+      or (last read_slots returned copies and is_confirmed(journal.slot, copies))
+  }
+
   path: Path = "{folder}/pages.journal"
   file = open_file(path, to_write) catch io.Error { reason: :missing, .. } { return none }
   copies = read_slots(file)
@@ -128,12 +136,26 @@ pub fn Journal.write_body<E>(
 // Makes this the latest commit. If it fails with anything but InDoubt, the commit doesn't count.
 pub fn Journal.commit(edit self, take head: Head) {
   require head.patches.size <= max_patch_bytes
-  claim if succeeds { last io.File.sync returned _ }
+
+  // It returns only once this head has been written to a pair of slots, and synced after that.
+  claim if succeeds { last io.File.sync returned _ and @head() == head }
+  claim before io.File.sync(_) {
+    any write_pair(_, written, first) returned _ {
+      written.head == head
+        and written.sequence > (old @slot).sequence
+        and first != (old @slot).pair()
+    }
+  }
+
+  // The pair that has the commit before is left alone until then.
+  claim before Journal.confirm(_) {
+    last io.File.sync returned _ or Journal.save_again returned _
+  }
 
   room = max(@slot.room, body_start + head.body.size)
   slot = Slot { sequence: @slot.sequence + 1, room, head }
   {
-    write_pair(@file, slot.pair(), slot.encoded())
+    write_pair(@file, slot, slot.pair())
     @file.sync()
   } catch cause {
     // The head may read back, or reach the disk later.
@@ -148,11 +170,20 @@ pub fn Journal.commit(edit self, take head: Head) {
 
 // Copies a head that's on the disk to the other pair. If that fails, the next run has to settle it.
 fn Journal.confirm(self) -> io.Error? {
-  write_pair(@file, 2 - @slot.pair(), @slot.encoded()) catch cause { return cause }
+  write_pair(@file, @slot, 2 - @slot.pair()) catch cause { return cause }
   none
 }
 
-fn write_pair(file: io.File, first: Size, encoded: [u8]) {
+fn write_pair(file: io.File, slot: Slot, first: Size) {
+  claim if succeeds {
+    every index in first..first + 2 {
+      any io.File.write_at(_, at, saved) returned _ {
+        at == index * slot_size and saved == slot.encoded()
+      }
+    }
+  }
+
+  encoded = slot.encoded()
   file.write_at(first * slot_size, encoded)
   file.write_at((first + 1) * slot_size, encoded)
 }

@@ -82,6 +82,11 @@ fn parse_command(arguments: [Str]) -> Command {
 }
 
 fn run(folder: Path, command: Command) {
+  // A command that changes the catalog only ends well once it has been committed.
+  claim if succeeds and command is not :suggest(_) | :scan(_) | :check(_) {
+    catalog.commit returned _ or catalog.create returned _
+  }
+
   match command {
     :create(Create { places, reserves, threshold }) => {
       warn_if_unfinished(catalog.create(folder, Settings { places, reserves, threshold }))
@@ -152,6 +157,8 @@ const unsettled_message =
   "a commit was cut short, so someone who may write to the catalog has to run a command first"
 
 fn main() -> u8 {
+  claim if result == 0 { run never failed }
+
   arguments = Env.args()
   words = arguments.map(argument => argument[..])
   command = usual_command(words) else (parse_command(words) catch e { return cli.report(e) })

@@ -211,8 +211,36 @@ pub fn Pages.spill(edit self) {
 // Makes the changes durable. If they couldn't then be copied out of the journal, this returns why.
 // That isn't a failure, since the commit counts, and a caller who tried again would repeat it.
 pub fn Pages.commit(take self) -> io.Error? {
-  // No committed page is overwritten until the journal has what will take its place.
-  claim before Pages.checkpoint(_) { Journal.commit returned _ or Journal.create returned _ }
+  // No change is reported as done until the journal has it, and one that it has isn't a failure.
+  claim if succeeds {
+    is_journaled()
+      or (last Pages.patches returned some(found) and found == @journal?.head().patches)
+  }
+
+  claim if fails { not is_journaled() }
+
+  // What the journal takes is the patches that were found, or the large commit that was prepared.
+  claim before Journal.commit(_, head) {
+    is_journaled()
+      or (last Pages.patches returned some(found) and found == head.patches)
+      or (last Pages.prepare_large_commit returned prepared and prepared == head)
+  }
+
+  // No committed page is overwritten or cut off until the journal has what will take its place.
+  claim never uses files except [
+    files.read,
+    io.File.sync,
+    Pages.write_blocks,
+    Pages.discard_file,
+    Journal.create,
+    Journal.write_body,
+    Journal.commit,
+  ]
+
+  claim before Pages.discard_file(_) { is_journaled() }
+  claim before Pages.write_blocks(_, first) {
+    is_journaled() or (@journal is some(log) and first >= log.head().page_count)
+  }
 
   var pages = self
   if pages.journal is none {
@@ -220,7 +248,7 @@ pub fn Pages.commit(take self) -> io.Error? {
     var body = List<u8>()
     pages.each_piece_of_body(piece => body.extend(piece))
     pages.journal = Journal.create(pages.folder, pages.count, recorded, body)
-    pages.file.resize(0) catch cause { return cause }
+    pages.discard_file() catch cause { return cause }
   } else if pages.patches() is some(patches) {
     head = Head { ..pages.settled_head(), patches }
     if head != pages.log().head() { pages.log().commit(head) }
@@ -233,6 +261,11 @@ pub fn Pages.commit(take self) -> io.Error? {
   pages.checkpoint() catch cause { return cause }
   none
 }
+
+spec fn is_journaled() -> Bool { Journal.commit returned _ or Journal.create returned _ }
+
+// A first commit replaces whatever the file has.
+fn Pages.discard_file(self) { @file.resize(0) }
 
 fn Pages.log(self) -> edit Journal { @journal else panic("there has been a commit") }
 
@@ -493,6 +526,14 @@ fn Pages.patches(edit self) -> List<u8>? {
 
 // Syncs all that a large commit needs, and returns the head that will make it count.
 fn Pages.prepare_large_commit(edit self) -> Head {
+  claim if succeeds {
+    last Journal.write_body returned written and written == result.body
+  }
+
+  claim before Journal.write_body(_, _) {
+    not Pages.write_blocks called or last io.File.sync returned _
+  }
+
   // The new head has no patches, so the blocks that have some are written too.
   patches = copy @log().head().patches
   var next: Size = 0
@@ -556,7 +597,10 @@ fn Pages.write_new_blocks(edit self) {
 
 // Writes the changed blocks from this page on, with neighbors in one write.
 fn Pages.write_blocks(self, first: Size) {
-  var run = List<u8>(), run_start: Size = 0
+  claim never uses files except [io.File.write_at]
+  claim before io.File.write_at(_, at, _) { at >= first * page_size }
+
+  var run = List<u8>(), run_start: Size = first * page_size
   run.reserve_exact(max_write_size)
   for (number, offset) in @changed_blocks() {
     if number < first { continue }
