@@ -72,30 +72,81 @@ fn next_part(bytes: [u8], edit at: Int) -> [u8]? {
 
 // Returns how many bytes both texts start with, given that they share the first `known`.
 pub inline fn shared_size(first: [u8], second: [u8], known: Size = 0) -> Size {
+  claim if agree_up_to(first, second, known) {
+    agree_up_to(first, second, result) and not agree_at(first, second, result)
+  }
+
   end = min(first.size, second.size)
   var at = known
   while at + 8 <= end {
-    different = lowered(first.load_le64(at)) ^ lowered(second.load_le64(at))
-    if different != 0 { return at + different.trailing_zeros() / 8 }
+    invariant if agree_up_to(first, second, known) { agree_up_to(first, second, at) }
+
+    shared = shared_in_word(first, second, at)
+    if shared < 8 { return at + shared }
     at += 8
   }
 
-  while at < end and first[at].lower_ascii() == second[at].lower_ascii() { at += 1 }
+  while at < end and first[at].lower_ascii() == second[at].lower_ascii() {
+    invariant if agree_up_to(first, second, known) { agree_up_to(first, second, at) }
+
+    at += 1
+  }
+
   at
+}
+
+pub spec fn agree_at(first: [u8], second: [u8], at: Int) -> Bool {
+  0 <= at < min(first.size, second.size) and first[at].lower_ascii() == second[at].lower_ascii()
+}
+
+pub spec fn agree_up_to(first: [u8], second: [u8], end: Int) -> Bool {
+  end <= min(first.size, second.size) and every at in 0..end { agree_at(first, second, at) }
+}
+
+// The same, for the eight bytes from this offset.
+inline fn shared_in_word(first: [u8], second: [u8], at: Size) -> Size {
+  require at + 8 <= first.size, at + 8 <= second.size
+  claim result <= 8 and every index in 0..result { agree_at(first, second, at + index) }
+  claim result == 8 or not agree_at(first, second, at + result)
+
+  proof loaded_word_has_bytes(first, at)
+  proof loaded_word_has_bytes(second, at)
+  equal_bytes(lowered(first.load_le64(at)), lowered(second.load_le64(at)))
+}
+
+// Returns how many of two words' lowest bytes are the same.
+inline fn equal_bytes(one: u64, other: u64) -> Size {
+  claim result <= 8
+  claim every index in 0..8 {
+    if index <= result {
+      (byte_of(one, index) == byte_of(other, index)) == (index < result)
+    }
+  }
+
+  if one == other { 8 } else { (one ^ other).trailing_zeros() / 8 }
 }
 
 // Returns true if the first text's key comes before the second's.
 pub fn is_before(first: [u8], second: [u8]) -> Bool {
+  claim result == first.lower_ascii().less(second.lower_ascii())
+
   at = shared_size(first, second)
+  proof less_past(first.lower_ascii(), second.lower_ascii(), at)
   if at >= second.size { return false }
   at >= first.size or first[at].lower_ascii() < second[at].lower_ascii()
 }
 
 pub inline fn is_same(first: [u8], second: [u8]) -> Bool {
+  claim result == (first.lower_ascii() == second.lower_ascii())
+
   first.size == second.size and (first == second or shared_size(first, second) == first.size)
 }
 
-pub fn starts_with(text: [u8], prefix: [u8]) -> Bool { shared_size(text, prefix) == prefix.size }
+pub fn starts_with(text: [u8], prefix: [u8]) -> Bool {
+  claim result == prefix.lower_ascii().is_prefix_of(text.lower_ascii())
+
+  shared_size(text, prefix) == prefix.size
+}
 
 // Like `shared_size`, but never ends in the middle of a character.
 pub fn shared_characters_size(first: [u8], second: [u8]) -> Size {
@@ -132,6 +183,8 @@ fn mixed(hash: u64, word: u64) -> u64 {
 
 // Lowers the ASCII capitals among eight bytes.
 pub fn lowered(word: u64) -> u64 {
+  claim every index in 0..8 { byte_of(result, index) == byte_of(word, index).lower_ascii() }
+
   low = word & (ones * 0x7f)
   capitals = (low + ones * (0x80 - 0x41)) & ~(low + ones * (0x7f - 0x5a)) & ~word & (ones * 0x80)
   word | (capitals >> 2)
