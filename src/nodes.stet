@@ -15,6 +15,7 @@ import ./cards { Card }
 import ./catalog_settings { Places, Reserves, Settings, Threshold }
 import ./pages { Address, Offset, Pages }
 import ./problems { Damaged, Problem }
+import ./shelf { Shelf }
 import ./space { Extent, Space }
 
 // Addresses are multiples of 8, so their low bits aren't kept.
@@ -214,6 +215,10 @@ pub inline fn Reader.get(self, node: Node, part: Part, index: Size) -> u64 {
 }
 
 pub inline fn Reader.loans(edit self, entry: Entry) -> Loans {
+  claim every shelf: Shelf {
+    if succeeds and shelf.fits() and shelf.has(entry) { result == shelf.loans(entry) }
+  }
+
   if capped_loans(entry) < many_loans { capped_loans(entry) } else { @loans_on_card(entry) }
 }
 
@@ -240,6 +245,15 @@ pub Nodes is Reader {
     @located_node(address, @space.pages.locate(address), depth)
   }
 }
+
+// A book whose card has been read in.
+pub type Located { pub readonly entry: Entry, offset: Size }
+
+pub inline fn Nodes.locate(edit self, entry: Entry) -> Located {
+  Located { entry, offset: @find_card(entry) }
+}
+
+pub inline fn Nodes.text_of(self, book: Located) -> [u8] { @card_at(book.offset).text }
 
 pub inline fn Nodes.located_node(self, address: Address, offset: Offset, depth: Size) -> Node {
   checked_node(self, address, offset, depth, size => @space.pages.has_room(offset, size))
