@@ -46,6 +46,9 @@ pub fn link_to(letter: Int, child: Address) -> Link {
 }
 
 fn entry_for(card: Address, tag: u8, loans: Loans) -> Entry {
+  claim capped_loans(result) == min(loans, many_loans) and not is_filed(result)
+  claim address_of(result) == card / 8 * 8 and tag_of(result) == tag
+
   (u64(min(loans, many_loans)) << loans_shift) | (u64(tag) << address_bits) | u64(card / 8)
 }
 
@@ -171,16 +174,27 @@ fn unreadable(address: Address) -> Damaged { Damaged { detail: "node {address} c
 
 // Reads a node again that has been checked.
 pub inline fn Reader.node_at(self, address: Address, offset: Offset) -> Node {
+  spec bytes = @node_bytes()
+  claim result.address == address and result.offset == offset
+  claim if bytes[offset] <= 1 {
+    result.has_header(
+      bytes.load_le64(offset),
+      bytes.load_le64(offset + 8),
+      bytes.load_le64(offset + 16),
+    )
+  }
+
   header = @node_bytes()[offset..offset + 8 * header_words]
+  (first, second, third) = (header.load_le64(0), header.load_le64(8), header.load_le64(16))
   Node {
     address,
     offset,
-    count: Size(header.load_le64(0) >> 8),
-    is_whole: header[0] != 0,
-    prefix_size: header.load_le32(8),
-    links: header.load_le32(12),
-    listed: header.load_le32(16),
-    loose: header.load_le32(20),
+    count: Size(first >> 8),
+    is_whole: u8.wrap(first) != 0,
+    prefix_size: u32.wrap(second),
+    links: Length(second >> 32),
+    listed: u32.wrap(third),
+    loose: Length(third >> 32),
   }
 }
 
@@ -206,6 +220,49 @@ pub inline fn Reader.part(self, node: Node, part: Part) -> [u8] {
 
 pub fn Reader.words(self, node: Node, part: Part) -> List<u64> {
   @part(node, part).load_le64s(word => word)
+}
+
+// The node's header and its list are within what has been read, and the header is as the node says.
+pub spec fn Nodes.holds(self, node: Node) -> Bool {
+  node.list_start() + 8 * node.listed <= @space.pages.bytes.size
+    and node.has_header(
+      @word_at(node.offset),
+      @word_at(node.offset + 8),
+      @word_at(node.offset + 16),
+    )
+}
+
+pub spec fn Node.has_header(self, first: u64, second: u64, third: u64) -> Bool {
+  first == 256 * @count + Int(@is_whole)
+    and second == (@links << 32) + @prefix_size
+    and third == (@loose << 32) + @listed
+}
+
+// The node's list, as it is in the pages.
+pub spec fn Nodes.list(self, node: Node) -> [Entry] {
+  claim result.size == node.listed
+
+  range_list(0, node.listed).map(index => @word_at(node.list_start() + 8 * index))
+}
+
+pub spec fn Node.list_start(self) -> Int {
+  @offset + 8 * (header_words + (@prefix_size + 7) / 8 + @links)
+}
+
+pub spec fn Nodes.word_at(self, offset: Int) -> u64 {
+  if 0 <= offset <= @space.pages.bytes.size - 8 { @space.pages.bytes.load_le64(offset) } else { 0 }
+}
+
+// More pages may have been read since `earlier`, but nothing has been changed.
+pub spec fn Nodes.follows(self, earlier: Nodes) -> Bool {
+  @settings == earlier.settings and earlier.space.pages.bytes.is_prefix_of(@space.pages.bytes)
+}
+
+pub proof fn reading_keeps_list(tree: Nodes, earlier: Nodes, node: Node) {
+  about tree.follows(earlier), earlier.holds(node)
+  claim if tree.follows(earlier) and earlier.holds(node) {
+    tree.holds(node) and tree.list(node) == earlier.list(node)
+  }
 }
 
 pub inline fn Reader.get(self, node: Node, part: Part, index: Size) -> u64 {
@@ -361,6 +418,9 @@ pub fn Nodes.set_count(edit self, edit node: Node, count: Size) {
 }
 
 pub inline fn Nodes.set_whole(edit self, edit node: Node, is_whole: Bool) {
+  claim node == Node { ..old node, is_whole }
+  claim if (old self).holds(old node) { @holds(node) and @list(node) == (old self).list(old node) }
+
   if node.is_whole == is_whole { return }
   node.is_whole = is_whole
   @save_header(node)
@@ -371,6 +431,21 @@ pub inline fn Nodes.set_whole(edit self, edit node: Node, is_whole: Bool) {
 pub fn Nodes.splice(edit self, edit node: Node, part: Part, start: Size, end: Size, words: [u64]) {
   require start <= end <= node.size_of(part)
   require part is not :listed or @is_busy(node)
+  claim node.count == old node.count and node.is_whole == old node.is_whole
+  claim if succeeds {
+    every other in Part.all {
+      node.size_of(other)
+        == (old node).size_of(other) + if other == part { words.size - (end - start) } else { 0 }
+    }
+  }
+
+  claim if succeeds
+      and part is :listed
+      and start == 0
+      and end == old node.listed
+      and words.size > 0 {
+    @holds(node) and @list(node) == words
+  }
 
   before = copy node
   size = length_of(node.size_of(part) - (end - start) + words.size)
@@ -390,9 +465,22 @@ pub fn Nodes.splice(edit self, edit node: Node, part: Part, start: Size, end: Si
     node.offset + head_size + 8 * words.size,
     before.offset + 8 * before.words() - tail,
   )
+  if is_moving { @remove_node(before) }
   @put_words(node.offset + head_size, words)
   @save_header(node)
-  if is_moving { @remove_node(before) }
+}
+
+// Replaces the node's list. That may move it, as `splice` does.
+pub fn Nodes.set_list(edit self, edit node: Node, entries: [Entry], is_whole: Bool) {
+  require not entries.is_empty()
+  claim if succeeds {
+    @holds(node) and @list(node) == entries and node.is_whole == is_whole
+  }
+
+  claim node.count == old node.count
+
+  node.is_whole = is_whole
+  @splice(edit node, :listed, 0, copy node.listed, entries)
 }
 
 fn Nodes.place(edit self, edit node: Node) {
@@ -401,22 +489,46 @@ fn Nodes.place(edit self, edit node: Node) {
   node.offset = @space.pages.locate(node.address)
 }
 
-fn Nodes.save_header(edit self, node: Node) {
-  @put_words(node.offset, [
-    (u64(node.count) << 8) | u64(Int(node.is_whole)),
-    (u64(node.links) << 32) | u64(node.prefix_size),
-    (u64(node.loose) << 32) | u64(node.listed),
-  ])
+fn Node.header(self) -> [u64; header_words] {
+  claim @has_header(result[0], result[1], result[2])
+
+  [
+    (u64(@count) << 8) | u64(Int(@is_whole)),
+    (u64(@links) << 32) | u64(@prefix_size),
+    (u64(@loose) << 32) | u64(@listed),
+  ]
 }
+
+fn Nodes.save_header(edit self, node: Node) { @put_words(node.offset, node.header()) }
 
 // It would take 4 GB of prefix, or 32 GB of entries in one node, for this to fail.
 fn length_of(size: Int) -> Length { Length.of(size) else fail Problem.out_of_ids }
 
 fn Nodes.put_words(edit self, offset: Size, words: [u64]) {
-  for index, word in words { @space.pages.set_word(offset + 8 * index, word) }
+  claim @space.pages.bytes.size == old @space.pages.bytes.size
+  claim words.is_empty() or offset + 8 * words.size <= @space.pages.bytes.size
+  claim every index in 0..words.size { @word_at(offset + 8 * index) == words[index] }
+  claim every at in 0..@space.pages.bytes.size {
+    if at + 8 <= offset or at >= offset + 8 * words.size { @word_at(at) == (old self).word_at(at) }
+  }
+
+  for index, word in words {
+    invariant @space.pages.bytes.size == old @space.pages.bytes.size
+    invariant index == 0 or offset + 8 * index <= @space.pages.bytes.size
+    invariant every done in 0..index { @word_at(offset + 8 * done) == words[done] }
+    invariant every at in 0..@space.pages.bytes.size {
+      if at + 8 <= offset or at >= offset + 8 * index { @word_at(at) == (old self).word_at(at) }
+    }
+
+    @space.pages.set_word(offset + 8 * index, word)
+  }
 }
 
 pub fn Nodes.add_book(edit self, text: [u8], title: [u8], loans: Loans) -> Entry {
+  claim if succeeds {
+    capped_loans(result) == min(loans, many_loans) and not is_filed(result)
+  }
+
   @draft.clear()
   cards.put(edit @draft, text, title, if loans < many_loans { 0 } else { loans })
   address = @space.allocate(:card, @draft.size.ceil_div(8))
@@ -428,6 +540,17 @@ pub fn Nodes.add_book(edit self, text: [u8], title: [u8], loans: Loans) -> Entry
 // Returns the book's entry with another count. A card never changes, so a count that's kept on one
 // takes a new card, and then the caller has to remove the old one.
 pub inline fn Nodes.recounted(edit self, entry: Entry, loans: Loans) -> Entry {
+  claim if succeeds { capped_loans(result) == min(loans, many_loans) }
+
+  // An entry is only filed while it has the card that it was filed with.
+  claim if succeeds and is_filed(result) {
+    is_filed(entry) and address_of(result) == address_of(entry)
+  }
+
+  claim if max(capped_loans(entry), loans) < many_loans {
+    succeeds and address_of(result) == address_of(entry) and tag_of(result) == tag_of(entry)
+  }
+
   if capped_loans(entry) < many_loans and loans < many_loans {
     (u64(loans) << loans_shift) | (entry & ((1 << loans_shift) - 1))
   } else {
@@ -437,6 +560,9 @@ pub inline fn Nodes.recounted(edit self, entry: Entry, loans: Loans) -> Entry {
 
 fn Nodes.copied_book(edit self, entry: Entry, loans: Loans) -> Entry {
   card = @card_at(@find_card(entry))
+
+  // Two entries for one book mustn't tie, since a list couldn't put them in order.
+  if card.loans == loans and min(capped_loans(entry), loans) >= many_loans { return entry }
   (text, title) = (copy card.text, copy card.title)
   @add_book(text, title, loans)
 }
@@ -455,7 +581,37 @@ pub fn Nodes.remove_book(edit self, entry: Entry) {
 
 // Takes out the listed entry at `from`, and puts this one in at `to`.
 pub inline fn Nodes.relist(edit self, node: Node, from: Size, to: Size, entry: Entry) {
-  for index in reverse to..from { @set(node, :listed, index + 1, @get(node, :listed, index)) }
-  for index in from..to { @set(node, :listed, index, @get(node, :listed, index + 1)) }
-  @set(node, :listed, to, entry)
+  require from < node.listed, to < node.listed
+  spec rest = (old self).list(node).without(from)
+  claim if (old self).holds(node) {
+    @holds(node) and @list(node) == rest[..to] + [entry] + rest[to..]
+  }
+
+  var hole = from
+  while hole != to {
+    // Only the hole has moved.
+    invariant min(from, to) <= hole <= max(from, to)
+    invariant if (old self).holds(node) {
+      @holds(node) and every index in 0..node.listed {
+        if index != hole {
+          @list(node)[index] == rest[if index < hole { index } else { index - 1 }]
+        }
+      }
+    }
+
+    next = if hole < to { hole + 1 } else { hole - 1 }
+    @set_listed(node, hole, @get(node, :listed, next))
+    hole = next
+  }
+
+  @set_listed(node, to, entry)
+}
+
+inline fn Nodes.set_listed(edit self, node: Node, index: Size, entry: Entry) {
+  require index < node.listed
+  claim if (old self).holds(node) {
+    @holds(node) and @list(node) == (old self).list(node).with_item_at(index, entry)
+  }
+
+  @set(node, :listed, index, entry)
 }

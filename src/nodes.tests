@@ -58,6 +58,7 @@ test "a book keeps any count" {
   entry = tree.add_book("émile", "Émile", first)
   changed = tree.recounted(entry, second)
   expect tree.loans(entry) == first and tree.loans(changed) == second
+  expect (changed == entry) == (first == second)
   expect tree.card_at(tree.find_card(changed)).title == "Émile".bytes
     and tag_of(changed) == cards.tag_of("émile")
 }

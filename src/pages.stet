@@ -118,6 +118,9 @@ pub fn Pages.open(folder: Path, to_write: Bool) -> Pages? {
 }
 
 pub inline fn Pages.locate(edit self, address: Address) -> Offset {
+  // What has been read stays where it is, and as it is.
+  claim if succeeds { (old @bytes).is_prefix_of(@bytes) }
+
   number = address / page_size
   (@table.get(number) else @load(number)) * page_size + address % page_size
 }
@@ -294,6 +297,8 @@ fn Pages.add_block(edit self, number: Size, span: Size) {
 
 // Returns the block's first frame.
 fn Pages.load(edit self, number: Size) -> page_table.Frame {
+  claim if succeeds { (old @bytes).is_prefix_of(@bytes) }
+
   offset = @fetch(number)
   @admit(number, offset)
   offset / page_size
@@ -301,6 +306,10 @@ fn Pages.load(edit self, number: Size) -> page_table.Frame {
 
 // Reads a block that nothing can find until it's in the table, and returns its offset.
 fn Pages.fetch(edit self, number: Size) -> Size {
+  claim if succeeds {
+    (old @bytes).is_prefix_of(@bytes) and result == old @bytes.size
+  }
+
   offset = @bytes.size
   read_block(@file, number, @written_count, edit @bytes) catch failure {
     @bytes.truncate(offset)
@@ -314,6 +323,9 @@ fn Pages.fetch(edit self, number: Size) -> Size {
 // Checks a fetched block against the ledger, unless this run wrote it, and lays its patches over
 // it.
 fn Pages.admit(edit self, number: Size, offset: Size) {
+  require offset <= @bytes.size
+  claim if succeeds { (old @bytes)[..offset].is_prefix_of(@bytes) }
+
   if number < @log().head().page_count and @recorded(number) is some(seal) {
     check_version(@bytes[offset..], seal)
   }
@@ -325,8 +337,12 @@ fn Pages.admit(edit self, number: Size, offset: Size) {
 
 // Returns none if there's no ledger.
 fn Pages.recorded(edit self, number: Size) -> Seal? {
+  claim if succeeds { (old @bytes).is_prefix_of(@bytes) }
+
   current = try @ledger()
   current.find(number, (page, index, _) => {
+    invariant (old @bytes).is_prefix_of(@bytes)
+
     offset = @locate_ledger_page(page)
     @word(seal_offset(offset, index))
   })
@@ -351,6 +367,8 @@ fn check_version(block: [u8], seal: Seal) {
 
 // Appends a block as the file has it.
 fn read_block(file: io.File, number: Size, count: Size, edit into: List<u8>) {
+  claim (old into).is_prefix_of(into)
+
   offset = into.size
   if number >= count or not read_pages(file, number, 1, edit into) { fail ledger.missing(number) }
 
