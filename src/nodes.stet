@@ -199,10 +199,24 @@ pub inline fn Reader.node_at(self, address: Address, offset: Offset) -> Node {
 }
 
 pub inline fn Reader.is_busy(self, node: Node) -> Bool { node.count >= @settings().threshold }
+
+// A node has a list only while it's busy, and then that list can fill its places.
+pub inline fn Reader.allows(self, node: Node) -> Bool {
+  is_allowed(@settings(), node.count, node.listed, node.is_whole)
+}
+
+pub inline fn is_allowed(settings: Settings, count: Size, listed: Size, is_whole: Bool) -> Bool {
+  if count >= settings.threshold { is_whole or listed >= settings.places } else { listed == 0 }
+}
+
 pub fn Reader.root_node(edit self) -> Node { @node(@root(), 0) }
 
 pub fn Reader.child(edit self, parent: Node, index: Size) -> Node {
-  @node(address_of(@get(parent, :links, index)), parent.prefix_size + 1)
+  claim if succeeds { @is_busy(result) and @allows(result) }
+
+  node = @node(address_of(@get(parent, :links, index)), parent.prefix_size + 1)
+  if not @is_busy(node) { fail @damaged(node, :wrong_count) }
+  node
 }
 
 pub inline fn Reader.prefix(self, node: Node) -> [u8] {

@@ -119,11 +119,13 @@ pub inline fn adjust(edit tree: Nodes, edit node: Node, was: Entry?, now: Conten
     if succeeds
         and shelf.fits()
         and (old tree).holds(old node)
-        and not refilled called
+        and not gather called
         and is_change(shelf, before, was, now) {
       is_adjusted(shelf, before, old node.is_whole, tree.list(node), node.is_whole, was, now)
     }
   }
+
+  claim if succeeds { is_refilled(tree, node) }
 
   place = if was is some(entry) { find(tree, node, entry) } else { none }
   if now is some(book) and admits(edit tree, node, book) {
@@ -435,16 +437,12 @@ fn drop(edit tree: Nodes, edit node: Node, index: Size) {
   require index < node.listed
   claim node.count == old node.count
   claim if succeeds { tree.holds(node) }
-  claim if succeeds and not refilled called {
+  claim if succeeds and not gather called {
     node.is_whole == old node.is_whole
       and tree.list(node) == (old tree).list(old node).without(index)
   }
 
-  claim if succeeds {
-    every refilled(_, _) returned fresh {
-      tree.list(node) == fresh.entries and node.is_whole == fresh.is_whole
-    }
-  }
+  claim if succeeds { is_refilled(tree, node) }
 
   var ranking = ranking_of(tree, node)
   _ = ranking.entries.remove(index)
@@ -452,21 +450,113 @@ fn drop(edit tree: Nodes, edit node: Node, index: Size) {
   tree.set_list(edit node, ranking.entries, ranking.is_whole)
 }
 
+// If a list has been gathered, it's now the node's.
+pub spec fn is_refilled(tree: Nodes, node: Node) -> Bool {
+  every gather(_, _, _) returned fresh {
+    tree.list(node) == fresh.entries and node.is_whole == fresh.is_whole
+  }
+}
+
 // Builds a node's list again from its own books and its children's lists, which have been adjusted
 // already.
 fn refilled(edit tree: Nodes, node: Node) -> Ranking {
-  var list = best_of(edit tree, tree.words(node, :loose), tree.settings.capacity())
-  for index in 0..node.links {
-    child = tree.child(node, index)
-    list = merge(edit tree, list, ranking_of(tree, child))
+  claim if succeeds { result.can_fill(tree.settings.places) }
+  claim if succeeds {
+    gather called and every gather(_, _, _) returned fresh { fresh == result }
   }
 
-  list
+  // No child is left out.
+  claim before gather(_, loose, lists) {
+    loose == (old tree).words(node, :loose)
+      and lists.size == node.links
+      and every index, list in lists {
+        any child_ranking(_, parent, link) returned found {
+          parent == node and link == index and found == list
+        }
+      }
+  }
+
+  loose = tree.words(node, :loose)
+  var lists = List<Ranking>()
+  for index in 0..node.links {
+    invariant lists.size == index and every list in lists { list.can_fill(tree.settings.places) }
+    invariant every done, list in lists {
+      any child_ranking(_, parent, link) returned found {
+        parent == node and link == done and found == list
+      }
+    }
+
+    lists.push(child_ranking(edit tree, node, index))
+  }
+
+  gather(edit tree, loose, lists)
+}
+
+fn child_ranking(edit tree: Nodes, parent: Node, link: Size) -> Ranking {
+  claim if succeeds { result.can_fill(tree.settings.places) }
+
+  child = tree.child(parent, link)
+  ranking_of(tree, child)
+}
+
+// Returns the list for some loose books, in the order of their keys, and all that some other lists
+// stand for.
+pub fn gather(edit tree: Nodes, loose: [Entry], lists: [Ranking]) -> Ranking {
+  claim if succeeds { result.entries.size <= tree.settings.capacity() }
+  claim if succeeds { is_drawn_from(result, loose, lists) }
+  claim every shelf: Shelf {
+    if succeeds and shelf.fits() and can_gather(shelf, loose, lists) {
+      is_gathered(shelf, result, loose, lists)
+    }
+  }
+
+  claim every places in 0..=tree.settings.capacity() {
+    if succeeds and every list in lists { list.can_fill(places) } { result.can_fill(places) }
+  }
+
+  var best = best_of(edit tree, loose, tree.settings.capacity())
+  for index, list in lists {
+    invariant best.entries.size <= tree.settings.capacity()
+    invariant is_drawn_from(best, loose, lists[..index])
+    invariant every shelf: Shelf {
+      if shelf.fits() and can_gather(shelf, loose, lists) {
+        is_gathered(shelf, best, loose, lists[..index])
+      }
+    }
+
+    invariant every places in 0..=tree.settings.capacity() {
+      if every other in lists { other.can_fill(places) } { best.can_fill(places) }
+    }
+
+    best = merge(edit tree, best, list)
+  }
+
+  best
+}
+
+pub spec fn can_gather(shelf: Shelf, loose: [Entry], lists: [Ranking]) -> Bool {
+  shelf.is_in_key_order(loose) and every list in lists { shelf.is_ranked(list.entries) }
+}
+
+pub spec fn is_drawn_from(best: Ranking, loose: [Entry], lists: [Ranking]) -> Bool {
+  every entry in best.entries {
+    loose.has(entry) or any list in lists { list.entries.has(entry) }
+  }
+}
+
+pub spec fn is_gathered(shelf: Shelf, best: Ranking, loose: [Entry], lists: [Ranking]) -> Bool {
+  shelf.is_ranked(best.entries)
+    and (every book in loose { best.accounts_for(shelf, book) })
+    and every list in lists {
+      every book: Entry {
+        if list.accounts_for(shelf, book) { best.accounts_for(shelf, book) }
+      }
+    }
 }
 
 // Returns the list for the books of two lists together. It stops where a list that isn't whole runs
 // out, even if there's room, since that list's unlisted books may beat the rest of the other's.
-pub fn merge(edit tree: Nodes, left: Ranking, right: Ranking) -> Ranking {
+fn merge(edit tree: Nodes, left: Ranking, right: Ranking) -> Ranking {
   claim if succeeds { result.entries.size <= tree.settings.capacity() }
   claim if succeeds {
     every entry in result.entries { left.entries.has(entry) or right.entries.has(entry) }
@@ -559,7 +649,7 @@ inline fn better(edit tree: Nodes, first: Entry?, second: Entry?) -> Entry {
 }
 
 // The shortcuts, which read no card, give the spec's order.
-pub inline fn ranks_before(edit tree: Nodes, first: Entry, second: Entry) -> Bool {
+inline fn ranks_before(edit tree: Nodes, first: Entry, second: Entry) -> Bool {
   claim every shelf: Shelf {
     if succeeds and shelf.fits() and shelf.has(first) and shelf.has(second) {
       result == shelf.ranks_before(first, second)
