@@ -4,9 +4,11 @@ import sorted/numbers
 import ./batch { Batch }
 import ./books { Refusal }
 import ./cards
+import ./filing { Filing }
 import ./nodes { Entry, Link, Nodes, Reader }
 import ./pages { Address }
-import ./shortlists
+import ./shelf { Shelf }
+import ./shortlists { Ranking }
 import ./tree as changes
 
 // How many books ahead of the one in hand to ask the processor for.
@@ -29,13 +31,14 @@ pub fn load(edit tree: Nodes, batch: Batch) -> Size {
   if adds.order.size < tree.settings.threshold { return 0 }
   if adds.sort() is some(repeat) { fail batch.refused(repeat, Refusal.already_added) }
   tree.remove_node(root)
-  (address, _) = adds.build(edit tree, 0, copy adds.order.size)
+  var filed = Filing.new()
+  (address, _) = adds.build(edit tree, edit filed, 0, adds.order.size)
   tree.set_root(address)
   end
 }
 
 // Each number in `order` has an add's offset in its low bits, and a piece of its key above them.
-type Adds { batch: read Batch, order: List<u64>, offset_bits: Size, last_filed: Address = 0 }
+type Adds { batch: read Batch, order: List<u64>, offset_bits: Size }
 
 inline fn Adds.offset(self, index: Size) -> Size { Size(@order[index] & ((1 << @offset_bits) - 1)) }
 
@@ -97,47 +100,98 @@ fn Adds.sort(edit self) -> Size? {
 }
 
 // Adds the node for a busy range of the books, and all that's below it. Returns its list too.
-fn Adds.build(edit self, edit tree: Nodes, start: Size, end: Size) -> (Address, List<Entry>) {
+fn Adds.build(
+  self,
+  edit tree: Nodes,
+  edit filed: Filing,
+  start: Size,
+  end: Size,
+) -> (Address, Ranking) {
+  from self
+  proved require filed.entries.size == start and end - start >= tree.settings.threshold
+
+  // Each book in the range is added once, and the list is right for just those.
+  claim if succeeds { filed.entries.size == end and extends(filed, old filed) }
+  claim if succeeds { result.1.can_fill(tree.settings.capacity()) }
+  claim if succeeds {
+    every entry in result.1.entries { filed.entries[start..].has(entry) }
+  }
+
+  claim every shelf: Shelf {
+    if succeeds and shelf.fits() and filed.is_on(shelf) {
+      shelf.is_ranked(result.1.entries)
+        and every book in filed.entries[start..] { result.1.accounts_for(shelf, book) }
+    }
+  }
+
+  // That's the list that the node is saved with, and its count is of those books.
+  claim if succeeds {
+    last Nodes.add_node(count: count, listed: listed, is_whole: is_whole) returned node
+      and node.address == result.0
+      and count == end - start
+      and listed == result.1.entries
+      and is_whole == result.1.is_whole
+  }
+
   depth = cards.shared_characters_size(@text(start), @text(end - 1))
   threshold = tree.settings.threshold
-
-  // Among the offered books, those with equal counts are in the order of their keys.
-  var links = List<Link>(), loose = List<Entry>(), offered = List<Entry>(), at = start
+  var links = List<Link>(), loose = List<Entry>(), lists = List<Ranking>(), at = start
   var last_letter = no_letter
   while at < end {
+    invariant start <= at <= end and filed.entries.size == at and extends(filed, old filed)
+    invariant every list in lists { list.can_fill(tree.settings.capacity()) }
+    invariant are_from(filed.entries[start..], loose, lists)
+    invariant every shelf: Shelf {
+      if shelf.fits() and filed.is_on(shelf) {
+        stand_for(shelf, filed.entries[start..], loose, lists)
+      }
+    }
+
     change = @batch.item(@offset(at))
     letter = letter_after(change.card.text, depth)
     may_be_busy = letter != last_letter and threshold <= end - at
     last_letter = letter
     if may_be_busy and letter_after(@text(at + threshold - 1), depth) == letter {
-      count = (end - at).partition_point(index => letter_after(@text(at + index), depth) == letter)
-      (child, listed) = @build(edit tree, at, at + count)
+      rest = at + threshold
+      run_end = rest
+        + (end - rest).partition_point(index => letter_after(@text(rest + index), depth) == letter)
+
+      (child, list) = @build(edit tree, edit filed, at, run_end)
       links.push(nodes.link_to(letter, child))
-      offered.extend(listed)
-      at += count
+      lists.push(list)
+      at = run_end
     } else {
       @prefetch(at + prefetch_distance)
       :add(loans) = change.action else panic("only adds were gathered")
-      entry = @file(tree.add_book(change.card.text, change.card.title, loans))
-      loose.push(entry)
-      offered.push(entry)
+      entry = tree.add_book(change.card.text, change.card.title, loans)
+      loose.push(filed.add(entry, change.card.text))
       at += 1
     }
   }
 
-  (count, capacity) = (end - start, tree.settings.capacity())
-  listed = shortlists.best_of(edit tree, offered, capacity).entries
+  best = shortlists.gather(edit tree, loose, lists)
   prefix = changes.prefix_of(@text(start), depth)
-  address = tree.add_node(prefix, count, links, listed, count <= capacity, loose).address
+  address = tree.add_node(prefix, end - start, links, best.entries, best.is_whole, loose).address
   tree.space.pages.spill()
-  (address, listed)
+  (address, best)
 }
 
-// A card that went into a gap further back is out of order.
-inline fn Adds.file(edit self, entry: Entry) -> Entry {
-  if nodes.address_of(entry) < @last_filed { return entry }
-  @last_filed = nodes.address_of(entry)
-  nodes.filed(entry)
+spec fn extends(later: Filing, earlier: Filing) -> Bool {
+  earlier.entries.is_prefix_of(later.entries) and earlier.keys.is_prefix_of(later.keys)
+}
+
+// The loose books and the listed ones are all among these.
+spec fn are_from(books: [Entry], loose: [Entry], lists: [Ranking]) -> Bool {
+  (every entry in loose { books.has(entry) }) and every list in lists {
+    every entry in list.entries { books.has(entry) }
+  }
+}
+
+// Each of these books is loose, or one of the lists accounts for it.
+spec fn stand_for(shelf: Shelf, books: [Entry], loose: [Entry], lists: [Ranking]) -> Bool {
+  shortlists.can_gather(shelf, loose, lists) and every book in books {
+    loose.has(book) or any list in lists { list.accounts_for(shelf, book) }
+  }
 }
 
 const no_letter = -1

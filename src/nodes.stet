@@ -36,8 +36,19 @@ pub inline fn capped_loans(entry: Entry) -> Loans { Int(entry >> loans_shift) }
 // The cards of the *filed* books are in the order of their keys, as a first load leaves nearly all.
 // So a tie between two of them is settled by their addresses, and neither card has to be read.
 pub inline fn is_filed(entry: Entry) -> Bool { entry & filed_bit != 0 }
-pub inline fn are_filed(first: Entry, second: Entry) -> Bool { is_filed(first & second) }
-pub fn filed(entry: Entry) -> Entry { entry | filed_bit }
+
+pub inline fn are_filed(first: Entry, second: Entry) -> Bool {
+  claim result == (is_filed(first) and is_filed(second))
+
+  is_filed(first & second)
+}
+
+pub fn filed(entry: Entry) -> Entry {
+  claim is_filed(result) and address_of(result) == address_of(entry)
+  claim capped_loans(result) == capped_loans(entry) and tag_of(result) == tag_of(entry)
+
+  entry | filed_bit
+}
 
 pub inline fn letter_of(link: Link) -> Int { Int(link >> address_bits) }
 
