@@ -5,3 +5,4 @@ limits src/main.stet
   may edit $1
   only src/glance, src/journal, src/pages, src/plain/pager may use files
   only src/filing may use src/nodes.filed
+  only src/nodes, src/space may use src/pages.Pages.set_word, src/pages.Pages.write, src/pages.Pages.move

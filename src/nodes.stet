@@ -337,6 +337,15 @@ pub inline fn Nodes.locate(edit self, entry: Entry) -> Located {
 
 pub inline fn Nodes.text_of(self, book: Located) -> [u8] { @card_at(book.offset).text }
 
+// Reads a node again that was checked on the way down, in order to change it.
+pub inline fn Nodes.node_to_change(self, address: Address, offset: Offset) -> Node {
+  claim if succeeds { @allows(result) and result.address == address }
+
+  node = @node_at(address, offset)
+  if not @allows(node) { fail @damaged(node, :wrong_length) }
+  node
+}
+
 pub inline fn Nodes.located_node(self, address: Address, offset: Offset, depth: Size) -> Node {
   checked_node(self, address, offset, depth, size => @space.pages.has_room(offset, size))
 }
@@ -397,7 +406,11 @@ pub fn Nodes.add_node(
   is_whole: Bool = false,
   loose: [Entry] = [],
 ) -> Node {
-  require count >= @settings.threshold or listed.is_empty()
+  proved require is_allowed(@settings, count, listed.size, is_whole)
+  claim if succeeds { result.count == count and result.is_whole == is_whole }
+  claim if succeeds {
+    result.links == links.size and result.listed == listed.size and result.loose == loose.size
+  }
 
   var node = Node {
     address: 0,
@@ -436,13 +449,15 @@ pub inline fn Nodes.prefetch(self, start: Size, end: Size) {
 pub inline fn Node.end(self) -> Size { @offset + 8 * @words() }
 
 pub fn Nodes.set_count(edit self, edit node: Node, count: Size) {
-  require count >= @settings.threshold or node.listed == 0
+  proved require is_allowed(@settings, count, node.listed, node.is_whole)
+  claim node == Node { ..old node, count }
 
   node.count = count
   @save_header(node)
 }
 
 pub inline fn Nodes.set_whole(edit self, edit node: Node, is_whole: Bool) {
+  proved require is_allowed(@settings, node.count, node.listed, is_whole)
   claim node == Node { ..old node, is_whole }
   claim if (old self).holds(old node) { @holds(node) and @list(node) == (old self).list(old node) }
 
@@ -455,7 +470,13 @@ pub inline fn Nodes.set_whole(edit self, edit node: Node, is_whole: Bool) {
 // mend the link to it.
 pub fn Nodes.splice(edit self, edit node: Node, part: Part, start: Size, end: Size, words: [u64]) {
   require start <= end <= node.size_of(part)
-  require part is not :listed or @is_busy(node)
+  proved require is_allowed(
+    @settings,
+    node.count,
+    if part is :listed { node.listed - (end - start) + words.size } else { node.listed },
+    node.is_whole,
+  )
+
   claim node.count == old node.count and node.is_whole == old node.is_whole
   claim if succeeds {
     every other in Part.all {
@@ -498,6 +519,7 @@ pub fn Nodes.splice(edit self, edit node: Node, part: Part, start: Size, end: Si
 // Replaces the node's list. That may move it, as `splice` does.
 pub fn Nodes.set_list(edit self, edit node: Node, entries: [Entry], is_whole: Bool) {
   require not entries.is_empty()
+  proved require is_allowed(@settings, node.count, entries.size, is_whole)
   claim if succeeds {
     @holds(node) and @list(node) == entries and node.is_whole == is_whole
   }
@@ -524,7 +546,12 @@ fn Node.header(self) -> [u64; header_words] {
   ]
 }
 
-fn Nodes.save_header(edit self, node: Node) { @put_words(node.offset, node.header()) }
+// Every change to a node's count or to the length of its list ends here.
+fn Nodes.save_header(edit self, node: Node) {
+  proved require @allows(node)
+
+  @put_words(node.offset, node.header())
+}
 
 // It would take 4 GB of prefix, or 32 GB of entries in one node, for this to fail.
 fn length_of(size: Int) -> Length { Length.of(size) else fail Problem.out_of_ids }

@@ -110,6 +110,11 @@ inline fn count_as_popular(edit tree: any Reader, list: [Entry], loans: Loans) -
 // short.
 pub inline fn adjust(edit tree: Nodes, edit node: Node, was: Entry?, now: Contender?) {
   require node.listed > 0
+  proved require tree.is_busy(node) and tree.allows(node)
+
+  // However short the list has run, it can fill its places again.
+  claim if succeeds { tree.allows(node) }
+
   spec before = (old tree).list(old node)
   claim node.count == old node.count
   claim if succeeds and (old tree).holds(old node) { tree.holds(node) }
@@ -228,6 +233,7 @@ fn wins_tie(edit tree: Nodes, listed: Entry, text: [u8]) -> Bool {
 // Returns none if it's full of better ones.
 fn make_room(edit tree: Nodes, edit node: Node, book: Contender) -> Size? {
   require node.listed > 0
+  proved require tree.is_busy(node) and tree.allows(node)
   spec list = (old tree).list(old node)
   claim node.count == old node.count and node.listed == old node.listed
   claim node.is_whole == (old node.is_whole and node.listed < tree.settings.capacity())
@@ -263,6 +269,8 @@ fn make_room(edit tree: Nodes, edit node: Node, book: Contender) -> Size? {
 // Lists the book in place of the entry at `hole`, or as one more if that's past the end.
 inline fn put(edit tree: Nodes, edit node: Node, hole: Size, book: Contender) {
   require hole <= node.listed
+  proved require tree.is_busy(node) and tree.allows(node)
+  claim if succeeds { tree.allows(node) }
   spec before = (old tree).list(old node)
   claim node.count == old node.count and node.is_whole == old node.is_whole
   claim if succeeds and (old tree).holds(old node) { tree.holds(node) }
@@ -420,6 +428,8 @@ fn ranking_of(tree: Nodes, node: Node) -> Ranking {
 
 fn lengthen(edit tree: Nodes, edit node: Node, index: Size, entry: Entry) {
   require index <= node.listed
+  proved require tree.is_busy(node) and tree.allows(node)
+  claim if succeeds { tree.allows(node) }
   spec list = (old tree).list(old node)
   claim node.count == old node.count
   claim if succeeds {
@@ -435,6 +445,8 @@ fn lengthen(edit tree: Nodes, edit node: Node, index: Size, entry: Entry) {
 
 fn drop(edit tree: Nodes, edit node: Node, index: Size) {
   require index < node.listed
+  proved require tree.is_busy(node) and tree.allows(node)
+  claim if succeeds { tree.allows(node) }
   claim node.count == old node.count
   claim if succeeds { tree.holds(node) }
   claim if succeeds and not gather called {

@@ -44,7 +44,7 @@ pub fn apply(edit tree: Nodes, batch: Batch, start: Size = 0) {
 
 inline fn apply_one(edit tree: Nodes, change: Item, route: Route, steps: [Step]) {
   text = change.card.text
-  var node = tree.node_at(steps[route.step].address, steps[route.step].offset)
+  var node = node_of(tree, steps[route.step])
   index = search.find_loose(edit tree, node, text, route.guess)
   was: Entry? = if index is some(at) { tree.get(node, :loose, at) } else { none }
   after = change.action.loans_after(if was is some(entry) { tree.loans(entry) } else { none })
@@ -76,6 +76,10 @@ inline fn apply_one(edit tree: Nodes, change: Item, route: Route, steps: [Step])
   }
 }
 
+inline fn node_of(tree: Nodes, step: Step) -> Node {
+  tree.node_to_change(step.address, step.offset)
+}
+
 // Mends the lists after a book's count has changed, from its own node up to the root.
 inline fn ascend_for_count(
   edit tree: Nodes,
@@ -86,7 +90,7 @@ inline fn ascend_for_count(
 ) {
   var step = steps[bottom]
   loop {
-    var node = tree.node_at(step.address, step.offset)
+    var node = node_of(tree, step)
     if not tree.is_busy(node) { return }
     shortlists.adjust(edit tree, edit node, was, now)
     if node.address != step.address { relink(edit tree, steps, step, node.address) }
@@ -103,6 +107,8 @@ fn ascend_for_title(
   was: Entry?,
   now: Contender?,
 ) {
+  proved require tree.allows(changed)
+
   growth = Int(now is not none) - Int(was is not none)
   if not tree.is_busy(changed) {
     return tree.set_root(recount_quiet_root(edit tree, changed, growth).address)
@@ -110,6 +116,9 @@ fn ascend_for_title(
 
   var node = copy changed, step = steps[bottom]
   loop {
+    invariant tree.allows(node)
+
+    if not tree.is_busy(node) { fail tree.damaged(node, :wrong_count) }
     if node.count + growth < tree.settings.threshold {
       node = dissolve(edit tree, node, steps, step) else return
       step = steps[step.parent else panic("a parent took its books")]
@@ -128,7 +137,7 @@ fn ascend_for_title(
 
     if node.address != step.address { relink(edit tree, steps, step, node.address) }
     step = steps[step.parent else return]
-    node = tree.node_at(step.address, step.offset)
+    node = node_of(tree, step)
   }
 }
 
@@ -142,6 +151,9 @@ fn relink(edit tree: Nodes, steps: [Step], step: Step, address: Address) {
 
 // Returns a new parent for the node, at the character where the text leaves its prefix.
 fn fork(edit tree: Nodes, node: Node, text: [u8]) -> Node {
+  proved require tree.allows(node)
+  claim if succeeds { tree.allows(result) }
+
   size = cards.shared_characters_size(tree.prefix(node), text)
   (letter, _) = cards.letter_at(tree.prefix(node), size)
   tree.add_node(
@@ -155,6 +167,9 @@ fn fork(edit tree: Nodes, node: Node, text: [u8]) -> Node {
 
 // Adds a loose book. If that makes its next letter busy, those books move to a new child.
 fn insert(edit tree: Nodes, edit node: Node, entry: Entry, text: [u8]) {
+  proved require tree.allows(node)
+  claim if succeeds { tree.allows(node) }
+
   at = search.loose_before(edit tree, node, text)
   tree.splice(edit node, :loose, at, at, [entry])
   threshold = tree.settings.threshold
@@ -182,6 +197,8 @@ fn insert(edit tree: Nodes, edit node: Node, entry: Entry, text: [u8]) {
 // Makes the node for books that have just become busy. They don't all share its next letter, so it
 // has no children.
 fn split(edit tree: Nodes, held: [Entry]) -> Node {
+  proved require held.size >= tree.settings.threshold
+
   (first, last) = (tree.find_card(held[0]), tree.find_card(held[held.size - 1]))
   text = tree.card_at(first).text
   prefix = prefix_of(text, cards.shared_characters_size(text, tree.card_at(last).text))
@@ -191,6 +208,9 @@ fn split(edit tree: Nodes, held: [Entry]) -> Node {
 
 // Returns the root after a change to a catalog that had too few titles for any shortlist.
 fn recount_quiet_root(edit tree: Nodes, root: Node, growth: Int) -> Node {
+  proved require tree.allows(root) and not tree.is_busy(root)
+
+  if root.loose != root.count + growth { fail tree.damaged(root, :wrong_count) }
   var node = root
   if node.count + growth < tree.settings.threshold {
     tree.set_count(edit node, node.count + growth)
@@ -205,6 +225,12 @@ fn recount_quiet_root(edit tree: Nodes, root: Node, growth: Int) -> Node {
 // Removes a node that's no longer busy, and so has no children. Returns its parent, which takes its
 // books, or none if it was the root.
 fn dissolve(edit tree: Nodes, node: Node, steps: [Step], step: Step) -> Node? {
+  claim if succeeds and result is some(above) { tree.allows(above) }
+
+  if node.links > 0 or node.loose >= tree.settings.threshold {
+    fail tree.damaged(node, :wrong_count)
+  }
+
   (held, prefix) = (tree.words(node, :loose), copy tree.prefix(node))
   tree.remove_node(node)
   parent = step.parent else {
@@ -212,7 +238,7 @@ fn dissolve(edit tree: Nodes, node: Node, steps: [Step], step: Step) -> Node? {
     return none
   }
 
-  var above = tree.node_at(steps[parent].address, steps[parent].offset)
+  var above = node_of(tree, steps[parent])
   at = search.loose_before(edit tree, above, prefix)
   tree.splice(edit above, :links, step.link, step.link + 1, [])
   tree.splice(edit above, :loose, at, at, held)

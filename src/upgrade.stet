@@ -37,6 +37,7 @@ pub fn converted(folder: Path) -> Nodes {
     :branch(branch) => copier.add_branch(source, branch)
     :leaf(held) => {
       loose = held.map(book => copier.add_book(book))
+      if held.size >= copier.tree.settings.threshold { panic("the check would have found that") }
       copier.tree.add_node("", held.size, loose: loose).address
     }
   }
@@ -66,6 +67,10 @@ fn Copier.add_branch(edit self, source: plain.Nodes, branch: plain.Branch) -> Ad
 
   listed =
     branch.shortlist.books.map(book => @entries.get(book.key) else panic("the check found it"))
+  if not nodes.is_allowed(@tree.settings, branch.count, listed.size, branch.shortlist.is_whole) {
+    panic("the check would have found that")
+  }
+
   @tree.add_node(
     branch.prefix, branch.count, links, listed, branch.shortlist.is_whole, loose,
   ).address
