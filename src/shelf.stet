@@ -61,8 +61,14 @@ pub spec fn Shelf.is_in_key_order(self, list: [Entry]) -> Bool {
   }
 }
 
-// The book is listed, or else every listed book beats it. A list is right if it's ranked, accounts
-// for each book that its prefix covers, and has no others.
+// The book is listed, or else every listed book beats it.
 pub spec fn Shelf.accounts_for(self, list: [Entry], is_whole: Bool, book: Entry) -> Bool {
   list.has(book) or (not is_whole and every listed in list { @ranks_before(listed, book) })
+}
+
+// The list is ranked, accounts for each of these books, and has no others.
+pub spec fn Shelf.is_right(self, list: [Entry], is_whole: Bool, covered: [Entry]) -> Bool {
+  @is_ranked(list)
+    and (every book in covered { @accounts_for(list, is_whole, book) })
+    and every listed in list { covered.has(listed) }
 }

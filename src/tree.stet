@@ -3,13 +3,14 @@
 // The tree's shape depends only on the titles that it has. A prefix has a node while it covers
 // enough of them, and otherwise its books are loose in the node above.
 import ./batch { Batch, Item }
-import ./books { Refusal }
+import ./books { Action, Refusal }
 import ./cards
 import ./nodes { Entry, Node, Nodes, Reader }
 import ./pages { Address }
 import ./problems { Damaged }
 import ./routes { Route, Routes, Step }
 import ./search
+import ./shelf { Shelf }
 import ./shortlists { Contender }
 
 // How many changes have their routes found together.
@@ -43,10 +44,21 @@ pub fn apply(edit tree: Nodes, batch: Batch, start: Size = 0) {
 }
 
 inline fn apply_one(edit tree: Nodes, change: Item, route: Route, steps: [Step]) {
+  // A change that's accepted is always taken up its route, with the count that its action gave.
+  claim if succeeds { ascend_for_count returned _ or ascend_for_title returned _ }
+  claim before ascend_for_count(_, _, bottom, _, now) { bottom == route.step and is_outcome(now) }
+  claim before ascend_for_title(_, _, bottom, _, _, now) {
+    bottom == route.step and is_outcome(now)
+  }
+
+  // What's taken off the lists is the entry that was found for the book.
+  claim before ascend_for_count(was: was) { is_found(was) }
+  claim before ascend_for_title(was: was) { is_found(was) }
+
   text = change.card.text
   var node = node_of(tree, steps[route.step])
   index = search.find_loose(edit tree, node, text, route.guess)
-  was: Entry? = if index is some(at) { tree.get(node, :loose, at) } else { none }
+  was = loose_entry(tree, node, index)
   after = change.action.loans_after(if was is some(entry) { tree.loans(entry) } else { none })
   now: Contender? = match (index, after) {
     (some(at), some(loans)) => {
@@ -76,8 +88,36 @@ inline fn apply_one(edit tree: Nodes, change: Item, route: Route, steps: [Step])
   }
 }
 
+inline fn loose_entry(tree: Nodes, node: Node, index: Size?) -> Entry? {
+  tree.get(node, :loose, try index)
+}
+
+spec fn is_found(was: Entry?) -> Bool { last loose_entry returned found and found == was }
+
+// The book has the count that its action gave, and its entry has been made a loose one.
+spec fn is_outcome(now: Contender?) -> Bool {
+  (last Action.loans_after returned after and after == now?.loans)
+    and if now is some(book) {
+      nodes.capped_loans(book.entry) == min(book.loans, nodes.many_loans)
+        and (Nodes.set(part: :loose, word: book.entry) returned _
+          or insert(entry: book.entry) returned _)
+    }
+}
+
 inline fn node_of(tree: Nodes, step: Step) -> Node {
   tree.node_to_change(step.address, step.offset)
+}
+
+// The steps from this one up to the root.
+spec fn way_up(steps: [Step], index: Int) -> [Int] {
+  decreases index
+
+  if not (0 <= index < steps.size) { return [] }
+  if steps[index].parent is some(parent) and parent < index {
+    [index] + way_up(steps, parent)
+  } else {
+    [index]
+  }
 }
 
 // Mends the lists after a book's count has changed, from its own node up to the root.
@@ -88,14 +128,33 @@ inline fn ascend_for_count(
   was: Entry,
   now: Contender,
 ) {
-  var step = steps[bottom]
-  loop {
-    var node = node_of(tree, step)
-    if not tree.is_busy(node) { return }
-    shortlists.adjust(edit tree, edit node, was, now)
-    if node.address != step.address { relink(edit tree, steps, step, node.address) }
-    step = steps[step.parent else return]
+  // No node on the way is skipped, whether or not the one below listed the book.
+  claim before mend_list(_, _, _, entry, book) { entry == was and book == now }
+  claim if succeeds {
+    every index in way_up(steps, bottom) { mend_list(at: index) returned _ }
   }
+
+  var at = bottom
+  loop {
+    invariant every index in way_up(steps, bottom) {
+      way_up(steps, at).has(index) or mend_list(at: index) returned _
+    }
+
+    mend_list(edit tree, steps, at, was, now)
+    at = steps[at].parent else return
+  }
+}
+
+inline fn mend_list(edit tree: Nodes, steps: [Step], at: Size, was: Entry, now: Contender) {
+  claim if succeeds {
+    shortlists.adjust(was: was, now: now) returned _
+      or (last node_of returned node and not tree.is_busy(node))
+  }
+
+  var node = node_of(tree, steps[at])
+  if not tree.is_busy(node) { return }
+  shortlists.adjust(edit tree, edit node, was, now)
+  if node.address != steps[at].address { relink(edit tree, steps, steps[at], node.address) }
 }
 
 // Mends the counts, the lists and the shape after a book has come or gone, from its own node up.
@@ -109,36 +168,82 @@ fn ascend_for_title(
 ) {
   proved require tree.allows(changed)
 
-  growth = Int(now is not none) - Int(was is not none)
-  if not tree.is_busy(changed) {
-    return tree.set_root(recount_quiet_root(edit tree, changed, growth).address)
+  // Each node on the way is told of the change, and none is told twice.
+  claim before mend_node(_, _, index, _, entry, book) {
+    entry == was and book == now and every mend_node(at: done) returned _ { done != index }
   }
 
-  var node = copy changed, step = steps[bottom]
+  claim if succeeds and tree.is_busy(changed) {
+    every index in way_up(steps, bottom) { mend_node(at: index) returned _ }
+  }
+
+  if not tree.is_busy(changed) {
+    return tree.set_root(recount_quiet_root(edit tree, changed, growth(was, now)).address)
+  }
+
+  var node = copy changed, at = bottom
   loop {
     invariant tree.allows(node)
-
-    if not tree.is_busy(node) { fail tree.damaged(node, :wrong_count) }
-    if node.count + growth < tree.settings.threshold {
-      node = dissolve(edit tree, node, steps, step) else return
-      step = steps[step.parent else panic("a parent took its books")]
-      continue
+    invariant every mend_node(at: done) returned _ { done > at }
+    invariant every index in way_up(steps, bottom) {
+      way_up(steps, at).has(index) or mend_node(at: index) returned _
     }
 
-    tree.set_count(edit node, node.count + growth)
-    if node.loose == 0 and node.links == 1 {
-      // All its books now share a longer prefix, so that one takes its place.
-      only = tree.child(node, 0)
-      tree.remove_node(node)
-      node = copy only
-    } else {
-      shortlists.adjust(edit tree, edit node, was, now)
-    }
-
-    if node.address != step.address { relink(edit tree, steps, step, node.address) }
-    step = steps[step.parent else return]
-    node = node_of(tree, step)
+    above = mend_node(edit tree, steps, at, node, was, now)
+    parent = steps[at].parent else return
+    if parent >= at { panic("a step comes after its parent") }
+    (node, at) = (above else node_of(tree, steps[parent]), parent)
   }
+}
+
+fn growth(was: Entry?, now: Contender?) -> Int { Int(now is not none) - Int(was is not none) }
+
+// Returns the node's parent if that has taken its books, since the parent may then have moved.
+fn mend_node(
+  edit tree: Nodes,
+  steps: [Step],
+  at: Size,
+  changed: Node,
+  was: Entry?,
+  now: Contender?,
+) -> Node? {
+  proved require tree.allows(changed)
+  spec count = changed.count + (if was is none { 1 } else { 0 }) - (if now is none { 1 } else { 0 })
+  claim if succeeds and result is some(above) { tree.allows(above) }
+
+  // Its count goes up by one for an add, and down by one for a withdrawal. It goes just if that's
+  // too few, and otherwise its list is adjusted, unless its only child has taken its place.
+  claim if succeeds and count < tree.settings.threshold {
+    changed.links == 0 and changed.loose == count and dissolve(node: changed) returned _
+  }
+
+  claim if succeeds and count >= tree.settings.threshold {
+    dissolve never called
+      and Nodes.set_count(count: count) returned _
+      and ((changed.loose == 0 and changed.links == 1)
+        or shortlists.adjust(was: was, now: now) returned _)
+  }
+
+  var node = changed
+  (step, titles) = (steps[at], node.count + growth(was, now))
+  if not tree.is_busy(node) or (node.links == 0 and node.loose != titles) {
+    fail tree.damaged(node, :wrong_count)
+  }
+
+  if titles < tree.settings.threshold { return dissolve(edit tree, node, steps, step) }
+  tree.set_count(edit node, titles)
+  if node.loose == 0 and node.links == 1 {
+    // All its books now share a longer prefix, so that one takes its place.
+    only = tree.child(node, 0)
+    if only.count != titles { fail tree.damaged(node, :wrong_count) }
+    tree.remove_node(node)
+    node = copy only
+  } else {
+    shortlists.adjust(edit tree, edit node, was, now)
+  }
+
+  if node.address != step.address { relink(edit tree, steps, step, node.address) }
+  none
 }
 
 // Makes the link that led to a step lead to this address.
@@ -154,6 +259,15 @@ fn fork(edit tree: Nodes, node: Node, text: [u8]) -> Node {
   proved require tree.allows(node)
   claim if succeeds { tree.allows(result) }
 
+  // It covers just the node's books, so it has the same count and the same list.
+  claim if succeeds {
+    result.count == node.count and result.links == 1 and result.loose == 0
+  }
+
+  claim before Nodes.add_node(listed: listed, is_whole: is_whole) {
+    listed == (old tree).list(node) and is_whole == node.is_whole
+  }
+
   size = cards.shared_characters_size(tree.prefix(node), text)
   (letter, _) = cards.letter_at(tree.prefix(node), size)
   tree.add_node(
@@ -168,7 +282,15 @@ fn fork(edit tree: Nodes, node: Node, text: [u8]) -> Node {
 // Adds a loose book. If that makes its next letter busy, those books move to a new child.
 fn insert(edit tree: Nodes, edit node: Node, entry: Entry, text: [u8]) {
   proved require tree.allows(node)
-  claim if succeeds { tree.allows(node) }
+  claim if succeeds { tree.allows(node) and node.count == old node.count }
+
+  // The node has one more book, even if some are now its child's.
+  claim if succeeds {
+    (node.links == old node.links and node.loose == old node.loose + 1)
+      or (node.links == old node.links + 1
+        and last split returned child
+        and node.loose + child.count == old node.loose + 1)
+  }
 
   at = search.loose_before(edit tree, node, text)
   tree.splice(edit node, :loose, at, at, [entry])
@@ -198,6 +320,12 @@ fn insert(edit tree: Nodes, edit node: Node, entry: Entry, text: [u8]) {
 // has no children.
 fn split(edit tree: Nodes, held: [Entry]) -> Node {
   proved require held.size >= tree.settings.threshold
+  claim if succeeds { result.count == held.size and result.links == 0 }
+  claim before Nodes.add_node(listed: listed, is_whole: is_whole, loose: loose) {
+    loose == held and every shelf: Shelf {
+      if shelf.fits() and shelf.is_in_key_order(held) { shelf.is_right(listed, is_whole, held) }
+    }
+  }
 
   (first, last) = (tree.find_card(held[0]), tree.find_card(held[held.size - 1]))
   text = tree.card_at(first).text
@@ -207,13 +335,14 @@ fn split(edit tree: Nodes, held: [Entry]) -> Node {
 }
 
 // Returns the root after a change to a catalog that had too few titles for any shortlist.
-fn recount_quiet_root(edit tree: Nodes, root: Node, growth: Int) -> Node {
+fn recount_quiet_root(edit tree: Nodes, root: Node, added: Int) -> Node {
   proved require tree.allows(root) and not tree.is_busy(root)
+  claim if succeeds { result.count == root.count + added }
 
-  if root.loose != root.count + growth { fail tree.damaged(root, :wrong_count) }
+  if root.loose != root.count + added { fail tree.damaged(root, :wrong_count) }
   var node = root
-  if node.count + growth < tree.settings.threshold {
-    tree.set_count(edit node, node.count + growth)
+  if node.count + added < tree.settings.threshold {
+    tree.set_count(edit node, node.count + added)
     return node
   }
 
@@ -225,7 +354,14 @@ fn recount_quiet_root(edit tree: Nodes, root: Node, growth: Int) -> Node {
 // Removes a node that's no longer busy, and so has no children. Returns its parent, which takes its
 // books, or none if it was the root.
 fn dissolve(edit tree: Nodes, node: Node, steps: [Step], step: Step) -> Node? {
-  claim if succeeds and result is some(above) { tree.allows(above) }
+  claim if succeeds { node.links == 0 }
+  claim if succeeds and result is some(above) {
+    tree.allows(above)
+      and last node_of returned earlier
+      and above.count == earlier.count
+      and above.links == earlier.links - 1
+      and above.loose == earlier.loose + node.loose
+  }
 
   if node.links > 0 or node.loose >= tree.settings.threshold {
     fail tree.damaged(node, :wrong_count)
