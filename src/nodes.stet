@@ -264,7 +264,7 @@ pub spec fn Node.has_header(self, first: u64, second: u64, third: u64) -> Bool {
 }
 
 // The node's list, as it is in the pages.
-pub spec fn Nodes.list(self, node: Node) -> [Entry] {
+pub spec fn Reader.list(self, node: Node) -> [Entry] {
   claim result.size == node.listed
 
   range_list(0, node.listed).map(index => @word_at(node.list_start() + 8 * index))
@@ -274,8 +274,8 @@ pub spec fn Node.list_start(self) -> Int {
   @offset + 8 * (header_words + (@prefix_size + 7) / 8 + @links)
 }
 
-pub spec fn Nodes.word_at(self, offset: Int) -> u64 {
-  if 0 <= offset <= @space.pages.bytes.size - 8 { @space.pages.bytes.load_le64(offset) } else { 0 }
+pub spec fn Reader.word_at(self, offset: Int) -> u64 {
+  if 0 <= offset <= @node_bytes().size - 8 { @node_bytes().load_le64(offset) } else { 0 }
 }
 
 // More pages may have been read since `earlier`, but nothing has been changed.

@@ -5,6 +5,7 @@ import ./cards
 import ./listing { Listing }
 import ./nodes { Entry, Fault, Node, Nodes, Reader }
 import ./problems { Damaged }
+import ./shelf { Shelf, right_list_starts_scan }
 import ./shortlists
 
 // With more loose books than this, a binary search of their cards beats reading all their tags.
@@ -35,14 +36,12 @@ pub fn suggest(edit tree: any Reader, wanted: Str) -> Listing {
 }
 
 fn best_matches(edit tree: any Reader, wanted: Str) -> List<Entry> {
-  places = tree.settings().places
   var node = tree.root_node()
   loop {
-    shared = cards.shared_size(tree.prefix(node), wanted)
-    if shared == wanted.size and tree.is_busy(node) {
-      return List.filled_by(min(places, node.listed), index => tree.get(node, :listed, index))
-    }
+    invariant tree.allows(node)
 
+    shared = cards.shared_size(tree.prefix(node), wanted)
+    if shared == wanted.size and tree.is_busy(node) { return best_listed(tree, node) }
     if shared < node.prefix_size { return [] }
     index = find_link(tree, node, wanted) else break
     node = tree.child(node, index)
@@ -50,7 +49,65 @@ fn best_matches(edit tree: any Reader, wanted: Str) -> List<Entry> {
 
   (start, end) = loose_range(edit tree, node, wanted)
   matches = List.filled_by(end - start, index => tree.get(node, :loose, start + index))
-  shortlists.best_of(edit tree, matches, places).entries
+  best_loose(edit tree, matches)
+}
+
+// If the node's list is right, these are the top of a full scan, with no place left empty.
+fn best_listed(tree: any Reader, node: Node) -> List<Entry> {
+  proved require tree.is_busy(node) and tree.allows(node)
+  spec list = tree.list(node)
+  claim every shelf: Shelf {
+    every scan: List<Entry> {
+      if shelf.is_ranked(scan) and shelf.is_right(list, node.is_whole, scan) {
+        result == scan.first_items(tree.settings().places)
+      }
+    }
+  }
+
+  prove every shelf: Shelf {
+    every scan: List<Entry> {
+      if shelf.is_ranked(scan) and shelf.is_right(list, node.is_whole, scan) {
+        list.is_prefix_of(scan) and (not node.is_whole or list == scan)
+      }
+    }
+  } by {
+    right_list_starts_scan(shelf, list, node.is_whole, scan)
+  }
+
+  List.filled_by(min(tree.settings().places, node.listed), index => tree.get(node, :listed, index))
+}
+
+// The same, for matches that are too few to have a list.
+fn best_loose(edit tree: any Reader, matches: [Entry]) -> List<Entry> {
+  spec places = (old tree).settings().places
+  claim every shelf: Shelf {
+    every scan: List<Entry> {
+      if succeeds and shelf.fits() and is_scan_of(shelf, scan, matches) {
+        result == scan.first_items(places)
+      }
+    }
+  }
+
+  best = shortlists.best_of(edit tree, matches, tree.settings().places)
+  prove every shelf: Shelf {
+    every scan: List<Entry> {
+      if shelf.fits() and is_scan_of(shelf, scan, matches) {
+        best.entries.is_prefix_of(scan) and (not best.is_whole or best.entries == scan)
+      }
+    }
+  } by {
+    right_list_starts_scan(shelf, best.entries, best.is_whole, scan)
+  }
+
+  best.entries
+}
+
+// `scan` has just these books, best first.
+spec fn is_scan_of(shelf: Shelf, scan: [Entry], books: [Entry]) -> Bool {
+  shelf.is_in_key_order(books)
+    and shelf.is_ranked(scan)
+    and (every book in books { scan.has(book) })
+    and every book in scan { books.has(book) }
 }
 
 // Lists every book whose key starts with `wanted`, best first. It reads the whole tree, and uses no

@@ -72,3 +72,31 @@ pub spec fn Shelf.is_right(self, list: [Entry], is_whole: Bool, covered: [Entry]
     and (every book in covered { @accounts_for(list, is_whole, book) })
     and every listed in list { covered.has(listed) }
 }
+
+// A list that's right starts just as a full scan of its prefix does, and if it's whole it is one.
+pub proof fn right_list_starts_scan(shelf: Shelf, list: [Entry], is_whole: Bool, scan: [Entry]) {
+  require shelf.is_ranked(scan), shelf.is_right(list, is_whole, scan)
+  claim list.is_prefix_of(scan) and (not is_whole or list == scan)
+
+  first_places_agree(shelf, list, is_whole, scan, list.size)
+  if list.size < scan.size { prove not list.has(scan[list.size]) }
+}
+
+proof fn first_places_agree(
+  shelf: Shelf,
+  list: [Entry],
+  is_whole: Bool,
+  scan: [Entry],
+  places: Int,
+) {
+  require shelf.is_ranked(scan), shelf.is_right(list, is_whole, scan), 0 <= places <= list.size
+  claim places <= scan.size and every i in 0..places { list[i] == scan[i] }
+
+  if places > 0 {
+    last = places - 1
+    first_places_agree(shelf, list, is_whole, scan, last)
+
+    // The places above agree, so this one has the best of the other books in both lists.
+    prove every i in 0..last { shelf.ranks_before(scan[i], list[last]) }
+  }
+}

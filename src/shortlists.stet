@@ -173,6 +173,27 @@ pub spec fn is_adjusted(
     }
 }
 
+// A list that was right is right after it's adjusted, for the books that are then covered.
+pub proof fn adjusted_list_is_right(
+  shelf: Shelf,
+  before: Ranking,
+  after: Ranking,
+  was: Entry?,
+  now: Contender?,
+  covered_before: [Entry],
+  covered_after: [Entry],
+) {
+  require shelf.is_right(before.entries, before.is_whole, covered_before)
+  require is_adjusted(
+    shelf, before.entries, before.is_whole, after.entries, after.is_whole, was, now,
+  )
+  require every book: Entry {
+    covered_after.has(book) == (book == now?.entry or (book != was and covered_before.has(book)))
+  }
+
+  claim shelf.is_right(after.entries, after.is_whole, covered_after)
+}
+
 inline fn find(tree: Nodes, node: Node, entry: Entry) -> Size? {
   require node.listed > 0
   claim if result is some(index) { index < node.listed and tree.list(node)[index] == entry }
