@@ -115,7 +115,7 @@ fn Walk.read_key(edit self, edit tree: Nodes, entry: Entry) -> Text {
   @extents.push(tree.card_extent(entry))
   card = tree.card_at(tree.find_card(entry))
   key = as_text(card.text).lower_ascii()
-  ensure(key == books.key_of(as_text(card.title)), key, "is the wrong key")
+  ensure(key == books.plain_key_of(as_text(card.title)), key, "is the wrong key")
   ensure(nodes.tag_of(entry) == cards.tag_of(key), key, "has the wrong tag")
   key
 }

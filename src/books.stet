@@ -1,6 +1,7 @@
 // Books, the order that they rank in, and what each kind of change does to one.
 import bytes { Bytes }
 import unicode
+import unicode/forms { apply_mapping }
 
 // A title has no control characters, so that it can be printed on one line, after a tab.
 pub type Title = Text where not it.is_empty() and not it.has_controls()
@@ -25,13 +26,53 @@ pub fn parse_title(typed: Str) -> Title? { Title.of(unicode.trim(typed)) }
 // Returns the key of a title, or of its first letters. This isn't `unicode.name_key`, which would
 // drop the space that ends a prefix such as "the ".
 pub fn key_of(text: Str) -> Text {
+  // Only the table of Latin letters is left to tests. A proof of it would have to go inside the
+  // definitions of NFD and NFC, which are private to their library.
+  claim if plain_key_of(text) returns plain {
+    result == plain or (not text.is_ascii() and result == latin_key_of(text))
+  }
+
   tested claim same as plain_key_of
 
-  if text.is_ascii() { return text.lower_ascii() }
+  if text.is_ascii() {
+    proof ascii_folds_to_lowercase(text)
+    return text.lower_ascii()
+  }
+
   latin_key_of(text) else plain_key_of(text)
 }
 
-fn plain_key_of(text: Str) -> Text { unicode.nfc(unicode.fold_full(unicode.nfd(text))) }
+pub fn plain_key_of(text: Str) -> Text { unicode.nfc(unicode.fold_full(unicode.nfd(text))) }
+
+proof fn ascii_folds_to_lowercase(text: Str) {
+  require text.is_ascii()
+  claim if unicode.fold_full(text) returns folded { folded == text.lower_ascii() }
+
+  forms.mapping_matches_utf8(:fold_full, text)
+  codes_fold_to_lowercase(utf8_chars(text))
+  prove utf8_chars(text.lower_ascii()) == apply_mapping(:fold_full, utf8_chars(text))
+  unicode.utf8_round_trips_text(text.lower_ascii())
+  if unicode.fold_full(text) returns folded { unicode.utf8_round_trips_text(folded) }
+}
+
+spec fn lowercase(code: Int) -> Int {
+  if 'A' <= code <= 'Z' { code + 32 } else { code }
+}
+
+proof fn codes_fold_to_lowercase(codes: [Int]) {
+  require every code in codes { 0 <= code < 128 }
+  claim apply_mapping(:fold_full, codes) == codes.map(code => lowercase(code))
+
+  if codes.size > 0 {
+    code_folds_to_lowercase(codes[0])
+    codes_fold_to_lowercase(codes[1..])
+  }
+}
+
+proof fn code_folds_to_lowercase(code: Int) {
+  require 0 <= code < 128
+  claim apply_mapping(:fold_full, [code]) == [lowercase(code)] by { cases code }
+}
 
 // No character below this one combines with the one before it, so each has a key of its own.
 const latin_end = 0x250

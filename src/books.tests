@@ -1,3 +1,5 @@
+import sim
+
 fn book(title: Str, loans: Loans) -> Book { Book { key: key_of(title), title, loans } }
 
 fn outcome(action: Action, held: Book?) -> Book? {
@@ -24,6 +26,16 @@ test "every Latin letter has its plain key, beside each other one and before an 
     expect key_of(text) == plain_key_of(text)
     expect key_of("{first}\u{301}") == plain_key_of("{first}\u{301}")
   }
+}
+
+test "the table gives the plain key of a whole Latin title" (size: u8) {
+  var title = ""
+  for _ in 0..size % 40 {
+    letter = Char.of(u32(Sim.below(latin_end))) else panic("a character")
+    if latin_key_of("{letter}") is not none { title.push_char(letter) }
+  }
+
+  expect latin_key_of(title) == plain_key_of(title)
 }
 
 test "a title is trimmed, and has to fit on a line" {
