@@ -13,6 +13,12 @@ import ./problems { Damaged }
 pub data Card { text: [u8], title: [u8], loans: Loans, size: Size }
 
 pub inline fn put(edit out: List<u8>, text: [u8], title: [u8], loans: Loans = 0) {
+  // The card reads back as it was given.
+  claim read(out, old out.size) returns card
+    and card.text == text
+    and card.title == title
+    and card.loans == loans
+
   if loans == 0 and text == title {
     put_title(edit out, title)
   } else {
@@ -31,13 +37,25 @@ pub inline fn put_title(edit out: List<u8>, title: [u8]) {
 }
 
 fn put_long(edit out: List<u8>, text: [u8], title: [u8], loans: Loans) {
-  out.push(0)
-  for part in [text, title] {
-    leb128.put(edit out, u64(part.size))
-    out.extend(part)
-  }
+  claim out == old out + long_card(text, title, loans)
 
+  out.push(0)
+  put_part(edit out, text)
+  put_part(edit out, title)
   leb128.put(edit out, u64(loans))
+}
+
+fn put_part(edit out: List<u8>, part: [u8]) {
+  leb128.put(edit out, u64(part.size))
+  out.extend(part)
+}
+
+spec fn counted(part: [u8]) -> [u8] { leb128.encoding(part.size) + part }
+
+spec fn long_card(text: [u8], title: [u8], loans: Int) -> [u8] {
+  require loans >= 0
+
+  [0] + counted(text) + counted(title) + leb128.encoding(loans)
 }
 
 // Reads the card that starts at this offset.

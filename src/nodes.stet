@@ -581,6 +581,14 @@ pub fn Nodes.add_book(edit self, text: [u8], title: [u8], loans: Loans) -> Entry
     capped_loans(result) == min(loans, many_loans) and not is_filed(result)
   }
 
+  // What's written is a card for this book, with the count if the entry can't hold it.
+  claim before Pages.write(_, _, written) {
+    cards.read(written, 0) returns card
+      and card.text == text
+      and card.title == title
+      and (loans < many_loans or card.loans == loans)
+  }
+
   @draft.clear()
   cards.put(edit @draft, text, title, if loans < many_loans { 0 } else { loans })
   address = @space.allocate(:card, @draft.size.ceil_div(8))

@@ -323,8 +323,18 @@ fn Pages.fetch(edit self, number: Size) -> Size {
 // Checks a fetched block against the ledger, unless this run wrote it, and lays its patches over
 // it.
 fn Pages.admit(edit self, number: Size, offset: Size) {
-  require offset <= @bytes.size
+  require offset + block_header_size <= @bytes.size
   claim if succeeds { (old @bytes)[..offset].is_prefix_of(@bytes) }
+
+  // An old copy of a committed block is never let in.
+  claim if succeeds
+      and old @journal is some(log)
+      and log.head().ledger is not none
+      and number < log.head().page_count {
+    last Pages.recorded returned some(seal)
+      and seal.number == number
+      and seal.checksum == (old @bytes).load_le32(offset)
+  }
 
   if number < @log().head().page_count and @recorded(number) is some(seal) {
     check_version(@bytes[offset..], seal)
@@ -337,6 +347,8 @@ fn Pages.admit(edit self, number: Size, offset: Size) {
 
 // Returns none if there's no ledger.
 fn Pages.recorded(edit self, number: Size) -> Seal? {
+  claim if succeeds { (result is none) == ((old self).ledger() is none) }
+  claim if succeeds and result is some(seal) { seal.number == number }
   claim if succeeds { (old @bytes).is_prefix_of(@bytes) }
 
   current = try @ledger()
@@ -384,6 +396,9 @@ fn read_block(file: io.File, number: Size, count: Size, edit into: List<u8>) {
 // Reads a block as of the latest commit, for a caller that has no room for one of several pages.
 pub fn read_single_page(file: io.File, seal: Seal, patches: [u8], edit page: [u8]) {
   require page.size == page_size
+  claim before apply_patches(block, _, _) {
+    is_sealed(block, seal.number) and block.load_le32(0) == seal.checksum
+  }
 
   number = seal.number
   is_read = file.read_at(number * page_size, edit page) == page_size
