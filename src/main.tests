@@ -1,8 +1,9 @@
 // These tests run the real main on a simulated machine.
+import file_details
 import tasks
 import server/scenarios {
-  CommandResult, check_all_or_nothing, check_concurrent, power_loss, read_file_bytes, run_command,
-  start_command, write_file,
+  CommandResult, check_all_or_nothing, check_concurrent, main_host, power_loss, read_file_bytes,
+  run_command, start_command, write_file,
 }
 import system { FakeDisk }
 import unicode
@@ -217,6 +218,36 @@ test "whatever fails, the exit code tells the truth about a loan" with scenarios
     power_loss()
     expect output_of("db suggest e") == "{seen}0\tEmil\n"
     expect output_of("db check") == "ok: 2 titles, 0 shortlists\n"
+  })
+}
+
+fn set_journal_mode(mode: Int) {
+  main_host().edit_disk(disk => with Fs, Disk, FileInfo, FileControl = edit disk {
+    file_details.chmod("db/pages.journal", mode) catch _ { panic("the journal is there") }
+  })
+}
+
+test "a visitor who may only read is never shown a loan that a power cut takes back"
+    with scenarios {
+  with_catalog(() => {
+    set_journal_mode(0o444)
+    expect output_of("db suggest emma") == "5\tEmma\n"
+    set_journal_mode(0o644)
+
+    main_host().edit_disk(disk => { disk.syncs_before_failure = 0 })
+    expect run_command("db loan Emma").exit_code == Exit.in_doubt.code
+    main_host().edit_disk(disk => { disk.syncs_before_failure = none })
+    set_journal_mode(0o444)
+    expect_failure(each(reads), Exit.io_failed.code, unsettled_message)
+
+    // Any command by someone who may write settles it.
+    set_journal_mode(0o644)
+    expect output_of("db suggest emma") == "6\tEmma\n"
+    set_journal_mode(0o444)
+    expect output_of("db suggest emma") == "6\tEmma\n"
+    set_journal_mode(0o644)
+    power_loss()
+    expect output_of("db suggest emma") == "6\tEmma\n"
   })
 }
 

@@ -80,6 +80,30 @@ def large_catalog():
     compare("large", loans, prefixes)
 
 
+def old_copies():
+    """Withdraws the favorites, and then puts back the earlier copy of one changed page at a time."""
+    loans = {f"{rng.choice('abcdefgh')}{number}": rng.randrange(1000) for number in range(20_000)}
+    load("stale", loans)
+    with open("stale/pages", "r+b", buffering=0) as file:
+        older = file.read()
+        run("stale", "apply", lines=[f"withdraw\t{title}" for _, _, title in ranking(loans)[:2000]])
+        commands = [["scan"], ["suggest"], ["suggest", "a"], ["suggest", "c1"], ["suggest", "h19"]]
+        answers = [run("stale", *command) for command in commands]
+        tried = 0
+        for start in range(0, len(older), 4096):
+            latest = os.pread(file.fileno(), 4096, start)
+            if latest == older[start : start + 4096]:
+                continue
+            tried += 1
+            os.pwrite(file.fileno(), older[start : start + 4096], start)
+            for command, answer in zip(commands, answers):
+                done = subprocess.run([os.environ["PROGRAM"], "stale", *command], capture_output=True)
+                assert (done.returncode, done.stdout.decode()) in [(0, answer), (4, "")], (start, command)
+            os.pwrite(file.fileno(), latest, start)
+
+    assert tried > 50
+
+
 def extreme_titles():
     loans = {"a" * size: size % 7 for size in range(1, 1000)}  # Each makes the tree a level deeper.
     loans.update({chr(0x4E00 + code): code % 50 for code in range(5000)})  # The root is very wide.
@@ -91,4 +115,5 @@ def extreme_titles():
 
 
 large_catalog()
+old_copies()
 extreme_titles()
