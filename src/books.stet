@@ -71,7 +71,7 @@ proof fn codes_fold_to_lowercase(codes: [Int]) {
 
 proof fn code_folds_to_lowercase(code: Int) {
   require 0 <= code < 128
-  claim apply_mapping(:fold_full, [code]) == [lowercase(code)] by { cases code }
+  claim apply_mapping(:fold_full, [code]) == [lowercase(code)]
 }
 
 // No character below this one combines with the one before it, so each has a key of its own.

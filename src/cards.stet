@@ -97,18 +97,12 @@ pub inline fn shared_size(first: [u8], second: [u8], known: Size = 0) -> Size {
   end = min(first.size, second.size)
   var at = known
   while at + 8 <= end {
-    invariant if agree_up_to(first, second, known) { agree_up_to(first, second, at) }
-
     shared = shared_in_word(first, second, at)
     if shared < 8 { return at + shared }
     at += 8
   }
 
-  while at < end and first[at].lower_ascii() == second[at].lower_ascii() {
-    invariant if agree_up_to(first, second, known) { agree_up_to(first, second, at) }
-
-    at += 1
-  }
+  while at < end and first[at].lower_ascii() == second[at].lower_ascii() { at += 1 }
 
   at
 }

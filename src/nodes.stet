@@ -564,16 +564,7 @@ fn Nodes.put_words(edit self, offset: Size, words: [u64]) {
     if at + 8 <= offset or at >= offset + 8 * words.size { @word_at(at) == (old self).word_at(at) }
   }
 
-  for index, word in words {
-    invariant @space.pages.bytes.size == old @space.pages.bytes.size
-    invariant index == 0 or offset + 8 * index <= @space.pages.bytes.size
-    invariant every done in 0..index { @word_at(offset + 8 * done) == words[done] }
-    invariant every at in 0..@space.pages.bytes.size {
-      if at + 8 <= offset or at >= offset + 8 * index { @word_at(at) == (old self).word_at(at) }
-    }
-
-    @space.pages.set_word(offset + 8 * index, word)
-  }
+  for index, word in words { @space.pages.set_word(offset + 8 * index, word) }
 }
 
 pub fn Nodes.add_book(edit self, text: [u8], title: [u8], loans: Loans) -> Entry {

@@ -353,8 +353,6 @@ fn Pages.recorded(edit self, number: Size) -> Seal? {
 
   current = try @ledger()
   current.find(number, (page, index, _) => {
-    invariant (old @bytes).is_prefix_of(@bytes)
-
     offset = @locate_ledger_page(page)
     @word(seal_offset(offset, index))
   })

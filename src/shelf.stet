@@ -79,7 +79,6 @@ pub proof fn right_list_starts_scan(shelf: Shelf, list: [Entry], is_whole: Bool,
   claim list.is_prefix_of(scan) and (not is_whole or list == scan)
 
   first_places_agree(shelf, list, is_whole, scan, list.size)
-  if list.size < scan.size { prove not list.has(scan[list.size]) }
 }
 
 proof fn first_places_agree(

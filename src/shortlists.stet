@@ -206,8 +206,6 @@ inline fn find(tree: Nodes, node: Node, entry: Entry) -> Size? {
   if capped_loans(entry) < capped_loans(last(tree, node)) { return none }
   list = tree.part(node, :listed)
   for index in 0..node.listed {
-    invariant every earlier in 0..index { tree.list(node)[earlier] != entry }
-
     if list.load_le64(8 * index) == entry { return index }
   }
 
@@ -548,18 +546,8 @@ pub fn gather(edit tree: Nodes, loose: [Entry], lists: [Ranking]) -> Ranking {
   }
 
   var best = best_of(edit tree, loose, tree.settings.capacity())
-  for index, list in lists {
+  for list in lists {
     invariant best.entries.size <= tree.settings.capacity()
-    invariant is_drawn_from(best, loose, lists[..index])
-    invariant every shelf: Shelf {
-      if shelf.fits() and can_gather(shelf, loose, lists) {
-        is_gathered(shelf, best, loose, lists[..index])
-      }
-    }
-
-    invariant every places in 0..=tree.settings.capacity() {
-      if every other in lists { other.can_fill(places) } { best.can_fill(places) }
-    }
 
     best = merge(edit tree, best, list)
   }
@@ -615,10 +603,8 @@ fn merge(edit tree: Nodes, left: Ranking, right: Ranking) -> Ranking {
   loop {
     // Each list has given its first books, and they beat whatever it has left.
     invariant from_left <= left.entries.size and from_right <= right.entries.size
-    invariant max(from_left, from_right) <= merged.size <= tree.settings.capacity()
     invariant every i in 0..from_left { merged.has(left.entries[i]) }
     invariant every i in 0..from_right { merged.has(right.entries[i]) }
-    invariant every entry in merged { left.entries.has(entry) or right.entries.has(entry) }
     invariant every shelf: Shelf {
       if shelf.fits() and are_ranked(shelf, left, right) {
         shelf.is_ranked(merged)

@@ -183,7 +183,6 @@ fn ascend_for_title(
 
   var node = copy changed, at = bottom
   loop {
-    invariant tree.allows(node)
     invariant every mend_node(at: done) returned _ { done > at }
     invariant every index in way_up(steps, bottom) {
       way_up(steps, at).has(index) or mend_node(at: index) returned _
