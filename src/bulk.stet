@@ -7,8 +7,8 @@ import ./cards
 import ./filing { Filing }
 import ./nodes { Entry, Link, Nodes, Reader }
 import ./pages { Address }
+import ./rankings { Ranking }
 import ./shelf { Shelf }
-import ./shortlists { Ranking }
 import ./tree as changes
 
 // How many books ahead of the one in hand to ask the processor for.
@@ -169,7 +169,7 @@ fn Adds.build(
     }
   }
 
-  best = shortlists.gather(edit tree, loose, lists)
+  best = rankings.gather(edit tree, loose, lists)
   prefix = changes.prefix_of(@text(start), depth)
   address = tree.add_node(prefix, end - start, links, best.entries, best.is_whole, loose).address
   tree.space.pages.spill()
@@ -189,7 +189,7 @@ spec fn are_from(books: [Entry], loose: [Entry], lists: [Ranking]) -> Bool {
 
 // Each of these books is loose, or one of the lists accounts for it.
 spec fn stand_for(shelf: Shelf, books: [Entry], loose: [Entry], lists: [Ranking]) -> Bool {
-  shortlists.can_gather(shelf, loose, lists) and every book in books {
+  rankings.can_gather(shelf, loose, lists) and every book in books {
     loose.has(book) or any list in lists { list.accounts_for(shelf, book) }
   }
 }

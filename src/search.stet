@@ -5,8 +5,8 @@ import ./cards
 import ./listing { Listing }
 import ./nodes { Entry, Fault, Node, Nodes, Reader }
 import ./problems { Damaged }
+import ./rankings
 import ./shelf { Shelf, right_list_starts_scan }
-import ./shortlists
 
 // With more loose books than this, a binary search of their cards beats reading all their tags.
 pub const max_tags_to_read = 1024
@@ -88,7 +88,7 @@ fn best_loose(edit tree: any Reader, matches: [Entry]) -> List<Entry> {
     }
   }
 
-  best = shortlists.best_of(edit tree, matches, tree.settings().places)
+  best = rankings.best_of(edit tree, matches, tree.settings().places)
   prove every shelf: Shelf {
     every scan: List<Entry> {
       if shelf.fits() and is_scan_of(shelf, scan, matches) {

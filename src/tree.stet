@@ -8,6 +8,7 @@ import ./cards
 import ./nodes { Entry, Node, Nodes, Reader }
 import ./pages { Address }
 import ./problems { Damaged }
+import ./rankings
 import ./routes { Route, Routes, Step }
 import ./search
 import ./shelf { Shelf }
@@ -329,7 +330,7 @@ fn split(edit tree: Nodes, held: [Entry]) -> Node {
   (first, last) = (tree.find_card(held[0]), tree.find_card(held[held.size - 1]))
   text = tree.card_at(first).text
   prefix = prefix_of(text, cards.shared_characters_size(text, tree.card_at(last).text))
-  best = shortlists.best_of(edit tree, held, tree.settings.capacity())
+  best = rankings.best_of(edit tree, held, tree.settings.capacity())
   tree.add_node(prefix, held.size, listed: best.entries, is_whole: best.is_whole, loose: held)
 }
 
