@@ -428,6 +428,13 @@ fn refilled(edit tree: Nodes, node: Node) -> Ranking {
 
 fn child_ranking(edit tree: Nodes, parent: Node, link: Size) -> Ranking {
   claim if succeeds { result.can_fill(tree.settings.places) }
+  claim if succeeds {
+    last Reader.child(_, above, index) returned child
+      and above == parent
+      and index == link
+      and result.entries == tree.list(child)
+      and result.is_whole == child.is_whole
+  }
 
   child = tree.child(parent, link)
   ranking_of(tree, child)
