@@ -24,7 +24,7 @@ import ./upgrade
 pub data Committed { still_in_journal: io.Error? }
 
 pub fn create(folder: Path, settings: Settings) -> Committed {
-  claim if succeeds { Pages.commit returned _ }
+  claim if succeeds { Pages.commit returned _ } else { Pages.commit never returned _ }
 
   _lock = pages.lock_to_write(folder, create: true)
   if Pages.open(folder, to_write: true) is not none or upgrade.has_old_catalog(folder) {
@@ -40,7 +40,7 @@ pub fn commit(folder: Path, changes: Batch) -> Committed {
     bulk.load returned _ and tree.apply returned _ and tree.apply never failed
   }
 
-  claim if succeeds { Pages.commit returned _ }
+  claim if succeeds { Pages.commit returned _ } else { Pages.commit never returned _ }
 
   _lock = lock(() => pages.lock_to_write(folder))
   var titles = open(folder, to_write: true) else upgrade.converted(folder)

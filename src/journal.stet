@@ -190,6 +190,14 @@ fn write_pair(file: io.File, slot: Slot, first: Size) {
 
 // Makes sure that the head is on the disk twice, and confirms it. `copies` is what the slots have.
 fn Journal.settle(edit self, copies: [Slot?]) {
+  claim if succeeds {
+    Journal.save_again returned _ or Journal.rewrite_pair returned _
+  }
+
+  claim before Journal.confirm(_) {
+    Journal.save_again returned _ or Journal.rewrite_pair returned _
+  }
+
   is_old = copy @slot.is_old
   @save_again() catch io.Error(cause) {
     if cause.reason is not :full or is_old { fail cause }

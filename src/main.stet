@@ -87,6 +87,11 @@ fn run(folder: Path, command: Command) {
     catalog.commit returned _ or catalog.create returned _
   }
 
+  // Nor does it fail after that, or it might be repeated.
+  claim if fails {
+    catalog.commit never returned _ and catalog.create never returned _
+  }
+
   match command {
     :create(Create { places, reserves, threshold }) => {
       warn_if_unfinished(catalog.create(folder, Settings { places, reserves, threshold }))
@@ -157,7 +162,7 @@ const unsettled_message =
   "a commit was cut short, so someone who may write to the catalog has to run a command first"
 
 fn main() -> u8 {
-  claim if result == 0 { run never failed }
+  claim if result == 0 { run never failed } else { run never returned _ }
 
   arguments = Env.args()
   words = arguments.map(argument => argument[..])

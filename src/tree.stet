@@ -20,6 +20,8 @@ const group_size = 32
 // Makes a batch's changes in order, from this offset on. If this fails, the tree may be half
 // changed, and mustn't be committed.
 pub fn apply(edit tree: Nodes, batch: Batch, start: Size = 0) {
+  claim if succeeds { apply_one never failed }
+
   var group = Routes.new(batch), single = Routes.new(batch), offset = start
   while offset < batch.bytes.size {
     group.find(edit tree, offset, group_size)
