@@ -1,9 +1,9 @@
 # Notes
 
 ## Open questions about the spec
-- **Does case matter?** Visitors won't type capitals, so it doesn't. Titles are matched by a key: the
-  title with its case folded, in Unicode's composed form (NFC). Accents do count. Two titles with
-  the same key are the same book.
+- **Does case matter?** Visitors won't type capitals, so it doesn't. Titles are matched by a key:
+  the title with its case folded, in Unicode's composed form (NFC). Accents do count. Two titles
+  with the same key are the same book.
 - **What is text order?** The order of the keys' code points, so "apple" comes before "Banana". It
   isn't any one language's dictionary order.
 - **What is a character?** One Unicode code point of a key. An accent that has no composed form is a
@@ -13,8 +13,8 @@
 - **When have the reserves run out?** When a place on the shortlist falls empty and no reserve is
   left to take it.
 - **Is no answer better than one that a power cut could take back?** Yes. If a crash cut a commit
-  short, a visitor who may only read the catalog can't tell whether that commit is on the disk. Their
-  commands exit with 3 until someone who may write runs any command, even a suggestion.
+  short, a visitor who may only read the catalog can't tell whether that commit is on the disk.
+  Their commands exit with 3 until someone who may write runs any command, even a suggestion.
 
 ## Rules that must always hold
 1. The suggestions for a prefix are the top matches of a full scan: most loans first, with ties in
@@ -25,7 +25,8 @@
 5. A commit happens whole or not at all, and one that was reported as done survives a crash or a
    power cut.
 6. Commands that run at the same time act as if one ran after the other, so no loan is lost.
-7. A damaged page is reported, and never used for an answer. An old copy of a page counts as damaged.
+7. A damaged page is reported, and never used for an answer. An old copy of a page counts as
+   damaged.
 
 ## Other rules
 - A title is trimmed, can't be blank, and can't have control characters. A prefix isn't trimmed, and
@@ -37,8 +38,8 @@
 - A catalog's settings can't be changed after `create`.
 - Blank lines in a batch are skipped.
 - If a commit reaches the journal but can't be copied into the pages, as on a full disk, the command
-  warns and exits with 0, since the commit counts. Suggestions go on working, and the next change has
-  to finish the copy first.
+  warns and exits with 0, since the commit counts. Suggestions go on working, and the next change
+  has to finish the copy first.
 - To back a catalog up, copy its whole folder while no change is running. The latest commits are
   usually only in `pages.journal`, and a catalog that has lost that file is reported as damaged.
 - The journal syncs two copies of each commit before it's reported as done. If one is damaged, the
@@ -53,5 +54,6 @@
 - A change to a catalog in an earlier format checks all of it before upgrading it, and so is refused
   as damaged if any part is. `apply` with no input upgrades it too. Until then, only `check` is sure
   to notice an old copy of one of its pages.
-- Putting back an old copy of the whole journal is like restoring a backup: if `pages` hasn't changed
-  since, the catalog goes back to that commit with no report. Otherwise it's reported as damaged.
+- Putting back an old copy of the whole journal is like restoring a backup: if `pages` hasn't
+  changed since, the catalog goes back to that commit with no report. Otherwise it's reported as
+  damaged.
