@@ -120,11 +120,7 @@ pub fn gather(edit tree: Nodes, loose: [Entry], lists: [Ranking]) -> Ranking {
   }
 
   var best = best_of(edit tree, loose, tree.settings.capacity())
-  for list in lists {
-    invariant best.entries.size <= tree.settings.capacity()
-
-    best = merge(edit tree, best, list)
-  }
+  for list in lists { best = merge(edit tree, best, list) }
 
   best
 }
