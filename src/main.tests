@@ -346,6 +346,21 @@ test "a catalog whose journal is lost or spoiled is reported, and isn't overwrit
   })
 }
 
+test "a catalog whose pages are lost or emptied is reported, and its journal isn't overwritten"
+    with scenarios {
+  with_catalog(() => {
+    saved = read_file_bytes("db/pages.journal") else panic("the catalog was just created")
+    write_file("other/pages.journal", saved)
+    if each(true, false) { write_file("other/pages", "") }
+    outcome = run_command(each("other create", "other suggest e"))
+    expect outcome.exit_code == Exit.damaged.code and outcome.stdout == ""
+
+    // With the pages put back, the latest commits are all there.
+    write_file("other/pages", read_file_bytes("db/pages") else panic("it was just created"))
+    expect output_of("other scan") == output_of("db scan")
+  })
+}
+
 test "creating a catalog doesn't overwrite someone's file that has the same name" with scenarios {
   scenarios.run(main, autostart: false, files: [("db/pages", "my notes")], () => {
     expect run_command("db create").exit_code == Exit.damaged.code
