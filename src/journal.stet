@@ -52,6 +52,7 @@ pub type Journal { path: Path, file: io.File, slot: Slot }
 // refuses a head that isn't confirmed.
 pub fn Journal.open(folder: Path, to_write: Bool) -> Journal? {
   claim if not to_write { Journal.settle never called }
+  claim if succeeds and result is none { open_file failed io.Error { reason: :missing, .. } }
 
   // Nobody gets a head that isn't known to be on the disk.
   claim if succeeds and result is some(journal) {

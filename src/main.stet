@@ -8,9 +8,17 @@ import ./batch { Batch, Mistake, Refused }
 import ./books { Action, Loans }
 import ./catalog { Committed }
 import ./catalog_settings { Places, Reserves, Settings, Threshold }
+import ./journal { Journal }
 import ./listing { Listing }
+import ./pages { Pages }
 import ./problems { Damaged, InDoubt, Problem }
 import ./reports { Report }
+import ./upgrade
+
+// A journal may have the only copy of the latest commits. So a folder that has one is never started
+// afresh, or taken for one that has an old catalog or none.
+claim before Pages.new(_) { Journal.open returned none }
+claim before upgrade.open_old(_) { Journal.open returned none }
 
 // Suggests the most borrowed titles that start with a few letters.
 data Options {

@@ -288,10 +288,8 @@ test "damage is reported, and never gives a wrong answer" (position: u16, flippe
     if flipped is some(bits) { saved[at] ^= max(bits, 1) } else { saved.truncate(at) }
     write_file("db/pages", saved)
 
-    // An empty file looks like a catalog whose creation was cut short.
-    expected = if saved.is_empty() { Exit.bad_input } else { Exit.damaged }
     outcome = run_command(each("db suggest e", "db loan Emma", "db check"))
-    expect outcome.exit_code == expected.code and outcome.stdout == ""
+    expect outcome.exit_code == Exit.damaged.code and outcome.stdout == ""
     expect read_file_bytes("db/pages") == saved
   })
 }
@@ -362,9 +360,10 @@ test "a catalog whose pages are lost or emptied is reported, and its journal isn
 }
 
 test "creating a catalog doesn't overwrite someone's file that has the same name" with scenarios {
-  scenarios.run(main, autostart: false, files: [("db/pages", "my notes")], () => {
+  path = each("db/pages", "db/pages.journal", "db/journal")
+  scenarios.run(main, autostart: false, files: [(path, "my notes")], () => {
     expect run_command("db create").exit_code == Exit.damaged.code
-    expect read_file_bytes("db/pages") == "my notes".bytes
+    expect read_file_bytes(path) == "my notes".bytes
   })
 }
 
