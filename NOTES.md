@@ -41,7 +41,8 @@
   warns and exits with 0, since the commit counts. Suggestions go on working, and the next change
   has to finish the copy first.
 - To back a catalog up, copy its whole folder while no change is running. The latest commits are
-  usually only in `pages.journal`, and a catalog that has lost that file is reported as damaged.
+  usually only in `pages.journal`. A catalog that has lost that file or `pages` is reported as
+  damaged, and `create` won't replace it. To start again, remove the whole folder.
 - The journal syncs two copies of each commit before it's reported as done. If one is damaged, the
   other is used and the journal is mended, with no report. Damage to both, between a crash and the
   next command, looks like a commit that the crash tore, and loses it.

@@ -83,20 +83,19 @@ pub fn Pages.new(folder: Path) -> Pages {
 // Returns none if nothing was committed in this format. A writer finishes any commit that was cut
 // short. A reader writes nothing, so it also works on a full disk, and beside other readers.
 pub fn Pages.open(folder: Path, to_write: Bool) -> Pages? {
+  log = try Journal.open(folder, to_write)
   path: Path = "{folder}/pages"
   file = (if to_write {
     io.open_to_write(path, create: false)
   } else {
     io.open(path)
   }) catch io.Error { reason: :missing, .. } {
-    return none
+    fail Damaged { detail: "the file of pages is missing" }
   }
 
-  log = try Journal.open(folder, to_write)
   (count, settled_count) = (log.head().page_count, log.head().settled_count)
   size = file.size()
   if size < settled_count * page_size {
-    if size == 0 { return none }
     fail Damaged { detail: "the file has {size / page_size} pages, and should have {count}" }
   }
 
