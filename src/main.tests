@@ -221,11 +221,13 @@ test "whatever fails, the exit code tells the truth about a loan" with scenarios
   })
 }
 
-fn set_journal_mode(mode: Int) {
+fn set_mode(path: Path, mode: Int) {
   main_host().edit_disk(disk => with Fs, Disk, FileInfo, FileControl = edit disk {
-    file_details.chmod("db/pages.journal", mode) catch _ { panic("the journal is there") }
+    file_details.chmod(path, mode) catch _ { panic("the catalog is there") }
   })
 }
+
+fn set_journal_mode(mode: Int) { set_mode("db/pages.journal", mode) }
 
 test "a visitor who may only read is never shown a loan that a power cut takes back"
     with scenarios {
@@ -248,6 +250,18 @@ test "a visitor who may only read is never shown a loan that a power cut takes b
     set_journal_mode(0o644)
     power_loss()
     expect output_of("db suggest emma") == "6\tEmma\n"
+  })
+}
+
+test "a librarian who may write the files, but not their folder, can go on after a power cut"
+    with scenarios {
+  with_catalog(() => {
+    set_mode("db", 0o555)
+    run_quietly("db loan Emma")
+    main_host().edit_disk(disk => disk.restart(each(0..4)))
+    expect output_of("db scan emma") == "6\tEmma\n"
+    run_quietly("db loan Emma")
+    expect output_of("db suggest emma") == "7\tEmma\n"
   })
 }
 
