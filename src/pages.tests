@@ -1,3 +1,5 @@
+import file_details
+import random
 import sim
 import system { FakeDisk }
 
@@ -280,4 +282,69 @@ test "a reader goes on if there's no room to save a commit that's in doubt" {
   io.save("db/pages.journal", saved)
   Fs.free_bytes = 0
   expect journal.is_in_doubt("db") and marks() == [7]
+}
+
+type Trouble = failing_changes | failing_call | failing_syncs | full_disk | power_cut
+
+fn Trouble.start(self, edit rng: random.Rng) {
+  match self {
+    :failing_changes => Fs.failing_changes = [rng.below(20), rng.below(12)]
+    :failing_call => Fs.failing_calls = [rng.below(60)]
+    :failing_syncs => Disk.syncs_before_failure = rng.below(8)
+    :full_disk => Fs.free_bytes = rng.below(2) * block_size
+    :power_cut => Disk.power_loss_after = rng.below(25)
+  }
+}
+
+// A full disk stays full.
+fn end_troubles() {
+  Fs.failing_changes = []
+  Fs.failing_calls = []
+  Disk.syncs_before_failure = none
+  Disk.power_loss_after = -1
+}
+
+// Each commit meets what the faults before it left behind.
+test "after any run of faults, whoever could commit can read what counts, and commit again" (
+  seed: u64,
+) {
+  set_time_limit(120s)
+  var rng = random.new(seed), count = 2, possible: List<List<u64>> = [[1, 1]]
+  _ = commit_marks(count, 1)
+  file_details.chmod("db", each(0o755, 0o555))
+  Disk.garbles_torn_writes = true
+  plenty = copy Fs.free_bytes
+  for mark in u64(2)..12 {
+    if rng.below(4) == 0 { count += 1 }
+    troubles = List.filled_by(rng.below(3), _ => Trouble.all[rng.below(Trouble.all.size)])
+    for trouble in troubles { trouble.start(edit rng) }
+    wanted = List.filled(count, mark)
+    {
+      _ = commit_marks(count, mark, Extent.all[rng.below(Extent.all.size)])
+      possible = [wanted]
+    } catch failure {
+      expect failure is InDoubt(_) | io.Error(_)
+      if failure is InDoubt(_) { possible.push(wanted) }
+    }
+
+    if troubles.has(:power_cut) or rng.below(4) == 0 {
+      Disk.restart(rng.below(100))
+    } else if rng.below(3) == 0 {
+      Disk.drop_cache()
+    }
+
+    end_troubles()
+    if rng.below(2) == 0 { Fs.free_bytes = plenty }
+    if rng.below(3) == 0 {
+      seen = marks()
+      expect possible.has(seen)
+      possible = [seen]
+    }
+  }
+
+  expect possible.has(marks())
+  Fs.free_bytes = plenty
+  expect commit_marks(count, 99) is none
+  Disk.restart(rng.below(100))
+  expect marks() == List.filled(count, u64(99))
 }
