@@ -47,7 +47,8 @@
   other is used and the journal is mended, with no report. Damage to both, between a crash and the
   next command, looks like a commit that the crash tore, and loses it.
 - The first command after a crash may have to save the journal again, even if it only reads. That
-  works on a full disk too.
+  works on a full disk too, and for someone who may write the files but not their folder, unless the
+  catalog is still in an earlier format.
 - `pages` never gives back space that a commit has used. A withdrawn book's is used again, for a
   title of about the same length. It can grow to 1 TB, and a busy prefix can be up to 4 GB long.
 - The journal stays about as large as the pages that the largest batch rewrote. What a failed batch

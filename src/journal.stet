@@ -201,15 +201,15 @@ fn Journal.settle(edit self, copies: [Slot?]) {
 
   is_old = copy @slot.is_old
   @save_again() catch io.Error(cause) {
-    if cause.reason is not :full or is_old { fail cause }
+    if cause.reason is not :full | :denied or is_old { fail cause }
     @rewrite_pair(copies)
   }
 
   _ = @confirm()
 }
 
-// This needs no room on the disk. It writes one slot at a time, and a sound one last, so that a
-// torn write always leaves a copy.
+// This needs no room on the disk, and no right to write the folder. It writes one slot at a time,
+// and a sound one last, so that a torn write always leaves a copy.
 fn Journal.rewrite_pair(edit self, copies: [Slot?]) {
   @file = open_file(@path, to_write: true)
   first = @slot.pair()
