@@ -85,7 +85,7 @@ pub fn is_in_doubt(folder: Path) -> Bool {
 
 // Makes a first commit, whose pages are all in `body`.
 pub fn Journal.create(folder: Path, page_count: Size, ledger: Ledger?, body: [u8]) -> Journal {
-  claim if succeeds { io.save_with returned _ }
+  claim if succeeds { io.save_with(durable: true) returned _ }
 
   path: Path = "{folder}/pages.journal"
   described = Body { size: body.size, checksum: crc.crc32c(0, body) }
@@ -132,6 +132,13 @@ pub fn Journal.write_body<E>(
 
   @file.sync()
   body
+}
+
+// Each write has been followed by a sync of its file.
+pub spec fn are_writes_synced() -> Bool {
+  after io.File.write_at(written, _, _) returned _ {
+    any io.File.sync(synced) returned _ { synced.name == written.name }
+  }
 }
 
 // Makes this the latest commit. If it fails with anything but InDoubt, the commit doesn't count.
@@ -211,6 +218,9 @@ fn Journal.settle(edit self, copies: [Slot?]) {
 // This needs no room on the disk, and no right to write the folder. It writes one slot at a time,
 // and a sound one last, so that a torn write always leaves a copy.
 fn Journal.rewrite_pair(edit self, copies: [Slot?]) {
+  claim before io.File.write_at(_, _, _) { are_writes_synced() }
+  claim if succeeds { io.File.write_at called and are_writes_synced() }
+
   @file = open_file(@path, to_write: true)
   first = @slot.pair()
   for index in if copies[first] == @slot { [first + 1, first] } else { [first, first + 1] } {
@@ -223,6 +233,8 @@ fn Journal.rewrite_pair(edit self, copies: [Slot?]) {
 
 // After a sync that failed, or that may have, only a new copy of the file is known to be saved.
 fn Journal.save_again(edit self) {
+  claim if succeeds { io.save_with(durable: true) returned _ }
+
   body = @read_body()
   slot = Slot { ..@slot, room: body_start, is_old: false }
   @file = save(@path, slot, body)
@@ -231,7 +243,7 @@ fn Journal.save_again(edit self) {
 
 // It leaves the other pair empty, as the file's new name may not be on the disk until it returns.
 fn save(path: Path, slot: Slot, body: [u8]) -> io.File {
-  claim if succeeds { io.save_with returned _ }
+  claim if succeeds { io.save_with(durable: true) returned _ }
 
   var slots = List.filled(body_start, u8(0))
   encoded = slot.encoded()

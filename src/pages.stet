@@ -560,6 +560,7 @@ fn Pages.prepare_large_commit(edit self) -> Head {
     last Journal.write_body returned written and written == result.body
   }
 
+  claim if succeeds { journal.are_writes_synced() }
   claim before Journal.write_body(_, _) {
     not Pages.write_blocks called or last io.File.sync returned _
   }
@@ -648,7 +649,9 @@ fn Pages.write_blocks(self, first: Size) {
 
 // Copies the blocks of the journal's body into the file. It's safe to repeat this.
 fn Pages.checkpoint(edit self) {
-  claim before Journal.commit(_, _) { last io.File.sync returned _ }
+  claim before Journal.commit(_, _) {
+    Pages.write_blocks(first: 0) returned _ and journal.are_writes_synced()
+  }
 
   @write_blocks(0)
   @file.sync()
