@@ -83,6 +83,11 @@ pub fn Pages.new(folder: Path) -> Pages {
 // Returns none if nothing was committed in this format. A writer finishes any commit that was cut
 // short. A reader writes nothing, so it also works on a full disk, and beside other readers.
 pub fn Pages.open(folder: Path, to_write: Bool) -> Pages? {
+  // The first block is checked like any other, unless the journal's body has it.
+  claim if succeeds {
+    Pages.fetch never called or Pages.admit(number: 0, offset: 0) returned _
+  }
+
   log = try Journal.open(folder, to_write)
   path: Path = "{folder}/pages"
   file = (if to_write {
@@ -297,6 +302,13 @@ fn Pages.add_block(edit self, number: Size, span: Size) {
 // Returns the block's first frame.
 fn Pages.load(edit self, number: Size) -> page_table.Frame {
   claim if succeeds { (old @bytes).is_prefix_of(@bytes) }
+  claim if succeeds {
+    any Pages.fetch(number: fetched) returned offset {
+      fetched == number
+        and result == offset / page_size
+        and Pages.admit(number: number, offset: offset) returned _
+    }
+  }
 
   offset = @fetch(number)
   @admit(number, offset)
@@ -308,6 +320,8 @@ fn Pages.fetch(edit self, number: Size) -> Size {
   claim if succeeds {
     (old @bytes).is_prefix_of(@bytes) and result == old @bytes.size
   }
+
+  claim if succeeds { is_sealed(@bytes[result..], number) }
 
   offset = @bytes.size
   read_block(@file, number, @written_count, edit @bytes) catch failure {
@@ -358,6 +372,11 @@ fn Pages.recorded(edit self, number: Size) -> Seal? {
 }
 
 fn Pages.locate_ledger_page(edit self, seal: Seal) -> Size {
+  // An old copy of one of the ledger's own pages is never let in either.
+  claim if succeeds and (old @table).get(seal.number) is none {
+    is_sealed(@bytes[result..], seal.number) and @bytes.load_le32(result) == seal.checksum
+  }
+
   if @table.get(seal.number) is some(frame) { return frame * page_size }
   offset = @fetch(seal.number)
   check_version(@bytes[offset..], seal)
@@ -377,6 +396,7 @@ fn check_version(block: [u8], seal: Seal) {
 // Appends a block as the file has it.
 fn read_block(file: io.File, number: Size, count: Size, edit into: List<u8>) {
   claim (old into).is_prefix_of(into)
+  claim if succeeds { is_sealed(into[old into.size..], number) }
 
   offset = into.size
   if number >= count or not read_pages(file, number, 1, edit into) { fail ledger.missing(number) }
