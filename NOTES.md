@@ -13,8 +13,15 @@
 - **When have the reserves run out?** When a place on the shortlist falls empty and no reserve is
   left to take it.
 - **Is no answer better than one that a power cut could take back?** Yes. If a crash cut a commit
-  short, a visitor who may only read the catalog can't tell whether that commit is on the disk.
-  Their commands exit with 3 until someone who may write runs any command, even a suggestion.
+  short, or the power failed soon after one was done, a visitor who may only read the catalog can't
+  tell whether that commit is on the disk. Their commands exit with 3 until someone who may write
+  runs any command, even a suggestion. So run one when the computer starts. A second sync in each
+  commit would spare the visitors after a finished commit, and double a loan's wait for the disk.
+- **Is a slot of the journal that can't be read a damaged one?** No. A read that fails may work the
+  next time, so the command exits with 3, even if the other copies are sound. A bad sector there
+  stops the catalog. The alternative is to pass over one such slot, and save a new journal.
+- **Do forged files have to be reported as damaged?** No. One that's wrong but has the right
+  checksums can only come from a bug or a forger, and may end the command with a panic (exit 101).
 
 ## Rules that must always hold
 1. The suggestions for a prefix are the top matches of a full scan: most loans first, with ties in
@@ -58,4 +65,6 @@
   to notice an old copy of one of its pages.
 - Putting back an old copy of the whole journal is like restoring a backup: if `pages` hasn't
   changed since, the catalog goes back to that commit with no report. Otherwise it's reported as
-  damaged.
+  damaged, unless that journal has an unfinished copy or is in the second format. Such a one can't
+  be told from a crash, and the next change may cut off or overwrite the newer pages. So only ever
+  restore both files together.
