@@ -19,6 +19,7 @@ import ./upgrade
 // afresh, or taken for one that has an old catalog or none.
 claim before Pages.new(_) { Journal.open returned none }
 claim before upgrade.open_old(_) { Journal.open returned none }
+claim before upgrade.has_old_catalog(_) { Journal.open returned none }
 
 // Suggests the most borrowed titles that start with a few letters.
 data Options {
