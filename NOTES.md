@@ -1,41 +1,50 @@
 # Notes
 
 ## Open questions about the spec
-- **Does case matter?** Visitors won't type capitals, so it doesn't. Titles are matched by a key:
-  the title with its case folded, in Unicode's composed form (NFC). Accents do count. Two titles
-  with the same key are the same book.
-- **What is text order?** The order of the keys' code points, so "apple" comes before "Banana". It
-  isn't any one language's dictionary order.
-- **What is a character?** One Unicode code point of a key. An accent that has no composed form is a
-  character of its own.
-- **How short is a shortlist, how few are the reserves, and how many titles are enough?** 10, 4 and
-  32, unless others are chosen when the catalog is created.
-- **When have the reserves run out?** When a place on the shortlist falls empty and no reserve is
-  left to take it.
-- **Is no answer better than one that a power cut could take back?** Yes. If a crash cut a commit
-  short, or the power failed soon after one was done, a visitor who may only read the catalog can't
-  tell whether that commit is on the disk. Their commands exit with 3 until someone who may write
-  runs any command, even a suggestion. So run one when the computer starts. A second sync in each
-  commit would spare the visitors after a finished commit, and double a loan's wait for the disk.
-- **Is a slot of the journal that can't be read a damaged one?** No. A read that fails may work the
-  next time, so the command exits with 3, even if the other copies are sound. A bad sector there
-  stops the catalog. The alternative is to pass over one such slot, and save a new journal.
-- **Do forged files have to be reported as damaged?** No. One that's wrong but has the right
-  checksums can only come from a bug or a forger, and may end the command with a panic (exit 101).
+- **Does the last line of `check` count the word lists?** No. The ticket keeps that line "as today",
+  so it reads the same before and after `index`.
+- **Which word prefixes have a line in `check --prefixes`?** Where every match of a prefix goes on
+  in the same way, as "hobb" does to "hobbit ", only the longer one has a list. So a word prefix may
+  have several words, may end with the space that makes its last word whole, and may be empty.
 
 ## Rules that must always hold
 1. The suggestions for a prefix are the top matches of a full scan: most loans first, with ties in
-   text order.
-2. A withdrawn book never appears after its commit.
-3. A prefix has a shortlist only while it covers enough titles.
-4. No stored prefix ends in the middle of a character.
+   text order. Likewise, what `find` prints is the top of `scan --words`, with no book twice and no
+   place left empty while a match remains, indexed or not.
+2. After its commit, a withdrawn book or an old count never appears, under its title or under any of
+   its words.
+3. A prefix has a shortlist only while it covers enough titles, and a word prefix only while it
+   matches that many different books.
+4. No stored prefix, of titles or of words, ends in the middle of a character.
 5. A commit happens whole or not at all, and one that was reported as done survives a crash or a
-   power cut.
+   power cut. In an indexed catalog, a change and its word lists are one commit.
 6. Commands that run at the same time act as if one ran after the other, so no loan is lost.
 7. A damaged page is reported, and never used for an answer. An old copy of a page counts as
    damaged.
 
 ## Other rules
+- Titles are matched by a key: the title with its case folded, in Unicode's composed form (NFC).
+  Accents count in a key. Two titles with the same key are the same book.
+- Text order is the order of the keys' code points, so "apple" comes before "Banana". It isn't any
+  one language's dictionary order.
+- A character is one Unicode code point. An accent that has no composed form is a character of its
+  own.
+- To get the words of a title or of typed text, take its key, decompose it (NFD), drop the accents
+  U+0300 to U+036F and the apostrophes ' and ’, and compose it again (NFC). A word is then a longest
+  run of letters, marks and numbers (Unicode's L, M and N).
+- Typed words match neighboring words of a title, in order, starting at any word. All but the last
+  have to be whole, and so does the last if a separator follows it. Typed text with no words matches
+  every title, even one that has none. Words don't identify a book or order ties.
+- `index` can't be undone. On an indexed catalog it changes nothing, and exits with 0.
+- The reserves have run out when a place on the shortlist falls empty and no reserve is left to take
+  it.
+- No answer is better than one that a power cut could take back. If a crash cut a commit short, or
+  the power failed soon after one was done, the commands of a visitor who may only read exit with 3
+  until someone who may write runs any command.
+- A slot of the journal that can't be read isn't a damaged one, as the read may work the next time.
+  The command exits with 3, even if the other copies are sound.
+- A file that's wrong but has the right checksums can only come from a bug or a forger, and may end
+  the command with a panic (exit 101).
 - A title is trimmed, can't be blank, and can't have control characters. A prefix isn't trimmed, and
   an empty one matches every title. Both have to be UTF-8.
 - A title is shown as it was spelled when it was added. To respell it, withdraw it and add it again.
