@@ -14,11 +14,13 @@ import ./nodes { Nodes }
 import ./pages { Pages }
 import ./plain/audit as plain_audit
 import ./plain/tree as plain_tree
+import ./plain/words as plain_words
 import ./problems { Damaged, Problem }
 import ./reports { Report }
 import ./search
 import ./tree
 import ./upgrade
+import ./words
 
 // A commit that counts. If `still_in_journal` has a cause, the next commit finishes its copying.
 pub data Committed { still_in_journal: io.Error? }
@@ -76,6 +78,15 @@ pub fn scan(folder: Path, typed: Str) -> Listing {
     else return Listing.of(plain_tree.scan(upgrade.open_old(folder), typed))
 
   search.scan(edit titles, books.key_of(typed))
+}
+
+pub fn scan_words(folder: Path, typed: Str) -> Listing {
+  _lock = lock(() => pages.lock_to_settle(folder))
+  var titles = open(folder, to_write: false) else return Listing.of(
+    plain_words.matching(plain_tree.scan(upgrade.open_old(folder), ""), typed)
+  )
+
+  search.scan_words(edit titles, words.wanted(typed))
 }
 
 pub fn check(folder: Path) -> Report {

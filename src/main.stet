@@ -35,8 +35,12 @@ type Command =
   | withdraw(title: Text)               // remove a book
   | apply                               // make the changes on standard input, in one commit
   | suggest(prefix: Text?)              // print the most borrowed matches
-  | scan(prefix: Text?)                 // print every match, by reading the whole catalog
+  | scan(prefix: Text?, Scan)           // print every match, by reading the whole catalog
   | check(Check)                        // test every page and every shortlist
+
+data Scan {
+  words: Bool,  // match from the start of any word, and not just of the title
+}
 
 data Check {
   prefixes: Bool,  // list the prefixes that have shortlists
@@ -92,7 +96,7 @@ fn parse_command(arguments: [Str]) -> Command {
 
 fn run(folder: Path, command: Command) {
   // A command that changes the catalog only ends well once it has been committed.
-  claim if succeeds and command is not :suggest(_) | :scan(_) | :check(_) {
+  claim if succeeds and command is not :suggest(_) | :scan(_, _) | :check(_) {
     catalog.commit returned _ or catalog.create returned _
   }
 
@@ -111,7 +115,10 @@ fn run(folder: Path, command: Command) {
     :withdraw(title) => commit_one(folder, title, :withdraw)
     :apply => commit_input(folder)
     :suggest(prefix) => print_books(catalog.suggest(folder, as_utf8(prefix else "")))
-    :scan(prefix) => print_books(catalog.scan(folder, as_utf8(prefix else "")))
+    :scan(prefix, Scan { words: false }) =>
+      print_books(catalog.scan(folder, as_utf8(prefix else "")))
+    :scan(typed, Scan { words: true }) =>
+      print_books(catalog.scan_words(folder, as_utf8(typed else "")))
     :check(Check { prefixes }) => print_report(catalog.check(folder), prefixes)
   }
 }

@@ -61,6 +61,18 @@ test "a prefix is matched as typed, spaces and all" with scenarios {
   })
 }
 
+test "a scan by words lists each matching book once, with ties in the order of their keys"
+    with scenarios {
+  with_catalog(() => {
+    run_quietly("db apply", "add\tÉmile\t3\nadd\tEmile\t3\nadd\tFalls of Em, Em\t3\nadd\t???\t1\n")
+    expect output_of("db scan --words emi") == "3\tEmile\n3\tÉmile\n0\tEmil\n"
+    expect output_of("db scan --words falls") == "3\tEmpire Falls\n3\tFalls of Em, Em\n"
+    expect output_of("db scan --words 'em '") == "3\tFalls of Em, Em\n"
+    expect output_of(each("db scan --words", "db scan --words !")) == output_of("db scan")
+    expect output_of("db scan --words alls") == "" and output_of("db scan 'of em'") == ""
+  })
+}
+
 test "a command that's refused says why, and changes nothing" with scenarios {
   with_catalog(() => {
     run_quietly("db correct Emil 9223372036854775807")

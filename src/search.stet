@@ -7,6 +7,7 @@ import ./nodes { Entry, Fault, Node, Nodes, Reader }
 import ./problems { Damaged }
 import ./rankings
 import ./shelf { Shelf, right_list_starts_scan }
+import ./words
 
 // With more loose books than this, a binary search of their cards beats reading all their tags.
 pub const max_tags_to_read = 1024
@@ -113,14 +114,24 @@ spec fn is_scan_of(shelf: Shelf, scan: [Entry], books: [Entry]) -> Bool {
 // Lists every book whose key starts with `wanted`, best first. It reads the whole tree, and uses no
 // shortlist.
 pub fn scan(edit tree: Nodes, wanted: Str) -> Listing {
+  found = all_matches(edit tree, text => cards.starts_with(text, wanted))
+  listing_of(tree, found)
+}
+
+// The same, for the books whose wordings match.
+pub fn scan_words(edit tree: Nodes, wanted: Str) -> Listing {
+  found = all_matches(edit tree, text => words.matches(words.wording_of(text), wanted))
+  listing_of(tree, found)
+}
+
+// Returns the loans and the card's offset of each book whose text matches, best first.
+fn all_matches(edit tree: Nodes, is_match: fn([u8]) -> Bool fails Damaged) -> List<(Loans, Size)> {
   var found = List<(Loans, Size)>(), waiting: List<Node> = [tree.root_node()]
   while waiting.pop() is some(node) {
     for index in 0..node.links { waiting.push(tree.child(node, index)) }
     for entry in tree.words(node, :loose) {
       offset = tree.find_card(entry)
-      if cards.starts_with(tree.card_at(offset).text, wanted) {
-        found.push((tree.loans(entry), offset))
-      }
+      if is_match(tree.card_at(offset).text) { found.push((tree.loans(entry), offset)) }
     }
   }
 
@@ -130,6 +141,10 @@ pub fn scan(edit tree: Nodes, wanted: Str) -> Listing {
     cards.is_before(tree.card_at(first.1).text, tree.card_at(second.1).text)
   })
 
+  found
+}
+
+fn listing_of(tree: Nodes, found: [(Loans, Size)]) -> Listing {
   var ranked = Listing.new()
   for (loans, offset) in found { ranked.add(loans, tree.card_at(offset).title) }
   ranked
