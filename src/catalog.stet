@@ -80,11 +80,18 @@ pub fn scan(folder: Path, typed: Str) -> Listing {
   search.scan(edit titles, books.key_of(typed))
 }
 
+pub fn find(folder: Path, typed: Str) -> Listing {
+  _lock = lock(() => pages.lock_to_settle(folder))
+  var titles = open(folder, to_write: false)
+    else return Listing.of(plain_words.find(upgrade.open_old(folder), typed))
+
+  search.find_by_scan(edit titles, words.wanted(typed))
+}
+
 pub fn scan_words(folder: Path, typed: Str) -> Listing {
   _lock = lock(() => pages.lock_to_settle(folder))
-  var titles = open(folder, to_write: false) else return Listing.of(
-    plain_words.matching(plain_tree.scan(upgrade.open_old(folder), ""), typed)
-  )
+  var titles = open(folder, to_write: false)
+    else return Listing.of(plain_words.scan(upgrade.open_old(folder), typed))
 
   search.scan_words(edit titles, words.wanted(typed))
 }

@@ -21,7 +21,7 @@ claim before Pages.new(_) { Journal.open returned none }
 claim before upgrade.open_old(_) { Journal.open returned none }
 claim before upgrade.has_old_catalog(_) { Journal.open returned none }
 
-// Suggests the most borrowed titles that start with a few letters.
+// Suggests the most borrowed titles that start with a few letters, or have a word that does.
 data Options {
   catalog: Text,  // the folder that holds the catalog
   command: Command,
@@ -35,6 +35,7 @@ type Command =
   | withdraw(title: Text)               // remove a book
   | apply                               // make the changes on standard input, in one commit
   | suggest(prefix: Text?)              // print the most borrowed matches
+  | find(typed: Text?)                  // print the most borrowed matches, from any word on
   | scan(prefix: Text?, Scan)           // print every match, by reading the whole catalog
   | check(Check)                        // test every page and every shortlist
 
@@ -65,13 +66,14 @@ table Exit  | code: u8 {
 data BadLine { number: Int, mistake: Mistake }
 data RefusedLine { number: Int, refused: Refused }
 
-// Most of a suggestion's time goes on starting the program, so the two commonest commands don't
+// Most of a suggestion's time goes on starting the program, so the commonest commands don't
 // wait for the parser. Returns none for any other.
 fn usual_command(arguments: [Str]) -> Command? {
   [folder, verb, operand] = arguments else return none
   if folder.is_empty() or folder.starts_with("-") or operand.starts_with("-") { return none }
   match verb {
     "suggest" => :suggest(operand)
+    "find" => :find(operand)
     "loan" => :loan(operand)
     else => none
   }
@@ -96,7 +98,7 @@ fn parse_command(arguments: [Str]) -> Command {
 
 fn run(folder: Path, command: Command) {
   // A command that changes the catalog only ends well once it has been committed.
-  claim if succeeds and command is not :suggest(_) | :scan(_, _) | :check(_) {
+  claim if succeeds and command is not :suggest(_) | :find(_) | :scan(_, _) | :check(_) {
     catalog.commit returned _ or catalog.create returned _
   }
 
@@ -115,6 +117,7 @@ fn run(folder: Path, command: Command) {
     :withdraw(title) => commit_one(folder, title, :withdraw)
     :apply => commit_input(folder)
     :suggest(prefix) => print_books(catalog.suggest(folder, as_utf8(prefix else "")))
+    :find(typed) => print_books(catalog.find(folder, as_utf8(typed else "")))
     :scan(prefix, Scan { words: false }) =>
       print_books(catalog.scan(folder, as_utf8(prefix else "")))
     :scan(typed, Scan { words: true }) =>

@@ -73,6 +73,45 @@ test "a scan by words lists each matching book once, with ties in the order of t
   })
 }
 
+const village = """
+  add\tThe Hobbit\t12
+  add\tHarry Potter and the Half-Blood Prince\t30
+  add\tWolf Hall\t9
+  add\tThe Handmaid’s Tale\t9
+  add\tHôtel du Lac\t7
+  add\tHowards End\t5
+  add\tShogun\t40
+  add\tWarlock\t20
+  add\tWar and Peace\t4
+  add\tThe Art of War\t4
+  add\tWar, War, War!\t3
+  """
+
+const village_changes = """
+  withdraw\tHarry Potter and the Half-Blood Prince
+  correct\tthe hobbit\t1
+  withdraw\tThe Handmaid’s Tale
+  add\tHo Ho Ho\t5
+  loan\tHowards End
+  """
+
+test "a visitor finds the most borrowed titles by any of their words" with scenarios {
+  scenarios.run(main, autostart: false, () => {
+    run_quietly("db create --places 3 --reserves 1 --threshold 3")
+    run_quietly("db apply", village)
+    expect output_of(`db find " HANDMAID'S  t"`) == "9\tThe Handmaid’s Tale\n"
+    expect output_of("db find h")
+      == "30\tHarry Potter and the Half-Blood Prince\n12\tThe Hobbit\n9\tThe Handmaid’s Tale\n"
+
+    run_quietly("db apply", village_changes)
+    expect output_of("db find ho") == "7\tHôtel du Lac\n6\tHowards End\n5\tHo Ho Ho\n"
+    expect output_of(each("db scan --words 'war '", "db find 'war '"))
+      == "4\tThe Art of War\n4\tWar and Peace\n3\tWar, War, War!\n"
+
+    expect output_of("db find") == output_of("db suggest") and output_of("db find alf") == ""
+  })
+}
+
 test "a command that's refused says why, and changes nothing" with scenarios {
   with_catalog(() => {
     run_quietly("db correct Emil 9223372036854775807")
@@ -84,6 +123,7 @@ test "a command that's refused says why, and changes nothing" with scenarios {
     expect_failure("db create", 1, "there's a catalog in that folder already")
     expect_failure("db add ' '", 2, "a title can't be blank, or have control characters")
     expect_failure("other suggest e", 2, "there's no catalog in that folder")
+    expect_failure("other find e", 2, "there's no catalog in that folder")
     expect_failure("other add Dune", 2, "there's no catalog in that folder")
     expect run_command("db correct Emma -1").exit_code == 2
     expect run_command("other create --places 0").exit_code == 2
@@ -94,7 +134,7 @@ test "a command that's refused says why, and changes nothing" with scenarios {
 
 test "the shortcut reads a command line as the parser does" (other: Text) {
   words: List<Text> = ["db", "", "-", "--", "-3", "-h", "help", "a=b", "The H", "+a", other]
-  line = [each(words), each("suggest", "loan", "scan"), each(words)]
+  line = [each(words), each("suggest", "find", "loan", "scan"), each(words)]
   arguments = line.map(word => word[..])
   if usual_command(arguments) is some(command) { expect parse_command(arguments) == command }
   expect usual_command(["db", "suggest", "the h"]) == :suggest("the h")
@@ -428,7 +468,14 @@ fn with_old_catalog(titles: [Text], is_unfinished: Bool = false, scene: fn()) {
 
 test "a catalog in the first format reads the same before and after its upgrade" with scenarios {
   with_old_catalog(old_titles.first_items(each(1, 3, 7)), each(true, false), () => {
-    commands = ["db suggest em", "db suggest É", "db scan", "db check --prefixes"]
+    commands = [
+      "db suggest em",
+      "db suggest É",
+      "db scan",
+      "db check --prefixes",
+      "db find em",
+      "db scan --words EMI",
+    ]
     before = commands.map(command => output_of(command))
     expect not before[2].contains("Empire Falls")
     expect_failure("db loan Ulysses", 1, "\"Ulysses\" isn't in the catalog")

@@ -120,8 +120,22 @@ pub fn scan(edit tree: Nodes, wanted: Str) -> Listing {
 
 // The same, for the books whose wordings match.
 pub fn scan_words(edit tree: Nodes, wanted: Str) -> Listing {
-  found = all_matches(edit tree, text => words.matches(words.wording_of(text), wanted))
+  found = word_matches(edit tree, wanted)
   listing_of(tree, found)
+}
+
+// Lists the first of those, for a catalog that has no word lists.
+pub fn find_by_scan(edit tree: Nodes, wanted: Str) -> Listing {
+  claim before listing_of(_, listed) {
+    last word_matches returned found and listed == found.first_items((old tree).settings.places)
+  }
+
+  found = word_matches(edit tree, wanted)
+  listing_of(tree, found.first_items(tree.settings.places))
+}
+
+fn word_matches(edit tree: Nodes, wanted: Str) -> List<(Loans, Size)> {
+  all_matches(edit tree, text => words.matches(words.wording_of(text), wanted))
 }
 
 // Returns the loans and the card's offset of each book whose text matches, best first.

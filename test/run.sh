@@ -26,12 +26,17 @@ expect_exit 0 "$PROGRAM" db loan 'the hobbit'
 expect_exit 0 "$PROGRAM" db suggest 'the h'
 printf '4\tThe Hobbit\n3\tThe Help\n' | diff - out
 
+expect_exit 0 "$PROGRAM" db find thea
+printf '9\tThéâtre\n' | diff - out
+
 expect_exit 1 "$PROGRAM" db withdraw Dune
 expect_text err "isn't in the catalog"
 
 # Half of an "é".
 expect_exit 2 "$PROGRAM" db add "$(printf 'Caf\303')"
 expect_exit 2 "$PROGRAM" db suggest "$(printf 'Th\303')"
+expect_text err "isn't UTF-8"
+expect_exit 2 "$PROGRAM" db find "$(printf 'Th\303')"
 expect_text err "isn't UTF-8"
 
 expect_exit 2 "$PROGRAM" missing suggest a

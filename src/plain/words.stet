@@ -1,6 +1,8 @@
 // What it means to match by words, with no shortcuts. The tests and `check` compare with this.
 import unicode
 import ../books { Book }
+import ./nodes { Nodes }
+import ./tree
 
 // `is_last_whole` is true if a separator follows the last word.
 pub data Words { list: List<Text>, is_last_whole: Bool }
@@ -33,8 +35,12 @@ pub fn Words.matches(self, title: Str) -> Bool {
   false
 }
 
-// Returns the books that match, in the same order.
-pub fn matching(ranked: [Book], typed: Str) -> List<Book> {
+// Returns every book that matches, best first.
+pub fn scan(held: Nodes, typed: Str) -> List<Book> {
   wanted = Words.of(typed)
-  ranked.filter(book => wanted.matches(book.title))
+  tree.scan(held, "").filter(book => wanted.matches(book.title))
+}
+
+pub fn find(held: Nodes, typed: Str) -> List<Book> {
+  scan(held, typed).first_items(held.settings.places)
 }
