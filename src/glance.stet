@@ -17,6 +17,7 @@ type Glance {
   source: Source,
   settings: Settings = Settings { places: 1, reserves: 0, threshold: 2 },  // until page 0 is read
   root: Address = 0,
+  word_root: Address? = none,
   node_page: Page = Page {},
   card_page: Page = Page {},
 }
@@ -53,6 +54,7 @@ simd fn suggest_from(log: io.File, file: io.File, wanted: Str) -> Listing? {
 
   glance.node_page.turn_to(0, edit glance.source)
   (glance.settings, glance.root) = nodes.read_front(glance.node_page.bytes)
+  glance.word_root = nodes.read_word_root(glance.node_page.bytes)
   search.suggest(edit glance, wanted)
 }
 
@@ -82,6 +84,7 @@ fn Source.recorded(edit self, number: Size) -> Seal {
 Glance is Reader {
   fn settings(self) -> Settings { @settings }
   fn root(self) -> Address { @root }
+  fn word_root(self) -> Address? { @word_root }
   fn node_bytes(self) -> [u8] { @node_page.bytes }
 
   fn node(edit self, address: Address, depth: Size) -> Node {

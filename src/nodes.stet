@@ -2,7 +2,8 @@
 //
 // A node is a busy prefix: the longest one that all its books share. It has a link to each busy
 // prefix below it, and holds the rest of its books *loose*. While the whole catalog has too few
-// titles to be busy, the root is a node with no prefix, links or list.
+// titles to be busy, the root is a node with no prefix, links or list. So is a leaf of the word
+// tree, which indexing.stet describes.
 //
 //   node    is_whole (1 byte), count of titles (7), size of the prefix (4), and the numbers of
 //           links, listed books and loose books (4 each), the prefix, and a word for each of those
@@ -114,6 +115,9 @@ pub fn Node.extent(self) -> Extent {
 pub trait Reader {
   settings(self) -> Settings
   root(self) -> Address
+
+  // Returns none unless the catalog is indexed.
+  word_root(self) -> Address?
 
   // Fails unless the node's prefix has at least `depth` bytes, so that no walk can go in a circle.
   node(edit self, address: Address, depth: Size) -> Node fails Damaged | io.Error
@@ -230,6 +234,20 @@ pub fn Reader.child(edit self, parent: Node, index: Size) -> Node {
   node
 }
 
+// Like `node`, but it may also be a leaf, which has no prefix and leads nowhere.
+pub fn Reader.word_node(edit self, address: Address, depth: Size) -> Node {
+  claim if succeeds { @allows(result) }
+
+  node = @node(address, 0)
+  is_sound = if @is_busy(node) { node.prefix_size >= depth } else { node.prefix_size == 0 }
+  if not is_sound { fail unreadable(address) }
+  node
+}
+
+pub fn Reader.word_child(edit self, parent: Node, index: Size) -> Node {
+  @word_node(address_of(@get(parent, :links, index)), parent.prefix_size + 1)
+}
+
 pub inline fn Reader.prefix(self, node: Node) -> [u8] {
   from self
 
@@ -319,6 +337,7 @@ pub type Nodes {
 pub Nodes is Reader {
   inline fn settings(self) -> Settings { @settings }
   inline fn root(self) -> Address { address_of(space.front(@space.pages.bytes, root_index)) }
+  inline fn word_root(self) -> Address? { read_word_root(@space.pages.bytes) }
   inline fn node_bytes(self) -> [u8] { @space.pages.bytes }
   inline fn find_card(edit self, entry: Entry) -> Size { @space.pages.locate(address_of(entry)) }
   inline fn card_at(self, offset: Size) -> Card { cards.read(@space.pages.bytes, offset) }
@@ -376,6 +395,11 @@ pub fn read_front(first_page: [u8]) -> (Settings, Address) {
   (settings, address_of(space.front(first_page, root_index)))
 }
 
+pub inline fn read_word_root(first_page: [u8]) -> Address? {
+  word = space.back(first_page)
+  if word == 0 { none } else { address_of(word) }
+}
+
 fn read_settings(first_page: [u8]) -> Settings? {
   Settings {
     places: try Places.of(space.front(first_page, 0)),
@@ -389,6 +413,10 @@ pub fn Nodes.commit(take self) -> io.Error? { (take @space.pages).commit() }
 
 pub inline fn Nodes.set_root(edit self, address: Address) {
   if address != @root() { @space.set_front(root_index, u64(address / 8)) }
+}
+
+pub fn Nodes.set_word_root(edit self, address: Address) {
+  if address != @word_root() { @space.set_back(u64(address / 8)) }
 }
 
 pub inline fn Nodes.set(edit self, node: Node, part: Part, index: Size, word: u64) {

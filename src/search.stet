@@ -4,6 +4,7 @@ import ./books { Loans }
 import ./cards
 import ./listing { Listing }
 import ./nodes { Entry, Fault, Node, Nodes, Reader }
+import ./phrases
 import ./problems { Damaged }
 import ./rankings
 import ./shelf { Shelf, right_list_starts_scan }
@@ -15,15 +16,33 @@ pub const max_tags_to_read = 1024
 // Lists the most borrowed books whose keys start with `wanted`. It reads only the nodes on the way
 // to that prefix, and fails if the books turn out not to match, or not to be in order.
 pub fn suggest(edit tree: any Reader, wanted: Str) -> Listing {
+  best = best_matches(edit tree, wanted)
+  checked_listing(edit tree, best, wanted, text => cards.starts_with(text, wanted))
+}
+
+// The same, for the books whose wordings match. Returns none if the word tree can't tell.
+pub fn find(edit tree: any Reader, wanted: Str) -> Listing? {
+  best = try best_word_matches(edit tree, wanted)
+  checked_listing(edit tree, best, wanted, text => has_words(text, wanted))
+}
+
+fn has_words(text: [u8], wanted: Str) -> Bool { words.matches(words.wording_of(text), wanted) }
+
+inline fn checked_listing(
+  edit tree: any Reader,
+  best: [Entry],
+  wanted: Str,
+  is_match: fn([u8]) -> Bool fails Damaged,
+) -> Listing {
   var found = Listing.new(), last_loans: Loans? = none, last_text = List<u8>()
-  for entry in best_matches(edit tree, wanted) {
+  for entry in best {
     (loans, offset) = (tree.loans(entry), tree.find_card(entry))
     card = tree.card_at(offset)
     is_in_order = last_loans is not some(last)
       or last > loans
       or (last == loans and cards.is_before(last_text, card.text))
 
-    if not is_in_order or not cards.starts_with(card.text, wanted) {
+    if not is_in_order or not is_match(card.text) {
       fail Damaged { detail: "\"{wanted}\" {Fault.wrong_books.message}" }
     }
 
@@ -50,6 +69,30 @@ fn best_matches(edit tree: any Reader, wanted: Str) -> List<Entry> {
 
   (start, end) = loose_range(edit tree, node, wanted)
   matches = List.filled_by(end - start, index => tree.get(node, :loose, start + index))
+  best_loose(edit tree, matches)
+}
+
+// Returns none if there's no word tree, or if `wanted` is longer than a phrase and its start is
+// busy.
+fn best_word_matches(edit tree: any Reader, wanted: Str) -> List<Entry>? {
+  start = phrases.words_at(wanted, 0)
+  var node = tree.word_node(try tree.word_root(), 0)
+  while tree.is_busy(node) {
+    invariant tree.allows(node)
+
+    shared = cards.shared_size(tree.prefix(node), start)
+    if shared == wanted.size { return best_listed(tree, node) }
+    if shared == start.size { return none }
+    if shared < node.prefix_size { return List<Entry>() }
+    index = find_link(tree, node, start) else return List<Entry>()
+    node = tree.word_child(node, index)
+  }
+
+  matches = tree.words(node, :loose).filter(entry => {
+    card = tree.find_card(entry)
+    has_words(tree.card_at(card).text, wanted)
+  })
+
   best_loose(edit tree, matches)
 }
 
@@ -124,7 +167,7 @@ pub fn scan_words(edit tree: Nodes, wanted: Str) -> Listing {
   listing_of(tree, found)
 }
 
-// Lists the first of those, for a catalog that has no word lists.
+// Lists the first of those, for when `find` can't tell.
 pub fn find_by_scan(edit tree: Nodes, wanted: Str) -> Listing {
   claim before listing_of(_, listed) {
     last word_matches returned found and listed == found.first_items((old tree).settings.places)
@@ -135,7 +178,7 @@ pub fn find_by_scan(edit tree: Nodes, wanted: Str) -> Listing {
 }
 
 fn word_matches(edit tree: Nodes, wanted: Str) -> List<(Loans, Size)> {
-  all_matches(edit tree, text => words.matches(words.wording_of(text), wanted))
+  all_matches(edit tree, text => has_words(text, wanted))
 }
 
 // Returns the loans and the card's offset of each book whose text matches, best first.

@@ -1,0 +1,84 @@
+// Builds the word tree, or a part of it, from its books' phrases.
+//
+// It's a tree of phrases, as the title tree is one of keys, and its lists have the same entries.
+// But a book can be under several of a node's links, so a node counts each book once, and has none
+// loose. A link whose books are too few for a list leads to a *leaf*, which has just those books,
+// in the order of their keys. A leaf doesn't say which of a book's phrases led to it.
+import ./nodes { Entry, Link, Node, Nodes, Reader }
+import ./pages { Address }
+import ./phrases { Phrase }
+import ./rankings { Ranking }
+import ./search
+import ./tree as changes
+import ./words
+
+// Gives the catalog a word tree that has all its books.
+pub fn index_all(edit tree: Nodes) {
+  var held = List<Entry>(), wordings = "", ends = List<Size>()
+  root = tree.root_node()
+  add_in_key_order(edit tree, root, edit held)
+  for book in held {
+    wordings.add(words.wording_of(tree.text_of(tree.locate(book))))
+    ends.push(wordings.size)
+  }
+
+  var all = List<Phrase>(), start: Size = 0
+  for index, book in held {
+    all.append(phrases.all_of(wordings[start..ends[index]], book))
+    start = ends[index]
+  }
+
+  (address, _) = build(edit tree, all, 0)
+  tree.set_word_root(address)
+}
+
+fn add_in_key_order(edit tree: Nodes, node: Node, edit found: List<Entry>) {
+  loose = tree.words(node, :loose)
+  var added: Size = 0
+  for link in 0..node.links {
+    child = tree.child(node, link)
+    before = search.loose_before(edit tree, node, copy tree.prefix(child))
+    found.extend(loose[added..before])
+    added = before
+    add_in_key_order(edit tree, child, edit found)
+  }
+
+  found.extend(loose[added..])
+}
+
+// Adds the node for phrases that share their first `depth` bytes, and all that's below it. They
+// have to be in the order of their books' keys. Returns the list for those books too.
+pub fn build(edit tree: Nodes, take held: List<Phrase>, depth: Size) -> (Address, Ranking) {
+  covered = phrases.books_of(held)
+  count = covered.size
+  if count < tree.settings.threshold {
+    leaf = tree.add_node("", count, loose: covered)
+    return (leaf.address, rankings.best_of(edit tree, covered, tree.settings.capacity()))
+  }
+
+  size = shared_size(held, depth)
+  prefix = changes.prefix_of(held[0].spelled(), size)
+  var groups = held.group_by(phrase => phrase.letter_at(size))
+  _ = take held
+
+  var links = List<Link>(), lists = List<Ranking>()
+  for (letter, letter_size), group in take groups {
+    (child, list) = build(edit tree, group, size + letter_size)
+    links.push(nodes.link_to(letter, child))
+    lists.push(list)
+  }
+
+  links.sort_by_int(link => nodes.letter_of(link))
+  best = rankings.gather(edit tree, [], lists)
+  (tree.add_node(prefix, count, links, best.entries, best.is_whole).address, best)
+}
+
+// Two books' phrases always differ before either ends.
+fn shared_size(held: [Phrase], known: Size) -> Size {
+  var size = known
+  loop {
+    next = held[0].letter_at(size)
+    if held.any(phrase => phrase.letter_at(size) != next) { return size }
+    size += next.1
+  }
+}
