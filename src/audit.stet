@@ -3,6 +3,8 @@
 import ./books { Loans }
 import ./cards
 import ./nodes { Entry, Node, Nodes, Reader }
+import ./phrases { Phrase }
+import ./plain/words { Words }
 import ./problems { Damaged }
 import ./reports { BusyPrefix, Report }
 import ./space { Extent }
@@ -13,6 +15,8 @@ data Found { entry: Entry, loans: Loans, position: Size }
 type Walk {
   extents: List<Extent> = [],
   shortlists: List<BusyPrefix> = [],
+  word_lists: List<BusyPrefix> = [],
+  entries: List<Entry> = [],  // in the order of their keys, if the catalog is indexed
   titles: Size = 0,
   last_key: Text? = none,
   last_filed: Size = 0,
@@ -23,8 +27,20 @@ pub fn check(edit tree: Nodes) -> Report {
   var walk = Walk {}
   root = tree.root_node()
   _ = walk.visit(edit tree, root, "")
+  if tree.word_root() is some(address) {
+    word_root = tree.word_node(address, 0)
+    wordings = walk.entries.map(entry => plain_wording(edit tree, entry))
+    var all = List<Phrase>()
+    for index, wording in wordings { all.append(phrases.all_of(wording, walk.entries[index])) }
+    walk.visit_words(edit tree, word_root, "", all)
+  }
+
   tree.space.check(walk.extents.take())
-  Report { titles: walk.titles, shortlists: walk.shortlists.sorted_by(busy => busy.prefix[..]) }
+  Report {
+    titles: walk.titles,
+    shortlists: walk.shortlists.sorted_by(busy => busy.prefix[..]),
+    word_lists: walk.word_lists.sorted_by(busy => busy.prefix[..]),
+  }
 }
 
 fn ensure(holds: Bool, prefix: Str, fault: Str) {
@@ -69,6 +85,7 @@ fn Walk.visit(edit self, edit tree: Nodes, node: Node, path: Str) -> List<Found>
       @last_filed = nodes.address_of(entry)
     }
 
+    if tree.word_root() is not none { @entries.push(entry) }
     @titles += 1
     @last_key = key
   }
@@ -92,7 +109,7 @@ fn Walk.visit(edit self, edit tree: Nodes, node: Node, path: Str) -> List<Found>
   )
   covered.sort_by(book => (-book.loans, book.position))
   covered.truncate(tree.settings.capacity())
-  check_list(tree, node, prefix, covered)
+  check_list(tree, node, prefix, covered.map(book => book.entry))
   @shortlists.push(BusyPrefix { prefix, covered: node.count, listed: node.listed })
   covered
 }
@@ -120,13 +137,67 @@ fn Walk.read_key(edit self, edit tree: Nodes, entry: Entry) -> Text {
   key
 }
 
-fn check_list(tree: Nodes, node: Node, prefix: Str, best: [Found]) {
+fn check_list(tree: Nodes, node: Node, prefix: Str, best: [Entry]) {
   fewest = if node.is_whole { node.count } else { tree.settings.places }
   ensure(
     fewest <= node.listed <= tree.settings.capacity(),
     prefix,
     "has a shortlist of the wrong length",
   )
-  expected = best.first_items(node.listed).map(book => book.entry)
-  ensure(tree.words(node, :listed) == expected, prefix, "has the wrong books listed")
+  ensure(
+    tree.words(node, :listed) == best.first_items(node.listed),
+    prefix,
+    "has the wrong books listed",
+  )
+}
+
+fn plain_wording(edit tree: Nodes, entry: Entry) -> Text {
+  title = as_text(tree.card_at(tree.find_card(entry)).title)
+  Words.of(title).list.map(word => "{word} ").join("")
+}
+
+// Compares a node of the word tree with all the phrases that start with `path`, which are in the
+// order of their books' keys.
+fn Walk.visit_words(edit self, edit tree: Nodes, node: Node, path: Str, take held: List<Phrase>) {
+  @extents.push(node.extent())
+  (shown, address_part) = path.cut(phrases.end_of_words)
+  covered = phrases.books_of(held)
+  ensure(node.count == covered.size, shown, "is a word prefix with the wrong count of titles")
+  if not tree.is_busy(node) {
+    return ensure(
+      tree.words(node, :loose) == covered,
+      shown,
+      "is a word prefix with the wrong books",
+    )
+  }
+
+  prefix = as_text(tree.prefix(node))
+  is_in_place = prefix.starts_with(path) and held.all(phrase => phrase.starts_with(prefix))
+  ensure(is_in_place and node.loose == 0, shown, "is a word prefix in the wrong place")
+
+  var groups = held.group_by(phrase => phrase.letter_at(prefix.size).0)
+  _ = take held
+  letters = tree.words(node, :links).map(link => nodes.letter_of(link))
+  ensure(
+    letters.size > 1 and letters == groups.keys().sorted(),
+    shown,
+    "is a word prefix with the wrong letters",
+  )
+  for link, letter in letters {
+    child = tree.word_child(node, link)
+    group = groups.swap_remove(letter) else panic("the letters are the groups' keys")
+    next = Char.of(u32(letter)) else panic("it came from a phrase")
+    @visit_words(edit tree, child, "{prefix}{next}", group)
+  }
+
+  // The sort is stable, so ties stay in the order of their keys.
+  var ranked = covered.map(entry => (entry, tree.loans(entry)))
+  ranked.sort_by_int(((_, loans)) => -loans)
+  (words, _) = prefix.cut(phrases.end_of_words)
+  check_list(tree, node, words, ranked.map(((entry, _)) => entry))
+
+  // Past the end of the words, a list is only for a part of their books.
+  if address_part is none {
+    @word_lists.push(BusyPrefix { prefix: words, covered: node.count, listed: node.listed })
+  }
 }

@@ -3,6 +3,7 @@ import system { FakeDisk }
 import ./batch { Batch }
 import ./books { Change }
 import ./catalog_settings { Settings }
+import ./indexing
 import ./pages { Pages }
 import ./tree as changes
 import ./nodes { Reader }
@@ -76,4 +77,49 @@ test "books that are said to be filed, but whose cards are out of order, are fou
     tree.set(root, :loose, 0, nodes.filed(later))
     tree.set(root, :loose, 1, nodes.filed(tree.get(root, :loose, 1)))
   }) == `"b" is filed out of order`
+}
+
+// The word tree's root links to a leaf for a, a leaf for b, and a node each for c and d.
+fn word_fault_after(
+  spoil: fn(edit Nodes, edit Node) fails Damaged | io.Error | problems.Problem,
+) -> Text {
+  var tree = sound_tree()
+  indexing.index_all(edit tree)
+  var root = tree.word_node(tree.word_root() else panic("it's indexed"), 0)
+  spoil(edit tree, edit root)
+  tree.set_word_root(root.address)
+  _ = check(edit tree) catch Damaged(damage) { return damage.detail }
+  "no fault"
+}
+
+test "a sound word tree passes, and only its word prefixes are reported" {
+  var tree = sound_tree()
+  for title in ["x a", "y a a", "z a", "?", "!"] {
+    changes.apply(edit tree, Batch.of([Change { title, action: :add(1) }]))
+  }
+
+  indexing.index_all(edit tree)
+  expect check(edit tree).word_lists.map(busy => (busy.prefix, busy.covered))
+    == [("", 11), ("a ", 4), ("c", 2), ("d", 2)]
+}
+
+test "a wrong word list, count or link is found" {
+  expect word_fault_after((edit _tree, edit _root) => {}) == "no fault"
+  expect word_fault_after(
+    (edit tree, edit root) => tree.relist(root, 1, 0, tree.get(root, :listed, 1))
+  ) == `"" has the wrong books listed`
+  expect word_fault_after((edit tree, edit root) => tree.set_count(edit root, 7))
+    == `"" is a word prefix with the wrong count of titles`
+  expect word_fault_after((edit tree, edit root) => tree.splice(edit root, :links, 0, 1, []))
+    == `"" is a word prefix with the wrong letters`
+  expect word_fault_after((edit tree, edit root) => {
+    tree.set(root, :links, 2, nodes.link_to('c', tree.word_child(root, 3).address))
+  }) == `"c" is a word prefix in the wrong place`
+}
+
+test "an old count under a word is found" {
+  expect word_fault_after((edit tree, edit root) => {
+    leaf = tree.word_child(root, 1)
+    tree.set(leaf, :loose, 0, tree.recounted(tree.get(leaf, :loose, 0), 0))
+  }) == `"b" is a word prefix with the wrong books`
 }

@@ -166,6 +166,10 @@ fn print_report(found: Report, lists_prefixes: Bool) {
       for busy in found.shortlists {
         add("\"{busy.prefix}\" lists {busy.listed} of {busy.covered}\n")
       }
+
+      for busy in found.word_lists {
+        add("words \"{busy.prefix}\" lists {busy.listed} of {busy.covered}\n")
+      }
     }
 
     shortlists = found.shortlists.size.with_noun("shortlist", "shortlists")
