@@ -28,7 +28,7 @@ pub fn check(edit tree: Nodes) -> Report {
   root = tree.root_node()
   _ = walk.visit(edit tree, root, "")
   if tree.word_root() is some(address) {
-    word_root = tree.word_node(address, 0)
+    word_root = tree.node_or_leaf(address, 0)
     wordings = walk.entries.map(entry => plain_wording(edit tree, entry))
     var all = List<Phrase>()
     for index, wording in wordings { all.append(phrases.all_of(wording, walk.entries[index])) }
@@ -184,7 +184,7 @@ fn Walk.visit_words(edit self, edit tree: Nodes, node: Node, path: Str, take hel
     "is a word prefix with the wrong letters",
   )
   for link, letter in letters {
-    child = tree.word_child(node, link)
+    child = tree.child_or_leaf(node, link)
     group = groups.swap_remove(letter) else panic("the letters are the groups' keys")
     next = Char.of(u32(letter)) else panic("it came from a phrase")
     @visit_words(edit tree, child, "{prefix}{next}", group)

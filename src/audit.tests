@@ -85,7 +85,7 @@ fn word_fault_after(
 ) -> Text {
   var tree = sound_tree()
   indexing.index_all(edit tree)
-  var root = tree.word_node(tree.word_root() else panic("it's indexed"), 0)
+  var root = tree.node_or_leaf(tree.word_root() else panic("it's indexed"), 0)
   spoil(edit tree, edit root)
   tree.set_word_root(root.address)
   _ = check(edit tree) catch Damaged(damage) { return damage.detail }
@@ -113,13 +113,13 @@ test "a wrong word list, count or link is found" {
   expect word_fault_after((edit tree, edit root) => tree.splice(edit root, :links, 0, 1, []))
     == `"" is a word prefix with the wrong letters`
   expect word_fault_after((edit tree, edit root) => {
-    tree.set(root, :links, 2, nodes.link_to('c', tree.word_child(root, 3).address))
+    tree.set(root, :links, 2, nodes.link_to('c', tree.child_or_leaf(root, 3).address))
   }) == `"c" is a word prefix in the wrong place`
 }
 
 test "an old count under a word is found" {
   expect word_fault_after((edit tree, edit root) => {
-    leaf = tree.word_child(root, 1)
+    leaf = tree.child_or_leaf(root, 1)
     tree.set(leaf, :loose, 0, tree.recounted(tree.get(leaf, :loose, 0), 0))
   }) == `"b" is a word prefix with the wrong books`
 }

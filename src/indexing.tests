@@ -35,7 +35,7 @@ test "a book takes one place, however many of its words match" {
 
 test "the root counts each book once, and is a leaf if they're too few" {
   var tree = indexed(["Ho Ho Ho", "Ha Ho"], each(2, 3))
-  root = tree.word_node(tree.word_root() else panic("it's indexed"), 0)
+  root = tree.node_or_leaf(tree.word_root() else panic("it's indexed"), 0)
   expect root.count == 2
   if tree.is_busy(root) { expect tree.prefix(root) == "h".bytes } else { expect root.loose == 2 }
 }
@@ -43,10 +43,11 @@ test "the root counts each book once, and is a leaf if they're too few" {
 test "many books that end in the same word are spread over small leaves" {
   var tree = indexed(List.filled_by(2000, number => "{number}: A Novel"), 8)
   expect found(edit tree, "novel ") == "1999\t1999: A Novel\n1998\t1998: A Novel\n"
-  var waiting = [tree.word_node(tree.word_root() else panic("it's indexed"), 0)].map(node => node)
+  var waiting =
+    [tree.node_or_leaf(tree.word_root() else panic("it's indexed"), 0)].map(node => node)
   while waiting.pop() is some(node) {
     expect node.loose < 8 and node.links <= 13
-    for link in 0..node.links { waiting.push(tree.word_child(node, link)) }
+    for link in 0..node.links { waiting.push(tree.child_or_leaf(node, link)) }
   }
 }
 
@@ -61,8 +62,8 @@ test "text that's longer than a phrase is left to a scan if many books start to 
 
 test "a list that has a book which doesn't match is refused" {
   var tree = indexed(["a ho", "b ho"], 2)
-  root = tree.word_node(tree.word_root() else panic("it's indexed"), 0)
-  busy = tree.word_child(root, 2)
+  root = tree.node_or_leaf(tree.word_root() else panic("it's indexed"), 0)
+  busy = tree.child_or_leaf(root, 2)
   tree.set(busy, :listed, 1, tree.add_book("shogun", "shogun", 0))
   expect found(edit tree, "ho") fails problems.Damaged { detail: `"ho" has the wrong books listed` }
 }

@@ -235,7 +235,7 @@ pub fn Reader.child(edit self, parent: Node, index: Size) -> Node {
 }
 
 // Like `node`, but it may also be a leaf, which has no prefix and leads nowhere.
-pub fn Reader.word_node(edit self, address: Address, depth: Size) -> Node {
+pub fn Reader.node_or_leaf(edit self, address: Address, depth: Size) -> Node {
   claim if succeeds { @allows(result) }
 
   node = @node(address, 0)
@@ -244,8 +244,8 @@ pub fn Reader.word_node(edit self, address: Address, depth: Size) -> Node {
   node
 }
 
-pub fn Reader.word_child(edit self, parent: Node, index: Size) -> Node {
-  @word_node(address_of(@get(parent, :links, index)), parent.prefix_size + 1)
+pub fn Reader.child_or_leaf(edit self, parent: Node, index: Size) -> Node {
+  @node_or_leaf(address_of(@get(parent, :links, index)), parent.prefix_size + 1)
 }
 
 pub inline fn Reader.prefix(self, node: Node) -> [u8] {

@@ -76,7 +76,7 @@ fn best_matches(edit tree: any Reader, wanted: Str) -> List<Entry> {
 // busy.
 fn best_word_matches(edit tree: any Reader, wanted: Str) -> List<Entry>? {
   start = phrases.words_at(wanted, 0)
-  var node = tree.word_node(try tree.word_root(), 0)
+  var node = tree.node_or_leaf(try tree.word_root(), 0)
   while tree.is_busy(node) {
     invariant tree.allows(node)
 
@@ -85,7 +85,7 @@ fn best_word_matches(edit tree: any Reader, wanted: Str) -> List<Entry>? {
     if shared == start.size { return none }
     if shared < node.prefix_size { return List<Entry>() }
     index = find_link(tree, node, start) else return List<Entry>()
-    node = tree.word_child(node, index)
+    node = tree.child_or_leaf(node, index)
   }
 
   matches = tree.words(node, :loose).filter(entry => {

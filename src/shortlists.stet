@@ -429,13 +429,29 @@ fn refilled(edit tree: Nodes, node: Node) -> Ranking {
 fn child_ranking(edit tree: Nodes, parent: Node, link: Size) -> Ranking {
   claim if succeeds { result.can_fill(tree.settings.places) }
   claim if succeeds {
-    last Reader.child(_, above, index) returned child
+    last Reader.child_or_leaf(_, above, index) returned child
       and above == parent
       and index == link
-      and result.entries == tree.list(child)
-      and result.is_whole == child.is_whole
+      and if tree.is_busy(child) {
+        result.entries == tree.list(child) and result.is_whole == child.is_whole
+      } else {
+        last leaf_ranking(leaf: child) returned best and best == result
+      }
   }
 
-  child = tree.child(parent, link)
-  ranking_of(tree, child)
+  child = tree.child_or_leaf(parent, link)
+  if tree.is_busy(child) { ranking_of(tree, child) } else { leaf_ranking(edit tree, child) }
+}
+
+// Only the word tree has leaves.
+fn leaf_ranking(edit tree: Nodes, leaf: Node) -> Ranking {
+  spec held = (old tree).words(leaf, :loose)
+  claim if succeeds { result.can_fill(tree.settings.capacity()) }
+  claim every shelf: Shelf {
+    if succeeds and shelf.fits() and shelf.is_in_key_order(held) {
+      shelf.is_right(result.entries, result.is_whole, held)
+    }
+  }
+
+  rankings.best_of(edit tree, tree.words(leaf, :loose), tree.settings.capacity())
 }

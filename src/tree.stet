@@ -13,6 +13,7 @@ import ./routes { Route, Routes, Step }
 import ./search
 import ./shelf { Shelf }
 import ./shortlists { Contender }
+import ./word_tree
 
 // How many changes have their routes found together.
 const group_size = 32
@@ -82,6 +83,7 @@ inline fn apply_one(edit tree: Nodes, change: Item, route: Route, steps: [Step])
     (none, none) => panic("a book that isn't there can only be added")
   }
 
+  if tree.word_root() is not none { word_tree.follow(edit tree, text, was, now) }
   if was is some(entry) and now is some(book) {
     ascend_for_count(edit tree, steps, route.step, entry, book)
     if nodes.address_of(book.entry) != nodes.address_of(entry) { tree.remove_book(entry) }
@@ -198,7 +200,7 @@ fn ascend_for_title(
   }
 }
 
-fn growth(was: Entry?, now: Contender?) -> Int { Int(now is not none) - Int(was is not none) }
+pub fn growth(was: Entry?, now: Contender?) -> Int { Int(now is not none) - Int(was is not none) }
 
 // Returns the node's parent if that has taken its books, since the parent may then have moved.
 fn mend_node(
@@ -257,7 +259,7 @@ fn relink(edit tree: Nodes, steps: [Step], step: Step, address: Address) {
 }
 
 // Returns a new parent for the node, at the character where the text leaves its prefix.
-fn fork(edit tree: Nodes, node: Node, text: [u8]) -> Node {
+pub fn fork(edit tree: Nodes, node: Node, text: [u8]) -> Node {
   proved require tree.allows(node)
   claim if succeeds { tree.allows(result) }
 

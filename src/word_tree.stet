@@ -1,0 +1,186 @@
+// Takes a change to a book through the word tree, which indexing.stet describes.
+//
+// All of the book's phrases go down together, and part where their letters differ. So each node
+// hears of the change once, and only after all that's below it has been mended.
+import ./cards
+import ./indexing
+import ./nodes { Entry, Node, Nodes, Reader }
+import ./phrases { Phrase }
+import ./problems { Damaged }
+import ./search
+import ./shortlists { Contender }
+import ./tree as changes
+import ./words
+
+// Records that the book with this text, whose entry `was` that, is `now` this. The cards of both
+// have to be there still.
+pub fn follow(edit tree: Nodes, text: [u8], was: Entry?, now: Contender?) {
+  if was == now?.entry { return }
+  wording = words.wording_of(text)
+
+  // A book that has a new card has new phrases.
+  if was is some(entry)
+      and now is some(book)
+      and nodes.address_of(entry) != nodes.address_of(book.entry) {
+    mend_root(edit tree, wording, was, none)
+    mend_root(edit tree, wording, none, now)
+  } else {
+    mend_root(edit tree, wording, was, now)
+  }
+}
+
+fn mend_root(edit tree: Nodes, wording: Str, was: Entry?, now: Contender?) {
+  var own =
+    phrases.all_of(wording, was else now?.entry else panic("there's a book before or after"))
+  own.sort_by(phrase => phrase.words)
+  own.dedup()
+  root = tree.node_or_leaf(tree.word_root() else panic("the catalog is indexed"), 0)
+  tree.set_word_root(mend(edit tree, root, own, 0, was, now).address)
+}
+
+// Returns the node that's now in this one's place. `own` is the book's phrases that lead here, in
+// order. They share `depth` bytes.
+fn mend(
+  edit tree: Nodes,
+  found: Node,
+  own: [Phrase],
+  depth: Size,
+  was: Entry?,
+  now: Contender?,
+) -> Node {
+  proved require tree.allows(found)
+
+  if not tree.is_busy(found) { return mend_leaf(edit tree, found, own[0], depth, was, now) }
+
+  // Since they're in order, none leaves the prefix before the first or the last does.
+  var node = copy found
+  for phrase in [own[0], own[own.size - 1]] {
+    if not phrase.starts_with(tree.prefix(node), depth) {
+      node = changes.fork(edit tree, node, phrase.spelled())
+    }
+  }
+
+  size = node.prefix_size
+  for group in own.chunks_by(phrase => phrase.letter_at(size)) {
+    mend_link(edit tree, edit node, group, was, now)
+  }
+
+  count = node.count + changes.growth(was, now)
+  if count < tree.settings.threshold { return dissolve(edit tree, node, count) }
+  if node.links == 1 {
+    // All its phrases now share a longer prefix, so that one takes its place.
+    only = tree.child_or_leaf(node, 0)
+    if only.count != count { fail tree.damaged(node, :wrong_count) }
+    tree.remove_node(node)
+    return only
+  }
+
+  if count != node.count { tree.set_count(edit node, count) }
+  shortlists.adjust(edit tree, edit node, was, now)
+  node
+}
+
+// Mends what's under the letter that these phrases have next. A link is there only while it has
+// books.
+fn mend_link(edit tree: Nodes, edit node: Node, group: [Phrase], was: Entry?, now: Contender?) {
+  proved require tree.allows(node)
+
+  (letter, size) = group[0].letter_at(node.prefix_size)
+  index = search.links_before(tree, node, letter)
+  if index == node.links or nodes.letter_of(tree.get(node, :links, index)) != letter {
+    leaf = tree.add_node("", 0)
+    tree.splice(edit node, :links, index, index, [nodes.link_to(letter, leaf.address)])
+  }
+
+  child = tree.child_or_leaf(node, index)
+  mended = mend(edit tree, child, group, node.prefix_size + size, was, now)
+  if mended.count == 0 {
+    tree.remove_node(mended)
+    tree.splice(edit node, :links, index, index + 1, [])
+  } else if mended.address != child.address {
+    tree.set(node, :links, index, nodes.link_to(letter, mended.address))
+  }
+}
+
+// The first `depth` bytes of the phrase lead to this leaf.
+fn mend_leaf(
+  edit tree: Nodes,
+  found: Node,
+  phrase: Phrase,
+  depth: Size,
+  was: Entry?,
+  now: Contender?,
+) -> Node {
+  proved require tree.allows(found) and not tree.is_busy(found)
+
+  var leaf = copy found
+  match (was, now) {
+    (some(entry), some(book)) =>
+      tree.set(leaf, :loose, position(edit tree, leaf, entry), book.entry)
+    (some(entry), none) => {
+      at = position(edit tree, leaf, entry)
+      tree.splice(edit leaf, :loose, at, at + 1, [])
+      tree.set_count(edit leaf, leaf.count - 1)
+    }
+    (none, some(book)) => {
+      at = search.loose_before(edit tree, leaf, book.text)
+      tree.splice(edit leaf, :loose, at, at, [book.entry])
+      if leaf.count + 1 >= tree.settings.threshold {
+        return split(edit tree, leaf, phrase.spelled()[..depth])
+      }
+
+      tree.set_count(edit leaf, leaf.count + 1)
+    }
+    (none, none) => panic("there's a book before or after")
+  }
+
+  leaf
+}
+
+fn position(edit tree: Nodes, leaf: Node, entry: Entry) -> Size {
+  start = if leaf.loose <= search.max_tags_to_read {
+    0
+  } else {
+    search.loose_before(edit tree, leaf, copy tree.text_of(tree.locate(entry)))
+  }
+
+  for index in start..leaf.loose {
+    if tree.get(leaf, :loose, index) == entry { return index }
+  }
+
+  fail Damaged { detail: "a book is missing from one of its words" }
+}
+
+// Replaces a leaf that has just become busy. Its titles say which of their phrases start with
+// `path`.
+fn split(edit tree: Nodes, leaf: Node, path: Str) -> Node {
+  held = tree.words(leaf, :loose)
+  wordings = held.map(book => words.wording_of(tree.text_of(tree.locate(book))))
+  var below = List<Phrase>()
+  for index, book in held {
+    below.append(phrases.all_of(wordings[index], book).filter(phrase => phrase.starts_with(path)))
+  }
+
+  tree.remove_node(leaf)
+  (address, _) = indexing.build(edit tree, below, path.size)
+  tree.node_or_leaf(address, path.size)
+}
+
+// Replaces a node that's no longer busy, and so has only leaves below it, with one leaf.
+fn dissolve(edit tree: Nodes, node: Node, count: Size) -> Node {
+  proved require count < tree.settings.threshold
+
+  var held = Set<Entry>()
+  for link in 0..node.links {
+    leaf = tree.child_or_leaf(node, link)
+    if tree.is_busy(leaf) { fail tree.damaged(node, :wrong_count) }
+    held.extend(tree.words(leaf, :loose))
+    tree.remove_node(leaf)
+  }
+
+  if held.size != count { fail tree.damaged(node, :wrong_count) }
+  var found = held.map(entry => tree.locate(entry))
+  found.sort_with((first, second) => cards.is_before(tree.text_of(first), tree.text_of(second)))
+  tree.remove_node(node)
+  tree.add_node("", count, loose: found.map(book => book.entry))
+}
