@@ -9,8 +9,9 @@ import ./books
 import ./bulk
 import ./catalog_settings { Settings }
 import ./glance
+import ./indexing
 import ./listing { Listing }
-import ./nodes { Nodes }
+import ./nodes { Nodes, Reader }
 import ./pages { Pages }
 import ./plain/audit as plain_audit
 import ./plain/tree as plain_tree
@@ -45,14 +46,35 @@ pub fn commit(folder: Path, changes: Batch) -> Committed {
   claim if succeeds { Pages.commit returned _ } else { Pages.commit never returned _ }
 
   _lock = lock(() => pages.lock_to_write(folder))
+  var titles = open_to_change(folder)
+  start = bulk.load(edit titles, changes)
+  if start == 0 {
+    titles.space.pages.reserve_for(changes.count)
+  } else if titles.word_root() is not none {
+    indexing.index_first_load(edit titles)
+  }
+
+  tree.apply(edit titles, changes, start)
+  Committed { still_in_journal: titles.commit() }
+}
+
+// Makes the catalog keep shortlists for words too, unless it does already.
+pub fn index(folder: Path) -> Committed {
+  claim if succeeds { Pages.commit returned _ } else { Pages.commit never returned _ }
+
+  _lock = lock(() => pages.lock_to_write(folder))
+  var titles = open_to_change(folder)
+  if titles.word_root() is none { indexing.index_all(edit titles) }
+  Committed { still_in_journal: titles.commit() }
+}
+
+// A catalog in an earlier format is upgraded by the commit that follows.
+fn open_to_change(folder: Path) -> Nodes {
   var titles = open(folder, to_write: true) else upgrade.converted(folder)
 
   // The ledger that this commit starts mustn't vouch for an old copy of a page.
   if titles.space.pages.lacks_ledger() { _ = audit.check(edit titles) }
-  start = bulk.load(edit titles, changes)
-  if start == 0 { titles.space.pages.reserve_for(changes.count) }
-  tree.apply(edit titles, changes, start)
-  Committed { still_in_journal: titles.commit() }
+  titles
 }
 
 pub fn suggest(folder: Path, typed: Str) -> Listing {
@@ -81,11 +103,21 @@ pub fn scan(folder: Path, typed: Str) -> Listing {
 }
 
 pub fn find(folder: Path, typed: Str) -> Listing {
+  find_at_a_glance(folder, typed) else find_in_full(folder, typed)
+}
+
+fn find_at_a_glance(folder: Path, typed: Str) -> Listing? {
+  _lock = lock(() => pages.lock_to_read(folder))
+  glance.find(folder, words.wanted(typed))
+}
+
+fn find_in_full(folder: Path, typed: Str) -> Listing {
   _lock = lock(() => pages.lock_to_settle(folder))
   var titles = open(folder, to_write: false)
     else return Listing.of(plain_words.find(upgrade.open_old(folder), typed))
 
-  search.find_by_scan(edit titles, words.wanted(typed))
+  wanted = words.wanted(typed)
+  search.find(edit titles, wanted) else search.find_by_scan(edit titles, wanted)
 }
 
 pub fn scan_words(folder: Path, typed: Str) -> Listing {

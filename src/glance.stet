@@ -1,5 +1,5 @@
-// Answers a suggestion with five pages of memory, on the stack. The program has just started, and
-// each new page that it touches costs more than reading several from the file.
+// Answers `suggest` or `find` with five pages of memory, on the stack. The program has just
+// started, and each new page that it touches costs more than reading several from the file.
 //
 // It checks what it reads as the full reader does, but only handles the usual case. For any other,
 // including any damage, it gives up, and leaves the answer or the report to the full reader.
@@ -34,16 +34,25 @@ type Source {
 
 type Page { number: Size? = none, bytes: [u8; page_size] = [0; page_size] }
 
-// The caller has to hold the folder's lock.
-pub fn suggest(folder: Path, wanted: Str) -> Listing? {
-  suggest_from(io.open("{folder}/pages.journal"), io.open("{folder}/pages"), wanted) catch _ {
+// The caller has to hold the folder's lock, here and in `find`.
+pub fn suggest(folder: Path, wanted: Str) -> Listing? { answer(folder, wanted, by_words: false) }
+
+pub fn find(folder: Path, wanted: Str) -> Listing? { answer(folder, wanted, by_words: true) }
+
+fn answer(folder: Path, wanted: Str, by_words: Bool) -> Listing? {
+  answer_from(
+    io.open("{folder}/pages.journal"),
+    io.open("{folder}/pages"),
+    wanted,
+    by_words,
+  ) catch _ {
     none
   }
 }
 
 // `simd` keeps this from being inlined, so that opening the files doesn't touch the stack that's
 // beyond these pages.
-simd fn suggest_from(log: io.File, file: io.File, wanted: Str) -> Listing? {
+simd fn answer_from(log: io.File, file: io.File, wanted: Str, by_words: Bool) -> Listing? {
   var slot = [u8(0); journal.slot_size]
   (head, start, end) = try journal.peek(log, edit slot)
   count = head.page_count
@@ -55,7 +64,7 @@ simd fn suggest_from(log: io.File, file: io.File, wanted: Str) -> Listing? {
   glance.node_page.turn_to(0, edit glance.source)
   (glance.settings, glance.root) = nodes.read_front(glance.node_page.bytes)
   glance.word_root = nodes.read_word_root(glance.node_page.bytes)
-  search.suggest(edit glance, wanted)
+  if by_words { search.find(edit glance, wanted) } else { search.suggest(edit glance, wanted) }
 }
 
 fn Page.turn_to(edit self, address: Address, edit source: Source) {

@@ -32,6 +32,14 @@ pub fn index_all(edit tree: Nodes) {
   tree.set_word_root(address)
 }
 
+// A first load goes past the word tree, which it found empty.
+pub fn index_first_load(edit tree: Nodes) {
+  empty = tree.node_or_leaf(tree.word_root() else panic("the catalog is indexed"), 0)
+  if empty.count > 0 { fail tree.damaged(empty, :wrong_count) }
+  tree.remove_node(empty)
+  index_all(edit tree)
+}
+
 fn add_in_key_order(edit tree: Nodes, node: Node, edit found: List<Entry>) {
   loose = tree.words(node, :loose)
   var added: Size = 0

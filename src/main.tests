@@ -98,8 +98,13 @@ const village_changes = """
 test "a visitor finds the most borrowed titles by any of their words" with scenarios {
   scenarios.run(main, autostart: false, () => {
     run_quietly("db create --places 3 --reserves 1 --threshold 3")
+
+    // It's indexed while it's empty, once it has books, or never.
+    indexed_at = each(0..3)
+    if indexed_at == 0 { run_quietly("db index") }
     run_quietly("db apply", village)
     expect output_of(`db find " HANDMAID'S  t"`) == "9\tThe Handmaid’s Tale\n"
+    if indexed_at == 1 { run_quietly("db index") }
     expect output_of("db find h")
       == "30\tHarry Potter and the Half-Blood Prince\n12\tThe Hobbit\n9\tThe Handmaid’s Tale\n"
 
@@ -109,6 +114,44 @@ test "a visitor finds the most borrowed titles by any of their words" with scena
       == "4\tThe Art of War\n4\tWar and Peace\n3\tWar, War, War!\n"
 
     expect output_of("db find") == output_of("db suggest") and output_of("db find alf") == ""
+    expect output_of("db check --prefixes").contains("words \"ho\" lists") == (indexed_at < 2)
+  })
+}
+
+fn saved_files() -> List<List<u8>?> {
+  [read_file_bytes("db/pages"), read_file_bytes("db/pages.journal")]
+}
+
+test "an index adds the word lists to a check, and a second one changes nothing" with scenarios {
+  with_catalog(() => {
+    run_quietly("db add 'The Emu, Emu'")
+    run_quietly("db index")
+    expect output_of("db check --prefixes") == """
+      "" lists 2 of 4
+      "em" lists 2 of 3
+      words "" lists 2 of 4
+      words "em" lists 2 of 4
+      ok: 4 titles, 2 shortlists
+
+      """
+
+    expect output_of("db check") == "ok: 4 titles, 2 shortlists\n"
+    before = saved_files()
+    run_quietly("db index")
+    expect saved_files() == before
+  })
+}
+
+test "a batch that's refused leaves the word lists as they were" with scenarios {
+  with_catalog(() => {
+    run_quietly("db index")
+    expect_failure(
+      "db apply",
+      1,
+      "line 2: \"Dune\" isn't in the catalog",
+      "withdraw\tEmma\nloan\tDune\n",
+    )
+    expect output_of("db find em") == "5\tEmma\n3\tEmpire Falls\n"
   })
 }
 
@@ -124,6 +167,7 @@ test "a command that's refused says why, and changes nothing" with scenarios {
     expect_failure("db add ' '", 2, "a title can't be blank, or have control characters")
     expect_failure("other suggest e", 2, "there's no catalog in that folder")
     expect_failure("other find e", 2, "there's no catalog in that folder")
+    expect_failure("other index", 2, "there's no catalog in that folder")
     expect_failure("other add Dune", 2, "there's no catalog in that folder")
     expect run_command("db correct Emma -1").exit_code == 2
     expect run_command("other create --places 0").exit_code == 2
@@ -544,7 +588,24 @@ test "an upgrade from the second format doesn't vouch for an old copy of a page"
   scenarios.run(main, autostart: false, () => {
     for (name, saved) in stale_second_format { write_file("db/{name}", saved) }
     saved = read_file_bytes("db/pages")
-    expect run_command("db apply").exit_code == Exit.damaged.code
+    expect run_command(each("db apply", "db index")).exit_code == Exit.damaged.code
     expect read_file_bytes("db/pages") == saved
   })
+}
+
+test "an index upgrades a catalog in an earlier format, as any change does" with scenarios {
+  if each(true, false) {
+    with_old_catalog(old_titles, each(true, false), () => expect_index_upgrades())
+  } else {
+    with_second_format(() => expect_index_upgrades())
+  }
+}
+
+fn expect_index_upgrades() {
+  commands = ["db find emi", "db scan --words emi", "db suggest em", "db check"]
+  before = commands.map(command => output_of(command))
+  expect before[0] == "6\tÉmile\n4\tEmil\n" and before[1] == before[0]
+  run_quietly("db index")
+  expect commands.map(command => output_of(command)) == before
+  expect output_of("db check --prefixes").contains("words \"em\" lists 3 of 5\n")
 }

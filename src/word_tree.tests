@@ -7,6 +7,7 @@ import ./audit
 import ./batch { Batch }
 import ./books { Action, Change }
 import ./catalog_settings { Settings }
+import ./glance
 import ./listing { Listing }
 import ./pages { Pages }
 import ./plain/nodes as plain_nodes
@@ -89,6 +90,21 @@ test "the word tree gives a scan's answers, as a catalog grows and shrinks" {
       expect threshold <= busy.covered == plain_words.scan(pair.plain, busy.prefix).size
     }
   }
+}
+
+test "a glance finds what was committed, and gives up on a catalog that isn't indexed" {
+  var rng = random.new(1), pair = Pair.new(Settings { places: 3, reserves: 1, threshold: 4 })
+  for _ in 0..100 { _ = pair.apply_random(edit rng, 0, is_growing: true) }
+  Pair { fast, plain } = take pair
+  expect fast.commit() is none
+  for _ in 0..100 {
+    typed = random_text(edit rng)
+    expect glance.find("fast", words.wanted(typed)) == Listing.of(plain_words.find(plain, typed))
+  }
+
+  io.make_folders("other")
+  expect Nodes.create(Pages.new("other"), plain.settings).commit() is none
+  expect glance.find("other", "") is none and glance.suggest("other", "") is not none
 }
 
 test "a word prefix has a list only while it matches enough different books" {
