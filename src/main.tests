@@ -609,3 +609,103 @@ fn expect_index_upgrades() {
   expect commands.map(command => output_of(command)) == before
   expect output_of("db check --prefixes").contains("words \"em\" lists 3 of 5\n")
 }
+
+const word_reads: List<Text> = ["db find em", "db find f", "db scan --words", "db check --prefixes"]
+
+fn with_indexed_catalog(scene: fn()) {
+  with_catalog(() => {
+    run_quietly("db index")
+    scene()
+  })
+}
+
+test "whatever fails, an index is made whole or not at all" with scenarios {
+  set_time_limit(120s)
+  with_catalog(() => check_all_or_nothing("db index", reads: word_reads))
+}
+
+test "whatever fails, an index and its upgrade are made whole or not at all" with scenarios {
+  set_time_limit(120s)
+  if each(true, false) {
+    with_old_catalog(old_titles, () => check_all_or_nothing("db index", reads: word_reads))
+  } else {
+    with_second_format(() => check_all_or_nothing("db index", reads: word_reads))
+  }
+}
+
+test "whatever fails, a change and its word lists are made whole or not at all" with scenarios {
+  set_time_limit(120s)
+  with_indexed_catalog(() => check_all_or_nothing(each(Write.all).arguments, reads: word_reads))
+}
+
+test "whatever fails, a first load and its word lists are made whole or not at all" with scenarios {
+  set_time_limit(120s)
+  scenarios.run(main, autostart: false, () => {
+    run_quietly("db create --threshold 2")
+    run_quietly("db index")
+    check_all_or_nothing("db apply", "add\tEmma\t2\nadd\tFor Emil\nadd\tFoe\n", reads: word_reads)
+  })
+}
+
+test "a command that runs during an index acts as if it ran before or after" with scenarios {
+  set_time_limit(120s)
+  other = each("db index", "db loan Emil", "db withdraw Emma", "db find em")
+  with_catalog(() => check_concurrent("db index", other, word_reads))
+}
+
+test "a find during a change sees all of it or none" with scenarios {
+  set_time_limit(120s)
+  with_indexed_catalog(() => check_concurrent(each(Write.all).arguments, "db find e", word_reads))
+}
+
+test "no loan is lost from the word lists when many are made at once" with scenarios {
+  with_catalog(() => {
+    _ = tasks.map_index(
+      9,
+      turn => run_quietly(if turn == 4 { "db index" } else { "db loan 'Empire Falls'" }),
+    )
+    expect output_of("db find fa") == "11\tEmpire Falls\n"
+    expect output_of("db find e") == "11\tEmpire Falls\n5\tEmma\n"
+  })
+}
+
+// Spoils one page at a time, or puts it back as it was before the favorites were withdrawn.
+test "a damaged or old page of the word lists is reported, and never gives a wrong answer"
+    with scenarios {
+  set_time_limit(120s)
+  run_as_written()
+  var adds = "", withdrawals = ""
+  for number in 0..400 {
+    adds.add("add\tVolume {number}\t{number}\n")
+    if number >= 250 { withdrawals.add("withdraw\tVolume {number}\n") }
+  }
+
+  is_old_copy = each(true, false)
+  scenarios.run(main, autostart: false, () => {
+    run_quietly("db create")
+    run_quietly("db apply", adds)
+    run_quietly("db index")
+    older = read_file_bytes("db/pages") else panic("the catalog was just created")
+    run_quietly("db apply", withdrawals)
+    latest = read_file_bytes("db/pages") else panic("the catalog was just created")
+    commands = ["db find v", "db find 2", "db find 'volume 24'", "db find 35"]
+    answers = commands.map(command => output_of(command))
+    var reported = 0
+    for start in 0..older.size by page_size {
+      var page = copy older[start..][..page_size]
+      if not is_old_copy { page[100] = ~latest[start + 100] }
+      if page == latest[start..][..page_size] { continue }
+      write_file("db/pages", latest[..start] + page + latest[start + page_size..])
+      expect run_command("db check").exit_code == Exit.damaged.code
+      for index, command in commands {
+        outcome = run_command(command)
+        if outcome == CommandResult { stdout: answers[index] } { continue }
+        expect outcome.exit_code == Exit.damaged.code and outcome.stdout == ""
+        reported += 1
+      }
+    }
+
+    // Page 0 and the ledger only account for two of each command's reports.
+    expect reported > 2 * commands.size
+  })
+}
