@@ -78,3 +78,11 @@ test "a prefix that ends in the middle of a character is refused when it's read"
   tree.save_header(Node { ..node, prefix_size: 4 })
   expect tree.node(node.address, 0) fails Damaged { detail: "\"caf\u{fffd}\" isn't UTF-8" }
 }
+
+test "an empty node may end where the last page does" {
+  var tree = create()
+  _ = tree.add_node("", 1, loose: [1])
+  nodes = List.filled_by(200, _ => tree.add_node("", 0))
+  expect nodes.any(node => node.end() % pages.page_size == 0)
+  expect nodes.all(node => tree.node(node.address, 0) == node)
+}

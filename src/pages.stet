@@ -172,6 +172,7 @@ pub inline fn Pages.set_word(edit self, offset: Size, word: u64) {
 
 // The bytes have to be in one block, here and in `move`.
 pub inline fn Pages.write(edit self, offset: Size, part: [u8]) {
+  if part.is_empty() { return }  // Its offset may be just past the block.
   @frames[offset / page_size].is_changed = true
   @bytes[offset..offset + part.size].copy_from(part)
 }
