@@ -61,3 +61,28 @@ pub fn books_of(held: [Phrase]) -> List<Entry> {
   books.dedup()
   books
 }
+
+// A wording, and where its phrases start, in their order and with none twice.
+pub type Sorted { wording: Text, starts: List<Size> }
+
+pub fn Sorted.of(take wording: Text) -> Sorted {
+  var starts = starts_in(wording)
+  starts.sort_by(start => words_at(wording, start))
+  starts.dedup_by(start => words_at(wording, start))
+  Sorted { wording, starts }
+}
+
+// Returns the book's phrases that start with `path`, in order.
+pub fn Sorted.under(self, path: Str, book: Entry) -> List<Phrase> {
+  from self
+
+  (path_words, _) = path.cut(end_of_words)
+  var found = List<Phrase>()
+  for start in @starts[@starts.partition_point(start => words_at(@wording, start) < path_words)..] {
+    phrase = Phrase { words: words_at(@wording, start), book }
+    if not phrase.starts_with(path) { break }
+    found.push(phrase)
+  }
+
+  found
+}

@@ -25,3 +25,16 @@ test "a phrase's letters and prefixes are those of its spelling" (book: Entry) {
     expect phrase.starts_with(spelled[..at])
   }
 }
+
+test "the phrases under a path are found in order, with none twice" {
+  wording = words.wording_of("b ab a {"a ".repeat(200)}ab 本 a")
+  (sorted, all) = (Sorted.of(wording), all_of(wording, 5))
+  length = each(0, 1, 2, 3, 9, 256, 260)
+  for phrase in all {
+    path = copy phrase.spelled().first_chars(length)
+    var expected = all.filter(other => other.spelled().starts_with(path))
+    expected.sort_by(other => other.spelled())
+    expected.dedup()
+    expect sorted.under(path, 5) == expected
+  }
+}

@@ -245,6 +245,8 @@ inline fn ranks_before(edit tree: Nodes, first: Entry, second: Entry) -> Bool {
     }
   }
 
+  // In the word tree, two lists often have the same book.
+  if first == second { return false }
   (first_loans, second_loans) = (tree.loans(first), tree.loans(second))
   if first_loans != second_loans { return first_loans > second_loans }
   if nodes.are_filed(first, second) { return nodes.address_of(first) < nodes.address_of(second) }

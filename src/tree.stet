@@ -13,7 +13,7 @@ import ./routes { Route, Routes, Step }
 import ./search
 import ./shelf { Shelf }
 import ./shortlists { Contender }
-import ./word_tree
+import ./word_tree { LongTitles }
 
 // How many changes have their routes found together.
 const group_size = 32
@@ -24,6 +24,7 @@ pub fn apply(edit tree: Nodes, batch: Batch, start: Size = 0) {
   claim if succeeds { apply_one never failed }
 
   var group = Routes.new(batch), single = Routes.new(batch), offset = start
+  var long = LongTitles.new()
   while offset < batch.bytes.size {
     group.find(edit tree, offset, group_size)
     reshapings = copy tree.reshapings
@@ -38,7 +39,7 @@ pub fn apply(edit tree: Nodes, batch: Batch, start: Size = 0) {
       }
 
       change = batch.item(offset)
-      apply_one(edit tree, change, route, steps) catch Refusal(reason) {
+      apply_one(edit tree, edit long, change, route, steps) catch Refusal(reason) {
         fail batch.refused(offset, reason)
       }
 
@@ -47,7 +48,13 @@ pub fn apply(edit tree: Nodes, batch: Batch, start: Size = 0) {
   }
 }
 
-inline fn apply_one(edit tree: Nodes, change: Item, route: Route, steps: [Step]) {
+inline fn apply_one(
+  edit tree: Nodes,
+  edit long: LongTitles,
+  change: Item,
+  route: Route,
+  steps: [Step],
+) {
   // A change that's accepted is always taken up its route, with the count that its action gave.
   claim if succeeds { ascend_for_count returned _ or ascend_for_title returned _ }
   claim before ascend_for_count(_, _, bottom, _, now) { bottom == route.step and is_outcome(now) }
@@ -83,7 +90,7 @@ inline fn apply_one(edit tree: Nodes, change: Item, route: Route, steps: [Step])
     (none, none) => panic("a book that isn't there can only be added")
   }
 
-  if tree.word_root() is not none { word_tree.follow(edit tree, text, was, now) }
+  if tree.word_root() is not none { word_tree.follow(edit tree, edit long, was, now) }
   if was is some(entry) and now is some(book) {
     ascend_for_count(edit tree, steps, route.step, entry, book)
     if nodes.address_of(book.entry) != nodes.address_of(entry) { tree.remove_book(entry) }

@@ -5,43 +5,59 @@
 import ./cards
 import ./indexing
 import ./nodes { Entry, Node, Nodes, Reader }
-import ./phrases { Phrase }
+import ./pages { Address }
+import ./phrases { Phrase, Sorted }
 import ./problems { Damaged }
 import ./search
 import ./shortlists { Contender }
 import ./tree as changes
 import ./words
 
-// Records that the book with this text, whose entry `was` that, is `now` this. The cards of both
-// have to be there still.
-pub fn follow(edit tree: Nodes, text: [u8], was: Entry?, now: Contender?) {
+// The phrases of the long titles that a batch has met, by the addresses of their cards. A long
+// title is in many leaves, and would otherwise be taken apart again for each one that's split.
+pub type LongTitles { by_card: Map<Address, Frozen<Sorted>> = Map() }
+
+pub fn LongTitles.new() -> LongTitles { LongTitles {} }
+
+fn LongTitles.phrases_of(edit self, edit tree: Nodes, book: Entry) -> Frozen<Sorted> {
+  if @by_card.get(nodes.address_of(book)) is some(known) { return known }
+  text = tree.text_of(tree.locate(book))
+  sorted = Frozen.of(Sorted.of(words.wording_of(text)))
+  if text.size > phrases.max_words_size { @by_card[nodes.address_of(book)] = sorted }
+  sorted
+}
+
+// Records that the book whose entry `was` that is `now` this. The cards of both have to be there
+// still.
+pub fn follow(edit tree: Nodes, edit long: LongTitles, was: Entry?, now: Contender?) {
   if was == now?.entry { return }
-  wording = words.wording_of(text)
 
   // A book that has a new card has new phrases.
   if was is some(entry)
       and now is some(book)
       and nodes.address_of(entry) != nodes.address_of(book.entry) {
-    mend_root(edit tree, wording, was, none)
-    mend_root(edit tree, wording, none, now)
+    mend_root(edit tree, edit long, was, none)
+    mend_root(edit tree, edit long, none, now)
   } else {
-    mend_root(edit tree, wording, was, now)
+    mend_root(edit tree, edit long, was, now)
   }
 }
 
-fn mend_root(edit tree: Nodes, wording: Str, was: Entry?, now: Contender?) {
-  var own =
-    phrases.all_of(wording, was else now?.entry else panic("there's a book before or after"))
-  own.sort_by(phrase => phrase.words)
-  own.dedup()
+fn mend_root(edit tree: Nodes, edit long: LongTitles, was: Entry?, now: Contender?) {
+  book = was else now?.entry else panic("there's a book before or after")
+  sorted = long.phrases_of(edit tree, book)
   root = tree.node_or_leaf(tree.word_root() else panic("the catalog is indexed"), 0)
-  tree.set_word_root(mend(edit tree, root, own, 0, was, now).address)
+  tree.set_word_root(mend(edit tree, edit long, root, sorted.under("", book), 0, was, now).address)
+
+  // Another title may get its card's place.
+  if now is none { _ = long.by_card.swap_remove(nodes.address_of(book)) }
 }
 
 // Returns the node that's now in this one's place. `own` is the book's phrases that lead here, in
 // order. They share `depth` bytes.
 fn mend(
   edit tree: Nodes,
+  edit long: LongTitles,
   found: Node,
   own: [Phrase],
   depth: Size,
@@ -50,7 +66,9 @@ fn mend(
 ) -> Node {
   proved require tree.allows(found)
 
-  if not tree.is_busy(found) { return mend_leaf(edit tree, found, own[0], depth, was, now) }
+  if not tree.is_busy(found) {
+    return mend_leaf(edit tree, edit long, found, own[0], depth, was, now)
+  }
 
   // Since they're in order, none leaves the prefix before the first or the last does.
   var node = copy found
@@ -62,7 +80,7 @@ fn mend(
 
   size = node.prefix_size
   for group in own.chunks_by(phrase => phrase.letter_at(size)) {
-    mend_link(edit tree, edit node, group, was, now)
+    mend_link(edit tree, edit long, edit node, group, was, now)
   }
 
   count = node.count + changes.growth(was, now)
@@ -82,7 +100,14 @@ fn mend(
 
 // Mends what's under the letter that these phrases have next. A link is there only while it has
 // books.
-fn mend_link(edit tree: Nodes, edit node: Node, group: [Phrase], was: Entry?, now: Contender?) {
+fn mend_link(
+  edit tree: Nodes,
+  edit long: LongTitles,
+  edit node: Node,
+  group: [Phrase],
+  was: Entry?,
+  now: Contender?,
+) {
   proved require tree.allows(node)
 
   (letter, size) = group[0].letter_at(node.prefix_size)
@@ -93,7 +118,7 @@ fn mend_link(edit tree: Nodes, edit node: Node, group: [Phrase], was: Entry?, no
   }
 
   child = tree.child_or_leaf(node, index)
-  mended = mend(edit tree, child, group, node.prefix_size + size, was, now)
+  mended = mend(edit tree, edit long, child, group, node.prefix_size + size, was, now)
   if mended.count == 0 {
     tree.remove_node(mended)
     tree.splice(edit node, :links, index, index + 1, [])
@@ -105,6 +130,7 @@ fn mend_link(edit tree: Nodes, edit node: Node, group: [Phrase], was: Entry?, no
 // The first `depth` bytes of the phrase lead to this leaf.
 fn mend_leaf(
   edit tree: Nodes,
+  edit long: LongTitles,
   found: Node,
   phrase: Phrase,
   depth: Size,
@@ -126,7 +152,7 @@ fn mend_leaf(
       at = search.loose_before(edit tree, leaf, book.text)
       tree.splice(edit leaf, :loose, at, at, [book.entry])
       if leaf.count + 1 >= tree.settings.threshold {
-        return split(edit tree, leaf, phrase.spelled()[..depth])
+        return split(edit tree, edit long, leaf, phrase.spelled()[..depth])
       }
 
       tree.set_count(edit leaf, leaf.count + 1)
@@ -153,14 +179,11 @@ fn position(edit tree: Nodes, leaf: Node, entry: Entry) -> Size {
 
 // Replaces a leaf that has just become busy. Its titles say which of their phrases start with
 // `path`.
-fn split(edit tree: Nodes, leaf: Node, path: Str) -> Node {
+fn split(edit tree: Nodes, edit long: LongTitles, leaf: Node, path: Str) -> Node {
   held = tree.words(leaf, :loose)
-  wordings = held.map(book => words.wording_of(tree.text_of(tree.locate(book))))
+  sorted = held.map(book => long.phrases_of(edit tree, book))
   var below = List<Phrase>()
-  for index, book in held {
-    below.append(phrases.all_of(wordings[index], book).filter(phrase => phrase.starts_with(path)))
-  }
-
+  for index, book in held { below.append(sorted[index].under(path, book)) }
   tree.remove_node(leaf)
   (address, _) = indexing.build(edit tree, below, path.size)
   tree.node_or_leaf(address, path.size)

@@ -140,6 +140,22 @@ test "titles that share more than a phrase can hold come and go" {
   }
 }
 
+test "a long title isn't taken for the one whose card was there earlier in the batch" {
+  var pair = Pair.new(Settings { places: 2, reserves: 1, threshold: 2 })
+  (first, second) = ("{"a ".repeat(200)}x", "{"b ".repeat(200)}y")
+  batch: List<Change> = [
+    Change { title: first, action: :add(1) },
+    Change { title: first, action: each(:withdraw, :correct(nodes.many_loans)) },
+    Change { title: second, action: :add(2) },
+    Change { title: "x y", action: :add(3) },
+  ]
+
+  changes.apply(edit pair.fast, Batch.of(batch))
+  for change in batch { plain_tree.apply(edit pair.plain, change) }
+  for typed in ["a", "b", "x", "y"] { pair.expect_same_finds(typed) }
+  expect pair.checked_prefixes().has("y ")
+}
+
 test "a leaf with too many books to look through is searched by their cards" {
   set_time_limit(120s)
   var pair = Pair.new(Settings { places: 2, reserves: 1, threshold: 5000 })
