@@ -1,16 +1,19 @@
 #!/usr/bin/env python3
 """Times the built program, $PROGRAM, on a busy reading room's load, and compares what it holds at the
 end with a dictionary. Run it in an empty folder. Two builds that print the same digest gave the same
-answers all the way through."""
+answers all the way through. With --index, the catalog is indexed after its load, and visitors use `find`
+as well."""
 import collections
 import hashlib
 import itertools
 import os
 import random
+import sys
 import time
 
 TITLES, CHANGES, SUGGESTIONS, LOANS = 500_000, 1_000_000, 10_000, 2_000
 PROGRAM = os.environ["PROGRAM"]
+IS_INDEXED = sys.argv[1:] == ["--index"]
 rng = random.Random(5)
 
 
@@ -81,6 +84,8 @@ def changes(count):
 
 run("load", "create")
 run("load", "apply", lines=rng.sample([f"add\t{title}\t{count}\n" for title, count in loans.items()], TITLES))
+if IS_INDEXED:
+    run("index", "index")
 
 sizes = []
 while sum(sizes) < CHANGES:
@@ -90,6 +95,8 @@ for number, size in enumerate(sizes):
     run("batches", "apply", lines=changes(size))
     for _ in range(number, SUGGESTIONS, len(sizes)):
         run("suggestions", "suggest", rng.choice(titles)[: rng.randint(1, 8)])
+        if IS_INDEXED:
+            run("finds", "find", rng.choice(rng.choice(titles).split())[: rng.randint(1, 8)])
     for _ in range(number, LOANS, len(sizes)):
         title = titles[favorite()]
         loans[title] += 1

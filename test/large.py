@@ -1,8 +1,11 @@
 #!/usr/bin/env python3
 """Drives the built program, $PROGRAM, with a large catalog and with extreme titles, and compares its
 answers with a sorted dictionary's. An argument sets the number of titles."""
+import functools
 import os
 import random
+import re
+import shutil
 import subprocess
 import sys
 import time
@@ -14,6 +17,14 @@ rng = random.Random(1)
 
 def key_of(text):
     return unicodedata.normalize("NFC", text.casefold())
+
+
+@functools.cache
+def spaced(text):
+    """Returns the text's words, with a space before each, and after the last if a separator follows."""
+    bare = re.sub("[\u0300-\u036f'’]", "", unicodedata.normalize("NFD", key_of(text)))
+    letters = (c if unicodedata.category(c)[0] in "LMN" else " " for c in unicodedata.normalize("NFC", bare))
+    return re.sub(" +", " ", " " + "".join(letters))
 
 
 def run(*arguments, lines=()):
@@ -43,6 +54,30 @@ def compare(folder, loans, prefixes):
         assert run(folder, "suggest", prefix) == "".join(expected), prefix
 
 
+def compare_words(folder, loans, typed_texts):
+    ranked = [(spaced(title + " "), f"{-negated}\t{title}\n") for negated, _, title in ranking(loans)]
+
+    def matches(typed):
+        wanted = spaced(typed)
+        return [line for words, line in ranked if wanted in words]
+
+    for typed in typed_texts:
+        assert run(folder, "find", "--", typed) == "".join(matches(typed)[:10]), typed
+    for typed in typed_texts[:4]:
+        assert run(folder, "scan", "--words", "--", typed) == "".join(matches(typed)), typed
+
+    lists = re.findall(r'^words "(.*)" lists \d+ of (\d+)$', timed("check", folder, "check", "--prefixes"), re.M)
+    assert len(dict(lists)) == len(lists)
+    for prefix, count in rng.sample(lists, min(len(lists), 20)):
+        assert 32 <= int(count) == len(matches(prefix)), prefix
+    return len(lists)
+
+
+def typed_from(title):
+    start = rng.choice([0] + [space.end() for space in re.finditer(" ", title)])
+    return title[start : start + rng.randint(1, 12)] + rng.choice(["", "", "!"])
+
+
 def load(folder, loans):
     run(folder, "create")
     timed(f"add {len(loans)} titles", folder, "apply", lines=[f"add\t{t}\t{n}" for t, n in loans.items()])
@@ -66,6 +101,13 @@ def large_catalog():
     timed("one loan", "large", "loan", title)
     loans[title] += 1
 
+    # This copy is indexed, and then gets the same changes.
+    shutil.copytree("large", "indexed")
+    typed = ["", "a", "the ", "Ж"] + [typed_from(title) for title in rng.sample(list(loans), 40)]
+    assert compare_words("indexed", loans, typed[:8]) == 0
+    timed("index", "indexed", "index")
+    assert compare_words("indexed", loans, typed) > 0
+
     # Taking the favorites away in order empties the reserves as often as anything can.
     changes = []
     for place, (_, _, title) in enumerate(ranking(loans)[: TITLES // 5]):
@@ -78,6 +120,9 @@ def large_catalog():
 
     timed(f"drop {len(changes)} favorites", "large", "apply", lines=changes)
     compare("large", loans, prefixes)
+    timed("the same, indexed", "indexed", "apply", lines=changes)
+    compare("indexed", loans, prefixes)
+    compare_words("indexed", loans, typed)
 
 
 def old_copies():
@@ -114,6 +159,27 @@ def extreme_titles():
     compare("extreme", {}, ["", "a"])
 
 
+def extreme_words():
+    """Adds these one after another to an indexed catalog, and then withdraws them."""
+    endless = " ".join(f"{rng.randrange(36 ** 4):x}" for _ in range(100_000))
+    shared = "of the " * 100  # It's longer than a phrase.
+    loans = {endless: 3, "a " * 100_000 + "b": 2, "b" * 1_000_000: 99, "?!": 50}
+    loans.update({f"{number}: A Novel": number % 5 for number in range(20_000)})
+    loans.update({f"{shared}{number}": number % 3 for number in range(50)})
+    loans.update({f"{chr(0x4E00 + code)} 本": 2**18 - 2 + code % 4 for code in range(3000)})
+    run("words", "create")
+    run("words", "index")
+    run("words", "add", "Emma")
+    timed("add extreme words", "words", "apply", lines=[f"add\t{t}\t{n}" for t, n in loans.items()])
+    timed("lend them all", "words", "apply", lines=[f"loan\t{title}" for title in loans])
+    loans = {title: count + 1 for title, count in loans.items()} | {"Emma": 0}
+    typed = ["", "a", "novel ", shared + "4", shared, "a a b", "b" * 300, "本", "丁", endless[-20:], "12"]
+    compare_words("words", loans, typed)
+    timed("withdraw them all", "words", "apply", lines=[f"withdraw\t{title}" for title in loans])
+    assert compare_words("words", {}, typed) == 0
+
+
 large_catalog()
 old_copies()
 extreme_titles()
+extreme_words()
