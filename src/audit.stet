@@ -85,7 +85,7 @@ fn Walk.visit(edit self, edit tree: Nodes, node: Node, path: Str) -> List<Found>
       @last_filed = nodes.address_of(entry)
     }
 
-    if tree.word_root() is not none { @entries.push(entry) }
+    if tree.is_indexed() { @entries.push(entry) }
     @titles += 1
     @last_key = key
   }

@@ -11,7 +11,7 @@ import ./catalog_settings { Settings }
 import ./glance
 import ./indexing
 import ./listing { Listing }
-import ./nodes { Nodes, Reader }
+import ./nodes { Nodes }
 import ./pages { Pages }
 import ./plain/audit as plain_audit
 import ./plain/tree as plain_tree
@@ -43,6 +43,11 @@ pub fn commit(folder: Path, changes: Batch) -> Committed {
     bulk.load returned _ and tree.apply returned _ and tree.apply never failed
   }
 
+  // The books of a first load are indexed in the same commit.
+  claim before tree.apply(_, _, start) {
+    start == 0 or indexing.index_first_load returned _ or Nodes.is_indexed returned false
+  }
+
   claim if succeeds { Pages.commit returned _ } else { Pages.commit never returned _ }
 
   _lock = lock(() => pages.lock_to_write(folder))
@@ -50,7 +55,7 @@ pub fn commit(folder: Path, changes: Batch) -> Committed {
   start = bulk.load(edit titles, changes)
   if start == 0 {
     titles.space.pages.reserve_for(changes.count)
-  } else if titles.word_root() is not none {
+  } else if titles.is_indexed() {
     indexing.index_first_load(edit titles)
   }
 
@@ -60,11 +65,16 @@ pub fn commit(folder: Path, changes: Batch) -> Committed {
 
 // Makes the catalog keep shortlists for words too, unless it does already.
 pub fn index(folder: Path) -> Committed {
+  claim before Nodes.commit(_) {
+    indexing.index_all returned _ or last Nodes.is_indexed returned true
+  }
+
+  claim before indexing.index_all(_) { last Nodes.is_indexed returned false }
   claim if succeeds { Pages.commit returned _ } else { Pages.commit never returned _ }
 
   _lock = lock(() => pages.lock_to_write(folder))
   var titles = open_to_change(folder)
-  if titles.word_root() is none { indexing.index_all(edit titles) }
+  if not titles.is_indexed() { indexing.index_all(edit titles) }
   Committed { still_in_journal: titles.commit() }
 }
 

@@ -57,6 +57,9 @@ fn add_in_key_order(edit tree: Nodes, node: Node, edit found: List<Entry>) {
 // Adds the node for phrases that share their first `depth` bytes, and all that's below it. They
 // have to be in the order of their books' keys. Returns the list for those books too.
 pub fn build(edit tree: Nodes, take held: List<Phrase>, depth: Size) -> (Address, Ranking) {
+  claim tree.settings == old tree.settings
+  claim if succeeds { result.1.can_fill(tree.settings.capacity()) }
+
   covered = phrases.books_of(held)
   count = covered.size
   if count < tree.settings.threshold {
@@ -71,6 +74,9 @@ pub fn build(edit tree: Nodes, take held: List<Phrase>, depth: Size) -> (Address
 
   var links = List<Link>(), lists = List<Ranking>()
   for (letter, letter_size), group in take groups {
+    invariant tree.settings == old tree.settings
+    invariant every list in lists { list.can_fill(tree.settings.capacity()) }
+
     (child, list) = build(edit tree, group, size + letter_size)
     links.push(nodes.link_to(letter, child))
     lists.push(list)

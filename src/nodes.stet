@@ -415,6 +415,8 @@ pub inline fn Nodes.set_root(edit self, address: Address) {
   if address != @root() { @space.set_front(root_index, u64(address / 8)) }
 }
 
+pub inline fn Nodes.is_indexed(self) -> Bool { @word_root() is not none }
+
 pub fn Nodes.set_word_root(edit self, address: Address) {
   if address != @word_root() { @space.set_back(u64(address / 8)) }
 }

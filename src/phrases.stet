@@ -7,6 +7,7 @@
 // Phrases decide where a book is saved, so none of this can be changed.
 import ./cards
 import ./nodes { Entry }
+import ./shelf { Shelf }
 
 // A phrase has only this many bytes of the wording, or long titles that share their words would
 // take room in proportion to the square of their length.
@@ -55,10 +56,39 @@ pub fn Phrase.starts_with(self, prefix: [u8], known: Size = 0) -> Bool {
   @words.bytes[known..].starts_with(prefix[known..])
 }
 
-// Returns each of these phrases' books once. A book's phrases have to be neighbors.
+// A book's phrases are neighbors, and the books are in the order of their keys.
+pub spec fn are_in_key_order(shelf: Shelf, held: [Phrase]) -> Bool {
+  (every phrase in held { shelf.has(phrase.book) }) and every j in 0..held.size {
+    every i in 0..j {
+      held[i].book == held[j].book or shelf.key(held[i].book).less(shelf.key(held[j].book))
+    }
+  }
+}
+
+pub spec fn has_book(held: [Phrase], book: Entry) -> Bool {
+  any phrase in held { phrase.book == book }
+}
+
+// Returns each of these phrases' books once, if they're in the order of their keys.
 pub fn books_of(held: [Phrase]) -> List<Entry> {
-  var books = held.map(phrase => phrase.book)
-  books.dedup()
+  claim every phrase in held { result.has(phrase.book) }
+  claim every book in result { has_book(held, book) }
+  claim every shelf: Shelf {
+    if are_in_key_order(shelf, held) { shelf.is_in_key_order(result) }
+  }
+
+  var books = List<Entry>()
+  for at, phrase in held {
+    invariant every earlier in held[..at] { books.has(earlier.book) }
+    invariant every book in books { has_book(held[..at], book) }
+    invariant if at == 0 { books.is_empty() } else { books.last() == held[at - 1].book }
+    invariant every shelf: Shelf {
+      if are_in_key_order(shelf, held) { shelf.is_in_key_order(books) }
+    }
+
+    if books.last() != phrase.book { books.push(phrase.book) }
+  }
+
   books
 }
 

@@ -66,6 +66,15 @@ inline fn apply_one(
   claim before ascend_for_count(was: was) { is_found(was) }
   claim before ascend_for_title(was: was) { is_found(was) }
 
+  // In an indexed catalog the word tree is told the same, while the old card is still there.
+  claim if succeeds {
+    word_tree.follow returned _ or Nodes.is_indexed returned false
+  }
+
+  claim before word_tree.follow(was: was, now: now) {
+    is_found(was) and is_outcome(now) and Nodes.remove_book never called
+  }
+
   text = change.card.text
   var node = node_of(tree, steps[route.step])
   index = search.find_loose(edit tree, node, text, route.guess)
@@ -90,7 +99,7 @@ inline fn apply_one(
     (none, none) => panic("a book that isn't there can only be added")
   }
 
-  if tree.word_root() is not none { word_tree.follow(edit tree, edit long, was, now) }
+  if tree.is_indexed() { word_tree.follow(edit tree, edit long, was, now) }
   if was is some(entry) and now is some(book) {
     ascend_for_count(edit tree, steps, route.step, entry, book)
     if nodes.address_of(book.entry) != nodes.address_of(entry) { tree.remove_book(entry) }

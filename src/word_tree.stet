@@ -30,6 +30,12 @@ fn LongTitles.phrases_of(edit self, edit tree: Nodes, book: Entry) -> Frozen<Sor
 // Records that the book whose entry `was` that is `now` this. The cards of both have to be there
 // still.
 pub fn follow(edit tree: Nodes, edit long: LongTitles, was: Entry?, now: Contender?) {
+  // The word tree is told what went and what came, together or in turn.
+  claim if succeeds and was != now?.entry {
+    mend_root(was: was, now: now) returned _
+      or (mend_root(was: was, now: none) returned _ and mend_root(was: none, now: now) returned _)
+  }
+
   if was == now?.entry { return }
 
   // A book that has a new card has new phrases.
@@ -44,6 +50,15 @@ pub fn follow(edit tree: Nodes, edit long: LongTitles, was: Entry?, now: Contend
 }
 
 fn mend_root(edit tree: Nodes, edit long: LongTitles, was: Entry?, now: Contender?) {
+  claim if succeeds {
+    any mend(depth: depth, was: entry, now: told) returned root {
+      depth == 0
+        and entry == was
+        and told == now
+        and Nodes.set_word_root(address: root.address) returned _
+    }
+  }
+
   book = was else now?.entry else panic("there's a book before or after")
   sorted = long.phrases_of(edit tree, book)
   root = tree.node_or_leaf(tree.word_root() else panic("the catalog is indexed"), 0)
@@ -66,6 +81,29 @@ fn mend(
 ) -> Node {
   proved require tree.allows(found)
 
+  // A leaf is told of the change. So is a busy node, after each of its links that has the book.
+  claim if succeeds and not (old tree).is_busy(found) {
+    last mend_leaf(found: leaf, was: entry, now: book) returned mended
+      and leaf == found
+      and entry == was
+      and book == now
+      and mended == result
+  }
+
+  claim if succeeds and (old tree).is_busy(found) {
+    last mend_busy(changed: node, was: entry, now: book) returned mended
+      and node.count == found.count
+      and entry == was
+      and book == now
+      and mended == result
+  }
+
+  claim if succeeds and (old tree).is_busy(found) {
+    every phrase in own { is_taken_down(phrase, was, now) }
+  }
+
+  claim tree.settings == old tree.settings
+
   if not tree.is_busy(found) {
     return mend_leaf(edit tree, edit long, found, own[0], depth, was, now)
   }
@@ -73,16 +111,59 @@ fn mend(
   // Since they're in order, none leaves the prefix before the first or the last does.
   var node = copy found
   for phrase in [own[0], own[own.size - 1]] {
+    invariant tree.allows(node) and node.count == found.count
+
     if not phrase.starts_with(tree.prefix(node), depth) {
       node = changes.fork(edit tree, node, phrase.spelled())
     }
   }
 
-  size = node.prefix_size
-  for group in own.chunks_by(phrase => phrase.letter_at(size)) {
-    mend_link(edit tree, edit long, edit node, group, was, now)
+  var start: Size = 0
+  while start < own.size {
+    invariant tree.allows(node) and node.count == found.count and start <= own.size
+    invariant every phrase in own[..start] { is_taken_down(phrase, was, now) }
+
+    end = start + group_size(own[start..], node.prefix_size)
+    mend_link(edit tree, edit long, edit node, own[start..end], was, now)
+    start = end
   }
 
+  mend_busy(edit tree, node, was, now)
+}
+
+spec fn is_taken_down(phrase: Phrase, was: Entry?, now: Contender?) -> Bool {
+  any mend_link(group: group, was: entry, now: book) returned _ {
+    group.has(phrase) and entry == was and book == now
+  }
+}
+
+// Returns how many of the first phrases have the same letter at this offset.
+fn group_size(own: [Phrase], at: Size) -> Size {
+  letter = own[0].letter_at(at)
+  own.find_where(phrase => phrase.letter_at(at) != letter) else own.size
+}
+
+// Mends a busy node's count and list, once all that's below it has been mended.
+fn mend_busy(edit tree: Nodes, changed: Node, was: Entry?, now: Contender?) -> Node {
+  proved require tree.is_busy(changed) and tree.allows(changed)
+
+  // The book counts once, however many of its words lead here.
+  spec titles =
+    changed.count + (if was is none { 1 } else { 0 }) - (if now is none { 1 } else { 0 })
+  claim if succeeds { result.count == titles }
+
+  // The list goes just if that's too few. Otherwise it's adjusted, unless its only child's takes
+  // its place.
+  claim if succeeds and titles < tree.settings.threshold {
+    result.listed == 0 and dissolve returned _
+  }
+
+  claim if succeeds and titles >= tree.settings.threshold {
+    dissolve never called
+      and (changed.links == 1 or shortlists.adjust(was: was, now: now) returned _)
+  }
+
+  var node = copy changed
   count = node.count + changes.growth(was, now)
   if count < tree.settings.threshold { return dissolve(edit tree, node, count) }
   if node.links == 1 {
@@ -109,6 +190,9 @@ fn mend_link(
   now: Contender?,
 ) {
   proved require tree.allows(node)
+  claim tree.settings == old tree.settings
+  claim if succeeds { tree.allows(node) and node.count == old node.count }
+  claim if succeeds { mend(own: group, was: was, now: now) returned _ }
 
   (letter, size) = group[0].letter_at(node.prefix_size)
   index = search.links_before(tree, node, letter)
@@ -139,6 +223,32 @@ fn mend_leaf(
 ) -> Node {
   proved require tree.allows(found) and not tree.is_busy(found)
 
+  // A withdrawn book's entry is cut out, and one with an old count is written over.
+  claim if succeeds and was is some(entry) {
+    last position(leaf: searched, entry: wanted) returned at
+      and searched == found
+      and wanted == entry
+      and if now is some(book) {
+        Nodes.set(node: found, part: :loose, index: at, word: book.entry) returned _
+      } else {
+        Nodes.splice(part: :loose, start: at, end: at + 1) returned _
+          and result.loose == found.loose - 1
+          and result.count == found.count - 1
+      }
+  }
+
+  // A new book is added, and the leaf gets a list just if it then has enough.
+  claim if succeeds and was is none and now is some(book) {
+    (any Nodes.splice(part: part, words: added) returned _ {
+      part == :loose and added == [book.entry]
+    })
+      and if found.count + 1 < (old tree).settings.threshold {
+        split never called and result.loose == found.loose + 1 and result.count == found.count + 1
+      } else {
+        last split returned busy and busy == result
+      }
+  }
+
   var leaf = copy found
   match (was, now) {
     (some(entry), some(book)) =>
@@ -164,6 +274,10 @@ fn mend_leaf(
 }
 
 fn position(edit tree: Nodes, leaf: Node, entry: Entry) -> Size {
+  claim if succeeds {
+    result < leaf.loose and tree.get(leaf, :loose, result) == entry
+  }
+
   start = if leaf.loose <= search.max_tags_to_read {
     0
   } else {
@@ -192,6 +306,9 @@ fn split(edit tree: Nodes, edit long: LongTitles, leaf: Node, path: Str) -> Node
 // Replaces a node that's no longer busy, and so has only leaves below it, with one leaf.
 fn dissolve(edit tree: Nodes, node: Node, count: Size) -> Node {
   proved require count < tree.settings.threshold
+  claim if succeeds {
+    result.count == count and result.loose == count and result.listed == 0
+  }
 
   var held = Set<Entry>()
   for link in 0..node.links {
