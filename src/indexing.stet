@@ -9,6 +9,7 @@ import ./pages { Address }
 import ./phrases { Phrase }
 import ./rankings { Ranking }
 import ./search
+import ./shelf { Shelf }
 import ./tree as changes
 import ./words
 
@@ -58,7 +59,39 @@ fn add_in_key_order(edit tree: Nodes, node: Node, edit found: List<Entry>) {
 // have to be in the order of their books' keys. Returns the list for those books too.
 pub fn build(edit tree: Nodes, take held: List<Phrase>, depth: Size) -> (Address, Ranking) {
   claim tree.settings == old tree.settings
+
+  // The list is right for just these books, and has none of them twice.
   claim if succeeds { result.1.can_fill(tree.settings.capacity()) }
+  claim if succeeds {
+    every entry in result.1.entries { phrases.has_book(old held, entry) }
+  }
+
+  claim every shelf: Shelf {
+    if succeeds and shelf.fits() and phrases.are_in_key_order(shelf, old held) {
+      stands_for(shelf, result.1, old held)
+    }
+  }
+
+  // The node counts each book once. It's saved with that list if they're enough, or else with them
+  // all.
+  claim if succeeds {
+    last Nodes.add_node(
+      count: count,
+      listed: listed,
+      is_whole: is_whole,
+      loose: loose,
+    ) returned node
+      and node.address == result.0
+      and any phrases.books_of(given) returned covered {
+        given == old held
+          and count == covered.size
+          and if count < tree.settings.threshold {
+            loose == covered
+          } else {
+            listed == result.1.entries and is_whole == result.1.is_whole
+          }
+      }
+  }
 
   covered = phrases.books_of(held)
   count = covered.size
@@ -69,14 +102,22 @@ pub fn build(edit tree: Nodes, take held: List<Phrase>, depth: Size) -> (Address
 
   size = shared_size(held, depth)
   prefix = changes.prefix_of(held[0].spelled(), size)
-  var groups = held.group_by(phrase => phrase.letter_at(size))
-  _ = take held
-
-  var links = List<Link>(), lists = List<Ranking>()
-  for (letter, letter_size), group in take groups {
-    invariant tree.settings == old tree.settings
+  var groups = grouped(held, size), links = List<Link>(), lists = List<Ranking>()
+  spec all = groups
+  for at, group in take groups {
+    invariant tree.settings == old tree.settings and lists.size == at
     invariant every list in lists { list.can_fill(tree.settings.capacity()) }
+    invariant every list in lists {
+      every entry in list.entries { phrases.has_book(old held, entry) }
+    }
 
+    invariant every shelf: Shelf {
+      if shelf.fits() and phrases.are_in_key_order(shelf, old held) {
+        every index in 0..at { stands_for(shelf, lists[index], all[index]) }
+      }
+    }
+
+    (letter, letter_size) = group[0].letter_at(size)
     (child, list) = build(edit tree, group, size + letter_size)
     links.push(nodes.link_to(letter, child))
     lists.push(list)
@@ -85,6 +126,45 @@ pub fn build(edit tree: Nodes, take held: List<Phrase>, depth: Size) -> (Address
   links.sort_by_int(link => nodes.letter_of(link))
   best = rankings.gather(edit tree, [], lists)
   (tree.add_node(prefix, count, links, best.entries, best.is_whole).address, best)
+}
+
+spec fn stands_for(shelf: Shelf, list: Ranking, held: [Phrase]) -> Bool {
+  shelf.is_ranked(list.entries) and every phrase in held { list.accounts_for(shelf, phrase.book) }
+}
+
+// Parts the phrases by their letters at this offset.
+fn grouped(take held: List<Phrase>, at: Size) -> List<List<Phrase>> {
+  claim if succeeds { are_parts(result, old held) }
+  claim every shelf: Shelf {
+    if succeeds and phrases.are_in_key_order(shelf, old held) {
+      every group in result { phrases.are_in_key_order(shelf, group) }
+    }
+  }
+
+  var groups = List<List<Phrase>>(), positions = Map<Int, Size>()
+  for done, phrase in held {
+    invariant are_parts(groups, held[..done])
+    invariant every shelf: Shelf {
+      if phrases.are_in_key_order(shelf, held) {
+        every group in groups { phrases.are_in_key_order(shelf, group) }
+      }
+    }
+
+    position = copy positions.get_or_insert(phrase.letter_at(at).0, groups.size)
+    if position == groups.size { groups.push([phrase]) } else { groups[position].push(phrase) }
+  }
+
+  groups
+}
+
+// No phrase is lost, and none is made up.
+spec fn are_parts(groups: [List<Phrase>], held: [Phrase]) -> Bool {
+  (every phrase in held {
+    any group in groups { group.has(phrase) }
+  })
+    and every group in groups {
+      every phrase in group { held.has(phrase) }
+    }
 }
 
 // Two books' phrases always differ before either ends.
