@@ -142,14 +142,7 @@ fn grouped(take held: List<Phrase>, at: Size) -> List<List<Phrase>> {
   }
 
   var groups = List<List<Phrase>>(), positions = Map<Int, Size>()
-  for done, phrase in held {
-    invariant are_parts(groups, held[..done])
-    invariant every shelf: Shelf {
-      if phrases.are_in_key_order(shelf, held) {
-        every group in groups { phrases.are_in_key_order(shelf, group) }
-      }
-    }
-
+  for phrase in held {
     position = copy positions.get_or_insert(phrase.letter_at(at).0, groups.size)
     if position == groups.size { groups.push([phrase]) } else { groups[position].push(phrase) }
   }

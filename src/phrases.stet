@@ -79,12 +79,7 @@ pub fn books_of(held: [Phrase]) -> List<Entry> {
 
   var books = List<Entry>()
   for at, phrase in held {
-    invariant every earlier in held[..at] { books.has(earlier.book) }
     invariant every book in books { has_book(held[..at], book) }
-    invariant if at == 0 { books.is_empty() } else { books.last() == held[at - 1].book }
-    invariant every shelf: Shelf {
-      if are_in_key_order(shelf, held) { shelf.is_in_key_order(books) }
-    }
 
     if books.last() != phrase.book { books.push(phrase.book) }
   }

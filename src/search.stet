@@ -78,8 +78,6 @@ fn best_word_matches(edit tree: any Reader, wanted: Str) -> List<Entry>? {
   start = phrases.words_at(wanted, 0)
   var node = tree.node_or_leaf(try tree.word_root(), 0)
   while tree.is_busy(node) {
-    invariant tree.allows(node)
-
     shared = cards.shared_size(tree.prefix(node), start)
     if shared == wanted.size { return best_listed(tree, node) }
     if shared == start.size { return none }

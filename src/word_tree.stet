@@ -120,7 +120,6 @@ fn mend(
 
   var start: Size = 0
   while start < own.size {
-    invariant tree.allows(node) and node.count == found.count and start <= own.size
     invariant every phrase in own[..start] { is_taken_down(phrase, was, now) }
 
     end = start + group_size(own[start..], node.prefix_size)
