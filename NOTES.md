@@ -5,7 +5,9 @@
   so it reads the same before and after `index`.
 - **Which word prefixes have a line in `check --prefixes`?** Where every match of a prefix goes on
   in the same way, as "hobb" does to "hobbit ", only the longer one has a list. So a word prefix may
-  have several words, may end with the space that makes its last word whole, and may be empty.
+  have several words, may end with the space that makes its last word whole, and may be empty. Two
+  word prefixes that match the same books through different words each have a list. One of over 256
+  bytes has none.
 
 ## Rules that must always hold
 1. The suggestions for a prefix are the top matches of a full scan: most loans first, with ties in
@@ -35,6 +37,7 @@
 - Typed words match neighboring words of a title, in order, starting at any word. All but the last
   have to be whole, and so does the last if a separator follows it. Typed text with no words matches
   every title, even one that has none. Words don't identify a book or order ties.
+- `check --prefixes` prints the word lists after the title lists, in text order.
 - `index` can't be undone. On an indexed catalog it changes nothing, and exits with 0.
 - The reserves have run out when a place on the shortlist falls empty and no reserve is left to take
   it.
@@ -50,7 +53,7 @@
 - A title is shown as it was spelled when it was added. To respell it, withdraw it and add it again.
 - A withdrawn book's count is forgotten. Adding a title that's there already is refused.
 - Counts go from 0 to 2^63 - 1, and a loan past that is refused.
-- Prefixes that cover just the same titles share one shortlist, stored at the longest of them.
+- Title prefixes that cover just the same titles share one shortlist, stored at the longest of them.
 - A catalog's settings can't be changed after `create`.
 - Blank lines in a batch are skipped.
 - If a commit reaches the journal but can't be copied into the pages, as on a full disk, the command
