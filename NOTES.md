@@ -1,13 +1,11 @@
 # Notes
 
 ## Open questions about the spec
-- **Does the last line of `check` count the word lists?** No. The ticket keeps that line "as today",
-  so it reads the same before and after `index`.
-- **Which word prefixes have a line in `check --prefixes`?** Where every match of a prefix goes on
-  in the same way, as "hobb" does to "hobbit ", only the longer one has a list. So a word prefix may
-  have several words, may end with the space that makes its last word whole, and may be empty. Two
-  word prefixes that match the same books through different words each have a list. One of over 256
-  bytes has none.
+- **Are the suggestions after `halve` always the same as before?** No, though its ticket says so.
+  Rounding down makes new ties, as 9 and 8 both become 4, and rule 1 puts a tie in text order. So
+  two such books may swap places, and one that wasn't suggested may take the other's place. Rule 1
+  is kept, since the old order could only be kept by remembering the old counts. No book ever passes
+  one that had two or more loans more.
 
 ## Rules that must always hold
 1. The suggestions for a prefix are the top matches of a full scan: most loans first, with ties in
@@ -23,6 +21,8 @@
 6. Commands that run at the same time act as if one ran after the other, so no loan is lost.
 7. A damaged page is reported, and never used for an answer. An old copy of a page counts as
    damaged.
+8. `halve` halves every book's count exactly once, rounding down, or changes nothing.
+9. `halve` never adds, loses or respells a book.
 
 ## Other rules
 - Titles are matched by a key: the title with its case folded, in Unicode's composed form (NFC).
@@ -38,7 +38,14 @@
   have to be whole, and so does the last if a separator follows it. Typed text with no words matches
   every title, even one that has none. Words don't identify a book or order ties.
 - `check --prefixes` prints the word lists after the title lists, in text order.
+- The last line of `check` doesn't count the word lists, so it reads the same before and after
+  `index`.
+- Where every match of a word prefix goes on in the same way, as "hobb" does to "hobbit ", only the
+  longer one has a list, and a line in `check --prefixes`. So a word prefix may have several words,
+  may end with the space that makes its last word whole, and may be empty. Two word prefixes that
+  match the same books through different words each have a list. One of over 256 bytes has none.
 - `index` can't be undone. On an indexed catalog it changes nothing, and exits with 0.
+- `halve` leaves each shortlist as long as it was, so it doesn't top up the reserves.
 - The reserves have run out when a place on the shortlist falls empty and no reserve is left to take
   it.
 - No answer is better than one that a power cut could take back. If a crash cut a commit short, or
