@@ -15,6 +15,9 @@ pub fn apply(edit tree: Nodes, change: Change) {
   _ = update(edit tree, copy tree.root, books.key_of(change.title), change)
 }
 
+// Replaces every book's count with half of it, rounded down.
+pub fn halve(edit tree: Nodes) { _ = halve_below(edit tree, copy tree.root) }
+
 // Returns the most borrowed books that start with what was typed. It reads only the nodes on the
 // way to that prefix.
 pub fn suggest(tree: Nodes, typed: Str) -> List<Book> {
@@ -222,6 +225,27 @@ fn dissolve(edit tree: Nodes, take node: Node) -> List<Book> {
     }
   }
 }
+
+// Returns all the node's books as they now are. Its list is made afresh, at the length that it had.
+fn halve_below(edit tree: Nodes, id: Id) -> List<Book> {
+  match tree.take_out(id) {
+    :leaf(held) => {
+      covered = held.map(halved)
+      tree.put(id, :leaf(covered))
+      covered
+    }
+    :branch(found) => {
+      var branch = Branch { ..found, exact: found.exact.map(halved) }
+      var covered = exact_books(branch)
+      for child in branch.children { covered.append(halve_below(edit tree, child.id)) }
+      branch.shortlist = Shortlist.of(covered, branch.shortlist.books.size)
+      tree.put(id, :branch(branch))
+      covered
+    }
+  }
+}
+
+fn halved(book: Book) -> Book { Book { ..book, loans: book.loans / 2 } }
 
 fn exact_books(branch: Branch) -> List<Book> {
   if branch.exact is some(book) { [book] } else { [] }

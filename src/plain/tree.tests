@@ -141,3 +141,21 @@ test "suggestions equal a full scan's, as a catalog grows and shrinks" {
     expect audit.check(tree).titles == model.size
   }
 }
+
+test "suggestions equal a full scan's, as counts are halved between changes" {
+  set_time_limit(120s)
+  (places, reserves, threshold) = (each(1, 3), each(0, 2), each(2, 7))
+  var rng = random.new(u64(places * 100 + reserves * 10 + threshold))
+  var tree = create(places, reserves, threshold), model = Map<Text, Int>()
+  for step in 0..300 {
+    apply(edit tree, random_change(edit rng, edit model, is_growing: step < 150))
+    if step % 10 == 0 {
+      halve(edit tree)
+      for title in model.keys() { model[title] /= 2 }
+    }
+
+    expect_as_in_model(tree, model, random_title(edit rng))
+    expect as_in_model(scan(tree, "")) == model_matches(model, "")
+    expect audit.check(tree).titles == model.size
+  }
+}
