@@ -4,12 +4,12 @@
 // is the key but for those capitals, and the functions here compare texts without regard to them.
 //
 //   short card   size (1 byte, not 0), the title, which is also the text
-//   long card    0, size (varint), text, size (varint), title, loans (varint)
+//   long card    0, size (varint), text, size (varint), title, loans (varint, perhaps padded)
 import leb128
 import ./books { Loans }
 import ./problems { Damaged }
 
-// `loans` is 0 unless the count is too large to be kept in an entry. `size` is the whole card's.
+// `loans` is only used while the count is too large for an entry. `size` is the whole card's.
 pub data Card { text: [u8], title: [u8], loans: Loans, size: Size }
 
 pub inline fn put(edit out: List<u8>, text: [u8], title: [u8], loans: Loans = 0) {
@@ -43,6 +43,22 @@ fn put_long(edit out: List<u8>, text: [u8], title: [u8], loans: Loans) {
   put_part(edit out, text)
   put_part(edit out, title)
   leb128.put(edit out, u64(loans))
+}
+
+// Returns what to write over a long card to halve its count. That's padded to keep the card's size.
+pub fn halved(card: Card) -> List<u8> {
+  var out = List<u8>()
+  put_long(edit out, card.text, card.title, card.loans / 2)
+  while out.size < card.size {
+    out[out.size - 1] |= 0x80
+    out.push(0)
+  }
+
+  if out.size != card.size or read(out, 0) != Card { ..card, loans: card.loans / 2 } {
+    panic("half of a count fits where the whole did")
+  }
+
+  out
 }
 
 fn put_part(edit out: List<u8>, part: [u8]) {

@@ -8,6 +8,18 @@ test "a card reads back, whatever its size" (loans: Loans) {
   expect read(out[..out.size - 1], 1) fails Damaged { .. }
 }
 
+test "a card keeps its size and its title, however often it's halved" (loans: Loans) {
+  title = "T".repeat(each(1, 256))
+  var saved = List<u8>(), count = each(loans, Int.max_value())
+  put(edit saved, "key", title, count)
+  size = copy saved.size
+  for _ in 0..64 {
+    saved = halved(read(saved, 0))
+    count /= 2
+    expect saved.size == size and read(saved, 0) == Card { text: "key", title, loans: count, size }
+  }
+}
+
 test "eight bytes are lowered as each of them is" (others: u64) {
   for byte in 0..256 {
     word = ((others >> 8 << 8) | u64(byte)).rotate_left(byte % 8 * 8)

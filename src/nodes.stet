@@ -64,6 +64,10 @@ fn entry_for(card: Address, tag: u8, loans: Loans) -> Entry {
   (u64(min(loans, many_loans)) << loans_shift) | (u64(tag) << address_bits) | u64(card / 8)
 }
 
+inline fn with_loans(entry: Entry, loans: Loans) -> Entry {
+  (u64(min(loans, many_loans)) << loans_shift) | (entry & ((1 << loans_shift) - 1))
+}
+
 const header_words = 3
 
 pub type Length = Int where 0 <= it < 1 << 32
@@ -618,8 +622,8 @@ pub fn Nodes.add_book(edit self, text: [u8], title: [u8], loans: Loans) -> Entry
   entry_for(address, cards.tag_of(text), loans)
 }
 
-// Returns the book's entry with another count. A card never changes, so a count that's kept on one
-// takes a new card, and then the caller has to remove the old one.
+// Returns the book's entry with another count. Its old entries are still in use, so a count that's
+// kept on a card takes a new card, and then the caller has to remove the old one.
 pub inline fn Nodes.recounted(edit self, entry: Entry, loans: Loans) -> Entry {
   claim if succeeds { capped_loans(result) == min(loans, many_loans) }
 
@@ -633,7 +637,7 @@ pub inline fn Nodes.recounted(edit self, entry: Entry, loans: Loans) -> Entry {
   }
 
   if capped_loans(entry) < many_loans and loans < many_loans {
-    (u64(loans) << loans_shift) | (entry & ((1 << loans_shift) - 1))
+    with_loans(entry, loans)
   } else {
     @copied_book(entry, loans)
   }
@@ -646,6 +650,21 @@ fn Nodes.copied_book(edit self, entry: Entry, loans: Loans) -> Entry {
   if card.loans == loans and min(capped_loans(entry), loans) >= many_loans { return entry }
   (text, title) = (copy card.text, copy card.title)
   @add_book(text, title, loans)
+}
+
+// Halves a count that's kept on a card, where that lies. Each of the book's entries then has to be
+// replaced by `halved_entry`.
+pub fn Nodes.halve_card(edit self, entry: Entry) {
+  if capped_loans(entry) < many_loans { return }
+  offset = @find_card(entry)
+  halved = cards.halved(@card_at(offset))
+  @space.pages.write(offset, halved)
+}
+
+// Returns the entry with half the count that it had before `halve_card`.
+pub fn Nodes.halved_entry(edit self, entry: Entry) -> Entry {
+  capped = capped_loans(entry)
+  with_loans(entry, if capped < many_loans { capped / 2 } else { @loans_on_card(entry) })
 }
 
 pub fn Nodes.card_extent(edit self, entry: Entry) -> Extent {

@@ -63,6 +63,20 @@ test "a book keeps any count" {
     and tag_of(changed) == cards.tag_of("émile")
 }
 
+test "a book's count is halved where it is, and can then be changed as ever" {
+  var tree = create()
+  counts = [0, 1, 9, many_loans - 1, many_loans, 2 * many_loans - 1, 2 * many_loans, 1 << 62]
+  (first, second) = (each(counts), each(counts))
+  entry = filed(tree.add_book("emma", "emma", first))
+  extent = tree.card_extent(entry)
+  tree.halve_card(entry)
+  halved = tree.halved_entry(entry)
+  expect tree.loans(halved) == first / 2 and capped_loans(halved) == min(first / 2, many_loans)
+  expect tree.card_extent(halved) == extent and is_filed(halved) and tag_of(halved) == tag_of(entry)
+  changed = tree.recounted(halved, second)
+  expect tree.loans(changed) == second
+}
+
 test "a node that's too large, too shallow, or has a list for too few titles is refused" {
   var tree = create()
   node = tree.add_node("em", 3, listed: [1, 2], loose: [1, 2, 3])
