@@ -8,6 +8,7 @@ import ./books { Action, Change }
 import ./bulk
 import ./catalog_settings { Settings }
 import ./glance
+import ./halving
 import ./listing { Listing }
 import ./pages { Pages }
 import ./plain/audit as plain_audit
@@ -230,6 +231,26 @@ test "changes whose routes are found together give the plain tree's answers" {
 
     apply(edit pair.fast, changes)
     pair = pair.reopened()
+    pair.expect_same_contents()
+  }
+}
+
+test "halving gives the plain tree's answers and takes no room, and later changes agree too" {
+  set_time_limit(120s)
+  (places, reserves, threshold) = (each(1, 3), each(0, 2), each(2, 3, 7))
+
+  // The second kind of count halves to both sides of what an entry can hold.
+  least_loans = each(0, 2 * nodes.many_loans - 3, Int.max_value() - 1000)
+  var rng = random.new(u64(least_loans + places * 100 + reserves * 10 + threshold))
+  var pair = Pair.new(Settings { places, reserves, threshold })
+  for round in 0..30 {
+    for _ in 0..rng.below(16) { _ = pair.apply_random(edit rng, least_loans, round < 15) }
+    if rng.below(3) == 0 { pair = pair.reopened() }
+    before = (copy pair.fast.space.pages.count, copy pair.fast.reshapings)
+    halving.halve_all(edit pair.fast)
+    plain_tree.halve(edit pair.plain)
+    expect (pair.fast.space.pages.count, pair.fast.reshapings) == before
+    pair.expect_same_suggestions(random_title(edit rng))
     pair.expect_same_contents()
   }
 }

@@ -8,6 +8,7 @@ import ./batch { Batch }
 import ./books { Action, Change }
 import ./catalog_settings { Settings }
 import ./glance
+import ./halving
 import ./listing { Listing }
 import ./pages { Pages }
 import ./plain/nodes as plain_nodes
@@ -164,4 +165,23 @@ test "a leaf with too many books to look through is searched by their cards" {
   for number in 0..1100 by 7 { pair.apply("Volume {number}", action) }
   pair.expect_same_finds("7")
   expect pair.checked_prefixes() == []
+}
+
+test "the word tree gives a scan's answers, as counts are halved between changes" {
+  set_time_limit(120s)
+  (places, reserves, threshold) = (each(1, 3), each(0, 2), each(2, 3, 7))
+
+  // The second kind of count halves to both sides of what an entry can hold.
+  least_loans = each(0, 2 * nodes.many_loans - 3, Int.max_value() - 1000)
+  var rng = random.new(u64(least_loans + places * 100 + reserves * 10 + threshold))
+  var pair = Pair.new(Settings { places, reserves, threshold })
+  for round in 0..25 {
+    for _ in 0..rng.below(16) { _ = pair.apply_random(edit rng, least_loans, round < 12) }
+    before = audit.check(edit pair.fast)
+    halving.halve_all(edit pair.fast)
+    plain_tree.halve(edit pair.plain)
+    expect audit.check(edit pair.fast) == before
+    expect search.scan(edit pair.fast, "") == Listing.of(plain_tree.scan(pair.plain, ""))
+    for _ in 0..5 { pair.expect_same_finds(random_text(edit rng)) }
+  }
 }
