@@ -9,6 +9,7 @@ import ./books
 import ./bulk
 import ./catalog_settings { Settings }
 import ./glance
+import ./halving
 import ./indexing
 import ./listing { Listing }
 import ./nodes { Nodes }
@@ -75,6 +76,16 @@ pub fn index(folder: Path) -> Committed {
   _lock = lock(() => pages.lock_to_write(folder))
   var titles = open_to_change(folder)
   if not titles.is_indexed() { indexing.index_all(edit titles) }
+  Committed { still_in_journal: titles.commit() }
+}
+
+// Replaces every book's count with half of it, rounded down.
+pub fn halve(folder: Path) -> Committed {
+  claim if succeeds { Pages.commit returned _ } else { Pages.commit never returned _ }
+
+  _lock = lock(() => pages.lock_to_write(folder))
+  var titles = open_to_change(folder)
+  halving.halve_all(edit titles)
   Committed { still_in_journal: titles.commit() }
 }
 

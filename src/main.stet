@@ -34,6 +34,7 @@ type Command =
   | correct(title: Text, loans: Loans)  // replace a book's count of loans
   | withdraw(title: Text)               // remove a book
   | apply                               // make the changes on standard input, in one commit
+  | halve                               // halve every book's count of loans, rounding down
   | index                               // keep shortlists ready for words too, from now on
   | suggest(prefix: Text?)              // print the most borrowed matches
   | find(typed: Text?)                  // print the most borrowed matches, from any word on
@@ -100,13 +101,17 @@ fn parse_command(arguments: [Str]) -> Command {
 fn run(folder: Path, command: Command) {
   // A command that changes the catalog only ends well once it has been committed.
   claim if succeeds and command is not :suggest(_) | :find(_) | :scan(_, _) | :check(_) {
-    catalog.commit returned _ or catalog.create returned _ or catalog.index returned _
+    catalog.commit returned _
+      or catalog.create returned _
+      or catalog.halve returned _
+      or catalog.index returned _
   }
 
   // Nor does it fail after that, or it might be repeated.
   claim if fails {
     catalog.commit never returned _
       and catalog.create never returned _
+      and catalog.halve never returned _
       and catalog.index never returned _
   }
 
@@ -119,6 +124,7 @@ fn run(folder: Path, command: Command) {
     :correct(title, loans) => commit_one(folder, title, :correct(loans))
     :withdraw(title) => commit_one(folder, title, :withdraw)
     :apply => commit_input(folder)
+    :halve => warn_if_unfinished(catalog.halve(folder))
     :index => warn_if_unfinished(catalog.index(folder))
     :suggest(prefix) => print_books(catalog.suggest(folder, as_utf8(prefix else "")))
     :find(typed) => print_books(catalog.find(folder, as_utf8(typed else "")))

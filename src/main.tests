@@ -168,6 +168,7 @@ test "a command that's refused says why, and changes nothing" with scenarios {
     expect_failure("other suggest e", 2, "there's no catalog in that folder")
     expect_failure("other find e", 2, "there's no catalog in that folder")
     expect_failure("other index", 2, "there's no catalog in that folder")
+    expect_failure("other halve", 2, "there's no catalog in that folder")
     expect_failure("other add Dune", 2, "there's no catalog in that folder")
     expect run_command("db correct Emma -1").exit_code == 2
     expect run_command("other create --places 0").exit_code == 2
@@ -398,7 +399,7 @@ test "damage is reported, and never gives a wrong answer" (position: u16, flippe
     if flipped is some(bits) { saved[at] ^= max(bits, 1) } else { saved.truncate(at) }
     write_file("db/pages", saved)
 
-    outcome = run_command(each("db suggest e", "db loan Emma", "db check"))
+    outcome = run_command(each("db suggest e", "db loan Emma", "db halve", "db check"))
     expect outcome.exit_code == Exit.damaged.code and outcome.stdout == ""
     expect read_file_bytes("db/pages") == saved
   })
@@ -588,7 +589,7 @@ test "an upgrade from the second format doesn't vouch for an old copy of a page"
   scenarios.run(main, autostart: false, () => {
     for (name, saved) in stale_second_format { write_file("db/{name}", saved) }
     saved = read_file_bytes("db/pages")
-    expect run_command(each("db apply", "db index")).exit_code == Exit.damaged.code
+    expect run_command(each("db apply", "db index", "db halve")).exit_code == Exit.damaged.code
     expect read_file_bytes("db/pages") == saved
   })
 }
@@ -708,4 +709,89 @@ test "a damaged or old page of the word lists is reported, and never gives a wro
     // Page 0 and the ledger only account for two of each command's reports.
     expect reported > 2 * commands.size
   })
+}
+
+const favorites = """
+  add\tThe Hobbit\t300
+  add\tThe Help\t41
+  add\tThe Hours\t9
+  add\tThe Road\t1
+  add\tWolf Hall\t24
+  add\tÉmile\t9223372036854775807
+  """
+
+test "each halving halves every count, indexed or not" with scenarios {
+  scenarios.run(main, autostart: false, () => {
+    run_quietly("room create --places 3 --reserves 1 --threshold 3")
+    run_quietly("room apply", favorites)
+    run_quietly("room halve")
+    expect output_of("room scan") == """
+      4611686018427387903\tÉmile
+      150\tThe Hobbit
+      20\tThe Help
+      12\tWolf Hall
+      4\tThe Hours
+      0\tThe Road
+
+      """
+
+    if each(true, false) { run_quietly("room index") }
+    lists = output_of("room check --prefixes")
+    run_quietly("room halve")
+    expect output_of("room find h") == "75\tThe Hobbit\n10\tThe Help\n6\tWolf Hall\n"
+    expect output_of("room suggest 'the '") == "75\tThe Hobbit\n10\tThe Help\n2\tThe Hours\n"
+    expect output_of("room find em") == "2305843009213693951\tÉmile\n"
+    expect output_of("room check --prefixes") == lists
+  })
+}
+
+test "a tie that halving makes is in text order, even if its winner wasn't listed" with scenarios {
+  with_catalog(() => {
+    run_quietly("db apply", "correct\tEmil\t2\ncorrect\tEmma\t3\n")
+    if each(true, false) { run_quietly("db index") }
+    command = each("db suggest em", "db find em")
+    expect output_of(command) == "3\tEmma\n3\tEmpire Falls\n"
+    run_quietly("db halve")
+    expect output_of(command) == "1\tEmil\n1\tEmma\n"
+  })
+}
+
+test "an empty catalog can be halved" with scenarios {
+  scenarios.run(main, autostart: false, () => {
+    run_quietly("db create")
+    if each(true, false) { run_quietly("db index") }
+    before = saved_files()
+    run_quietly("db halve")
+    expect saved_files() == before
+  })
+}
+
+test "halving takes no operands, and isn't a line for a batch" with scenarios {
+  with_catalog(() => {
+    before = saved_files()
+    expect run_command("db halve Emma").exit_code == 2
+    input = each("loan\tEmma\nhalve\n", "loan\tEmma\nhalve\tEmma\n")
+    expect_failure("db apply", 2, "line 2: {Mistake.bad_command.message}", input)
+    expect saved_files() == before
+  })
+}
+
+test "halving upgrades a catalog in an earlier format, as any change does" with scenarios {
+  if each(true, false) {
+    with_old_catalog(old_titles, each(true, false), () => expect_halving_upgrades())
+  } else {
+    with_second_format(() => expect_halving_upgrades())
+  }
+}
+
+fn expect_halving_upgrades() {
+  run_quietly("db halve")
+  expect output_of("db scan") == "3\tEmbers\n3\tÉmile\n2\tDune\n2\tEmil\n2\tEmma\n1\tEm\n"
+  expect output_of("db suggest em") == "3\tEmbers\n2\tEmil\n"
+  expect output_of("db check") == "ok: 6 titles, 2 shortlists\n"
+
+  // There's no upgrade left for this to make.
+  before = saved_files()
+  run_quietly("db apply")
+  expect saved_files() == before
 }
