@@ -795,3 +795,57 @@ fn expect_halving_upgrades() {
   run_quietly("db apply")
   expect saved_files() == before
 }
+
+// Returns what's shown of the catalog, by titles and by words.
+fn shown(folder: Str) -> List<Text> {
+  ["scan", "suggest", "find e", "check --prefixes"].map(command => output_of("{folder} {command}"))
+}
+
+// With the volumes, there are too many counts for the journal's head.
+fn load_to_halve(folder: Str, volumes: Int, divisor: Int) {
+  var adds = "add\tEmma\t{9 / divisor}\nadd\tEmil\t{8 / divisor}\n"
+  adds.add("add\tFor Esmé\t{Int.max_value() / divisor}\n")
+  for number in 0..volumes { adds.add("add\t{number}\t{(number + 4) / divisor}\n") }
+  run_quietly("{folder} create --places 2 --reserves 0 --threshold {2 + volumes / 2}")
+  run_quietly("{folder} apply", adds)
+  run_quietly("{folder} index")
+}
+
+test "whatever fails, every count is halved once or none is, and the exit code tells the truth"
+    with scenarios {
+  set_time_limit(120s)
+  volumes = each(0, 130)
+  scenarios.run(main, autostart: false, () => {
+    load_to_halve("db", volumes, divisor: 1)
+    load_to_halve("halved", volumes, divisor: 2)
+    before = shown("db")
+    outcome = simulate(() => run_command("db halve"))
+    seen = shown("db")
+    expect seen == before or seen == shown("halved")
+    if outcome.exit_code == 0 { expect seen != before }
+    if outcome.exit_code == Exit.io_failed.code { expect seen == before }
+
+    power_loss()
+    expect shown("db") == seen
+  })
+}
+
+// `check_all_or_nothing` repeats the command, which is only safe while no count is above 1.
+test "whatever fails, a halving and its upgrade are made whole or not at all" with scenarios {
+  set_time_limit(120s)
+  with_old_catalog(["a", "b", "c", "e"], () => check_all_or_nothing("db halve", reads: word_reads))
+}
+
+test "a command that runs during a halving acts as if it ran before or after" with scenarios {
+  set_time_limit(120s)
+  other = each("db halve", "db index", "db loan Emma", "db withdraw Emma", "db find em")
+  with_catalog(() => check_concurrent("db halve", other, word_reads))
+}
+
+test "no halving is lost when many are made at once" with scenarios {
+  with_indexed_catalog(() => {
+    run_quietly("db correct Emil 1000000")
+    _ = tasks.map_index(8, _ => run_quietly("db halve"))
+    expect output_of(each("db suggest e", "db find e")) == "3906\tEmil\n0\tEmma\n"
+  })
+}
