@@ -78,6 +78,18 @@ def typed_from(title):
     return title[start : start + rng.randint(1, 12)] + rng.choice(["", "", "!"])
 
 
+def sizes(folder):
+    return [os.path.getsize(f"{folder}/{name}") for name in ["pages", "pages.journal"]]
+
+
+def halved(folder, loans):
+    """Halves the catalog, which takes no room in its pages, and returns what it should then hold."""
+    before = sizes(folder)
+    assert timed("halve", folder, "halve") == ""
+    assert sizes(folder)[0] == before[0]
+    return {title: count // 2 for title, count in loans.items()}
+
+
 def load(folder, loans):
     run(folder, "create")
     timed(f"add {len(loans)} titles", folder, "apply", lines=[f"add\t{t}\t{n}" for t, n in loans.items()])
@@ -124,6 +136,29 @@ def large_catalog():
     compare("indexed", loans, prefixes)
     compare_words("indexed", loans, typed)
 
+    compare("large", halved("large", loans), prefixes)
+    loans = halved("indexed", loans)
+    compare("indexed", loans, prefixes)
+    compare_words("indexed", loans, typed)
+
+
+def repeated_halving():
+    """Halves counts of every size until none is left."""
+    loans = {f"{number % 97} Volume {number}": rng.getrandbits(number % 64) for number in range(20_000)}
+    load("fading", loans)
+    run("fading", "index")
+    loans = halved("fading", loans)
+    first_sizes = sizes("fading")
+    for times in range(2, 65):
+        run("fading", "halve")
+        loans = {title: count // 2 for title, count in loans.items()}
+        assert sizes("fading") == first_sizes
+        if times % 16 == 14:
+            compare("fading", loans, ["", "1", "96 v"])
+            compare_words("fading", loans, ["", "1", "vol", "volume 19"])
+
+    compare("fading", dict.fromkeys(loans, 0), ["", "1", "96 v"])
+
 
 def old_copies():
     """Withdraws the favorites, and then puts back the earlier copy of one changed page at a time."""
@@ -155,6 +190,7 @@ def extreme_titles():
     loans["b" * 1_000_000] = 99
     load("extreme", loans)
     compare("extreme", loans, ["", "a", "a" * 500, "a" * 990, "b", "丁"])
+    compare("extreme", halved("extreme", loans), ["", "a", "a" * 500, "a" * 990, "b", "丁"])
     timed("withdraw them all", "extreme", "apply", lines=[f"withdraw\t{title}" for title in loans])
     compare("extreme", {}, ["", "a"])
 
@@ -175,6 +211,7 @@ def extreme_words():
     loans = {title: count + 1 for title, count in loans.items()} | {"Emma": 0}
     typed = ["", "a", "novel ", shared + "4", shared, "a a b", "b" * 300, "本", "丁", endless[-20:], "12"]
     compare_words("words", loans, typed)
+    compare_words("words", halved("words", loans), typed)
     timed("withdraw them all", "words", "apply", lines=[f"withdraw\t{title}" for title in loans])
     assert compare_words("words", {}, typed) == 0
 
@@ -183,3 +220,4 @@ large_catalog()
 old_copies()
 extreme_titles()
 extreme_words()
+repeated_halving()
