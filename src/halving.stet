@@ -9,10 +9,10 @@ import ./rankings { Ranking }
 pub fn halve_all(edit tree: Nodes) {
   root = tree.root_node()
   halve_cards(edit tree, root)
-  _ = halve_node(edit tree, root)
+  halve_root(edit tree, root)
   if tree.word_root() is some(address) {
     word_root = tree.node_or_leaf(address, 0)
-    _ = halve_node(edit tree, word_root)
+    halve_root(edit tree, word_root)
   }
 }
 
@@ -23,6 +23,15 @@ fn halve_cards(edit tree: Nodes, node: Node) {
   for link in 0..node.links {
     child = tree.child(node, link)
     halve_cards(edit tree, child)
+  }
+}
+
+// A root that isn't busy has no list and no parent, so its books needn't be ranked.
+fn halve_root(edit tree: Nodes, root: Node) {
+  if tree.is_busy(root) {
+    _ = halve_node(edit tree, root)
+  } else {
+    _ = halve_loose(edit tree, root)
   }
 }
 
