@@ -47,6 +47,8 @@ fn put_long(edit out: List<u8>, text: [u8], title: [u8], loans: Loans) {
 
 // Returns what to write over a long card to halve its count. That's padded to keep the card's size.
 pub fn halved(card: Card) -> List<u8> {
+  claim if succeeds { is_halved(card, result) }
+
   var out = List<u8>()
   put_long(edit out, card.text, card.title, card.loans / 2)
   while out.size < card.size {
@@ -59,6 +61,16 @@ pub fn halved(card: Card) -> List<u8> {
   }
 
   out
+}
+
+// These bytes fill just the card's place, and have its title with half its count.
+pub spec fn is_halved(card: Card, written: [u8]) -> Bool {
+  written.size == card.size
+    and read(written, 0) returns again
+    and again.size == card.size
+    and again.text == card.text
+    and again.title == card.title
+    and again.loans == card.loans / 2
 }
 
 fn put_part(edit out: List<u8>, part: [u8]) {

@@ -81,6 +81,8 @@ pub fn index(folder: Path) -> Committed {
 
 // Replaces every book's count with half of it, rounded down.
 pub fn halve(folder: Path) -> Committed {
+  claim before Nodes.commit(_) { halving.halve_all returned _ }
+  claim halving.halve_all.calls.size <= 1
   claim if succeeds { Pages.commit returned _ } else { Pages.commit never returned _ }
 
   _lock = lock(() => pages.lock_to_write(folder))

@@ -65,7 +65,15 @@ fn entry_for(card: Address, tag: u8, loans: Loans) -> Entry {
 }
 
 inline fn with_loans(entry: Entry, loans: Loans) -> Entry {
+  claim capped_loans(result) == min(loans, many_loans) and is_same_book(result, entry)
+
   (u64(min(loans, many_loans)) << loans_shift) | (entry & ((1 << loans_shift) - 1))
+}
+
+pub spec fn is_same_book(first: Entry, second: Entry) -> Bool {
+  address_of(first) == address_of(second)
+    and tag_of(first) == tag_of(second)
+    and is_filed(first) == is_filed(second)
 }
 
 const header_words = 3
@@ -655,6 +663,17 @@ fn Nodes.copied_book(edit self, entry: Entry, loans: Loans) -> Entry {
 // Halves a count that's kept on a card, where that lies. Each of the book's entries then has to be
 // replaced by `halved_entry`.
 pub fn Nodes.halve_card(edit self, entry: Entry) {
+  claim if succeeds {
+    Pages.write.calls.size == Int(capped_loans(entry) == many_loans)
+  }
+
+  claim before Pages.write(_, at, written) {
+    last Pages.locate(address: address) returned offset
+      and address == address_of(entry)
+      and at == offset
+      and any cards.read(at: start) returned card { start == at and cards.is_halved(card, written) }
+  }
+
   if capped_loans(entry) < many_loans { return }
   offset = @find_card(entry)
   halved = cards.halved(@card_at(offset))
@@ -663,8 +682,22 @@ pub fn Nodes.halve_card(edit self, entry: Entry) {
 
 // Returns the entry with half the count that it had before `halve_card`.
 pub fn Nodes.halved_entry(edit self, entry: Entry) -> Entry {
+  claim if succeeds { is_halved(entry, result) }
+
   capped = capped_loans(entry)
   with_loans(entry, if capped < many_loans { capped / 2 } else { @loans_on_card(entry) })
+}
+
+// The entry is for the same card. It has half the count, or as much as it can hold of the card's.
+pub spec fn is_halved(was: Entry, now: Entry) -> Bool {
+  is_same_book(now, was)
+    and if capped_loans(was) < many_loans {
+      capped_loans(now) == capped_loans(was) / 2
+    } else {
+      any Reader.loans_on_card(_, entry) returned loans {
+        entry == was and capped_loans(now) == min(loans, many_loans)
+      }
+    }
 }
 
 pub fn Nodes.card_extent(edit self, entry: Entry) -> Extent {
