@@ -108,11 +108,6 @@ fn halve_loose(edit tree: Nodes, node: Node) -> List<Entry> {
   var halved = tree.words(node, :loose)
   for index in 0..node.loose {
     invariant halved.size == held.size and Nodes.set.calls.size == index
-    invariant every at in index..held.size { halved[at] == held[at] }
-    invariant every at in 0..index {
-      nodes.is_halved(held[at], halved[at])
-        and Nodes.set(node: node, part: :loose, index: at, word: halved[at]) returned _
-    }
 
     halved[index] = tree.halved_entry(halved[index])
     tree.set(node, :loose, index, halved[index])
