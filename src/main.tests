@@ -399,7 +399,7 @@ test "damage is reported, and never gives a wrong answer" (position: u16, flippe
     if flipped is some(bits) { saved[at] ^= max(bits, 1) } else { saved.truncate(at) }
     write_file("db/pages", saved)
 
-    outcome = run_command(each("db suggest e", "db loan Emma", "db halve", "db check"))
+    outcome = run_command(each("db suggest e", "db loan Emma", "db check"))
     expect outcome.exit_code == Exit.damaged.code and outcome.stdout == ""
     expect read_file_bytes("db/pages") == saved
   })
@@ -847,5 +847,31 @@ test "no halving is lost when many are made at once" with scenarios {
     run_quietly("db correct Emil 1000000")
     _ = tasks.map_index(8, _ => run_quietly("db halve"))
     expect output_of(each("db suggest e", "db find e")) == "3906\tEmil\n0\tEmma\n"
+  })
+}
+
+// The last page has the cards, which this halving only reads for a count that's kept on one.
+test "a halving reports a damaged page that it needs, and leaves any other to be reported"
+    with scenarios {
+  (page, loans) = (each(0..4), each(5, Int.max_value()))
+  with_catalog(() => {
+    run_quietly("db correct Emma {loans}")
+    sound = read_file_bytes("db/pages") else panic("the catalog was just created")
+    expect sound.size == 4 * page_size
+    var spoiled = copy sound
+    spoiled[page * page_size + each(0, 12, page_size - 1)] ^= 1
+    write_file("db/pages", spoiled)
+
+    is_needed = page < 3 or loans > 5
+    expect run_command("db halve").exit_code == if is_needed { Exit.damaged.code } else { 0 }
+    expect run_command("db check").exit_code == Exit.damaged.code
+    expect read_file_bytes("db/pages") == spoiled
+    write_file("db/pages", sound)
+    expect output_of("db scan")
+      == if is_needed {
+        "{loans}\tEmma\n3\tEmpire Falls\n0\tEmil\n"
+      } else {
+        "2\tEmma\n1\tEmpire Falls\n0\tEmil\n"
+      }
   })
 }
