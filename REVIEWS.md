@@ -1,5 +1,76 @@
 # Reviews
 
+## 2027-01-09, again, at b0f86fb
+
+Two small bugs, both in catalogs that an earlier version wrote. In a catalog that began in today's
+format, no wrong answer, lost data or panic turned up. The code hasn't changed since the review
+below, so its bug and its five questions still stand.
+
+### What was tried
+- 400 catalogs that were written by one or two of four earlier versions (8503482, ffc09c1, 41c6869
+  and fc3a4f2) and then by this one, with kills and disk errors on the way, against a Python model.
+- After each of those steps, a visitor who may only read. Some writers couldn't write the folder.
+  Both were the same user, held to the files' modes, and not a second account.
+- 25,061 power cuts, made by replaying the built program's own writes, and losing or tearing those
+  that weren't synced. Some followed a kill or a failed sync, or fell in an upgrade.
+- Every assigned character of Unicode 14 in a title, and 100,000 mixes of accents and odd letters.
+- 60 years of turnover and halving, in which `pages` levelled off. A catalog of 2.3 GB, whose ledger
+  has three levels, and one of 20,000 prefixes nested in each other.
+- Signals, limits on file size and open files, failing reads, full or closed standard streams, odd
+  paths and line endings, and three writers who were killed at random beside two readers.
+
+Not tried: a power cut on a real disk, or a network folder.
+
+### Bug 1: `check` passes an old copy of a page in an earlier format, and the upgrade keeps it
+Here `old` is the program as built at ffc09c1, which writes the second format. The `dd` stands for a
+write that the disk lost.
+
+    ./old c create
+    seq 0 2999 | awk '{print "add\tBook " $1 "\t" $1}' | ./old c apply
+    cp c/pages before
+    seq 0 1999 | awk '{print "loan\tBook " $1}' | ./old c apply
+    dd if=before of=c/pages bs=4096 skip=4 seek=4 count=1 conv=notrunc
+    ./titles c check; ./titles c apply < /dev/null; ./titles c suggest "Book 1599"
+
+**Right:** `check` and `apply` exit with 4. Rule 7 counts an old copy as damage. NOTES.md says that
+in an earlier format `check` "is sure to notice" one, and that a change is refused "if any part is"
+damaged. Book 1599 has 1600 loans.
+
+**Seen:** `check` prints "ok: 3,000 titles, 30 shortlists", the upgrade exits with 0, and `suggest`
+prints 1599 loans. 333 books have lost a loan, and `check` still says ok. The first format (8503482)
+does the same with page 8, for 31 books. In today's format, `check` reported every such page.
+
+### Bug 2: an upgrade from the first format can lock out the visitors or the librarian
+Here `old` is the program as built at 8503482. Everyone may read the catalog at first.
+
+    ./old c create && ./old c add Dune
+    (umask 077; ./titles c loan Dune)
+    ls -l c
+
+**Right:** whoever could read or change the catalog before the loan still can, as when `old` makes
+that loan. README.md says only that the first change upgrades it.
+
+**Seen:** the loan exits with 0 and no warning. `pages` is still `-rw-r--r--`, but `pages.journal` is
+`-rw-------`, so a visitor's `suggest` exits with 3, "access is denied". With the usual umask of 022,
+if root or a colleague makes that first change, the journal is theirs, and the librarian's loans exit
+with 3. Nothing is lost, but it lasts until someone runs `chmod` or `chown`. An upgrade from the
+second format keeps the owner and the mode.
+
+### For the owner to decide
+Each of these was seen, and may be deliberate.
+1. **Visitors who may only read can be shut out with no restart.** Ctrl-C during a loan's sync does
+   it. So does a failure of the journal's write after that sync, though the loan then exits with 0
+   and no warning. They get exit code 3 until a writer runs any command, and README.md's command at
+   startup doesn't cover this.
+2. **A librarian who may write the files but not their folder can't change a second-format catalog.**
+   A loan exits with 3, where the earlier version made it. NOTES.md gives this only after a crash.
+3. **A batch that's cut off in its last line is still applied.** `withdraw<tab>Dune Messiah`, cut
+   after "Dune", withdraws Dune and exits with 0. Should a last line need its newline?
+4. **Huge reserves make adds slow.** With `--reserves 100000`, 100,000 adds to a catalog that had one
+   book took 10 s, against 0.2 s by default. With 1,000,000 and an index, 176,000 adds were stopped
+   after 100 s. README.md doesn't name this case, but SPEC.md asks only for a few reserves.
+5. **A folder written as `books/.` is refused,** with exit code 3. `.` and `books/./` work.
+
 ## 2027-01-09, at 2f88b91
 
 One bug, of speed. No wrong answer, lost data or panic turned up outside the gaps that NOTES.md names.
