@@ -212,6 +212,21 @@ test "one bad line stops a whole batch" with scenarios {
   })
 }
 
+const no_newline = "its newline is missing, so the input may have been cut off"
+
+test "a batch that's cut off doesn't withdraw another book, or save part of a count"
+    with scenarios {
+  scenarios.run(main, autostart: false, () => {
+    run_quietly("desk create --places 4 --reserves 0 --threshold 2")
+    run_quietly("desk apply", "add\tDune\t40\nadd\tDune Messiah\t30\nadd\tDuel\nadd\tDracula\n")
+    before = output_of("desk scan")
+    expect_failure("desk apply", 2, "line 2: {no_newline}", "loan\tDracula\nwithdraw\tDune")
+    cut_count = "loan\tDracula\r\nloan\tDuel\r\ncorrect\tDuel\t12\r"
+    expect_failure("desk apply", 2, "line 3: {no_newline}", cut_count)
+    expect output_of("desk scan") == before
+  })
+}
+
 test "a first load is refused at its earliest repeat, and may be followed by other changes"
     with scenarios {
   scenarios.run(main, autostart: false, () => {
