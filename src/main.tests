@@ -227,6 +227,26 @@ test "a batch that's cut off doesn't withdraw another book, or save part of a co
   })
 }
 
+test "wherever a batch is cut, it's refused unless that's just after a newline" with scenarios {
+  lines: List<Text> = ["correct\tEmma\t120\r\n", " \n", "add\tEmma É\n", "withdraw\tEmma É\n"]
+  scans: List<Text> = ["5\tEmma\n", "120\tEmma\n", "120\tEmma\n", "120\tEmma\n0\tEmma É\n"]
+  input = concat([each("", "\u{feff}"), lines.join("")])
+  with_catalog(() => {
+    for size in 0..input.size {
+      (kept, before) = (input[..size], saved_files())
+      whole_lines = kept.count(byte => byte == '\n')
+      if kept.is_empty() or kept.ends_with("\n") {
+        run_quietly("db apply", kept.utf8_lossy())
+        expect output_of("db scan emma") == scans[whole_lines]
+      } else {
+        stderr = "titles: line {whole_lines + 1}: {no_newline}\n"
+        expect run_command("db apply", kept) == CommandResult { exit_code: 2, stderr }
+        expect saved_files() == before
+      }
+    }
+  })
+}
+
 test "a first load is refused at its earliest repeat, and may be followed by other changes"
     with scenarios {
   scenarios.run(main, autostart: false, () => {
