@@ -23,6 +23,7 @@
    damaged.
 8. `halve` halves every book's count exactly once, rounding down, or changes nothing.
 9. `halve` never adds, loses or respells a book.
+10. A batch whose last line is unfinished changes nothing.
 
 ## Other rules
 - Titles are matched by a key: the title with its case folded, in Unicode's composed form (NFC).
@@ -62,7 +63,8 @@
 - Counts go from 0 to 2^63 - 1, and a loan past that is refused.
 - Title prefixes that cover just the same titles share one shortlist, stored at the longest of them.
 - A catalog's settings can't be changed after `create`.
-- Blank lines in a batch are skipped.
+- Blank lines in a batch are skipped, but need their newlines too. A line may end with CR LF, and a
+  byte-order mark at the start is ignored. Of several bad lines, the first is reported.
 - If a commit reaches the journal but can't be copied into the pages, as on a full disk, the command
   warns and exits with 0, since the commit counts. Suggestions go on working, and the next change
   has to finish the copy first.

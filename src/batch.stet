@@ -8,6 +8,7 @@ pub table Mistake | message: Str {
   bad_command     | "expected add, loan, correct or withdraw, with a tab before each of its operands"
   bad_title       | "a title can't be blank, or have control characters"
   bad_loans       | "loans have to be a whole number, from 0 to 9223372036854775807"
+  no_newline      | "its newline is missing, so the input may have been cut off"
 }
 
 // Changes in order, packed into about as many bytes as their titles have. Each is a byte for its

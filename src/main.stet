@@ -3,6 +3,7 @@
 // The command that drives the storage engine. It prints only once the catalog is unlocked again.
 import cli
 import io
+import streams
 import system
 import ./batch { Batch, Mistake, Refused }
 import ./books { Action, Loans }
@@ -147,18 +148,30 @@ fn commit_one(folder: Path, title: Str, action: Action) {
 
 // Reads all the changes before it locks the catalog, so that slow input doesn't hold up visitors.
 fn commit_input(folder: Path) {
-  var changes = Batch.new(), number = 0
-  io.each_stdin_line(line => {
-    number += 1
-    changes.add_line(line) catch mistake { fail BadLine { number, mistake } }
-  })
-
+  changes = read_batch() catch streams.LineTooLong(_) { panic("a line has no limit") }
   committed = catalog.commit(folder, changes) catch Refused(refused) {
     fail RefusedLine { number: changes.line_number(refused.offset), refused }
   }
 
   warn_if_unfinished(committed)
 }
+
+fn read_batch() -> Batch {
+  var changes = Batch.new(), lines = streams.LineReader.new(system.no_limit)
+  while lines.next(() => io.read_stdin_chunk()) {
+    number = lines.number
+
+    // What's left of a line that was cut may be a good one, for another book or another count.
+    if lines.line_with_ending().last() != '\n' { fail BadLine { number, mistake: :no_newline } }
+    var line = lines.line()
+    if number == 1 and line.strip_prefix(byte_order_mark) is some(rest) { line = rest }
+    changes.add_line(line) catch mistake { fail BadLine { number, mistake } }
+  }
+
+  changes
+}
+
+const byte_order_mark = "\u{feff}"
 
 fn describe(refused: Refused) -> Text { "\"{refused.title}\" {refused.reason.message}" }
 

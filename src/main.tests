@@ -85,6 +85,7 @@ const village = """
   add\tWar and Peace\t4
   add\tThe Art of War\t4
   add\tWar, War, War!\t3
+
   """
 
 const village_changes = """
@@ -93,6 +94,7 @@ const village_changes = """
   withdraw\tThe Handmaid’s Tale
   add\tHo Ho Ho\t5
   loan\tHowards End
+
   """
 
 test "a visitor finds the most borrowed titles by any of their words" with scenarios {
@@ -196,7 +198,7 @@ test "a catalog's name can't be empty, or start with a dash" with scenarios {
 
 test "a batch's changes are made in order" with scenarios {
   with_catalog(() => {
-    run_quietly("db apply", "withdraw\tEmma\r\n\nadd\tEMMA\t1\nloan\temma\ncorrect\tEmil\t7")
+    run_quietly("db apply", "withdraw\tEmma\r\n\nadd\tEMMA\t1\nloan\temma\ncorrect\tEmil\t7\n")
     run_quietly("db apply", "")
     expect output_of("db scan") == "7\tEmil\n3\tEmpire Falls\n2\tEMMA\n"
   })
@@ -753,6 +755,7 @@ const favorites = """
   add\tThe Road\t1
   add\tWolf Hall\t24
   add\tÉmile\t9223372036854775807
+
   """
 
 test "each halving halves every count, indexed or not" with scenarios {
