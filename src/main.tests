@@ -913,3 +913,35 @@ test "a halving reports a damaged page that it needs, and leaves any other to be
       }
   })
 }
+
+fn saved_file(name: Str) -> List<u8> { read_file_bytes("db/{name}") else panic("it was saved") }
+
+fn adds_of(first: Int, count: Size) -> Text {
+  List.filled_by(count, index => "add\tBook {first + index}\t{index}\n").join("")
+}
+
+// Runs a command on a disk whose syncs fail after this many.
+fn interrupt(arguments: Str, input: Str = "", after_syncs: Int) {
+  main_host().edit_disk(disk => { disk.syncs_before_failure = after_syncs })
+  _ = run_command(arguments, input)
+  main_host().edit_disk(disk => { disk.syncs_before_failure = none })
+}
+
+test "a loan doesn't destroy newer books after the wrong journal is put back" with scenarios {
+  set_time_limit(120s)
+  run_as_written()
+  scenarios.run(main, autostart: false, () => {
+    run_quietly("db create")
+    run_quietly("db apply", adds_of(0, 1000))
+    interrupt("db apply", adds_of(1000, 2000), after_syncs: 3)
+    wrong = saved_file("pages.journal")
+    run_quietly("db apply", adds_of(3000, 2000))
+    right = saved_file("pages.journal")
+
+    write_file("db/pages.journal", wrong)
+    expect run_command("db check").exit_code == Exit.damaged.code
+    expect run_command("db loan 'Book 1'").exit_code == Exit.damaged.code
+    write_file("db/pages.journal", right)
+    expect output_of("db check").starts_with("ok: 5,000 titles")
+  })
+}
