@@ -93,6 +93,9 @@ pub fn halve(folder: Path) -> Committed {
 
 // A catalog in an earlier format is upgraded by the commit that follows.
 fn open_to_change(folder: Path) -> Nodes {
+  // No page is cut off from a catalog that hasn't passed a check, in any format.
+  claim before io.File.resize(_, _) { audit.check returned _ or plain_audit.check returned _ }
+
   var titles = open(folder, to_write: true) else upgrade.converted(folder)
 
   // The ledger that this commit starts mustn't vouch for an old copy of a page.

@@ -88,6 +88,9 @@ pub fn Pages.open(folder: Path, to_write: Bool) -> Pages? {
     Pages.fetch never called or Pages.admit(number: 0, offset: 0) returned _
   }
 
+  // Nothing has shown yet that the journal belongs with these pages, so they're left as they are.
+  claim never uses files except [files.read, io.open_to_write, Journal.open]
+
   log = try Journal.open(folder, to_write)
   path: Path = "{folder}/pages"
   file = (if to_write {
