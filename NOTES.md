@@ -24,6 +24,8 @@
 8. `halve` halves every book's count exactly once, rounding down, or changes nothing.
 9. `halve` never adds, loses or respells a book.
 10. A batch whose last line is unfinished changes nothing.
+11. Finishing an interrupted commit never destroys books in a catalog that `check` reports as
+    damaged.
 
 ## Other rules
 - Titles are matched by a key: the title with its case folded, in Unicode's composed form (NFC).
@@ -68,9 +70,8 @@
 - If a commit reaches the journal but can't be copied into the pages, as on a full disk, the command
   warns and exits with 0, since the commit counts. Suggestions go on working, and the next change
   has to finish the copy first.
-- To back a catalog up, copy its whole folder while no change is running. The latest commits are
-  usually only in `pages.journal`. A catalog that has lost that file or `pages` is reported as
-  damaged, and `create` won't replace it. To start again, remove the whole folder.
+- A catalog that has lost `pages.journal` or `pages` is reported as damaged, and `create` won't
+  replace it. To start again, remove the whole folder.
 - The journal syncs two copies of each commit before it's reported as done. If one is damaged, the
   other is used and the journal is mended, with no report. Damage to both, between a crash and the
   next command, looks like a commit that the crash tore, and loses it.
@@ -84,8 +85,6 @@
 - A change to a catalog in an earlier format checks all of it before upgrading it, and so is refused
   as damaged if any part is. `apply` with no input upgrades it too. Until then, only `check` is sure
   to notice an old copy of one of its pages.
-- Putting back an old copy of the whole journal is like restoring a backup: if `pages` hasn't
-  changed since, the catalog goes back to that commit with no report. Otherwise it's reported as
-  damaged, unless that journal has an unfinished copy or is in the second format. Such a one can't
-  be told from a crash, and the next change may cut off or overwrite the newer pages. So only ever
-  restore both files together.
+- A change that finds a commit unfinished, in any format, checks the whole catalog first. If that
+  finds damage, it exits with 4 and leaves `pages` as it was. So does `create`. A commit that lacks
+  only its copies within the journal is finished by any command, even `check`.

@@ -31,7 +31,7 @@ pub fn create(folder: Path, settings: Settings) -> Committed {
   claim if succeeds { Pages.commit returned _ } else { Pages.commit never returned _ }
 
   _lock = pages.lock_to_write(folder, create: true)
-  if Pages.open(folder, to_write: true) is not none or upgrade.has_old_catalog(folder) {
+  if open_recovered(folder) is not none or upgrade.has_old_catalog(folder) {
     fail Problem.already_created
   }
 
@@ -96,10 +96,22 @@ fn open_to_change(folder: Path) -> Nodes {
   // No page is cut off from a catalog that hasn't passed a check, in any format.
   claim before io.File.resize(_, _) { audit.check returned _ or plain_audit.check returned _ }
 
-  var titles = open(folder, to_write: true) else upgrade.converted(folder)
+  var titles = open_recovered(folder) else upgrade.converted(folder)
 
   // The ledger that this commit starts mustn't vouch for an old copy of a page.
   if titles.space.pages.lacks_ledger() { _ = audit.check(edit titles) }
+  titles
+}
+
+// An old journal that was put back looks just like one that a crash left. Only a check of the whole
+// catalog can show that the pages are newer.
+fn open_recovered(folder: Path) -> Nodes? {
+  var titles = try open(folder, to_write: true)
+  if titles.space.pages.is_unfinished {
+    _ = audit.check(edit titles)
+    titles.space.pages.recover()
+  }
+
   titles
 }
 

@@ -46,7 +46,12 @@ pub data Body { size: Size = 0, checksum: u32 = 0 }
 // its sync fails may never be saved, unless it's cut off and written again.
 data Slot { sequence: Size, room: Size, head: Head, is_old: Bool = false }
 
-pub type Journal { path: Path, file: io.File, slot: Slot }
+pub type Journal {
+  path: Path,
+  file: io.File,
+  slot: Slot,
+  pub readonly was_in_doubt: Bool = false,  // its slots differed when it was opened
+}
 
 // Returns none if there's no such file. It only writes if `to_write` is set, and without that it
 // refuses a head that isn't confirmed.
@@ -63,13 +68,13 @@ pub fn Journal.open(folder: Path, to_write: Bool) -> Journal? {
   path: Path = "{folder}/pages.journal"
   file = open_file(path, to_write) catch io.Error { reason: :missing, .. } { return none }
   copies = read_slots(file)
-  var journal = Journal { path, file, slot: latest(copies) }
+  var journal = Journal { path, file, slot: latest(copies), was_in_doubt: not all_agree(copies) }
 
   // If the slots differ, a commit was cut short, or one of them is damaged. Nobody may act on the
   // head or show it while a power cut could still take it back. A reader's sync wouldn't do, since
   // what a failed sync lost still reads back, and no later sync saves it.
   if to_write {
-    if journal.slot.is_old or not all_agree(copies) { journal.settle(copies) }
+    if journal.slot.is_old or journal.was_in_doubt { journal.settle(copies) }
   } else if not is_confirmed(journal.slot, copies) {
     fail Problem.unsettled
   }

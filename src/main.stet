@@ -5,6 +5,7 @@ import cli
 import io
 import streams
 import system
+import ./audit
 import ./batch { Batch, Mistake, Refused }
 import ./books { Action, Loans }
 import ./catalog { Committed }
@@ -21,6 +22,9 @@ import ./upgrade
 claim before Pages.new(_) { Journal.open returned none }
 claim before upgrade.open_old(_) { Journal.open returned none }
 claim before upgrade.has_old_catalog(_) { Journal.open returned none }
+
+// An interrupted commit is only finished in a catalog that has passed a check.
+claim before Pages.recover(_) { audit.check returned _ }
 
 // Suggests the most borrowed titles that start with a few letters, or have a word that does.
 data Options {

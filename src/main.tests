@@ -1016,8 +1016,10 @@ test "whichever sync a commit was left at, no change finishes it beside a damage
 
 test "no change harms the newer pages under an old journal in the first format" with scenarios {
   set_time_limit(120s)
-  wrong = old_files(old_titles, is_unfinished: true).get("db/journal") else panic("it's unfinished")
-  with_old_catalog(old_titles + List.filled_by(100, number => "Book {number}"), () => {
+  titles = List.filled_by(300, number => "Book {number}")
+  older = old_files(titles[..150], is_unfinished: true)
+  wrong = older.get("db/journal") else panic("it's unfinished")
+  with_old_catalog(titles, () => {
     books = output_of("db scan")
     expect_changes_refused("journal", wrong)
     expect output_of("db scan") == books

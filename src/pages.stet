@@ -45,6 +45,7 @@ pub type Pages {
   journal: Journal?,  // none until the first commit
   pub readonly count: Size,
   written_count: Size,  // the file has this many, which may include some that aren't committed
+  pub readonly is_unfinished: Bool = false,  // a commit was cut short, and `recover` hasn't run
   pub readonly bytes: List<u8> = [],
   frames: List<Frame> = [],
   unrecorded: List<Seal> = [],         // what the ledger has yet to be told, oldest first
@@ -80,8 +81,9 @@ pub fn Pages.new(folder: Path) -> Pages {
   Pages { folder, file, journal: none, count: 0, written_count: 0 }
 }
 
-// Returns none if nothing was committed in this format. A writer finishes any commit that was cut
-// short. A reader writes nothing, so it also works on a full disk, and beside other readers.
+// Returns none if nothing was committed in this format. A writer has to `recover` from any commit
+// that was cut short. A reader writes nothing, so it also works on a full disk, and beside other
+// readers.
 pub fn Pages.open(folder: Path, to_write: Bool) -> Pages? {
   // The first block is checked like any other, unless the journal's body has it.
   claim if succeeds {
@@ -108,20 +110,26 @@ pub fn Pages.open(folder: Path, to_write: Bool) -> Pages? {
   }
 
   body = if log.head().body.size > 0 { log.read_body() } else { List<u8>() }
-  var pages = Pages { folder, file, journal: log, count, written_count: count }
+  is_unfinished = log.was_in_doubt or not body.is_empty() or size > settled_count * page_size
+  var pages = Pages { folder, file, journal: log, count, written_count: count, is_unfinished }
 
   // The first block has to be read before the body is adopted, and the body may have the ledger.
   is_first_in_file = body.le64(0) != 0
   if is_first_in_file { _ = pages.fetch(0) }
   pages.adopt(body)
   if is_first_in_file { pages.admit(0, 0) }
-  if to_write {
-    // A commit that never counted may have left blocks here, which a failed sync may have spoiled.
-    if size > settled_count * page_size { pages.file.resize(settled_count * page_size) }
-    if not body.is_empty() { pages.checkpoint() }
-  }
-
   pages
+}
+
+// Finishes a commit that was cut short, or clears it away if it never counted. With a journal
+// that's older than the pages, this destroys what's newer, so the whole catalog has to be checked
+// first.
+pub fn Pages.recover(edit self) {
+  // A commit that never counted may have left blocks here, which a failed sync may have spoiled.
+  settled_size = @log().head().settled_count * page_size
+  if @file.size() > settled_size { @file.resize(settled_size) }
+  if @log().head().body.size > 0 { @checkpoint() }
+  @is_unfinished = false
 }
 
 pub inline fn Pages.locate(edit self, address: Address) -> Offset {
@@ -222,6 +230,8 @@ pub fn Pages.spill(edit self) {
 // Makes the changes durable. If they couldn't then be copied out of the journal, this returns why.
 // That isn't a failure, since the commit counts, and a caller who tried again would repeat it.
 pub fn Pages.commit(take self) -> io.Error? {
+  require not @is_unfinished
+
   // No change is reported as done until the journal has it, and one that it has isn't a failure.
   claim if succeeds {
     is_journaled()

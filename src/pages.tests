@@ -5,7 +5,13 @@ import system { FakeDisk }
 
 with Fs, Disk, FileInfo, FileControl = FakeDisk.new()
 
-fn open(to_write: Bool) -> Pages { Pages.open("db", to_write) else panic("it was created") }
+fn open_if_created(to_write: Bool) -> Pages? {
+  var pages = try Pages.open("db", to_write)
+  if to_write and pages.is_unfinished { pages.recover() }
+  pages
+}
+
+fn open(to_write: Bool) -> Pages { open_if_created(to_write) else panic("it was created") }
 
 // Every block has two pages. A mark fills this many words at the end of each.
 const span = 2
@@ -31,7 +37,7 @@ fn blocks(edit pages: Pages) -> List<Address> {
 // Commits this many blocks, which all end with `mark`.
 fn commit_marks(count: Size, mark: u64, extent: Extent = :large) -> io.Error? {
   io.make_folders("db")
-  var pages = Pages.open("db", to_write: true) else Pages.new("db")
+  var pages = open_if_created(to_write: true) else Pages.new("db")
   for _ in blocks(edit pages).size..count { _ = pages.append(span) }
   for address in blocks(edit pages).first_items(count) {
     end = pages.locate(address) + block_size

@@ -7,18 +7,24 @@ import ./plain/audit
 import ./plain/nodes as plain
 import ./plain/pager { Pager }
 import ./plain/records { Records }
-import ./problems { Problem }
+import ./problems { Damaged, Problem }
 
 pub fn has_old_catalog(folder: Path) -> Bool {
+  claim before Pager.open_to_write(_, _, _) {
+    audit.check returned _ or last pager.is_unfinished returned false
+  }
+
+  if pager.is_unfinished(folder) {
+    _ = audit.check(open_old(folder)) catch Problem.not_created {
+      fail Damaged { detail: "the file of pages is missing" }
+    }
+  }
+
   Pager.open_to_write(folder, create: true, is_locked: true).count > 0
 }
 
-pub fn open_old(folder: Path, to_write: Bool = false) -> plain.Nodes {
-  old_pages = (if to_write {
-    Pager.open_to_write(folder, is_locked: true)
-  } else {
-    Pager.open_to_read(folder, is_locked: true)
-  }) catch io.Error { reason: :missing, .. } {
+pub fn open_old(folder: Path) -> plain.Nodes {
+  old_pages = Pager.open_to_read(folder, is_locked: true) catch io.Error { reason: :missing, .. } {
     fail Problem.not_created
   }
 
@@ -28,8 +34,13 @@ pub fn open_old(folder: Path, to_write: Bool = false) -> plain.Nodes {
 // Returns the same tree in today's format, with the same lists. A commit of it replaces the old
 // one, so that's checked first.
 pub fn converted(folder: Path) -> Nodes {
-  source = open_old(folder, to_write: true)
+  claim before Pager.open_to_write(_, _, _) { audit.check returned _ }
+
+  source = open_old(folder)
   _ = audit.check(source)
+
+  // This finishes any commit that was cut short, so that its journal doesn't outlive its pages.
+  _finished = Pager.open_to_write(folder, is_locked: true)
   var copier = Copier { tree: Nodes.create(Pages.new(folder), source.settings) }
   empty_root = copier.tree.root_node()
   copier.tree.remove_node(empty_root)

@@ -52,6 +52,9 @@ pub fn Pager.open_to_write(folder: Path, create: Bool = false, is_locked: Bool =
   Pager { folder, lock, file, journal: Journal { old_count: count }, count }
 }
 
+// Returns true if a commit was cut short.
+pub fn is_unfinished(folder: Path) -> Bool { load_journal(folder) is not none }
+
 pub fn Pager.read(self, number: Size) -> Body {
   if @journal.changed.get(number) is some(body) { return body }
   page = @file.read_exact(number * page_size, page_size)
