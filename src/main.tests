@@ -7,6 +7,7 @@ import server/scenarios {
 }
 import system { FakeDisk }
 import unicode
+import unix
 import ./books { Change }
 import ./pages { page_size }
 import ./plain/nodes { Nodes }
@@ -1030,5 +1031,23 @@ test "no change cuts off the last pages of a damaged catalog in the second forma
   scenarios.run(main, autostart: false, () => {
     for (name, saved) in stale_second_format { write_file("db/{name}", saved) }
     expect_changes_refused("pages", saved_file("pages") + List.filled(page_size, u8(1)))
+  })
+}
+
+fn metadata_of(name: Str) -> unix.Metadata {
+  var found: unix.Metadata? = none
+  main_host().edit_disk(disk => with Fs, Disk, FileInfo, FileControl = edit disk {
+    found = file_details.metadata("db/{name}", follow: true) catch _ { none }
+  })
+
+  found else panic("the file is there")
+}
+
+test "an upgrade under a private umask doesn't lock the visitors out" with scenarios {
+  with_old_catalog(old_titles, () => {
+    set_mode("db/pages", 0o644)
+    main_host().edit_disk(disk => { disk.default_umask = 0o077 })
+    run_quietly("db loan Emma")
+    expect metadata_of("pages.journal").mode == 0o644
   })
 }
