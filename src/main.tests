@@ -1051,3 +1051,100 @@ test "an upgrade under a private umask doesn't lock the visitors out" with scena
     expect metadata_of("pages.journal").mode == 0o644
   })
 }
+
+const staff = 10
+
+// The simulated disk gives each person one group.
+table Person        | user: Int | group: Int {
+  root              | 0         | 0
+  librarian         | 1         | staff
+  retired_librarian | 1         | 11
+  colleague         | 2         | staff
+  other_colleague   | 3         | staff
+  visitor           | 4         | 11
+  other_visitor     | 5         | 11
+}
+
+// Returns 4 if this person may read all these files, plus 2 if they may write them all.
+fn Person.rights(self, names: [Text]) -> Int {
+  var rights = 6
+  for name in names {
+    file = metadata_of(name)
+    shift = if @user == file.user { 6 } else if @group == file.group { 3 } else { 0 }
+    if self is not :root { rights &= file.mode >> shift }
+  }
+
+  rights
+}
+
+// Gives the catalog's files to an owner and to the staff, and has this person run the next command.
+fn hand_over(names: [Text], owner: Person, mode: Int, to: Person) {
+  umask = each(0o077, 0)
+  main_host().edit_disk(disk => {
+    with Fs, Disk, FileInfo, FileControl = edit disk {
+      {
+        file_details.chmod("db", 0o777)
+        for name in names {
+          file_details.chown("db/{name}", owner.user, staff)
+          file_details.chmod("db/{name}", mode)
+        }
+      } catch _ {
+        panic("root may do that")
+      }
+    }
+
+    disk.user = to.user
+    disk.group = to.group
+    disk.default_umask = umask
+  })
+}
+
+const both_files: List<Text> = ["pages", "pages.journal"]
+const modes: List<Int> = [0o600, 0o640, 0o644, 0o660, 0o664, 0o666, 0o646]
+const runners: List<Person> = [:root, :librarian, :retired_librarian, :colleague, :visitor]
+
+const no_journal =
+  "titles: this needs a new journal, and you can't give one the catalog's owner, group and"
+    + " permissions, so its owner or root has to make a change first\n"
+
+fn expect_upgrade_keeps_rights(names: [Text]) {
+  (owner, mode, runner) = (each(Person.librarian, :root), each(modes), each(runners))
+  hand_over(names, owner, mode, to: runner)
+  if runner.rights(names) != 6 { return }
+  (before, files) = (Person.all.map(person => person.rights(names)), saved_files())
+
+  // Only root can give a file away, or to a group that its maker isn't in.
+  keeps_group = runner is :root or runner.group == staff or (mode >> 3) & 7 == mode & 7
+  keeps_owner = runner is :root or runner.user == owner.user or owner is :root or mode == 0o666
+  outcome = run_command("db loan Emma")
+  if keeps_group and keeps_owner {
+    expect outcome == CommandResult {}
+    expect Person.all.map(person => person.rights(both_files)) == before
+  } else {
+    expect outcome.exit_code == Exit.io_failed.code and outcome.stderr.ends_with(no_journal)
+    expect saved_files() == files and Person.all.map(person => person.rights(names)) == before
+  }
+}
+
+test "whoever upgrades a catalog, everyone keeps just their rights, or nothing changes"
+    with scenarios {
+  set_time_limit(120s)
+  if each(true, false) {
+    with_old_catalog(old_titles, () => expect_upgrade_keeps_rights(["pages"]))
+  } else {
+    with_second_format(() => expect_upgrade_keeps_rights(both_files))
+  }
+}
+
+test "whoever settles a commit after a crash, everyone keeps just their rights" with scenarios {
+  set_time_limit(120s)
+  (mode, runner) = (each(modes), each(runners))
+  with_catalog(() => {
+    interrupt("db loan Emma", after_syncs: 0)
+    hand_over(both_files, :librarian, mode, to: runner)
+    if runner.rights(both_files) != 6 { return }
+    before = Person.all.map(person => person.rights(both_files))
+    expect run_command("db suggest emma").stdout == "6\tEmma\n"
+    expect Person.all.map(person => person.rights(both_files)) == before
+  })
+}
