@@ -6,6 +6,10 @@
   two such books may swap places, and one that wasn't suggested may take the other's place. Rule 1
   is kept, since the old order could only be kept by remembering the old counts. No book ever passes
   one that had two or more loans more.
+- **May a colleague upgrade a catalog that's shared through its group?** No, unless root owns it or
+  everyone may write it. The new journal would be the colleague's, and the program can't tell
+  whether the owner is in the group, so the owner could be locked out. The change exits with 3
+  until the owner or root has made one.
 
 ## Rules that must always hold
 1. The suggestions for a prefix are the top matches of a full scan: most loans first, with ties in
@@ -26,6 +30,8 @@
 10. A batch whose last line is unfinished changes nothing.
 11. Finishing an interrupted commit never destroys books in a catalog that `check` reports as
     damaged.
+12. An upgrade changes nobody's right to read or write the catalog's files, whoever runs it and with
+    whatever umask. If that can't be arranged, the change exits with 3 and changes nothing.
 
 ## Other rules
 - Titles are matched by a key: the title with its case folded, in Unicode's composed form (NFC).
@@ -78,6 +84,9 @@
 - The first command after a crash may have to save the journal again, even if it only reads. That
   works on a full disk too, and for someone who may write the files but not their folder, unless the
   catalog is still in an earlier format.
+- A journal that's saved again keeps everyone's rights too. Someone who couldn't give a new one the
+  same owner and group mends it in place after a crash, and gets exit code 5 rather than 3 if the
+  disk fails as a commit is synced. A crash may leave `.pages.journal.draft`, which is never read.
 - `pages` never gives back space that a commit has used. A withdrawn book's is used again, for a
   title of about the same length. It can grow to 1 TB, and a busy prefix can be up to 4 GB long.
 - The journal stays about as large as the pages that the largest batch rewrote. What a failed batch

@@ -12,6 +12,7 @@
 // The second format had one slot in place of each pair. A writer converts it when it's opened.
 import crc
 import io
+import ./access
 import ./ledger { Ledger, Levels, Seal }
 import ./problems { Damaged, InDoubt, Problem }
 
@@ -47,7 +48,7 @@ pub data Body { size: Size = 0, checksum: u32 = 0 }
 data Slot { sequence: Size, room: Size, head: Head, is_old: Bool = false }
 
 pub type Journal {
-  path: Path,
+  folder: Path,
   file: io.File,
   slot: Slot,
   pub readonly was_in_doubt: Bool = false,  // its slots differed when it was opened
@@ -65,10 +66,9 @@ pub fn Journal.open(folder: Path, to_write: Bool) -> Journal? {
       or (last read_slots returned copies and is_confirmed(journal.slot, copies))
   }
 
-  path: Path = "{folder}/pages.journal"
-  file = open_file(path, to_write) catch io.Error { reason: :missing, .. } { return none }
+  file = open_file(folder, to_write) catch io.Error { reason: :missing, .. } { return none }
   copies = read_slots(file)
-  var journal = Journal { path, file, slot: latest(copies), was_in_doubt: not all_agree(copies) }
+  var journal = Journal { folder, file, slot: latest(copies), was_in_doubt: not all_agree(copies) }
 
   // If the slots differ, a commit was cut short, or one of them is damaged. Nobody may act on the
   // head or show it while a power cut could still take it back. A reader's sync wouldn't do, since
@@ -84,25 +84,24 @@ pub fn Journal.open(folder: Path, to_write: Bool) -> Journal? {
 
 // Returns true if there's a journal, and one of its slots doesn't have the latest commit.
 pub fn is_in_doubt(folder: Path) -> Bool {
-  file = io.open("{folder}/pages.journal") catch io.Error { reason: :missing, .. } { return false }
+  file = io.open(path_in(folder)) catch io.Error { reason: :missing, .. } { return false }
   not all_agree(read_slots(file))
 }
 
-// Makes a first commit, whose pages are all in `body`.
+// Makes a first commit, whose pages are all in `body`. Whoever may use `pages` may use the journal.
 pub fn Journal.create(folder: Path, page_count: Size, ledger: Ledger?, body: [u8]) -> Journal {
-  claim if succeeds { io.save_with(durable: true) returned _ }
+  claim if succeeds { io.rename(durable: true) returned _ }
 
-  path: Path = "{folder}/pages.journal"
   described = Body { size: body.size, checksum: crc.crc32c(0, body) }
   head = Head { page_count, settled_count: 0, ledger, body: described }
   slot = Slot { sequence: 0, room: body_start, head }
-  file = save(path, slot, body) catch cause {
+  file = save(folder, like: "{folder}/pages", slot, body) catch io.Error(cause) {
     // A save can fail after the file has its name.
-    io.remove(path) catch _ { fail InDoubt { cause } }
+    io.remove(path_in(folder)) catch _ { fail InDoubt { cause } }
     fail cause
   }
 
-  journal = Journal { path, file, slot }
+  journal = Journal { folder, file, slot }
   _ = journal.confirm()
   journal
 }
@@ -212,43 +211,44 @@ fn Journal.settle(edit self, copies: [Slot?]) {
   }
 
   is_old = copy @slot.is_old
-  @save_again() catch io.Error(cause) {
-    if cause.reason is not :full | :denied or is_old { fail cause }
+  @save_again() catch failure {
+    needs_no_copy = failure is io.Error { reason: :full | :denied, .. } | Problem(:cant_keep_access)
+    if not needs_no_copy or is_old { fail failure }
     @rewrite_pair(copies)
   }
 
   _ = @confirm()
 }
 
-// This needs no room on the disk, and no right to write the folder. It writes one slot at a time,
-// and a sound one last, so that a torn write always leaves a copy.
+// This needs no room on the disk and no right to write the folder, and keeps the owner. It writes
+// one slot at a time, and a sound one last, so that a torn write always leaves a copy.
 fn Journal.rewrite_pair(edit self, copies: [Slot?]) {
   claim before io.File.write_at(_, _, _) { are_writes_synced() }
   claim if succeeds { io.File.write_at called and are_writes_synced() }
 
-  @file = open_file(@path, to_write: true)
+  @file = open_file(@folder, to_write: true)
   first = @slot.pair()
   for index in if copies[first] == @slot { [first + 1, first] } else { [first, first + 1] } {
     @file.write_at(index * slot_size, @slot.encoded())
     @file.sync()
   }
 
-  io.sync_parent(@path)
+  io.sync_parent(path_in(@folder))
 }
 
 // After a sync that failed, or that may have, only a new copy of the file is known to be saved.
 fn Journal.save_again(edit self) {
-  claim if succeeds { io.save_with(durable: true) returned _ }
+  claim if succeeds { io.rename(durable: true) returned _ }
 
   body = @read_body()
   slot = Slot { ..@slot, room: body_start, is_old: false }
-  @file = save(@path, slot, body)
+  @file = save(@folder, like: path_in(@folder), slot, body)
   @slot = slot
 }
 
 // It leaves the other pair empty, as the file's new name may not be on the disk until it returns.
-fn save(path: Path, slot: Slot, body: [u8]) -> io.File {
-  claim if succeeds { io.save_with(durable: true) returned _ }
+fn save(folder: Path, like: Path, slot: Slot, body: [u8]) -> io.File {
+  claim if succeeds { io.rename(durable: true) returned _ }
 
   var slots = List.filled(body_start, u8(0))
   encoded = slot.encoded()
@@ -256,15 +256,14 @@ fn save(path: Path, slot: Slot, body: [u8]) -> io.File {
     slots[index * slot_size..][..encoded.size].copy_from(encoded)
   }
 
-  io.save_with(path, add => {
-    add(slots)
-    add(body)
-  })
-
-  open_file(path, to_write: true)
+  access.save_like(like, path_in(folder), draft: "{folder}/.pages.journal.draft", [slots, body])
+  open_file(folder, to_write: true)
 }
 
-fn open_file(path: Path, to_write: Bool) -> io.File {
+fn path_in(folder: Path) -> Path { "{folder}/pages.journal" }
+
+fn open_file(folder: Path, to_write: Bool) -> io.File {
+  path = path_in(folder)
   if to_write { io.open_to_write(path, create: false) } else { io.open(path) }
 }
 

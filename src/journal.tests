@@ -20,10 +20,15 @@ fn commit(mark: u8) {
   journal.commit(head_of(mark))
 }
 
+fn create(page_count: Size, body: [u8]) {
+  io.make_folders("db")
+  io.save("db/pages", "")
+  _ = Journal.create("db", page_count, none, body)
+}
+
 // Leaves `last` as the latest commit. Whether it's even decides which pair has it.
 fn commit_up_to(last: u8) {
-  io.make_folders("db")
-  _ = Journal.create("db", 0, none, [])
+  create(0, [])
   for mark in 1..=last { commit(mark) }
 }
 
@@ -169,8 +174,7 @@ test "a power cut while a commit is settled on a full disk doesn't tear its last
 }
 
 test "a damaged body is reported" {
-  io.make_folders("db")
-  _ = Journal.create("db", 1, none, "pages")
+  create(1, "pages")
   flip(body_start)
   expect open(to_write: false).read_body() fails Damaged { .. }
 

@@ -211,6 +211,10 @@ fn report(exit: Exit, message: Str) -> u8 {
 const unsettled_message =
   "a commit was cut short, so someone who may write to the catalog has to run a command first"
 
+const access_message =
+  "this needs a new journal, and you can't give one the catalog's owner, group and permissions, so"
+    + " its owner or root has to make a change first"
+
 fn main() -> u8 {
   claim if result == 0 { run never failed } else { run never returned _ }
 
@@ -225,6 +229,7 @@ fn main() -> u8 {
       Problem(:out_of_ids) => report(:refused, "the catalog can't grow any larger")
       Problem(:not_created) => report(:bad_input, "there's no catalog in that folder")
       Problem(:unsettled) => report(:io_failed, unsettled_message)
+      Problem(:cant_keep_access) => report(:io_failed, access_message)
       Mistake(mistake) => report(:bad_input, mistake.message)
       BadLine(line) => report(:bad_input, "line {line.number}: {line.mistake.message}")
       io.Error(cause) => report(:io_failed, "{cause}")

@@ -65,7 +65,7 @@ pub fn lock_to_settle(folder: Path) -> io.Lock {
   _ = Journal.open(folder, to_write: true) catch io.Error {
     reason: :denied | :read_only | :full,
     ..,
-  } {}
+  } | Problem(:cant_keep_access) {}
 
   exclusive
 }

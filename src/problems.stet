@@ -8,4 +8,5 @@ pub data Damaged { detail: Text }
 pub data InDoubt { cause: io.Error }
 
 // A catalog is `unsettled` if its latest commit may not be on the disk, and this run can't save it.
-pub type Problem = not_created | already_created | out_of_ids | unsettled
+// A run `cant_keep_access` if a journal that it made would change who may use the catalog.
+pub type Problem = not_created | already_created | out_of_ids | unsettled | cant_keep_access
