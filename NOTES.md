@@ -24,7 +24,7 @@
    power cut. In an indexed catalog, a change and its word lists are one commit.
 6. Commands that run at the same time act as if one ran after the other, so no loan is lost.
 7. A damaged page is reported, and never used for an answer. An old copy of a page counts as
-   damaged.
+   damaged, in a catalog that began in today's format or from its upgrade on.
 8. `halve` halves every book's count exactly once, rounding down, or changes nothing.
 9. `halve` never adds, loses or respells a book.
 10. A batch whose last line is unfinished changes nothing.
@@ -92,8 +92,7 @@
 - The journal stays about as large as the pages that the largest batch rewrote. What a failed batch
   added to the files is cut off or used again by later changes.
 - A change to a catalog in an earlier format checks all of it before upgrading it, and so is refused
-  as damaged if any part is. `apply` with no input upgrades it too. Until then, only `check` is sure
-  to notice an old copy of one of its pages.
+  as damaged if `check` would report it. `apply` with no input upgrades it too.
 - A change that finds a commit unfinished, in any format, checks the whole catalog first. If that
   finds damage, it exits with 4 and leaves `pages` as it was. So does `create`. A commit that lacks
   only its copies within the journal is finished by any command, even `check`.

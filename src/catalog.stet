@@ -98,7 +98,7 @@ fn open_to_change(folder: Path) -> Nodes {
 
   var titles = open_recovered(folder) else upgrade.converted(folder)
 
-  // The ledger that this commit starts mustn't vouch for an old copy of a page.
+  // The ledger that this commit starts mustn't vouch for damage that a check can find.
   if titles.space.pages.lacks_ledger() { _ = audit.check(edit titles) }
   titles
 }

@@ -623,13 +623,44 @@ test "whatever fails, an upgrade from the second format is made whole or not at 
 // The last version withdrew 260 of 300 titles, and then page 0 was put back as it had been.
 const stale_second_format = embed "samples/stale_second_format/"
 
-test "an upgrade from the second format doesn't vouch for an old copy of a page" with scenarios {
+test "an upgrade from the second format is refused if an old page doesn't fit" with scenarios {
   scenarios.run(main, autostart: false, () => {
     for (name, saved) in stale_second_format { write_file("db/{name}", saved) }
     saved = read_file_bytes("db/pages")
     expect run_command(each("db apply", "db index", "db halve")).exit_code == Exit.damaged.code
     expect read_file_bytes("db/pages") == saved
   })
+}
+
+test "from an upgrade on, an old copy of any page is reported, even one from before it"
+    with scenarios {
+  if each(true, false) {
+    with_old_catalog(old_titles, () => expect_old_copies_noticed())
+  } else {
+    with_second_format(() => expect_old_copies_noticed())
+  }
+}
+
+fn expect_old_copies_noticed() {
+  var copies: List<List<u8>> = [saved_file("pages")]
+  for input in ["", "add\t{"Long ".repeat(1000)}\nloan\tEmma\n"] {
+    run_quietly("db apply", input)
+    latest = saved_file("pages")
+    var tried = 0
+    for older in copies {
+      for start in 0..min(older.size, latest.size) by page_size {
+        page = older[start..][..page_size]
+        if page == latest[start..][..page_size] { continue }
+        write_file("db/pages", latest[..start] + page + latest[start + page_size..])
+        expect run_command("db check").exit_code == Exit.damaged.code
+        tried += 1
+      }
+    }
+
+    expect tried > 0
+    write_file("db/pages", latest)
+    copies.push(latest)
+  }
 }
 
 test "an index upgrades a catalog in an earlier format, as any change does" with scenarios {
