@@ -1,11 +1,6 @@
 # Notes
 
 ## Open questions about the spec
-- **Are the suggestions after `halve` always the same as before?** No, though its ticket says so.
-  Rounding down makes new ties, as 9 and 8 both become 4, and rule 1 puts a tie in text order. So
-  two such books may swap places, and one that wasn't suggested may take the other's place. Rule 1
-  is kept, since the old order could only be kept by remembering the old counts. No book ever passes
-  one that had two or more loans more.
 - **May a colleague upgrade a catalog that's shared through its group?** No, unless root owns it or
   everyone may write it. The new journal would be the colleague's, and the program can't tell
   whether the owner is in the group, so the owner could be locked out. The change exits with 3
@@ -25,7 +20,8 @@
 6. Commands that run at the same time act as if one ran after the other, so no loan is lost.
 7. A damaged page is reported, and never used for an answer. An old copy of a page counts as
    damaged, in a catalog that began in today's format or from its upgrade on.
-8. `halve` halves every book's count exactly once, rounding down, or changes nothing.
+8. `halve` halves every book's count exactly once, rounding down, or changes nothing. Books whose
+   counts become equal go in text order, even if that changes a suggestion.
 9. `halve` never adds, loses or respells a book.
 10. A batch whose last line is unfinished changes nothing.
 11. Finishing an interrupted commit never destroys books in a catalog that `check` reports as
