@@ -343,6 +343,7 @@ pub type Nodes {
   pub space: Space,
   pub readonly settings: Settings,
   pub readonly reshapings: Size = 0,  // how many times a node has been added, moved or removed
+  pub refill_work: Size = 0,          // about how many entries have been read to refill lists
   draft: List<u8> = [],               // only kept so that adding a book needn't allocate
 }
 

@@ -396,7 +396,7 @@ pub spec fn is_refilled(tree: Nodes, node: Node) -> Bool {
 fn refilled(edit tree: Nodes, node: Node) -> Ranking {
   claim if succeeds { result.can_fill(tree.settings.places) }
   claim if succeeds {
-    gather called and every gather(_, _, _) returned fresh { fresh == result }
+    gather called and every gather(_, _, _) returned gathered { gathered == result }
   }
 
   // No child is left out.
@@ -423,7 +423,9 @@ fn refilled(edit tree: Nodes, node: Node) -> Ranking {
     lists.push(child_ranking(edit tree, node, index))
   }
 
-  gather(edit tree, loose, lists)
+  fresh = gather(edit tree, loose, lists)
+  tree.refill_work += loose.size + lists.size * fresh.entries.size
+  fresh
 }
 
 fn child_ranking(edit tree: Nodes, parent: Node, link: Size) -> Ranking {
@@ -453,5 +455,7 @@ fn leaf_ranking(edit tree: Nodes, leaf: Node) -> Ranking {
     }
   }
 
-  rankings.best_of(edit tree, tree.words(leaf, :loose), tree.settings.capacity())
+  best = rankings.best_of(edit tree, tree.words(leaf, :loose), tree.settings.capacity())
+  tree.refill_work += leaf.loose
+  best
 }

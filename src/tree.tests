@@ -9,6 +9,7 @@ import ./bulk
 import ./catalog_settings { Settings }
 import ./glance
 import ./halving
+import ./indexing
 import ./listing { Listing }
 import ./pages { Pages }
 import ./plain/audit as plain_audit
@@ -253,4 +254,61 @@ test "halving gives the plain tree's answers and takes no room, and later change
     pair.expect_same_suggestions(random_title(edit rng))
     pair.expect_same_contents()
   }
+}
+
+type Order = top_down | up_then_down | zigzag | by_title | shuffled
+type Lowering = reset | halved | withdrawn | raised_first | added_again
+
+fn Order.arranged(self, take ranked: List<Change>) -> List<Change> {
+  size = ranked.size
+  var rng = random.new(1)
+  match self {
+    :top_down => {}
+    :up_then_down => {
+      ranked[size / 2..].reverse()
+      ranked = ranked[size / 2..] + ranked[..size / 2]
+    }
+    :zigzag => return List.filled_by(size, at => ranked[if at % 2 == 0 { at } else { size - at }])
+    :by_title => ranked.sort_by(change => change.title[..])
+    :shuffled => rng.shuffle(edit ranked)
+  }
+
+  ranked
+}
+
+fn Lowering.actions(self, loans: Int) -> List<Action> {
+  match self {
+    :reset => [:correct(0)]
+    :halved => [:correct(loans / 2)]
+    :withdrawn => [:withdraw]
+    :raised_first => [:correct(9000), :correct(0)]
+    :added_again => [:withdraw, :add(9000), :withdraw]
+  }
+}
+
+// Each book has a first letter of its own, so that a refill of the root reads them all.
+test "however a batch is ordered, its refills read a limited number of entries for each line" {
+  set_time_limit(120s)
+  size = 2000
+  (places, reserves, is_indexed) = each((10, 4, false), (20, 0, false), (1, 0, true))
+  (order, lowering, step) = (each(Order.all), each(Lowering.all), each(0, 1))
+  ranked = List.filled_by(size, rank => Change {
+    title: "{Char.of(u32(0x4e00 + rank * (1 + 6 * step) % size)) else panic("CJK")}",
+    action: :add(1 + step * (size - rank)),
+  })
+
+  io.make_folders("fast")
+  var tree = Nodes.create(Pages.new("fast"), Settings { places, reserves, threshold: 32 })
+  _ = bulk.load(edit tree, Batch.of(ranked))
+  if is_indexed { indexing.index_all(edit tree) }
+  var changes = Batch.new()
+  for Change { title, action } in order.arranged(ranked) {
+    :add(loans) = action else panic("they're all adds")
+    for lowered in lowering.actions(loans) { changes.add(Change { title, action: lowered }) }
+  }
+
+  apply(edit tree, changes)
+  expect tree.refill_work <= 250 * changes.count
+  expect audit.check(edit tree).titles
+    == if lowering is :withdrawn | :added_again { 0 } else { size }
 }
