@@ -9,7 +9,7 @@
 ## Rules that must always hold
 1. The suggestions for a prefix are the top matches of a full scan: most loans first, with ties in
    text order. Likewise, what `find` prints is the top of `scan --words`, with no book twice and no
-   place left empty while a match remains, indexed or not.
+   place left empty while a match remains, indexed or not, and however a batch is ordered.
 2. After its commit, a withdrawn book or an old count never appears, under its title or under any of
    its words.
 3. A prefix has a shortlist only while it covers enough titles, and a word prefix only while it
@@ -53,6 +53,9 @@
 - `halve` leaves each shortlist as long as it was, so it doesn't top up the reserves.
 - The reserves have run out when a place on the shortlist falls empty and no reserve is left to take
   it.
+- A batch gives the books, the suggestions and the refusal that its lines would give one at a time.
+  If it needs very many refills, it may leave a list with more or fewer reserves than they would,
+  which only `check --prefixes` shows.
 - No answer is better than one that a power cut could take back. If a crash cut a commit short, or
   the power failed soon after one was done, the commands of a visitor who may only read exit with 3
   until someone who may write runs any command.

@@ -48,6 +48,11 @@ pub fn Batch.add(edit self, change: Change) {
   }
 }
 
+pub fn Batch.add_card(edit self, action: Action, card: Card) {
+  @put_action(action)
+  cards.put(edit @bytes, card.text, card.title)
+}
+
 pub fn Batch.add_line(edit self, line: [u8]) {
   if parse_usual_line(line) is some((action, title)) {
     @put_action(action)

@@ -250,6 +250,34 @@ test "wherever a batch is cut, it's refused unless that's just after a newline" 
   })
 }
 
+test "after a batch that works from the top down, the suggestions and finds are the top of a scan"
+    with scenarios {
+  scenarios.run(main, autostart: false, () => {
+    run_quietly("desk create --places 4 --reserves 0 --threshold 2")
+    run_quietly(
+      "desk apply",
+      """
+        add\tDune\t40\nadd\tDune Messiah\t30\nadd\tChildren of Dune\t25\nadd\tDubliners\t20
+        add\tDuma Key\t15\nadd\tDust\t10\nadd\tDuel\t10\nadd\tDracula\t5
+
+        """,
+    )
+
+    run_quietly("desk index")
+    run_quietly(
+      "desk apply",
+      """
+        correct\tDune\t0\r\nwithdraw\tDune Messiah\r\ncorrect\tChildren of Dune\t1\r\n\r
+        withdraw\tDubliners\r\ncorrect\tDuma Key\t10\r\nloan\tdust\r
+
+        """,
+    )
+
+    expect output_of("desk suggest d") == "11\tDust\n10\tDuel\n10\tDuma Key\n5\tDracula\n"
+    expect output_of("desk find du") == "11\tDust\n10\tDuel\n10\tDuma Key\n1\tChildren of Dune\n"
+  })
+}
+
 test "a first load is refused at its earliest repeat, and may be followed by other changes"
     with scenarios {
   scenarios.run(main, autostart: false, () => {

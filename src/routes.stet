@@ -27,6 +27,9 @@ pub type Routes {
   arrived: List<Walker> = [],
 }
 
+// How many changes have their routes found together.
+pub const group_size = 32
+
 // Enough for a node's header, and usually its links and its list.
 const first_bytes = 256
 const batch_lookahead = 1024

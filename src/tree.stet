@@ -9,19 +9,35 @@ import ./nodes { Entry, Node, Nodes, Reader }
 import ./pages { Address }
 import ./problems { Damaged }
 import ./rankings
-import ./routes { Route, Routes, Step }
+import ./reordering
+import ./routes { Route, Routes, Step, group_size }
 import ./search
 import ./shelf { Shelf }
 import ./shortlists { Contender }
 import ./word_tree { LongTitles }
 
-// How many changes have their routes found together.
-const group_size = 32
+// Refills read about this many entries in the time that it takes to reorder one change.
+const usual_patience = 24
 
-// Makes a batch's changes in order, from this offset on. If this fails, the tree may be half
-// changed, and mustn't be committed.
-pub fn apply(edit tree: Nodes, batch: Batch, start: Size = 0) {
-  claim if succeeds { apply_one never failed }
+// However short a batch is, its refills may take about a millisecond.
+const grace_changes = 8000
+
+// Makes a batch's changes from this offset on, as if in order. Once their refills have cost more
+// than reordering them would, the rest are made from the bottom up. If this fails, the tree may be
+// half changed, and mustn't be committed.
+pub fn apply(edit tree: Nodes, batch: Batch, start: Size = 0, patience: Size = usual_patience) {
+  claim if succeeds { apply_one never failed and Action.loans_after never failed }
+
+  max_work = tree.refill_work + patience * (batch.count + grace_changes)
+  rest = apply_in_order(edit tree, batch, start, max_work) else return
+  reordered = reordering.bottom_up(edit tree, batch, rest)
+  _ = apply_in_order(edit tree, reordered, 0, max_work: none)
+}
+
+// Stops early if the tree's `refill_work` passes `max_work`, and then returns the next offset.
+fn apply_in_order(edit tree: Nodes, batch: Batch, start: Size, max_work: Int?) -> Size? {
+  claim if succeeds { apply_one never failed and Action.loans_after never failed }
+  claim if succeeds and max_work is none { result is none }
 
   var group = Routes.new(batch), single = Routes.new(batch), offset = start
   var long = LongTitles.new()
@@ -29,6 +45,8 @@ pub fn apply(edit tree: Nodes, batch: Batch, start: Size = 0) {
     group.find(edit tree, offset, group_size)
     reshapings = copy tree.reshapings
     for planned in group.routes {
+      if max_work is some(most) and tree.refill_work > most { return offset }
+
       // Once a node has moved, the rest of the group's routes may be wrong.
       is_stale = tree.reshapings != reshapings
       if is_stale { single.find(edit tree, offset, 1) }
@@ -46,6 +64,8 @@ pub fn apply(edit tree: Nodes, batch: Batch, start: Size = 0) {
       offset = change.end
     }
   }
+
+  none
 }
 
 inline fn apply_one(

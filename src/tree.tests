@@ -312,3 +312,44 @@ test "however a batch is ordered, its refills read a limited number of entries f
   expect audit.check(edit tree).titles
     == if lowering is :withdrawn | :added_again { 0 } else { size }
 }
+
+test "a batch that's reordered leaves the plain tree's books, or is refused at the same change" {
+  set_time_limit(120s)
+  (places, reserves, threshold) = (each(1, 3), each(0, 2), each(2, 7))
+  least_loans = each(0, nodes.many_loans - 3)
+  var rng = random.new(u64(least_loans + places * 100 + reserves * 10 + threshold))
+  var pair = Pair.new(Settings { places, reserves, threshold })
+  if each(true, false) { indexing.index_all(edit pair.fast) }
+  for round in 0..12 {
+    pair = pair.reopened()
+    var changes = Batch.new(), expected: Refused? = none
+    for _ in 0..rng.below(3 * group_size) {
+      change = pair.random_change(edit rng, least_loans, is_growing: round % 4 < 3)
+      changes.add(change)
+      plain_tree.apply(edit pair.plain, change)
+    }
+
+    // Several of these are refused, and the first has to be the one that's reported.
+    var spoiled = copy changes
+    for _ in 0..8 {
+      title = random_title(edit rng)
+      is_there = plain_tree.scan(pair.plain, title).any(book => book.key == books.key_of(title))
+      reason: Refusal = if is_there { :already_added } else { :unknown_title }
+      if expected is none {
+        expected = Refused { offset: spoiled.bytes.size, title, reason }
+      }
+
+      spoiled.add(Change { title, action: if is_there { :add(1) } else { :loan } })
+    }
+
+    var other = Nodes.open(Pages.open("fast", to_write: true) else panic("it was committed"))
+    var reported: Refused? = none
+    apply(edit other, spoiled, patience: 0) catch Refused(refused) { reported = refused }
+    expect reported == expected
+
+    apply(edit pair.fast, changes, patience: 0)
+    expect search.scan(edit pair.fast, "") == Listing.of(plain_tree.scan(pair.plain, ""))
+    pair.expect_same_suggestions(random_title(edit rng))
+    _ = audit.check(edit pair.fast)
+  }
+}
