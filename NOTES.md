@@ -83,6 +83,8 @@
 - The first command after a crash may have to save the journal again, even if it only reads. That
   works on a full disk too, and for someone who may write the files but not their folder, unless the
   catalog is still in an earlier format.
+- The right to change a catalog is the right to write its files. In the first format a change needed
+  the folder too, and after an upgrade it doesn't.
 - A journal that's saved again keeps everyone's rights too. Someone who couldn't give a new one the
   same owner and group mends it in place after a crash, and gets exit code 5 rather than 3 if the
   disk fails as a commit is synced. A crash may leave `.pages.journal.draft`, which is never read.
