@@ -21,6 +21,10 @@ fn indexed(titles: [Text], threshold: Int) -> Nodes {
   tree
 }
 
+fn word_root_of(edit tree: Nodes) -> Node {
+  tree.node_or_leaf(tree.word_root() else panic("it's indexed"), 0)
+}
+
 fn found(edit tree: Nodes, typed: Str) -> Text? {
   (try search.find(edit tree, words.wanted(typed))).lines.utf8_lossy()
 }
@@ -35,7 +39,7 @@ test "a book takes one place, however many of its words match" {
 
 test "the root counts each book once, and is a leaf if they're too few" {
   var tree = indexed(["Ho Ho Ho", "Ha Ho"], each(2, 3))
-  root = tree.node_or_leaf(tree.word_root() else panic("it's indexed"), 0)
+  root = word_root_of(edit tree)
   expect root.count == 2
   if tree.is_busy(root) { expect tree.prefix(root) == "h".bytes } else { expect root.loose == 2 }
 }
@@ -43,8 +47,7 @@ test "the root counts each book once, and is a leaf if they're too few" {
 test "many books that end in the same word are spread over small leaves" {
   var tree = indexed(List.filled_by(2000, number => "{number}: A Novel"), 8)
   expect found(edit tree, "novel ") == "1999\t1999: A Novel\n1998\t1998: A Novel\n"
-  var waiting =
-    [tree.node_or_leaf(tree.word_root() else panic("it's indexed"), 0)].map(node => node)
+  var waiting: List<Node> = [word_root_of(edit tree)]
   while waiting.pop() is some(node) {
     expect node.loose < 8 and node.links <= 13
     for link in 0..node.links { waiting.push(tree.child_or_leaf(node, link)) }
@@ -62,7 +65,7 @@ test "text that's longer than a phrase is left to a scan if many books start to 
 
 test "a list that has a book which doesn't match is refused" {
   var tree = indexed(["a ho", "b ho"], 2)
-  root = tree.node_or_leaf(tree.word_root() else panic("it's indexed"), 0)
+  root = word_root_of(edit tree)
   busy = tree.child_or_leaf(root, 2)
   tree.set(busy, :listed, 1, tree.add_book("shogun", "shogun", 0))
   expect found(edit tree, "ho") fails problems.Damaged { detail: `"ho" has the wrong books listed` }

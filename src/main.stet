@@ -226,7 +226,7 @@ fn main() -> u8 {
       Refused(refused) => report(:refused, describe(refused))
       RefusedLine(line) => report(:refused, "line {line.number}: {describe(line.refused)}")
       Problem(:already_created) => report(:refused, "there's a catalog in that folder already")
-      Problem(:out_of_ids) => report(:refused, "the catalog can't grow any larger")
+      Problem(:too_large) => report(:refused, "the catalog can't grow any larger")
       Problem(:not_created) => report(:bad_input, "there's no catalog in that folder")
       Problem(:unsettled) => report(:io_failed, unsettled_message)
       Problem(:cant_keep_access) => report(:io_failed, access_message)

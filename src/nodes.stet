@@ -597,7 +597,7 @@ fn Nodes.save_header(edit self, node: Node) {
 }
 
 // It would take 4 GB of prefix, or 32 GB of entries in one node, for this to fail.
-fn length_of(size: Int) -> Length { Length.of(size) else fail Problem.out_of_ids }
+fn length_of(size: Int) -> Length { Length.of(size) else fail Problem.too_large }
 
 fn Nodes.put_words(edit self, offset: Size, words: [u64]) {
   claim @space.pages.bytes.size == old @space.pages.bytes.size

@@ -197,7 +197,7 @@ pub fn Pages.move(edit self, from: Size, to: Size, size: Size) {
 // Adds a block of zeros with this many pages, and returns the address after its header.
 pub fn Pages.append(edit self, span: Size) -> Address {
   number = @count
-  if number + span > max_pages { fail Problem.out_of_ids }
+  if number + span > max_pages { fail Problem.too_large }
   offset = @bytes.size
   @bytes.grow_by(span * page_size, 0)
   @bytes.store_le32(offset + 4, u32(span))

@@ -7,6 +7,9 @@ pub data Damaged { detail: Text }
 // The journal could be neither saved nor taken back, so the commit may or may not count.
 pub data InDoubt { cause: io.Error }
 
-// A catalog is `unsettled` if its latest commit may not be on the disk, and this run can't save it.
-// A run `cant_keep_access` if a journal that it made would change who may use the catalog.
-pub type Problem = not_created | already_created | out_of_ids | unsettled | cant_keep_access
+pub type Problem =
+  | not_created
+  | already_created
+  | too_large         // the change wouldn't fit in the file, or in one node
+  | unsettled         // the latest commit may not be on the disk, and this run can't save it
+  | cant_keep_access  // a journal that this run made would change who may use the catalog

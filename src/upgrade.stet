@@ -10,7 +10,7 @@ import ./plain/records { Records }
 import ./problems { Damaged, Problem }
 
 pub fn has_old_catalog(folder: Path) -> Bool {
-  claim before Pager.open_to_write(_, _, _) {
+  claim before Pager.open_to_write(_, _) {
     audit.check returned _ or last pager.is_unfinished returned false
   }
 
@@ -20,11 +20,11 @@ pub fn has_old_catalog(folder: Path) -> Bool {
     }
   }
 
-  Pager.open_to_write(folder, create: true, is_locked: true).count > 0
+  Pager.open_to_write(folder, create: true).count > 0
 }
 
 pub fn open_old(folder: Path) -> plain.Nodes {
-  old_pages = Pager.open_to_read(folder, is_locked: true) catch io.Error { reason: :missing, .. } {
+  old_pages = Pager.open_to_read(folder) catch io.Error { reason: :missing, .. } {
     fail Problem.not_created
   }
 
@@ -34,13 +34,13 @@ pub fn open_old(folder: Path) -> plain.Nodes {
 // Returns the same tree in today's format, with the same lists. A commit of it replaces the old
 // one, so that's checked first.
 pub fn converted(folder: Path) -> Nodes {
-  claim before Pager.open_to_write(_, _, _) { audit.check returned _ }
+  claim before Pager.open_to_write(_, _) { audit.check returned _ }
 
   source = open_old(folder)
   _ = audit.check(source)
 
   // This finishes any commit that was cut short, so that its journal doesn't outlive its pages.
-  _finished = Pager.open_to_write(folder, is_locked: true)
+  _finished = Pager.open_to_write(folder)
   var copier = Copier { tree: Nodes.create(Pages.new(folder), source.settings) }
   empty_root = copier.tree.root_node()
   copier.tree.remove_node(empty_root)

@@ -19,37 +19,29 @@ pub type Body = List<u8> where it.size == body_size
 data Journal { old_count: Size, changed: Map<Size, Body> = Map() }
 Journal is Bytes { is_saved = true }
 
-// Holds the folder's lock until it's dropped, unless its caller does. Changes stay in memory until
+// The caller has to hold the folder's lock for as long as it has this. Changes stay in memory until
 // `commit`.
-pub type Pager {
-  folder: Path,
-  lock: io.Lock?,
-  file: io.File,
-  journal: Journal,
-  pub readonly count: Size,
-}
+pub type Pager { folder: Path, file: io.File, journal: Journal, pub readonly count: Size }
 
 // Writes nothing, so it also works on a full disk, and beside other readers.
-pub fn Pager.open_to_read(folder: Path, is_locked: Bool = false) -> Pager {
+pub fn Pager.open_to_read(folder: Path) -> Pager {
   claim never uses io.File.write_at
 
-  lock: io.Lock? = if is_locked { none } else { io.lock("{folder}/", shared: true) }
   file = io.open("{folder}/pages")
   journal = load_journal(folder) else Journal { old_count: count_pages(file) }
   count = journal.new_count()
-  Pager { folder, lock, file, journal, count }
+  Pager { folder, file, journal, count }
 }
 
-// Waits for other runs, and finishes any commit that was cut short.
-pub fn Pager.open_to_write(folder: Path, create: Bool = false, is_locked: Bool = false) -> Pager {
+// Finishes any commit that was cut short.
+pub fn Pager.open_to_write(folder: Path, create: Bool = false) -> Pager {
   claim before io.File.write_at(_, _, _) { io.sync_parent returned _ }
 
   if create { io.make_folders(folder) }
-  lock: io.Lock? = if is_locked { none } else { io.lock("{folder}/") }
   file = io.open_to_write("{folder}/pages", create)
   if load_journal(folder) is some(unfinished) { checkpoint(folder, file, unfinished) }
   count = count_pages(file)
-  Pager { folder, lock, file, journal: Journal { old_count: count }, count }
+  Pager { folder, file, journal: Journal { old_count: count }, count }
 }
 
 // Returns true if a commit was cut short.

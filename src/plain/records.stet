@@ -139,7 +139,7 @@ fn Records.free(edit self, cells: [Id]) {
 }
 
 fn Records.add_free_page(edit self) {
-  end = Id.of((@pages.count + 1) * cells_per_page) else fail Problem.out_of_ids
+  end = Id.of((@pages.count + 1) * cells_per_page) else fail Problem.too_large
   _ = @pages.append()
   @free(List.filled_by(cells_per_page, index => end - cells_per_page + Id(index)))
 }
