@@ -12,6 +12,7 @@ import ./glance
 import ./halving
 import ./indexing
 import ./listing { Listing }
+import ./locks
 import ./nodes { Nodes }
 import ./pages { Pages }
 import ./plain/audit as plain_audit
@@ -30,7 +31,7 @@ pub data Committed { still_in_journal: io.Error? }
 pub fn create(folder: Path, settings: Settings) -> Committed {
   claim if succeeds { Pages.commit returned _ } else { Pages.commit never returned _ }
 
-  _lock = pages.lock_to_write(folder, create: true)
+  _lock = locks.to_create(folder)
   if open_recovered(folder) is not none or upgrade.has_old_catalog(folder) {
     fail Problem.already_created
   }
@@ -51,7 +52,7 @@ pub fn commit(folder: Path, changes: Batch) -> Committed {
 
   claim if succeeds { Pages.commit returned _ } else { Pages.commit never returned _ }
 
-  _lock = lock(() => pages.lock_to_write(folder))
+  _lock = locks.to_write(folder)
   var titles = open_to_change(folder)
   start = bulk.load(edit titles, changes)
   if start == 0 {
@@ -73,7 +74,7 @@ pub fn index(folder: Path) -> Committed {
   claim before indexing.index_all(_) { last Nodes.is_indexed returned false }
   claim if succeeds { Pages.commit returned _ } else { Pages.commit never returned _ }
 
-  _lock = lock(() => pages.lock_to_write(folder))
+  _lock = locks.to_write(folder)
   var titles = open_to_change(folder)
   if not titles.is_indexed() { indexing.index_all(edit titles) }
   Committed { still_in_journal: titles.commit() }
@@ -85,7 +86,7 @@ pub fn halve(folder: Path) -> Committed {
   claim halving.halve_all.calls.size <= 1
   claim if succeeds { Pages.commit returned _ } else { Pages.commit never returned _ }
 
-  _lock = lock(() => pages.lock_to_write(folder))
+  _lock = locks.to_write(folder)
   var titles = open_to_change(folder)
   halving.halve_all(edit titles)
   Committed { still_in_journal: titles.commit() }
@@ -120,12 +121,12 @@ pub fn suggest(folder: Path, typed: Str) -> Listing {
 }
 
 fn suggest_at_a_glance(folder: Path, typed: Str) -> Listing? {
-  _lock = lock(() => pages.lock_to_read(folder))
+  _lock = locks.to_read(folder)
   glance.suggest(folder, books.key_of(typed))
 }
 
 fn suggest_in_full(folder: Path, typed: Str) -> Listing {
-  _lock = lock(() => pages.lock_to_settle(folder))
+  _lock = locks.to_settle(folder)
   var titles = open(folder, to_write: false)
     else return Listing.of(plain_tree.suggest(upgrade.open_old(folder), typed))
 
@@ -133,7 +134,7 @@ fn suggest_in_full(folder: Path, typed: Str) -> Listing {
 }
 
 pub fn scan(folder: Path, typed: Str) -> Listing {
-  _lock = lock(() => pages.lock_to_settle(folder))
+  _lock = locks.to_settle(folder)
   var titles = open(folder, to_write: false)
     else return Listing.of(plain_tree.scan(upgrade.open_old(folder), typed))
 
@@ -145,12 +146,12 @@ pub fn find(folder: Path, typed: Str) -> Listing {
 }
 
 fn find_at_a_glance(folder: Path, typed: Str) -> Listing? {
-  _lock = lock(() => pages.lock_to_read(folder))
+  _lock = locks.to_read(folder)
   glance.find(folder, words.wanted(typed))
 }
 
 fn find_in_full(folder: Path, typed: Str) -> Listing {
-  _lock = lock(() => pages.lock_to_settle(folder))
+  _lock = locks.to_settle(folder)
   var titles = open(folder, to_write: false)
     else return Listing.of(plain_words.find(upgrade.open_old(folder), typed))
 
@@ -159,7 +160,7 @@ fn find_in_full(folder: Path, typed: Str) -> Listing {
 }
 
 pub fn scan_words(folder: Path, typed: Str) -> Listing {
-  _lock = lock(() => pages.lock_to_settle(folder))
+  _lock = locks.to_settle(folder)
   var titles = open(folder, to_write: false)
     else return Listing.of(plain_words.scan(upgrade.open_old(folder), typed))
 
@@ -167,13 +168,9 @@ pub fn scan_words(folder: Path, typed: Str) -> Listing {
 }
 
 pub fn check(folder: Path) -> Report {
-  _lock = lock(() => pages.lock_to_settle(folder))
+  _lock = locks.to_settle(folder)
   var titles = open(folder, to_write: false) else return plain_audit.check(upgrade.open_old(folder))
   audit.check(edit titles)
-}
-
-fn lock(take_lock: fn() -> io.Lock fails io.Error | Damaged | Problem) -> io.Lock {
-  take_lock() catch io.Error { reason: :missing, .. } { fail Problem.not_created }
 }
 
 // Returns none unless the catalog is in today's format.

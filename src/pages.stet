@@ -52,29 +52,6 @@ pub type Pages {
   table: PageTable = PageTable.new(),  // the frame of each block's first page
 }
 
-pub fn lock_to_read(folder: Path) -> io.Lock { io.lock("{folder}/", shared: true) }
-
-// Like `lock_to_read`, but if the latest commit is in doubt, it first saves that again as a writer
-// would, so that nothing is shown that a power cut could take back. If it can't write, it leaves
-// `Pages.open` to judge whether the commit is safe to show.
-pub fn lock_to_settle(folder: Path) -> io.Lock {
-  lock = lock_to_read(folder)
-  if not journal.is_in_doubt(folder) { return lock }
-  _ = take lock
-  exclusive = lock_to_write(folder)
-  _ = Journal.open(folder, to_write: true) catch io.Error {
-    reason: :denied | :read_only | :full,
-    ..,
-  } | Problem(:cant_keep_access) {}
-
-  exclusive
-}
-
-pub fn lock_to_write(folder: Path, create: Bool = false) -> io.Lock {
-  if create { io.make_folders(folder) }
-  io.lock("{folder}/")
-}
-
 // Starts with no pages. Its first commit replaces whatever the file has.
 pub fn Pages.new(folder: Path) -> Pages {
   file = io.open_to_write("{folder}/pages")

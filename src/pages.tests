@@ -2,6 +2,7 @@ import file_details
 import random
 import sim
 import system { FakeDisk }
+import ./locks
 
 with Fs, Disk, FileInfo, FileControl = FakeDisk.new()
 
@@ -49,7 +50,7 @@ fn commit_marks(count: Size, mark: u64, extent: Extent = :large) -> io.Error? {
 
 // Reads as a command does.
 fn marks() -> List<u64> {
-  _lock = lock_to_settle("db")
+  _lock = locks.to_settle("db")
   var pages = open(to_write: false)
   blocks(edit pages).map(address => {
     offset = pages.locate(address)
