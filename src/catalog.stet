@@ -1,7 +1,5 @@
 // The storage engine's front door. A catalog is a folder, and each call here is one transaction.
-//
-// A catalog that's still in the first format is read by the plain engine, until a change upgrades
-// it.
+// opening.stet says what becomes of a catalog in an earlier format.
 import io
 import ./audit
 import ./batch { Batch }
@@ -14,15 +12,14 @@ import ./indexing
 import ./listing { Listing }
 import ./locks
 import ./nodes { Nodes }
+import ./opening
 import ./pages { Pages }
 import ./plain/audit as plain_audit
 import ./plain/tree as plain_tree
 import ./plain/words as plain_words
-import ./problems { Damaged, Problem }
 import ./reports { Report }
 import ./search
 import ./tree
-import ./upgrade
 import ./words
 
 // A commit that counts. If `still_in_journal` has a cause, the next commit finishes its copying.
@@ -32,11 +29,7 @@ pub fn create(folder: Path, settings: Settings) -> Committed {
   claim if succeeds { Pages.commit returned _ } else { Pages.commit never returned _ }
 
   _lock = locks.to_create(folder)
-  if open_recovered(folder) is not none or upgrade.has_old_catalog(folder) {
-    fail Problem.already_created
-  }
-
-  Committed { still_in_journal: Nodes.create(Pages.new(folder), settings).commit() }
+  Committed { still_in_journal: Nodes.create(opening.to_create(folder), settings).commit() }
 }
 
 // Makes these changes in order, and all or none of them.
@@ -53,7 +46,7 @@ pub fn commit(folder: Path, changes: Batch) -> Committed {
   claim if succeeds { Pages.commit returned _ } else { Pages.commit never returned _ }
 
   _lock = locks.to_write(folder)
-  var titles = open_to_change(folder)
+  var titles = opening.to_change(folder)
   start = bulk.load(edit titles, changes)
   if start == 0 {
     titles.space.pages.reserve_for(changes.count)
@@ -75,7 +68,7 @@ pub fn index(folder: Path) -> Committed {
   claim if succeeds { Pages.commit returned _ } else { Pages.commit never returned _ }
 
   _lock = locks.to_write(folder)
-  var titles = open_to_change(folder)
+  var titles = opening.to_change(folder)
   if not titles.is_indexed() { indexing.index_all(edit titles) }
   Committed { still_in_journal: titles.commit() }
 }
@@ -87,91 +80,58 @@ pub fn halve(folder: Path) -> Committed {
   claim if succeeds { Pages.commit returned _ } else { Pages.commit never returned _ }
 
   _lock = locks.to_write(folder)
-  var titles = open_to_change(folder)
+  var titles = opening.to_change(folder)
   halving.halve_all(edit titles)
   Committed { still_in_journal: titles.commit() }
 }
 
-// A catalog in an earlier format is upgraded by the commit that follows.
-fn open_to_change(folder: Path) -> Nodes {
-  // No page is cut off from a catalog that hasn't passed a check, in any format.
-  claim before io.File.resize(_, _) { audit.check returned _ or plain_audit.check returned _ }
-
-  var titles = open_recovered(folder) else upgrade.converted(folder)
-
-  // The ledger that this commit starts mustn't vouch for damage that a check can find.
-  if titles.space.pages.lacks_ledger() { _ = audit.check(edit titles) }
-  titles
-}
-
-// An old journal that was put back looks just like one that a crash left. Only a check of the whole
-// catalog can show that the pages are newer.
-fn open_recovered(folder: Path) -> Nodes? {
-  var titles = try open(folder, to_write: true)
-  if titles.space.pages.is_unfinished {
-    _ = audit.check(edit titles)
-    titles.space.pages.recover()
-  }
-
-  titles
-}
-
 pub fn suggest(folder: Path, typed: Str) -> Listing {
-  suggest_at_a_glance(folder, typed) else suggest_in_full(folder, typed)
-}
-
-fn suggest_at_a_glance(folder: Path, typed: Str) -> Listing? {
-  _lock = locks.to_read(folder)
-  glance.suggest(folder, books.key_of(typed))
-}
-
-fn suggest_in_full(folder: Path, typed: Str) -> Listing {
-  _lock = locks.to_settle(folder)
-  var titles = open(folder, to_write: false)
-    else return Listing.of(plain_tree.suggest(upgrade.open_old(folder), typed))
-
-  search.suggest(edit titles, books.key_of(typed))
+  key = books.key_of(typed)
+  at_a_glance(folder, () => glance.suggest(folder, key)) else opening.read(
+    folder,
+    first_format: titles => Listing.of(plain_tree.suggest(titles, typed)),
+    later_format: (edit titles) => search.suggest(edit titles, key),
+  )
 }
 
 pub fn scan(folder: Path, typed: Str) -> Listing {
-  _lock = locks.to_settle(folder)
-  var titles = open(folder, to_write: false)
-    else return Listing.of(plain_tree.scan(upgrade.open_old(folder), typed))
-
-  search.scan(edit titles, books.key_of(typed))
+  opening.read(
+    folder,
+    first_format: titles => Listing.of(plain_tree.scan(titles, typed)),
+    later_format: (edit titles) => search.scan(edit titles, books.key_of(typed)),
+  )
 }
 
 pub fn find(folder: Path, typed: Str) -> Listing {
-  find_at_a_glance(folder, typed) else find_in_full(folder, typed)
-}
-
-fn find_at_a_glance(folder: Path, typed: Str) -> Listing? {
-  _lock = locks.to_read(folder)
-  glance.find(folder, words.wanted(typed))
-}
-
-fn find_in_full(folder: Path, typed: Str) -> Listing {
-  _lock = locks.to_settle(folder)
-  var titles = open(folder, to_write: false)
-    else return Listing.of(plain_words.find(upgrade.open_old(folder), typed))
-
   wanted = words.wanted(typed)
-  search.find(edit titles, wanted) else search.find_by_scan(edit titles, wanted)
+  at_a_glance(folder, () => glance.find(folder, wanted))
+    else opening.read(
+      folder,
+      first_format: titles => Listing.of(plain_words.find(titles, typed)),
+      later_format: (edit titles) => {
+        search.find(edit titles, wanted) else search.find_by_scan(edit titles, wanted)
+      },
+    )
 }
 
 pub fn scan_words(folder: Path, typed: Str) -> Listing {
-  _lock = locks.to_settle(folder)
-  var titles = open(folder, to_write: false)
-    else return Listing.of(plain_words.scan(upgrade.open_old(folder), typed))
-
-  search.scan_words(edit titles, words.wanted(typed))
+  opening.read(
+    folder,
+    first_format: titles => Listing.of(plain_words.scan(titles, typed)),
+    later_format: (edit titles) => search.scan_words(edit titles, words.wanted(typed)),
+  )
 }
 
 pub fn check(folder: Path) -> Report {
-  _lock = locks.to_settle(folder)
-  var titles = open(folder, to_write: false) else return plain_audit.check(upgrade.open_old(folder))
-  audit.check(edit titles)
+  opening.read(
+    folder,
+    first_format: titles => plain_audit.check(titles),
+    later_format: (edit titles) => audit.check(edit titles),
+  )
 }
 
-// Returns none unless the catalog is in today's format.
-fn open(folder: Path, to_write: Bool) -> Nodes? { Nodes.open(try Pages.open(folder, to_write)) }
+// Tries the quick reader, which gives up on anything but a sound catalog in today's format.
+fn at_a_glance(folder: Path, answer: fn() -> Listing?) -> Listing? {
+  _lock = locks.to_read(folder)
+  answer()
+}

@@ -19,15 +19,15 @@ import ./problems { Damaged, InDoubt, Problem }
 pub const slot_size = 4096
 const slot_count = 4
 const body_start = slot_count * slot_size
-const old_body_start = 2 * slot_size
+const second_format_body_start = 2 * slot_size
 
 //   slot   checksum (4 bytes), size (4), then 8 each for the sequence number, `room`, the two page
 //          counts and the body's size, the body's checksum (4), the format (2), the ledger's
 //          levels (2) and top seal (8), and the patches. The second format had no top seal.
-const format = 3
-const old_format = 0
+const todays_format = 3
+const second_format = 0
 const stamp_size = 16
-const old_patches_start = 56
+const second_format_patches_start = 56
 const patches_start = 64
 pub const max_patch_bytes = slot_size - patches_start
 
@@ -45,7 +45,7 @@ pub data Body { size: Size = 0, checksum: u32 = 0 }
 
 // `room` is how much of the file is known to have been synced. A block that's new to a file when
 // its sync fails may never be saved, unless it's cut off and written again.
-data Slot { sequence: Size, room: Size, head: Head, is_old: Bool = false }
+data Slot { sequence: Size, room: Size, head: Head, is_second_format: Bool = false }
 
 pub type Journal {
   folder: Path,
@@ -74,7 +74,7 @@ pub fn Journal.open(folder: Path, to_write: Bool) -> Journal? {
   // head or show it while a power cut could still take it back. A reader's sync wouldn't do, since
   // what a failed sync lost still reads back, and no later sync saves it.
   if to_write {
-    if journal.slot.is_old or journal.was_in_doubt { journal.settle(copies) }
+    if journal.slot.is_second_format or journal.was_in_doubt { journal.settle(copies) }
   } else if not is_confirmed(journal.slot, copies) {
     fail Problem.unsettled
   }
@@ -110,7 +110,7 @@ pub fn Journal.head(self) -> read Head { @slot.head }
 
 pub fn Journal.read_body(self) -> List<u8> {
   described = @slot.head.body
-  start = if @slot.is_old { old_body_start } else { body_start }
+  start = if @slot.is_second_format { second_format_body_start } else { body_start }
   if @file.read_exact(start, described.size) is some(body)
       and crc.crc32c(0, body) == described.checksum {
     return body
@@ -210,10 +210,10 @@ fn Journal.settle(edit self, copies: [Slot?]) {
     Journal.save_again returned _ or Journal.rewrite_pair returned _
   }
 
-  is_old = copy @slot.is_old
+  is_second_format = copy @slot.is_second_format
   @save_again() catch failure {
     needs_no_copy = failure is io.Error { reason: :full | :denied, .. } | Problem(:cant_keep_access)
-    if not needs_no_copy or is_old { fail failure }
+    if not needs_no_copy or is_second_format { fail failure }
     @rewrite_pair(copies)
   }
 
@@ -241,7 +241,7 @@ fn Journal.save_again(edit self) {
   claim if succeeds { io.rename(durable: true) returned _ }
 
   body = @read_body()
-  slot = Slot { ..@slot, room: body_start, is_old: false }
+  slot = Slot { ..@slot, room: body_start, is_second_format: false }
   @file = save(@folder, like: path_in(@folder), slot, body)
   @slot = slot
 }
@@ -295,8 +295,8 @@ pub fn peek(file: io.File, edit saved: [u8]) -> (Head, Size, Size)? {
   if slot.head.body.size > 0 { none } else { (slot.head, start, end) }
 }
 
-// Returns what each slot has, or none for one that's spoiled. Each of an old journal's counts
-// twice.
+// Returns what each slot has, or none for one that's spoiled. Each of the second format's two
+// slots counts twice.
 fn read_slots(file: io.File) -> List<Slot?> {
   var copies = List<Slot?>()
   for index in 0..slot_count {
@@ -304,7 +304,7 @@ fn read_slots(file: io.File) -> List<Slot?> {
       else fail Damaged { detail: "the journal is cut short" }
 
     copies.push(decoded(saved))
-    if copies is [even, odd] and copies.any(held => held?.is_old == true) {
+    if copies is [even, odd] and copies.any(held => held?.is_second_format == true) {
       return [even, even, odd, odd]
     }
   }
@@ -335,7 +335,7 @@ fn Slot.encoded(self) -> List<u8> {
   }
 
   saved.put_le32(body.checksum)
-  saved.put_le16(format)
+  saved.put_le16(todays_format)
   saved.put_le16(u16(held?.levels else 0))
   saved.put_le64(held?.top.word() else 0)
   saved.extend(patches)
@@ -351,18 +351,21 @@ fn decoded(saved: [u8]) -> Slot? {
 // Checks the whole slot, and returns it without its patches, and where those start and end.
 fn decoded_numbers(saved: [u8]) -> (Slot, Size, Size)? {
   (size, version) = (Int(try saved.le32(4)), try saved.le16(52))
-  is_old = version == old_format
-  start = if is_old { old_patches_start } else { patches_start }
-  if not (is_old or version == format) or not (start <= size <= saved.size) { return none }
+  is_second_format = version == second_format
+  start = if is_second_format { second_format_patches_start } else { patches_start }
+  if not (is_second_format or version == todays_format) or not (start <= size <= saved.size) {
+    return none
+  }
+
   if saved.load_le32(0) != crc.crc32c(0, saved[4..size]) { return none }
   var numbers = [Size(0); 5]
   for index in 0..5 { numbers[index] = try Size.of(saved.load_le64(8 + 8 * index)) }
   [sequence, room, page_count, settled_count, body_size] = numbers
   body = Body { size: body_size, checksum: saved.load_le32(48) }
   var head = Head { page_count, settled_count, body }
-  if not is_old and Levels.of(saved.load_le16(54)) is some(levels) {
+  if not is_second_format and Levels.of(saved.load_le16(54)) is some(levels) {
     head.ledger = Ledger { top: Seal.of_word(saved.load_le64(56)), levels }
   }
 
-  (Slot { sequence, room, head, is_old }, start, size)
+  (Slot { sequence, room, head, is_second_format }, start, size)
 }

@@ -54,8 +54,8 @@ test "a head and its body read back" {
   expect again.head() == head and again.read_body() == "one two".bytes
 }
 
-// A patch is 16 bytes. An old journal's head is converted with all that it has.
-expect max_patch_bytes / 16 == (slot_size - old_patches_start) / 16
+// A patch is 16 bytes. A head in the second format is converted with all that it has.
+expect max_patch_bytes / 16 == (slot_size - second_format_patches_start) / 16
 
 test "a commit takes one sync, and a reader takes none" {
   commit_up_to(1)

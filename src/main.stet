@@ -13,15 +13,16 @@ import ./catalog_settings { Places, Reserves, Settings, Threshold }
 import ./journal { Journal }
 import ./listing { Listing }
 import ./pages { Pages }
+import ./plain/pager { Pager }
 import ./problems { Damaged, InDoubt, Problem }
 import ./reports { Report }
-import ./upgrade
 
 // A journal may have the only copy of the latest commits. So a folder that has one is never started
-// afresh, or taken for one that has an old catalog or none.
+// afresh, or taken for one that has a catalog in the first format, or none.
 claim before Pages.new(_) { Journal.open returned none }
-claim before upgrade.open_old(_) { Journal.open returned none }
-claim before upgrade.has_old_catalog(_) { Journal.open returned none }
+claim before Pager.open_to_read(_) { Journal.open returned none }
+claim before Pager.open_to_write(_, _) { Journal.open returned none }
+claim before pager.is_unfinished(_) { Journal.open returned none }
 
 // An interrupted commit is only finished in a catalog that has passed a check.
 claim before Pages.recover(_) { audit.check returned _ }

@@ -11,7 +11,6 @@ import unix
 import ./books { Change }
 import ./pages { page_size }
 import ./plain/nodes { Nodes }
-import ./plain/pager { Pager }
 import ./plain/records { Records }
 import ./plain/tree
 

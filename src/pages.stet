@@ -628,10 +628,10 @@ fn Pages.adopt(edit self, body: [u8]) {
 // Nothing that's committed is past the old end of the file, so these needn't be in the journal.
 // They have to be sealed already.
 fn Pages.write_new_blocks(edit self) {
-  old_count = @log().head().page_count
-  @write_blocks(old_count)
+  committed_count = @log().head().page_count
+  @write_blocks(committed_count)
   for edit frame in @frames {
-    if frame.number >= old_count { frame.is_changed = false }
+    if frame.number >= committed_count { frame.is_changed = false }
   }
 
   @written_count = @count

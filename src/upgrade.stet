@@ -1,46 +1,12 @@
-// Opens a catalog that the plain engine wrote. The caller has to hold the folder's lock.
-import io
+// Copies a catalog from the first format, which the plain engine wrote, into today's.
 import ./books { Book }
 import ./nodes { Entry, Link, Nodes, Reader }
 import ./pages { Address, Pages }
-import ./plain/audit
 import ./plain/nodes as plain
-import ./plain/pager { Pager }
-import ./plain/records { Records }
-import ./problems { Damaged, Problem }
 
-pub fn has_old_catalog(folder: Path) -> Bool {
-  claim before Pager.open_to_write(_, _) {
-    audit.check returned _ or last pager.is_unfinished returned false
-  }
-
-  if pager.is_unfinished(folder) {
-    _ = audit.check(open_old(folder)) catch Problem.not_created {
-      fail Damaged { detail: "the file of pages is missing" }
-    }
-  }
-
-  Pager.open_to_write(folder, create: true).count > 0
-}
-
-pub fn open_old(folder: Path) -> plain.Nodes {
-  old_pages = Pager.open_to_read(folder) catch io.Error { reason: :missing, .. } {
-    fail Problem.not_created
-  }
-
-  plain.Nodes.open(Records.open(old_pages))
-}
-
-// Returns the same tree in today's format, with the same lists. A commit of it replaces the old
-// one, so that's checked first.
-pub fn converted(folder: Path) -> Nodes {
-  claim before Pager.open_to_write(_, _) { audit.check returned _ }
-
-  source = open_old(folder)
-  _ = audit.check(source)
-
-  // This finishes any commit that was cut short, so that its journal doesn't outlive its pages.
-  _finished = Pager.open_to_write(folder)
+// Returns the same tree in today's format, with the same lists. A commit of it replaces the
+// folder's pages. The source has to have passed a check.
+pub fn converted(folder: Path, source: plain.Nodes) -> Nodes {
   var copier = Copier { tree: Nodes.create(Pages.new(folder), source.settings) }
   empty_root = copier.tree.root_node()
   copier.tree.remove_node(empty_root)
