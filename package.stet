@@ -3,6 +3,6 @@ stet 55 sha384:26ddffcae810c9e652173bd82c143449b901fbec22662ef3d37be99e9c436ea6b
 // All that this program may access. If its code needs more, stet check says what to add.
 limits src/main.stet
   may edit $1
-  only src/access, src/glance, src/journal, src/locks, src/pages, src/plain/pager may use files
+  only src/access, src/blocks, src/glance, src/journal, src/locks, src/pages, src/plain/pager may use files
   only src/filing may use src/nodes.filed
   only src/nodes, src/space may use src/pages.Pages.set_word, src/pages.Pages.write, src/pages.Pages.move

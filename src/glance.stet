@@ -4,13 +4,16 @@
 // It checks what it reads as the full reader does, but only handles the usual case. For any other,
 // including any damage, it gives up, and leaves the answer or the report to the full reader.
 import io
+import ./blocks { Seal, page_size }
 import ./cards { Card }
 import ./catalog_settings { Settings }
 import ./journal
-import ./ledger { Ledger, Seal }
+import ./ledger { Ledger }
 import ./listing { Listing }
 import ./nodes { Entry, Node, Reader }
-import ./pages { Address, page_size }
+import ./pages { Address }
+import ./patching
+import ./problems { Damaged }
 import ./search
 
 type Glance {
@@ -70,15 +73,32 @@ simd fn answer_from(log: io.File, file: io.File, wanted: Str, by_words: Bool) ->
 fn Page.turn_to(edit self, address: Address, edit source: Source) {
   number = address / page_size
   if @number == number { return }
-  if number >= source.count { fail ledger.missing(number) }
+  if number >= source.count { fail blocks.missing(number) }
   seal = source.recorded(number)
   @read(source.file, seal, source.patches)
 }
 
 fn Page.read(edit self, file: io.File, seal: Seal, patches: [u8]) {
   if @number == seal.number { return }
-  pages.read_single_page(file, seal, patches, edit @bytes)
+  read_single_page(file, seal, patches, edit @bytes)
   @number = seal.number
+}
+
+// Reads a block as of the latest commit, for a caller that has no room for one of several pages.
+fn read_single_page(file: io.File, seal: Seal, patches: [u8], edit page: [u8]) {
+  require page.size == page_size
+  claim before patching.apply(block, _, _) {
+    blocks.is_sealed(block, seal.number) and block.load_le32(0) == seal.checksum
+  }
+
+  number = seal.number
+  is_read = file.read_at(number * page_size, edit page) == page_size
+  if not is_read or page.load_le32(4) != 1 or not blocks.is_sealed(page, number) {
+    fail Damaged { detail: "page {number} isn't a sound block by itself" }
+  }
+
+  blocks.check_version(page, seal)
+  patching.apply(edit page, number, patches)
 }
 
 fn Source.recorded(edit self, number: Size) -> Seal {

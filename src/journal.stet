@@ -13,7 +13,8 @@
 import crc
 import io
 import ./access
-import ./ledger { Ledger, Levels, Seal }
+import ./blocks { Seal }
+import ./ledger { Ledger, Levels }
 import ./problems { Damaged, InDoubt, Problem }
 
 pub const slot_size = 4096

@@ -3,19 +3,8 @@
 //
 // It's a tree of pages, each a row of seals. The lowest pages have a seal for each block, the
 // others have one for each page below them, and the journal's head has the top one's.
+import ./blocks { Seal }
 import ./problems { Damaged }
-
-// A block's number and its checksum, which together name one version of it.
-pub data Seal { number: Size, checksum: u32 }
-
-pub fn Seal.word(self) -> u64 { (u64(@number) << 32) | u64(@checksum) }
-
-pub fn Seal.of_word(word: u64) -> Seal {
-  Seal { number: Size(word >> 32), checksum: u32.wrap(word) }
-}
-
-// Page 0 is never one of the ledger's, so its number stands for a page that isn't there yet.
-pub fn Seal.is_blank(self) -> Bool { @number == 0 }
 
 // As many words as a page has after its header.
 pub const seals_per_page = 511
@@ -42,12 +31,10 @@ pub inline fn Ledger.find<E>(
 
   var seal = @top
   for below in reverse 0..@levels {
-    if seal.is_blank() { fail missing(number) }
+    if seal.is_blank() { fail blocks.missing(number) }
     seal = Seal.of_word(read(seal, index_of(number, below), below))
   }
 
-  if seal.number != number { fail missing(number) }
+  if seal.number != number { fail blocks.missing(number) }
   seal
 }
-
-pub fn missing(number: Size) -> Damaged { Damaged { detail: "page {number} is missing" } }

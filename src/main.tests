@@ -8,8 +8,8 @@ import server/scenarios {
 import system { FakeDisk }
 import unicode
 import unix
+import ./blocks { page_size }
 import ./books { Change }
-import ./pages { page_size }
 import ./plain/nodes { Nodes }
 import ./plain/records { Records }
 import ./plain/tree

@@ -1,5 +1,6 @@
 import sim
 import system { FakeDisk }
+import ./blocks { page_size }
 
 with Fs, Disk, FileInfo, FileControl = FakeDisk.new()
 
@@ -97,6 +98,6 @@ test "an empty node may end where the last page does" {
   var tree = create()
   _ = tree.add_node("", 1, loose: [1])
   nodes = List.filled_by(200, _ => tree.add_node("", 0))
-  expect nodes.any(node => node.end() % pages.page_size == 0)
+  expect nodes.any(node => node.end() % page_size == 0)
   expect nodes.all(node => tree.node(node.address, 0) == node)
 }

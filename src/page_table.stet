@@ -4,7 +4,8 @@
 // No file has more pages than this.
 pub type Number = Int where 0 <= it < 1 << 28
 
-pub type Frame = Int where 0 <= it < u32.max_value()
+// Which page of memory it's in.
+pub type FrameIndex = Int where 0 <= it < u32.max_value()
 
 pub type PageTable {
   direct: List<u32> = [],  // for each of the lowest keys, its value plus 1, or 0
@@ -14,13 +15,13 @@ pub type PageTable {
 
 pub fn PageTable.new() -> PageTable { PageTable {} }
 
-pub inline fn PageTable.get(self, key: Number) -> Frame? {
+pub inline fn PageTable.get(self, key: Number) -> FrameIndex? {
   if @direct.get(key) is some(held) {
     return if held == 0 { none } else { held - 1 }
   }
 
   slot = @slots[@position(key)]
-  if slot == 0 { none } else { Frame(u32.wrap(slot)) }
+  if slot == 0 { none } else { FrameIndex(u32.wrap(slot)) }
 }
 
 // Gives each key below `end` a place of its own. That's denser if many of them will be used.
@@ -32,7 +33,7 @@ pub fn PageTable.expect_keys_below(edit self, end: Size) {
 }
 
 // The key has to be new.
-pub fn PageTable.put(edit self, key: Number, value: Frame) {
+pub fn PageTable.put(edit self, key: Number, value: FrameIndex) {
   if key < @direct.size {
     @direct[key] = u32(value + 1)
     return

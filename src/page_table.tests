@@ -1,6 +1,6 @@
-test "a page table acts as a Map does" (pairs: List<(Number, Frame)>, run: u8, other: Number) {
-  var table = PageTable.new(), model = Map<Number, Frame>()
-  for (key, value) in pairs + List.filled_by(run, index => (Number(index), Frame(index))) {
+test "a page table acts as a Map does" (pairs: List<(Number, FrameIndex)>, run: u8, other: Number) {
+  var table = PageTable.new(), model = Map<Number, FrameIndex>()
+  for (key, value) in pairs + List.filled_by(run, index => (Number(index), FrameIndex(index))) {
     expect table.get(key) == model.get(key)
     if model.has(key) { continue }
     table.put(key, value)

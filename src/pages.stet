@@ -1,10 +1,8 @@
 // The file `pages`, as memory that's read in on demand, and changed all at once through the
 // journal.
 //
-// The file is a row of blocks. A block is one page, or several if something larger has to fit, and
-// starts with its checksum (4 bytes) and its number of pages (4). An *address* is a position in the
-// file. `locate` turns it into an *offset* in `bytes`, where each block that was read stays put.
-// The first block is always there, at offset 0.
+// An *address* is a position in the file. `locate` turns it into an *offset* in `bytes`, where each
+// block that was read stays put. The first block is always there, at offset 0.
 //
 // A small commit is only a list of patches in the journal's head, each an address and the word that
 // belongs there. They add up until the head is full. A large commit first syncs its new blocks past
@@ -13,15 +11,14 @@
 //
 // A block is only used if the ledger has its checksum. The ledger describes the blocks without
 // their patches, so only a large commit changes it. Its own pages are blocks too.
-import crc
 import io
+import ./blocks { Seal, block_header_size, page_size }
 import ./journal { Head, Journal }
-import ./ledger { Ledger, Levels, Seal }
+import ./ledger { Ledger, Levels }
 import ./page_table { PageTable }
+import ./patching
 import ./problems { Damaged, InDoubt, Problem }
 
-pub const page_size = 4096
-pub const block_header_size = 8
 pub const address_bits = 40
 const max_pages = (1 << address_bits) / page_size
 
@@ -30,7 +27,6 @@ pub type Address = Int where 0 <= it < 1 << address_bits
 
 pub type Offset = Int where 0 <= it < 1 << 44
 
-const patch_size = 16
 const max_write_size = 64 * page_size
 const spill_pages = 256
 const max_reserved_pages = 16_384
@@ -290,8 +286,8 @@ fn Pages.add_block(edit self, number: Size, span: Size) {
   @add_frames(number, span, is_changed: true)
 }
 
-// Returns the block's first frame.
-fn Pages.load(edit self, number: Size) -> page_table.Frame {
+// Returns the index of the block's first frame.
+fn Pages.load(edit self, number: Size) -> page_table.FrameIndex {
   claim if succeeds { (old @bytes).is_prefix_of(@bytes) }
   claim if succeeds {
     any Pages.fetch(number: fetched) returned offset {
@@ -312,10 +308,10 @@ fn Pages.fetch(edit self, number: Size) -> Size {
     (old @bytes).is_prefix_of(@bytes) and result == old @bytes.size
   }
 
-  claim if succeeds { is_sealed(@bytes[result..], number) }
+  claim if succeeds { blocks.is_sealed(@bytes[result..], number) }
 
   offset = @bytes.size
-  read_block(@file, number, @written_count, edit @bytes) catch failure {
+  blocks.read(@file, number, @written_count, edit @bytes) catch failure {
     @bytes.truncate(offset)
     fail failure
   }
@@ -341,11 +337,11 @@ fn Pages.admit(edit self, number: Size, offset: Size) {
   }
 
   if number < @log().head().page_count and @recorded(number) is some(seal) {
-    check_version(@bytes[offset..], seal)
+    blocks.check_version(@bytes[offset..], seal)
   }
 
   size = @block_at(offset).size
-  apply_patches(edit @bytes[offset..][..size], number, @log().head().patches)
+  patching.apply(edit @bytes[offset..][..size], number, @log().head().patches)
   @table.put(number, offset / page_size)
 }
 
@@ -365,88 +361,18 @@ fn Pages.recorded(edit self, number: Size) -> Seal? {
 fn Pages.locate_ledger_page(edit self, seal: Seal) -> Size {
   // An old copy of one of the ledger's own pages is never let in either.
   claim if succeeds and (old @table).get(seal.number) is none {
-    is_sealed(@bytes[result..], seal.number) and @bytes.load_le32(result) == seal.checksum
+    blocks.is_sealed(@bytes[result..], seal.number) and @bytes.load_le32(result) == seal.checksum
   }
 
   if @table.get(seal.number) is some(frame) { return frame * page_size }
   offset = @fetch(seal.number)
-  check_version(@bytes[offset..], seal)
+  blocks.check_version(@bytes[offset..], seal)
   @table.put(seal.number, offset / page_size)
   offset
 }
 
 // Where a seal is, in the ledger's page that starts at this offset.
 pub fn seal_offset(page: Size, index: Size) -> Size { page + block_header_size + 8 * index }
-
-fn check_version(block: [u8], seal: Seal) {
-  if block.load_le32(0) != seal.checksum {
-    fail Damaged { detail: "page {seal.number} isn't the copy that was last saved" }
-  }
-}
-
-// Appends a block as the file has it.
-fn read_block(file: io.File, number: Size, count: Size, edit into: List<u8>) {
-  claim (old into).is_prefix_of(into)
-  claim if succeeds { is_sealed(into[old into.size..], number) }
-
-  offset = into.size
-  if number >= count or not read_pages(file, number, 1, edit into) { fail ledger.missing(number) }
-
-  span = Int(into.load_le32(offset + 4))
-  is_whole =
-    span == 1 or (1 < span <= count - number and read_pages(file, number + 1, span - 1, edit into))
-
-  if not is_whole or not is_sealed(into[offset..], number) {
-    fail Damaged { detail: "page {number} has the wrong checksum" }
-  }
-}
-
-// Reads a block as of the latest commit, for a caller that has no room for one of several pages.
-pub fn read_single_page(file: io.File, seal: Seal, patches: [u8], edit page: [u8]) {
-  require page.size == page_size
-  claim before apply_patches(block, _, _) {
-    is_sealed(block, seal.number) and block.load_le32(0) == seal.checksum
-  }
-
-  number = seal.number
-  is_read = file.read_at(number * page_size, edit page) == page_size
-  if not is_read or page.load_le32(4) != 1 or not is_sealed(page, number) {
-    fail Damaged { detail: "page {number} isn't a sound block by itself" }
-  }
-
-  check_version(page, seal)
-  apply_patches(edit page, number, patches)
-}
-
-fn read_pages(file: io.File, first: Size, count: Size, edit into: List<u8>) -> Bool {
-  offset = into.size
-  into.grow_by(count * page_size, 0)
-  file.read_at(first * page_size, edit into[offset..]) == count * page_size
-}
-
-// The checksum starts from the page's number, to catch a page that was written in the wrong place.
-fn checksum(block: [u8], number: Size) -> u32 { crc.crc32c(u32(number), block[4..]) }
-fn is_sealed(block: [u8], number: Size) -> Bool { block.load_le32(0) == checksum(block, number) }
-
-// The patches are in the order of their addresses. They include the block's new checksum, so ones
-// that were meant for another version of it are noticed.
-fn apply_patches(edit block: [u8], number: Size, patches: [u8]) {
-  start = number * page_size
-  mine = patches[first_patch(patches, start)..first_patch(patches, start + block.size)]
-  for patch in mine.chunks(patch_size) {
-    block.store_le64(Int(patch.load_le64(0)) - start, patch.load_le64(8))
-  }
-
-  if not mine.is_empty() and not is_sealed(block, number) {
-    fail Damaged { detail: "page {number} doesn't match the journal" }
-  }
-}
-
-// Returns the position of the first patch that's at this address or after it.
-fn first_patch(patches: [u8], address: Size) -> Size {
-  count = patches.size / patch_size
-  count.partition_point(index => patches.load_le64(index * patch_size) < address) * patch_size
-}
 
 // Returns each changed block's number and offset, in the order of their numbers.
 fn Pages.changed_blocks(self) -> List<(Size, Size)> {
@@ -461,7 +387,7 @@ fn Pages.changed_blocks(self) -> List<(Size, Size)> {
 }
 
 fn Pages.seal(edit self, number: Size, offset: Size) -> Seal {
-  seal = Seal { number, checksum: checksum(@block_at(offset), number) }
+  seal = Seal { number, checksum: blocks.checksum(@block_at(offset), number) }
   @bytes.store_le32(offset, seal.checksum)
   seal
 }
@@ -541,23 +467,18 @@ fn Pages.add_ledger_page(edit self) -> (Size, Size) {
 fn Pages.patches(edit self) -> List<u8>? {
   if @count != @log().head().page_count or @lacks_ledger() { return none }
   changed = @changed_blocks()
-  if changed.size * 2 * patch_size > journal.max_patch_bytes { return none }
+  if changed.size * 2 * patching.patch_size > journal.max_patch_bytes { return none }
   earlier = copy @log().head().patches
   var patches = List<u8>(), saved = List<u8>(), next_earlier: Size = 0
   for (number, offset) in changed {
     _ = @seal(number, offset)
     (start, block) = (number * page_size, @block_at(offset))
-    patches.extend(earlier[next_earlier..first_patch(earlier, start)])
-    next_earlier = first_patch(earlier, start + block.size)
+    patches.extend(earlier[next_earlier..patching.first_from(earlier, start)])
+    next_earlier = patching.first_from(earlier, start + block.size)
     saved.clear()
-    read_block(@file, number, @written_count, edit saved)
-    if block == saved { continue }
-    for at in 0..block.size by 8 {
-      // A block's first patch is always for its first word, which is how the block is found.
-      if at > 0 and block.load_le64(at) == saved.load_le64(at) { continue }
-      patches.put_le_i64(start + at)
-      patches.put_le64(block.load_le64(at))
-      if patches.size > journal.max_patch_bytes { return none }
+    blocks.read(@file, number, @written_count, edit saved)
+    if not patching.add_differences(edit patches, start, saved, block, journal.max_patch_bytes) {
+      return none
     }
   }
 
@@ -583,7 +504,7 @@ fn Pages.prepare_large_commit(edit self) -> Head {
     start = Address(patches.load_le64(next))
     offset = @locate(start)
     @frames[offset / page_size].is_changed = true
-    next = first_patch(patches, start + @block_at(offset).size)
+    next = patching.first_from(patches, start + @block_at(offset).size)
   }
 
   recorded = @update_ledger()

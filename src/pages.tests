@@ -198,7 +198,7 @@ test "patches aren't applied to an older copy of their block" {
 
   // The patches notice that by themselves too, as they have to in the second format.
   var block = copy older[..block_size]
-  expect apply_patches(edit block, 0, log_head().patches) fails Damaged {
+  expect patching.apply(edit block, 0, log_head().patches) fails Damaged {
     detail: "page 0 doesn't match the journal",
   }
 }
@@ -240,8 +240,8 @@ test "the ledger keeps each block's latest seal as it gains levels" (first: u8, 
     for number, sum in latest {
       found = current.find(number, (page, index, _) => {
         offset = pages.locate_ledger_page(page)
-        expect is_sealed(pages.block_at(offset), page.number)
-        check_version(pages.block_at(offset), page)
+        expect blocks.is_sealed(pages.block_at(offset), page.number)
+        blocks.check_version(pages.block_at(offset), page)
         pages.word(seal_offset(offset, index))
       })
 

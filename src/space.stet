@@ -8,7 +8,8 @@
 //            the page that's being filled, and the first address in each class's chain. The back is
 //            its last word.
 import io
-import ./pages { Address, Pages, block_header_size, page_size }
+import ./blocks { block_header_size, page_size }
+import ./pages { Address, Pages }
 import ./problems { Damaged }
 
 const magic = "best-titles v2\r\n"
