@@ -106,7 +106,7 @@ fn Source.recorded(edit self, number: Size) -> Seal {
   current.find(number, (seal, index, below) => {
     edit page = if below == 0 { @lowest_page } else { @upper_page }
     page.read(@file, seal, [])
-    page.bytes.load_le64(pages.seal_offset(0, index))
+    page.bytes.load_le64(ledger.seal_offset(0, index))
   })
 }
 

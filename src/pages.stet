@@ -14,7 +14,7 @@
 import io
 import ./blocks { Seal, block_header_size, page_size }
 import ./journal { Head, Journal }
-import ./ledger { Ledger, Levels }
+import ./ledger { Ledger }
 import ./page_table { PageTable }
 import ./patching
 import ./problems { Damaged, InDoubt, Problem }
@@ -119,19 +119,8 @@ pub fn Pages.lacks_ledger(self) -> Bool { @journal is not none and @ledger() is 
 
 // Returns the number of each of the ledger's pages.
 pub fn Pages.ledger_pages(edit self) -> List<Size> {
-  Ledger { top, levels } = @ledger() else return []
-  var numbers = List<Size>(), waiting: List<(Seal, Size)> = [(top, levels - 1)]
-  while waiting.pop() is some((page, below)) {
-    numbers.push(page.number)
-    offset = @locate_ledger_page(page)
-    if below == 0 { continue }
-    for index in 0..ledger.seals_per_page {
-      lower = Seal.of_word(@word(seal_offset(offset, index)))
-      if not lower.is_blank() { waiting.push((lower, below - 1)) }
-    }
-  }
-
-  numbers
+  current = @ledger() else return []
+  current.page_numbers(edit self)
 }
 
 // Makes room for the pages that this many changes may read, so that `bytes` needn't move as it
@@ -354,7 +343,7 @@ fn Pages.recorded(edit self, number: Size) -> Seal? {
   current = try @ledger()
   current.find(number, (page, index, _) => {
     offset = @locate_ledger_page(page)
-    @word(seal_offset(offset, index))
+    @word(ledger.seal_offset(offset, index))
   })
 }
 
@@ -371,8 +360,20 @@ fn Pages.locate_ledger_page(edit self, seal: Seal) -> Size {
   offset
 }
 
-// Where a seal is, in the ledger's page that starts at this offset.
-pub fn seal_offset(page: Size, index: Size) -> Size { page + block_header_size + 8 * index }
+// The ledger's own pages are blocks like any other.
+Pages is ledger.Store {
+  fn locate_page(edit self, seal: Seal) -> Size { @locate_ledger_page(seal) }
+
+  fn add_page(edit self) -> (Size, Size) {
+    place = (copy @count, copy @bytes.size)
+    _ = @append(1)
+    place
+  }
+
+  fn get_seal(self, offset: Size) -> Seal { Seal.of_word(@word(offset)) }
+  fn set_seal(edit self, offset: Size, seal: Seal) { @set_word(offset, seal.word()) }
+  fn seal_page(edit self, number: Size, offset: Size) -> Seal { @seal(number, offset) }
+}
 
 // Returns each changed block's number and offset, in the order of their numbers.
 fn Pages.changed_blocks(self) -> List<(Size, Size)> {
@@ -403,7 +404,8 @@ fn Pages.seal_changed_blocks(edit self) {
 fn Pages.update_ledger(edit self) -> Ledger {
   if @lacks_ledger() { @list_every_block() }
   @seal_changed_blocks()
-  @record_all(@ledger(), @unrecorded.take())
+  (earlier, seals) = (@ledger(), @unrecorded.take())
+  ledger.record_all(edit self, earlier, seals)
 }
 
 fn Pages.list_every_block(edit self) {
@@ -414,53 +416,6 @@ fn Pages.list_every_block(edit self) {
     @unrecorded.push(Seal { number, checksum: sum })
     number += span
   }
-}
-
-// Of two seals for one block, the later one counts.
-fn Pages.record_all(edit self, earlier: Ledger?, take seals: List<Seal>) -> Ledger {
-  seals.sort_by_int(seal => seal.number)
-  var top = earlier?.top else Seal.of_word(0), levels: Levels = earlier?.levels else 1
-  while seals.last() is some(last) and last.number >= ledger.reach(levels) {
-    // The old top becomes the first page below a new one.
-    if not top.is_blank() {
-      (number, offset) = @add_ledger_page()
-      @set_word(seal_offset(offset, 0), top.word())
-      top = @seal(number, offset)
-    }
-
-    levels += 1
-  }
-
-  Ledger { top: @record(top, levels - 1, seals), levels }
-}
-
-// Records sorted seals under one of the ledger's pages, and returns that page's new seal.
-fn Pages.record(edit self, page: Seal, below: Size, seals: [Seal]) -> Seal {
-  (number, offset) = if page.is_blank() {
-    @add_ledger_page()
-  } else {
-    (page.number, @locate_ledger_page(page))
-  }
-
-  for run in seals.chunks_by(seal => ledger.index_of(seal.number, below)) {
-    at = seal_offset(offset, ledger.index_of(run[0].number, below))
-    seal = if below == 0 {
-      run[run.size - 1]
-    } else {
-      @record(Seal.of_word(@word(at)), below - 1, run)
-    }
-
-    @set_word(at, seal.word())
-  }
-
-  @seal(number, offset)
-}
-
-// Returns its number and its offset.
-fn Pages.add_ledger_page(edit self) -> (Size, Size) {
-  place = (copy @count, copy @bytes.size)
-  _ = @append(1)
-  place
 }
 
 // Returns how the pages differ from the file, or none if this takes a large commit.

@@ -234,7 +234,7 @@ test "the ledger keeps each block's latest seal as it gains levels" (first: u8, 
       checksum: u32(Sim.below(3)),
     })
 
-    current = pages.record_all(recorded, seals)
+    current = ledger.record_all(edit pages, recorded, seals)
     recorded = current
     for seal in seals { latest[seal.number] = seal.checksum }
     for number, sum in latest {
@@ -242,7 +242,7 @@ test "the ledger keeps each block's latest seal as it gains levels" (first: u8, 
         offset = pages.locate_ledger_page(page)
         expect blocks.is_sealed(pages.block_at(offset), page.number)
         blocks.check_version(pages.block_at(offset), page)
-        pages.word(seal_offset(offset, index))
+        pages.word(ledger.seal_offset(offset, index))
       })
 
       expect found == Seal { number, checksum: sum }
