@@ -1,11 +1,10 @@
-// A small commit is only a list of patches in the journal's head, which readers lay over the
-// blocks.
+// Patches, which are all that a small commit saves. Readers lay them over the blocks.
 //
 //   patch   an address (8 bytes), and the word that belongs there (8)
 //
-// The patches are in the order of their addresses. A block's first one is always for its first
-// word, which is how the block is found. That word has its new checksum, so patches that were meant
-// for another version of it are noticed.
+// They're in the order of their addresses. A block's first patch is always for its first word,
+// which is how the block is found. That word has its new checksum, so patches that were meant for
+// another version of it are noticed.
 import ./blocks { page_size }
 import ./problems { Damaged }
 
