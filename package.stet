@@ -4,5 +4,6 @@ stet 55 sha384:26ddffcae810c9e652173bd82c143449b901fbec22662ef3d37be99e9c436ea6b
 limits src/main.stet
   may edit $1
   only src/access, src/blocks, src/glance, src/journal, src/locks, src/pages, src/plain/pager may use files
-  only src/filing may use src/nodes.filed
+  only src/filing may use src/packing.filed
+  only src/nodes may use src/packing.entry_for, src/packing.with_loans
   only src/nodes, src/space may use src/pages.Pages.set_word, src/pages.Pages.write, src/pages.Pages.move

@@ -2,7 +2,8 @@
 // again by sorting, and uses none of the code that keeps them up.
 import ./books { Loans }
 import ./cards
-import ./nodes { Entry, Node, Nodes, Reader }
+import ./nodes { Node, Nodes, Reader }
+import ./packing { Entry }
 import ./phrases { Phrase }
 import ./plain/words { Words }
 import ./problems { Damaged }
@@ -60,7 +61,7 @@ fn Walk.visit(edit self, edit tree: Nodes, node: Node, path: Str) -> List<Found>
   links = tree.words(node, :links)
   for i in 1..links.size {
     ensure(
-      nodes.letter_of(links[i - 1]) < nodes.letter_of(links[i]),
+      packing.letter_of(links[i - 1]) < packing.letter_of(links[i]),
       prefix,
       "has its letters out of order",
     )
@@ -71,8 +72,8 @@ fn Walk.visit(edit self, edit tree: Nodes, node: Node, path: Str) -> List<Found>
     key = @read_key(edit tree, entry)
     ensure(key.starts_with(prefix), key, "is in the wrong place")
     letter = if key.bytes.decode_char(prefix.size) is some((next, _)) { Int(next) } else { -1 }
-    while next_link < links.size and nodes.letter_of(links[next_link]) <= letter {
-      ensure(nodes.letter_of(links[next_link]) < letter, key, "is in the wrong place")
+    while next_link < links.size and packing.letter_of(links[next_link]) <= letter {
+      ensure(packing.letter_of(links[next_link]) < letter, key, "is in the wrong place")
       covered.append(@visit_child(edit tree, node, prefix, next_link))
       next_link += 1
     }
@@ -80,9 +81,9 @@ fn Walk.visit(edit self, edit tree: Nodes, node: Node, path: Str) -> List<Found>
     letters.increment(letter)
     ensure(@last_key is not some(last) or last < key, key, "is out of order")
     covered.push(Found { entry, loans: tree.loans(entry), position: @titles })
-    if nodes.is_filed(entry) {
-      ensure(@last_filed < nodes.address_of(entry), key, "is filed out of order")
-      @last_filed = nodes.address_of(entry)
+    if packing.is_filed(entry) {
+      ensure(@last_filed < packing.address_of(entry), key, "is filed out of order")
+      @last_filed = packing.address_of(entry)
     }
 
     if tree.is_indexed() { @entries.push(entry) }
@@ -121,7 +122,7 @@ fn Walk.visit_child(
   prefix: Str,
   link: Size,
 ) -> List<Found> {
-  letter = Char.of(u32(nodes.letter_of(tree.get(node, :links, link))))
+  letter = Char.of(u32(packing.letter_of(tree.get(node, :links, link))))
     else fail Damaged { detail: "\"{prefix}\" has a link that isn't for a letter" }
 
   child = tree.child(node, link)
@@ -133,7 +134,7 @@ fn Walk.read_key(edit self, edit tree: Nodes, entry: Entry) -> Text {
   card = tree.card_at(tree.find_card(entry))
   key = as_text(card.text).lower_ascii()
   ensure(key == books.plain_key_of(as_text(card.title)), key, "is the wrong key")
-  ensure(nodes.tag_of(entry) == cards.tag_of(key), key, "has the wrong tag")
+  ensure(packing.tag_of(entry) == cards.tag_of(key), key, "has the wrong tag")
   key
 }
 
@@ -177,7 +178,7 @@ fn Walk.visit_words(edit self, edit tree: Nodes, node: Node, path: Str, take hel
 
   var groups = held.group_by(phrase => phrase.letter_at(prefix.size).0)
   _ = take held
-  letters = tree.words(node, :links).map(link => nodes.letter_of(link))
+  letters = tree.words(node, :links).map(link => packing.letter_of(link))
   ensure(
     letters.size > 1 and letters == groups.keys().sorted(),
     shown,

@@ -59,7 +59,7 @@ test "a wrong shape is found" {
   expect fault_after((edit tree, edit root) => tree.set_count(edit root, 7))
     == `"" has the wrong count of titles`
   expect fault_in(:links, links => links.reversed()) == `"" has its letters out of order`
-  expect fault_in(:links, links => [links[0], nodes.link_to(0x65, nodes.address_of(links[1]))])
+  expect fault_in(:links, links => [links[0], packing.link_to(0x65, packing.address_of(links[1]))])
     == `"d" is in the wrong place`
   expect fault_in(:loose, loose => loose.reversed()) == `"a" is out of order`
   expect fault_in(:loose, loose => [loose[0] ^ (1 << 40), loose[1]]) == `"a" has the wrong tag`
@@ -74,8 +74,8 @@ test "a node or a card that nothing leads to is found" {
 test "books that are said to be filed, but whose cards are out of order, are found" {
   expect fault_after((edit tree, edit root) => {
     later = tree.add_book("a", "a", 1)
-    tree.set(root, :loose, 0, nodes.filed(later))
-    tree.set(root, :loose, 1, nodes.filed(tree.get(root, :loose, 1)))
+    tree.set(root, :loose, 0, packing.filed(later))
+    tree.set(root, :loose, 1, packing.filed(tree.get(root, :loose, 1)))
   }) == `"b" is filed out of order`
 }
 
@@ -113,7 +113,7 @@ test "a wrong word list, count or link is found" {
   expect word_fault_after((edit tree, edit root) => tree.splice(edit root, :links, 0, 1, []))
     == `"" is a word prefix with the wrong letters`
   expect word_fault_after((edit tree, edit root) => {
-    tree.set(root, :links, 2, nodes.link_to('c', tree.child_or_leaf(root, 3).address))
+    tree.set(root, :links, 2, packing.link_to('c', tree.child_or_leaf(root, 3).address))
   }) == `"c" is a word prefix in the wrong place`
 }
 

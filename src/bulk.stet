@@ -5,7 +5,8 @@ import ./batch { Batch }
 import ./books { Refusal }
 import ./cards
 import ./filing { Filing }
-import ./nodes { Entry, Link, Nodes, Reader }
+import ./nodes { Nodes, Reader }
+import ./packing { Entry, Link }
 import ./pages { Address }
 import ./rankings { Ranking }
 import ./shelf { Shelf }
@@ -157,7 +158,7 @@ fn Adds.build(
         + (end - rest).partition_point(index => letter_after(@text(rest + index), depth) == letter)
 
       (child, list) = @build(edit tree, edit filed, at, run_end)
-      links.push(nodes.link_to(letter, child))
+      links.push(packing.link_to(letter, child))
       lists.push(list)
       at = run_end
     } else {

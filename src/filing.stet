@@ -1,7 +1,7 @@
 // Marks the books of a first load whose cards are in the order of their keys. A tie between two of
 // those is settled by their addresses, so nothing else may mark a book.
 import ./cards
-import ./nodes { Entry, address_of, capped_loans, is_filed }
+import ./packing { Entry, address_of, capped_loans, is_filed }
 import ./pages { Address }
 import ./shelf { Shelf }
 
@@ -38,7 +38,7 @@ pub inline fn Filing.add(edit self, entry: Entry, text: [u8]) -> Entry {
 
   if not cards.is_before(@last_text, text) { panic("a first load's books are sorted") }
   is_in_order = address_of(entry) > @last_filed
-  marked = if is_in_order { nodes.filed(entry) } else { entry }
+  marked = if is_in_order { packing.filed(entry) } else { entry }
   if is_in_order { @last_filed = address_of(entry) }
   @last_text = text
   @entries = proof_only(@entries + [marked])

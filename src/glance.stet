@@ -10,7 +10,8 @@ import ./catalog_settings { Settings }
 import ./journal
 import ./ledger { Ledger }
 import ./listing { Listing }
-import ./nodes { Entry, Node, Reader }
+import ./nodes { Node, Reader }
+import ./packing { Entry }
 import ./pages { Address }
 import ./patching
 import ./problems { Damaged }
@@ -123,8 +124,8 @@ Glance is Reader {
   }
 
   fn find_card(edit self, entry: Entry) -> Size {
-    @card_page.turn_to(nodes.address_of(entry), edit @source)
-    nodes.address_of(entry) % page_size
+    @card_page.turn_to(packing.address_of(entry), edit @source)
+    packing.address_of(entry) % page_size
   }
 
   fn card_at(self, offset: Size) -> Card { cards.read(@card_page.bytes, offset) }

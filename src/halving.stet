@@ -2,7 +2,8 @@
 //
 // Rounding down makes new ties, which a book that wasn't listed may win. So each list is worked out
 // again from the bottom up, and saved at the length that it had.
-import ./nodes { Entry, Node, Nodes, Reader }
+import ./nodes { Node, Nodes, Reader }
+import ./packing { Entry }
 import ./rankings { Ranking }
 import ./shelf { Shelf }
 import ./space { Space }

@@ -4,7 +4,8 @@
 // But a book can be under several of a node's links, so a node counts each book once, and has none
 // loose. A link whose books are too few for a list leads to a *leaf*, which has just those books,
 // in the order of their keys. A leaf doesn't say which of a book's phrases led to it.
-import ./nodes { Entry, Link, Node, Nodes, Reader }
+import ./nodes { Node, Nodes, Reader }
+import ./packing { Entry, Link }
 import ./pages { Address }
 import ./phrases { Phrase }
 import ./rankings { Ranking }
@@ -119,11 +120,11 @@ pub fn build(edit tree: Nodes, take held: List<Phrase>, depth: Size) -> (Address
 
     (letter, letter_size) = group[0].letter_at(size)
     (child, list) = build(edit tree, group, size + letter_size)
-    links.push(nodes.link_to(letter, child))
+    links.push(packing.link_to(letter, child))
     lists.push(list)
   }
 
-  links.sort_by_int(link => nodes.letter_of(link))
+  links.sort_by_int(link => packing.letter_of(link))
   best = rankings.gather(edit tree, [], lists)
   (tree.add_node(prefix, count, links, best.entries, best.is_whole).address, best)
 }

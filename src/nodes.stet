@@ -7,74 +7,18 @@
 //
 //   node    is_whole (1 byte), count of titles (7), size of the prefix (4), and the numbers of
 //           links, listed books and loose books (4 each), the prefix, and a word for each of those
-//   link    the letter that follows the prefix, and the child's address. They're in order.
-//   entry   a book's loans, whether it's filed, its tag and its card's address. The listed ones are
-//           best first, and the loose ones are in the order of their keys.
+//
+// The links are in the order of their letters, the listed books are best first, and the loose ones
+// are in the order of their keys.
 import io
 import ./books { Loans }
 import ./cards { Card }
 import ./catalog_settings { Places, Reserves, Settings, Threshold }
+import ./packing { Entry, Link, address_of, capped_loans, is_filed, many_loans, tag_of }
 import ./pages { Address, Offset, Pages }
 import ./problems { Damaged, Problem }
 import ./shelf { Shelf }
 import ./space { Extent, Space }
-
-// Addresses are multiples of 8, so their low bits aren't kept.
-const address_bits = pages.address_bits - 3
-const filed_bit: u64 = 1 << (address_bits + 8)
-const loans_shift = address_bits + 9
-
-// An entry has this in place of any count that's as large, and the card has the real one.
-pub const many_loans = (1 << (64 - loans_shift)) - 1
-
-pub type Entry = u64
-pub type Link = u64
-
-pub inline fn address_of(word: u64) -> Address { Int(word & ((1 << address_bits) - 1)) * 8 }
-pub inline fn tag_of(entry: Entry) -> u8 { u8.wrap(entry >> address_bits) }
-pub inline fn capped_loans(entry: Entry) -> Loans { Int(entry >> loans_shift) }
-
-// The cards of the *filed* books are in the order of their keys, as a first load leaves nearly all.
-// So a tie between two of them is settled by their addresses, and neither card has to be read.
-pub inline fn is_filed(entry: Entry) -> Bool { entry & filed_bit != 0 }
-
-pub inline fn are_filed(first: Entry, second: Entry) -> Bool {
-  claim result == (is_filed(first) and is_filed(second))
-
-  is_filed(first & second)
-}
-
-pub fn filed(entry: Entry) -> Entry {
-  claim is_filed(result) and address_of(result) == address_of(entry)
-  claim capped_loans(result) == capped_loans(entry) and tag_of(result) == tag_of(entry)
-
-  entry | filed_bit
-}
-
-pub inline fn letter_of(link: Link) -> Int { Int(link >> address_bits) }
-
-pub fn link_to(letter: Int, child: Address) -> Link {
-  (u64(letter) << address_bits) | u64(child / 8)
-}
-
-fn entry_for(card: Address, tag: u8, loans: Loans) -> Entry {
-  claim capped_loans(result) == min(loans, many_loans) and not is_filed(result)
-  claim address_of(result) == card / 8 * 8 and tag_of(result) == tag
-
-  (u64(min(loans, many_loans)) << loans_shift) | (u64(tag) << address_bits) | u64(card / 8)
-}
-
-inline fn with_loans(entry: Entry, loans: Loans) -> Entry {
-  claim capped_loans(result) == min(loans, many_loans) and is_same_book(result, entry)
-
-  (u64(min(loans, many_loans)) << loans_shift) | (entry & ((1 << loans_shift) - 1))
-}
-
-pub spec fn is_same_book(first: Entry, second: Entry) -> Bool {
-  address_of(first) == address_of(second)
-    and tag_of(first) == tag_of(second)
-    and is_filed(first) == is_filed(second)
-}
 
 const header_words = 3
 
@@ -628,7 +572,7 @@ pub fn Nodes.add_book(edit self, text: [u8], title: [u8], loans: Loans) -> Entry
   address = @space.allocate(:card, @draft.size.ceil_div(8))
   offset = @space.pages.locate(address)
   @space.pages.write(offset, @draft)
-  entry_for(address, cards.tag_of(text), loans)
+  packing.entry_for(address, cards.tag_of(text), loans)
 }
 
 // Returns the book's entry with another count. Its old entries are still in use, so a count that's
@@ -646,7 +590,7 @@ pub inline fn Nodes.recounted(edit self, entry: Entry, loans: Loans) -> Entry {
   }
 
   if capped_loans(entry) < many_loans and loans < many_loans {
-    with_loans(entry, loans)
+    packing.with_loans(entry, loans)
   } else {
     @copied_book(entry, loans)
   }
@@ -686,12 +630,12 @@ pub fn Nodes.halved_entry(edit self, entry: Entry) -> Entry {
   claim if succeeds { is_halved(entry, result) }
 
   capped = capped_loans(entry)
-  with_loans(entry, if capped < many_loans { capped / 2 } else { @loans_on_card(entry) })
+  packing.with_loans(entry, if capped < many_loans { capped / 2 } else { @loans_on_card(entry) })
 }
 
 // The entry is for the same card. It has half the count, or as much as it can hold of the card's.
 pub spec fn is_halved(was: Entry, now: Entry) -> Bool {
-  is_same_book(now, was)
+  packing.is_same_book(now, was)
     and if capped_loans(was) < many_loans {
       capped_loans(now) == capped_loans(was) / 2
     } else {

@@ -18,7 +18,14 @@ fn reopen(take tree: Nodes) -> Nodes {
 
 test "the settings and a node read back after a commit" {
   var tree = create()
-  added = tree.add_node("émile", 4, [link_to(0x10ffff, 8000)], [5, 6], is_whole: false, loose: [7])
+  added = tree.add_node(
+    "émile",
+    4,
+    [packing.link_to(0x10ffff, 8000)],
+    [5, 6],
+    is_whole: false,
+    loose: [7],
+  )
   whole = tree.add_node("", 3, listed: [1, 2, 3], is_whole: true, loose: [1, 2, 3])
   tree = reopen(tree)
   node = tree.node(added.address, 0)
@@ -26,7 +33,7 @@ test "the settings and a node read back after a commit" {
   expect node.count == 4 and not node.is_whole and tree.node(whole.address, 0).is_whole
   expect tree.words(node, :listed) == [5, 6] and tree.words(node, :loose) == [7]
   link = tree.get(node, :links, 0)
-  expect letter_of(link) == 0x10ffff and address_of(link) == 8000
+  expect packing.letter_of(link) == 0x10ffff and address_of(link) == 8000
 }
 
 test "a node's parts act as lists do, however far they grow" (steps: u8) {
@@ -68,7 +75,7 @@ test "a book's count is halved where it is, and can then be changed as ever" {
   var tree = create()
   counts = [0, 1, 9, many_loans - 1, many_loans, 2 * many_loans - 1, 2 * many_loans, 1 << 62]
   (first, second) = (each(counts), each(counts))
-  entry = filed(tree.add_book("emma", "emma", first))
+  entry = packing.filed(tree.add_book("emma", "emma", first))
   extent = tree.card_extent(entry)
   tree.halve_card(entry)
   halved = tree.halved_entry(entry)

@@ -6,7 +6,7 @@
 //
 // Phrases decide where a book is saved, so none of this can be changed.
 import ./cards
-import ./nodes { Entry }
+import ./packing { Entry }
 import ./shelf { Shelf }
 
 // A phrase has only this many bytes of the wording, or long titles that share their words would
@@ -37,7 +37,7 @@ pub fn all_of(wording: Str, book: Entry) -> List<Phrase> {
 }
 
 pub fn Phrase.spelled(self) -> Text {
-  "{@words}{Char(end_of_words)}{(nodes.address_of(@book) / 8).to_radix(8, address_digits)}"
+  "{@words}{Char(end_of_words)}{(packing.address_of(@book) / 8).to_radix(8, address_digits)}"
 }
 
 // Returns the code point at this offset in the spelled phrase, and its size in bytes.
@@ -47,7 +47,7 @@ pub inline fn Phrase.letter_at(self, at: Size) -> (Int, Size) {
   if at < @words.size { return cards.letter_at(@words, at) }
   if at == @words.size { return (Int(end_of_words), 1) }
   digits_after = @words.size + address_digits - at
-  ('0' + (((nodes.address_of(@book) / 8) >> (3 * digits_after)) & 7), 1)
+  ('0' + (((packing.address_of(@book) / 8) >> (3 * digits_after)) & 7), 1)
 }
 
 // Returns true if the phrase starts with this prefix, given that they share `known` bytes.

@@ -2,7 +2,8 @@
 // right. A title is only read to settle a tie.
 import ./books { Loans }
 import ./cards
-import ./nodes { Entry, Nodes, Reader }
+import ./nodes { Nodes, Reader }
+import ./packing { Entry }
 import ./shelf { Shelf }
 
 // `is_whole` is true if the list is known to leave out none of the books that it stands for.
@@ -249,7 +250,10 @@ inline fn ranks_before(edit tree: Nodes, first: Entry, second: Entry) -> Bool {
   if first == second { return false }
   (first_loans, second_loans) = (tree.loans(first), tree.loans(second))
   if first_loans != second_loans { return first_loans > second_loans }
-  if nodes.are_filed(first, second) { return nodes.address_of(first) < nodes.address_of(second) }
+  if packing.are_filed(first, second) {
+    return packing.address_of(first) < packing.address_of(second)
+  }
+
   (one, other) = (tree.locate(first), tree.locate(second))
   cards.is_before(tree.text_of(one), tree.text_of(other))
 }

@@ -5,6 +5,7 @@
 import ./batch { Batch }
 import ./cards
 import ./nodes { Node, Nodes, Reader }
+import ./packing
 import ./pages { Address, Offset }
 import ./search
 
@@ -76,7 +77,7 @@ inline fn Routes.step_all(edit self, edit tree: Nodes) {
       or cards.shared_size(tree.prefix(node), text, walker.depth) == node.prefix_size
 
     if is_inside and search.find_link(tree, node, text) is some(link) {
-      address = nodes.address_of(tree.get(node, :links, link))
+      address = packing.address_of(tree.get(node, :links, link))
       offset = tree.space.pages.locate(address)
       for line in 0..first_bytes by 64 { tree.space.pages.bytes.prefetch(offset + line) }
       @routes[walker.route].step = @steps.size

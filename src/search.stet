@@ -3,7 +3,8 @@ import masks
 import ./books { Loans }
 import ./cards
 import ./listing { Listing }
-import ./nodes { Entry, Fault, Node, Nodes, Reader }
+import ./nodes { Fault, Node, Nodes, Reader }
+import ./packing { Entry }
 import ./phrases
 import ./problems { Damaged }
 import ./rankings
@@ -210,7 +211,7 @@ pub inline fn find_link(tree: any Reader, node: Node, text: [u8]) -> Size? {
   if node.links == 0 or text.size == node.prefix_size { return none }
   (letter, _) = cards.letter_at(text, node.prefix_size)
   index = links_before(tree, node, letter)
-  if index < node.links and nodes.letter_of(tree.get(node, :links, index)) == letter {
+  if index < node.links and packing.letter_of(tree.get(node, :links, index)) == letter {
     index
   } else {
     none
@@ -219,7 +220,7 @@ pub inline fn find_link(tree: any Reader, node: Node, text: [u8]) -> Size? {
 
 pub inline fn links_before(tree: any Reader, node: Node, letter: Int) -> Size {
   links = tree.part(node, :links)
-  node.links.partition_point(index => nodes.letter_of(links.load_le64(8 * index)) < letter)
+  node.links.partition_point(index => packing.letter_of(links.load_le64(8 * index)) < letter)
 }
 
 // Returns the index of the loose book that has this text's key. `guess` is tried first.
@@ -249,12 +250,12 @@ pub simd fn find_tag(entries: [u8], tag: u8, start: Size) -> Size {
   var index = start
   while 8 * index + 128 <= entries.size {
     row = entries[8 * index..][..128]
-    matches = masks.bitmask_x16(lane => nodes.tag_of(row.load_le64(8 * lane)) == tag)
+    matches = masks.bitmask_x16(lane => packing.tag_of(row.load_le64(8 * lane)) == tag)
     if matches != 0 { return index + matches.trailing_zeros() }
     index += 16
   }
 
-  while index < entries.size / 8 and nodes.tag_of(entries.load_le64(8 * index)) != tag {
+  while index < entries.size / 8 and packing.tag_of(entries.load_le64(8 * index)) != tag {
     index += 1
   }
 

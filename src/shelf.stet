@@ -3,7 +3,8 @@
 // An entry doesn't say what its book's key is, and the cards that do are only read when they're
 // needed. So a claim about a list holds for every *shelf*, or choice of what the entries stand for,
 // that agrees with the cards that were read.
-import ./nodes { Entry, Nodes, Reader, address_of, are_filed, capped_loans, many_loans }
+import ./nodes { Nodes, Reader }
+import ./packing { Entry, address_of, are_filed, capped_loans, many_loans }
 
 pub spec data Shelved { key: List<u8>, loans: Int }
 

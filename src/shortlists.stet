@@ -2,7 +2,8 @@
 // A title is only read to settle a tie.
 import ./books { Loans }
 import ./cards
-import ./nodes { Entry, Node, Nodes, Reader, capped_loans }
+import ./nodes { Node, Nodes, Reader }
+import ./packing { Entry, capped_loans }
 import ./rankings { Ranking, gather }
 import ./shelf { Shelf }
 
@@ -139,8 +140,8 @@ inline fn beats(edit tree: Nodes, listed: Entry, book: Contender) -> Bool {
 
   loans = tree.loans(listed)
   if loans != book.loans { return loans > book.loans }
-  if nodes.are_filed(listed, book.entry) {
-    return nodes.address_of(listed) < nodes.address_of(book.entry)
+  if packing.are_filed(listed, book.entry) {
+    return packing.address_of(listed) < packing.address_of(book.entry)
   }
 
   wins_tie(edit tree, listed, book.text)

@@ -5,7 +5,8 @@
 import ./batch { Batch, Item }
 import ./books { Action, Refusal }
 import ./cards
-import ./nodes { Entry, Node, Nodes, Reader }
+import ./nodes { Node, Nodes, Reader }
+import ./packing { Entry }
 import ./pages { Address }
 import ./problems { Damaged }
 import ./rankings
@@ -122,7 +123,7 @@ inline fn apply_one(
   if tree.is_indexed() { word_tree.follow(edit tree, edit long, was, now) }
   if was is some(entry) and now is some(book) {
     ascend_for_count(edit tree, steps, route.step, entry, book)
-    if nodes.address_of(book.entry) != nodes.address_of(entry) { tree.remove_book(entry) }
+    if packing.address_of(book.entry) != packing.address_of(entry) { tree.remove_book(entry) }
   } else {
     ascend_for_title(edit tree, steps, route.step, node, was, now)
     if was is some(entry) { tree.remove_book(entry) }
@@ -139,7 +140,7 @@ spec fn is_found(was: Entry?) -> Bool { last loose_entry returned found and foun
 spec fn is_outcome(now: Contender?) -> Bool {
   (last Action.loans_after returned after and after == now?.loans)
     and if now is some(book) {
-      nodes.capped_loans(book.entry) == min(book.loans, nodes.many_loans)
+      packing.capped_loans(book.entry) == min(book.loans, packing.many_loans)
         and (Nodes.set(part: :loose, word: book.entry) returned _
           or insert(entry: book.entry) returned _)
     }
@@ -290,8 +291,8 @@ fn mend_node(
 fn relink(edit tree: Nodes, steps: [Step], step: Step, address: Address) {
   above = steps[step.parent else return tree.set_root(address)]
   parent = tree.node_at(above.address, above.offset)
-  letter = nodes.letter_of(tree.get(parent, :links, step.link))
-  tree.set(parent, :links, step.link, nodes.link_to(letter, address))
+  letter = packing.letter_of(tree.get(parent, :links, step.link))
+  tree.set(parent, :links, step.link, packing.link_to(letter, address))
 }
 
 // Returns a new parent for the node, at the character where the text leaves its prefix.
@@ -313,7 +314,7 @@ pub fn fork(edit tree: Nodes, node: Node, text: [u8]) -> Node {
   tree.add_node(
     prefix_of(text, size),
     node.count,
-    links: [nodes.link_to(letter, node.address)],
+    links: [packing.link_to(letter, node.address)],
     listed: tree.words(node, :listed),
     is_whole: node.is_whole,
   )
@@ -353,7 +354,7 @@ fn insert(edit tree: Nodes, edit node: Node, entry: Entry, text: [u8]) {
   child = split(edit tree, tree.words(node, :loose)[start..end])
   tree.splice(edit node, :loose, start, end, [])
   link = search.links_before(tree, node, letter)
-  tree.splice(edit node, :links, link, link, [nodes.link_to(letter, child.address)])
+  tree.splice(edit node, :links, link, link, [packing.link_to(letter, child.address)])
 }
 
 // Makes the node for books that have just become busy. They don't all share its next letter, so it

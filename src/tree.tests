@@ -118,7 +118,7 @@ test "the tree gives the plain one's answers, as a catalog grows and shrinks" {
   (places, reserves, threshold) = (each(1, 3), each(0, 2), each(2, 3, 7))
 
   // The second kind of count is on both sides of what an entry can hold.
-  least_loans = each(0, nodes.many_loans - 3)
+  least_loans = each(0, packing.many_loans - 3)
   var rng = random.new(u64(least_loans + places * 100 + reserves * 10 + threshold))
   var pair = Pair.new(Settings { places, reserves, threshold })
   for step in 0..500 {
@@ -195,7 +195,7 @@ test "a suggestion refuses a tie that's out of order, a repeat, or a book that d
 test "a sorted load gives the tree that the plain one's adds do, and later changes agree too" {
   set_time_limit(120s)
   (places, reserves, threshold) = (each(1, 3), each(0, 6), each(2, 3, 7))
-  least_loans = each(0, nodes.many_loans - 3)
+  least_loans = each(0, packing.many_loans - 3)
   var rng = random.new(u64(least_loans + places * 100 + reserves * 10 + threshold))
   var pair = Pair.new(Settings { places, reserves, threshold }).reopened(), adds = Batch.new()
   count = each(7, 200)
@@ -241,7 +241,7 @@ test "halving gives the plain tree's answers and takes no room, and later change
   (places, reserves, threshold) = (each(1, 3), each(0, 2), each(2, 3, 7))
 
   // The second kind of count halves to both sides of what an entry can hold.
-  least_loans = each(0, 2 * nodes.many_loans - 3, Int.max_value() - 1000)
+  least_loans = each(0, 2 * packing.many_loans - 3, Int.max_value() - 1000)
   var rng = random.new(u64(least_loans + places * 100 + reserves * 10 + threshold))
   var pair = Pair.new(Settings { places, reserves, threshold })
   for round in 0..30 {
@@ -316,7 +316,7 @@ test "however a batch is ordered, its refills read a limited number of entries f
 test "a batch that's reordered leaves the plain tree's books, or is refused at the same change" {
   set_time_limit(120s)
   (places, reserves, threshold) = (each(1, 3), each(0, 2), each(2, 7))
-  least_loans = each(0, nodes.many_loans - 3)
+  least_loans = each(0, packing.many_loans - 3)
   var rng = random.new(u64(least_loans + places * 100 + reserves * 10 + threshold))
   var pair = Pair.new(Settings { places, reserves, threshold })
   if each(true, false) { indexing.index_all(edit pair.fast) }

@@ -1,6 +1,7 @@
 // Copies a catalog from the first format, which the plain engine wrote, into today's.
 import ./books { Book }
-import ./nodes { Entry, Link, Nodes, Reader }
+import ./nodes { Nodes, Reader }
+import ./packing { Entry, Link }
 import ./pages { Address, Pages }
 import ./plain/nodes as plain
 
@@ -38,7 +39,7 @@ fn Copier.add_branch(edit self, source: plain.Nodes, branch: plain.Branch) -> Ad
   for child in branch.children {
     match source.read(child.id) {
       :leaf(held) => for book in held { loose.push(@add_book(book)) }
-      :branch(below) => links.push(nodes.link_to(Int(child.letter), @add_branch(source, below)))
+      :branch(below) => links.push(packing.link_to(Int(child.letter), @add_branch(source, below)))
     }
   }
 

@@ -4,7 +4,8 @@
 // hears of the change once, and only after all that's below it has been mended.
 import ./cards
 import ./indexing
-import ./nodes { Entry, Node, Nodes, Reader }
+import ./nodes { Node, Nodes, Reader }
+import ./packing { Entry }
 import ./pages { Address }
 import ./phrases { Phrase, Sorted }
 import ./problems { Damaged }
@@ -20,10 +21,10 @@ pub type LongTitles { by_card: Map<Address, Frozen<Sorted>> = Map() }
 pub fn LongTitles.new() -> LongTitles { LongTitles {} }
 
 fn LongTitles.phrases_of(edit self, edit tree: Nodes, book: Entry) -> Frozen<Sorted> {
-  if @by_card.get(nodes.address_of(book)) is some(known) { return known }
+  if @by_card.get(packing.address_of(book)) is some(known) { return known }
   text = tree.text_of(tree.locate(book))
   sorted = Frozen.of(Sorted.of(words.wording_of(text)))
-  if text.size > phrases.max_words_size { @by_card[nodes.address_of(book)] = sorted }
+  if text.size > phrases.max_words_size { @by_card[packing.address_of(book)] = sorted }
   sorted
 }
 
@@ -41,7 +42,7 @@ pub fn follow(edit tree: Nodes, edit long: LongTitles, was: Entry?, now: Contend
   // A book that has a new card has new phrases.
   if was is some(entry)
       and now is some(book)
-      and nodes.address_of(entry) != nodes.address_of(book.entry) {
+      and packing.address_of(entry) != packing.address_of(book.entry) {
     mend_root(edit tree, edit long, was, none)
     mend_root(edit tree, edit long, none, now)
   } else {
@@ -65,7 +66,7 @@ fn mend_root(edit tree: Nodes, edit long: LongTitles, was: Entry?, now: Contende
   tree.set_word_root(mend(edit tree, edit long, root, sorted.under("", book), 0, was, now).address)
 
   // Another title may get its card's place.
-  if now is none { _ = long.by_card.swap_remove(nodes.address_of(book)) }
+  if now is none { _ = long.by_card.swap_remove(packing.address_of(book)) }
 }
 
 // Returns the node that's now in this one's place. `own` is the book's phrases that lead here, in
@@ -195,9 +196,9 @@ fn mend_link(
 
   (letter, size) = group[0].letter_at(node.prefix_size)
   index = search.links_before(tree, node, letter)
-  if index == node.links or nodes.letter_of(tree.get(node, :links, index)) != letter {
+  if index == node.links or packing.letter_of(tree.get(node, :links, index)) != letter {
     leaf = tree.add_node("", 0)
-    tree.splice(edit node, :links, index, index, [nodes.link_to(letter, leaf.address)])
+    tree.splice(edit node, :links, index, index, [packing.link_to(letter, leaf.address)])
   }
 
   child = tree.child_or_leaf(node, index)
@@ -206,7 +207,7 @@ fn mend_link(
     tree.remove_node(mended)
     tree.splice(edit node, :links, index, index + 1, [])
   } else if mended.address != child.address {
-    tree.set(node, :links, index, nodes.link_to(letter, mended.address))
+    tree.set(node, :links, index, packing.link_to(letter, mended.address))
   }
 }
 

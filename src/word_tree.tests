@@ -77,7 +77,7 @@ test "the word tree gives a scan's answers, as a catalog grows and shrinks" {
   (places, reserves, threshold) = (each(1, 3), each(0, 2), each(2, 3, 7))
 
   // The second kind of count is on both sides of what an entry can hold.
-  least_loans = each(0, nodes.many_loans - 3)
+  least_loans = each(0, packing.many_loans - 3)
   var rng = random.new(u64(least_loans + places * 100 + reserves * 10 + threshold))
   var pair = Pair.new(Settings { places, reserves, threshold })
   for step in 0..300 {
@@ -146,7 +146,7 @@ test "a long title isn't taken for the one whose card was there earlier in the b
   (first, second) = ("{"a ".repeat(200)}x", "{"b ".repeat(200)}y")
   batch: List<Change> = [
     Change { title: first, action: :add(1) },
-    Change { title: first, action: each(:withdraw, :correct(nodes.many_loans)) },
+    Change { title: first, action: each(:withdraw, :correct(packing.many_loans)) },
     Change { title: second, action: :add(2) },
     Change { title: "x y", action: :add(3) },
   ]
@@ -172,7 +172,7 @@ test "the word tree gives a scan's answers, as counts are halved between changes
   (places, reserves, threshold) = (each(1, 3), each(0, 2), each(2, 3, 7))
 
   // The second kind of count halves to both sides of what an entry can hold.
-  least_loans = each(0, 2 * nodes.many_loans - 3, Int.max_value() - 1000)
+  least_loans = each(0, 2 * packing.many_loans - 3, Int.max_value() - 1000)
   var rng = random.new(u64(least_loans + places * 100 + reserves * 10 + threshold))
   var pair = Pair.new(Settings { places, reserves, threshold })
   for round in 0..25 {
