@@ -6,4 +6,5 @@ limits src/main.stet
   only src/access, src/blocks, src/glance, src/journal, src/locks, src/pages, src/plain/pager may use files
   only src/filing may use src/packing.filed
   only src/nodes may use src/packing.entry_for, src/packing.with_loans
-  only src/nodes, src/space may use src/pages.Pages.set_word, src/pages.Pages.write, src/pages.Pages.move
+  only src/nodes may use src/catalog_header.start, src/catalog_header.set_title_root, src/catalog_header.set_word_root
+  only src/catalog_header, src/nodes, src/space may use src/pages.Pages.set_word, src/pages.Pages.write, src/pages.Pages.move

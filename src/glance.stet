@@ -6,6 +6,7 @@
 import io
 import ./blocks { Seal, page_size }
 import ./cards { Card }
+import ./catalog_header
 import ./catalog_settings { Settings }
 import ./journal
 import ./ledger { Ledger }
@@ -66,8 +67,9 @@ simd fn answer_from(log: io.File, file: io.File, wanted: Str, by_words: Bool) ->
   }
 
   glance.node_page.turn_to(0, edit glance.source)
-  (glance.settings, glance.root) = nodes.read_front(glance.node_page.bytes)
-  glance.word_root = nodes.read_word_root(glance.node_page.bytes)
+  glance.settings = catalog_header.read_settings(glance.node_page.bytes)
+  glance.root = catalog_header.title_root(glance.node_page.bytes)
+  glance.word_root = catalog_header.word_root(glance.node_page.bytes)
   if by_words { search.find(edit glance, wanted) } else { search.suggest(edit glance, wanted) }
 }
 

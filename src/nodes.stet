@@ -13,7 +13,8 @@
 import io
 import ./books { Loans }
 import ./cards { Card }
-import ./catalog_settings { Places, Reserves, Settings, Threshold }
+import ./catalog_header
+import ./catalog_settings { Settings }
 import ./packing { Entry, Link, address_of, capped_loans, is_filed, many_loans, tag_of }
 import ./pages { Address, Offset, Pages }
 import ./problems { Damaged, Problem }
@@ -293,8 +294,8 @@ pub type Nodes {
 
 pub Nodes is Reader {
   inline fn settings(self) -> Settings { @settings }
-  inline fn root(self) -> Address { address_of(space.front(@space.pages.bytes, root_index)) }
-  inline fn word_root(self) -> Address? { read_word_root(@space.pages.bytes) }
+  inline fn root(self) -> Address { catalog_header.title_root(@space.pages.bytes) }
+  inline fn word_root(self) -> Address? { catalog_header.word_root(@space.pages.bytes) }
   inline fn node_bytes(self) -> [u8] { @space.pages.bytes }
   inline fn find_card(edit self, entry: Entry) -> Size { @space.pages.locate(address_of(entry)) }
   inline fn card_at(self, offset: Size) -> Card { cards.read(@space.pages.bytes, offset) }
@@ -326,56 +327,30 @@ pub inline fn Nodes.located_node(self, address: Address, offset: Offset, depth: 
   checked_node(self, address, offset, depth, size => @space.pages.has_room(offset, size))
 }
 
-const root_index = 3
-
 // Starts a tree that has no books.
 pub fn Nodes.create(take blank: Pages, settings: Settings) -> Nodes {
   var tree = Nodes { space: Space.create(blank), settings }
-  for index, number in [settings.places, settings.reserves, settings.threshold] {
-    tree.space.set_front(index, u64(number))
-  }
-
+  catalog_header.start(edit tree.space.pages, settings)
   tree.set_root(tree.add_node("", 0).address)
   tree
 }
 
 pub fn Nodes.open(take saved: Pages) -> Nodes {
-  opened = Space.open(saved)
-  (settings, _) = read_front(opened.pages.bytes)
-  Nodes { space: opened, settings }
-}
-
-// Returns the settings and the root.
-pub fn read_front(first_page: [u8]) -> (Settings, Address) {
-  if not space.has_magic(first_page) { fail Damaged { detail: "the file has another format" } }
-  settings = read_settings(first_page) else fail Damaged { detail: "the settings can't be read" }
-  (settings, address_of(space.front(first_page, root_index)))
-}
-
-pub inline fn read_word_root(first_page: [u8]) -> Address? {
-  word = space.back(first_page)
-  if word == 0 { none } else { address_of(word) }
-}
-
-fn read_settings(first_page: [u8]) -> Settings? {
-  Settings {
-    places: try Places.of(space.front(first_page, 0)),
-    reserves: try Reserves.of(space.front(first_page, 1)),
-    threshold: try Threshold.of(space.front(first_page, 2)),
-  }
+  settings = catalog_header.read_settings(saved.bytes)
+  Nodes { space: Space.open(saved), settings }
 }
 
 // See `Pages.commit`.
 pub fn Nodes.commit(take self) -> io.Error? { (take @space.pages).commit() }
 
 pub inline fn Nodes.set_root(edit self, address: Address) {
-  if address != @root() { @space.set_front(root_index, u64(address / 8)) }
+  if address != @root() { catalog_header.set_title_root(edit @space.pages, address) }
 }
 
 pub inline fn Nodes.is_indexed(self) -> Bool { @word_root() is not none }
 
 pub fn Nodes.set_word_root(edit self, address: Address) {
-  if address != @word_root() { @space.set_back(u64(address / 8)) }
+  if address != @word_root() { catalog_header.set_word_root(edit @space.pages, address) }
 }
 
 pub inline fn Nodes.set(edit self, node: Node, part: Part, index: Size, word: u64) {

@@ -4,22 +4,14 @@
 // that class. Cards and nodes are kept in different pages. A loan changes only nodes, so a batch of
 // loans has a third of the file to write, in long runs.
 //
-//   page 0   magic (16 bytes), the front (4 words), and for each kind: the address of what's left of
-//            the page that's being filled, and the first address in each class's chain. The back is
-//            its last word.
+// Page 0 has this for each kind, after what catalog_header.stet keeps there: the address of what's
+// left of the page that's being filled, and the first address in each class's chain.
 import io
 import ./blocks { block_header_size, page_size }
+import ./catalog_header
 import ./pages { Address, Pages }
 import ./problems { Damaged }
 
-const magic = "best-titles v2\r\n"
-const magic_with_back = "best-titles v2w\n"
-const front_start = block_header_size + magic.size
-pub const front_words = 4
-
-// Page 0's addresses are also its offsets.
-const chains_start = front_start + 8 * front_words
-const back_start = page_size - 8
 const no_address: Address = 0
 
 // Anything larger has a block to itself, and is classed by its number of pages.
@@ -36,42 +28,16 @@ pub data Extent { address: Address, words: Size }
 
 pub type Space { pub pages: Pages }
 
+// Starts with a blank page 0.
 pub fn Space.create(take blank: Pages) -> Space {
   require blank.count == 0
 
   var space = Space { pages: blank }
-  start = space.pages.append(1)
-  space.pages.write(start, magic)
+  _ = space.pages.append(1)
   space
 }
 
 pub fn Space.open(take saved: Pages) -> Space { Space { pages: saved } }
-
-// The front is a few words that are the caller's own.
-pub fn front(first_page: [u8], index: Size) -> u64 { first_page.load_le64(front_start + 8 * index) }
-
-// The back is one more, which is 0 until it's set.
-pub fn back(first_page: [u8]) -> u64 { first_page.load_le64(back_start) }
-
-pub fn has_magic(first_page: [u8]) -> Bool {
-  first_page[block_header_size..].starts_with(
-    if back(first_page) == 0 { magic } else { magic_with_back }
-  )
-}
-
-pub fn Space.set_front(edit self, index: Size, word: u64) {
-  require index < front_words
-
-  @pages.set_word(front_start + 8 * index, word)
-}
-
-// An earlier version wouldn't keep up what the back stands for, so this makes it refuse the file.
-pub fn Space.set_back(edit self, word: u64) {
-  require word != 0
-
-  @pages.write(block_header_size, magic_with_back)
-  @pages.set_word(back_start, word)
-}
 
 // Returns how many words a request really gets.
 pub fn room_for(words: Size) -> Size {
@@ -168,7 +134,8 @@ fn class_of(size: Size) -> Size {
 
 fn span_for(words: Size) -> Size { (8 * words + block_header_size).ceil_div(page_size) }
 
-fn rest_at(kind: Kind) -> Size { chains_start + Int(kind) * 8 * (classes + 1) }
+// Page 0's addresses are also its offsets.
+fn rest_at(kind: Kind) -> Size { catalog_header.chains_start + Int(kind) * 8 * (classes + 1) }
 
 fn chain_at(kind: Kind, words: Size) -> Size {
   class = if words <= max_shared_words {

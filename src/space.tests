@@ -26,7 +26,7 @@ test "every size has room in its class, and page 0 has room for every class" {
     expect chain_at(:card, room + 1) == chain_at(:card, room) + 8
   }
 
-  expect rest_at(:node) + 8 * (classes + 1) <= back_start
+  expect rest_at(:node) + 8 * (classes + 1) <= catalog_header.chains_end
 }
 
 test "what's handed out keeps its contents, and no space is lost" (steps: u8) {
@@ -73,13 +73,4 @@ test "space that's lost, used twice or chained in a loop is found" {
   expect space.check([extent, extent]) fails Damaged { .. }
   for _ in 0..2 { space.free(:node, extent.address, 3) }
   expect space.check([]) fails Damaged { .. }
-}
-
-test "a file whose back has been set no longer has the magic that earlier versions look for" {
-  var space = create()
-  expect has_magic(space.pages.bytes) and back(space.pages.bytes) == 0
-  space.set_back(7)
-  space = reopen(space)
-  expect has_magic(space.pages.bytes) and back(space.pages.bytes) == 7
-  expect not space.pages.bytes[block_header_size..].starts_with(magic)
 }
