@@ -5,14 +5,12 @@
 // including any damage, it gives up, and leaves the answer or the report to the full reader.
 import io
 import ./blocks { Seal, page_size }
-import ./cards { Card }
 import ./catalog_header
 import ./catalog_settings { Settings }
 import ./journal
 import ./ledger { Ledger }
 import ./listing { Listing }
 import ./nodes { Node, Reader }
-import ./packing { Entry }
 import ./pages { Address }
 import ./patching
 import ./problems { Damaged }
@@ -118,6 +116,7 @@ Glance is Reader {
   fn root(self) -> Address { @root }
   fn word_root(self) -> Address? { @word_root }
   fn node_bytes(self) -> [u8] { @node_page.bytes }
+  fn card_bytes(self) -> [u8] { @card_page.bytes }
 
   fn node(edit self, address: Address, depth: Size) -> Node {
     @node_page.turn_to(address, edit @source)
@@ -125,10 +124,8 @@ Glance is Reader {
     nodes.checked_node(self, address, offset, depth, size => offset + size <= page_size)
   }
 
-  fn find_card(edit self, entry: Entry) -> Size {
-    @card_page.turn_to(packing.address_of(entry), edit @source)
-    packing.address_of(entry) % page_size
+  fn card_offset(edit self, address: Address) -> Size {
+    @card_page.turn_to(address, edit @source)
+    address % page_size
   }
-
-  fn card_at(self, offset: Size) -> Card { cards.read(@card_page.bytes, offset) }
 }

@@ -20,7 +20,7 @@ pub fn index_all(edit tree: Nodes) {
   root = tree.root_node()
   add_in_key_order(edit tree, root, edit held)
   for book in held {
-    wordings.add(words.wording_of(tree.text_of(tree.locate(book))))
+    wordings.add(words.wording_of(tree.text_of(tree.find_card(book))))
     ends.push(wordings.size)
   }
 

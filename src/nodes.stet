@@ -67,8 +67,8 @@ pub fn Node.extent(self) -> Extent {
   Extent { address: @address, words: space.room_for(@words()) }
 }
 
-// What a search needs. A node can only be read until the next one is, and a card's offset is only
-// good until the next card is found, unless the reader is `Nodes`, which keeps all that it reads.
+// What a search needs. A node can only be read until the next one is, and likewise a card, unless
+// the reader is `Nodes`, which keeps all that it reads.
 pub trait Reader {
   settings(self) -> Settings
   root(self) -> Address
@@ -82,9 +82,23 @@ pub trait Reader {
   // What a node's offset is in.
   node_bytes(self) -> [u8]
 
-  // Reads in a book's card, and returns the offset that `card_at` takes.
-  find_card(edit self, entry: Entry) -> Size fails Damaged | io.Error
-  card_at(self, offset: Size) -> Card fails Damaged
+  // Reads in a card's page for `find_card`, and returns the card's offset in `card_bytes`.
+  card_offset(edit self, address: Address) -> Size fails Damaged | io.Error
+  card_bytes(self) -> [u8]
+}
+
+// A card that has been read in. It has the entry that led to it, so a claim can say whose it is.
+pub type FoundCard { pub readonly entry: Entry, pub readonly offset: Size }
+
+// Finding a card changes the reader and looking at one doesn't, so two can be looked at together.
+pub inline fn Reader.find_card(edit self, entry: Entry) -> FoundCard {
+  FoundCard { entry, offset: @card_offset(address_of(entry)) }
+}
+
+pub inline fn Reader.card_at(self, found: FoundCard) -> Card {
+  from self
+
+  cards.read(@card_bytes(), found.offset)
 }
 
 // `has_room` says whether that many bytes from the offset are all in the node's block.
@@ -297,22 +311,16 @@ pub Nodes is Reader {
   inline fn root(self) -> Address { catalog_header.title_root(@space.pages.bytes) }
   inline fn word_root(self) -> Address? { catalog_header.word_root(@space.pages.bytes) }
   inline fn node_bytes(self) -> [u8] { @space.pages.bytes }
-  inline fn find_card(edit self, entry: Entry) -> Size { @space.pages.locate(address_of(entry)) }
-  inline fn card_at(self, offset: Size) -> Card { cards.read(@space.pages.bytes, offset) }
+  inline fn card_offset(edit self, address: Address) -> Size { @space.pages.locate(address) }
+  inline fn card_bytes(self) -> [u8] { @space.pages.bytes }
 
   fn node(edit self, address: Address, depth: Size) -> Node {
     @located_node(address, @space.pages.locate(address), depth)
   }
 }
 
-// A book whose card has been read in.
-pub type Located { pub readonly entry: Entry, offset: Size }
-
-pub inline fn Nodes.locate(edit self, entry: Entry) -> Located {
-  Located { entry, offset: @find_card(entry) }
-}
-
-pub inline fn Nodes.text_of(self, book: Located) -> [u8] { @card_at(book.offset).text }
+// The claims about lists learn a book's key from this call. See `Shelf.fits`.
+pub inline fn Nodes.text_of(self, found: FoundCard) -> [u8] { @card_at(found).text }
 
 // Reads a node again that was checked on the way down, in order to change it.
 pub inline fn Nodes.node_to_change(self, address: Address, offset: Offset) -> Node {
@@ -595,9 +603,9 @@ pub fn Nodes.halve_card(edit self, entry: Entry) {
   }
 
   if capped_loans(entry) < many_loans { return }
-  offset = @find_card(entry)
-  halved = cards.halved(@card_at(offset))
-  @space.pages.write(offset, halved)
+  found = @find_card(entry)
+  halved = cards.halved(@card_at(found))
+  @space.pages.write(found.offset, halved)
 }
 
 // Returns the entry with half the count that it had before `halve_card`.

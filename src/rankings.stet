@@ -254,6 +254,6 @@ inline fn ranks_before(edit tree: Nodes, first: Entry, second: Entry) -> Bool {
     return packing.address_of(first) < packing.address_of(second)
   }
 
-  (one, other) = (tree.locate(first), tree.locate(second))
+  (one, other) = (tree.find_card(first), tree.find_card(second))
   cards.is_before(tree.text_of(one), tree.text_of(other))
 }

@@ -62,7 +62,7 @@ pub fn Routes.find(edit self, edit tree: Nodes, start: Size, count: Size) {
     route.guess = search.find_tag(tree.part(node, :loose), tag, 0)
     if route.guess < node.loose {
       card = tree.find_card(tree.get(node, :loose, route.guess))
-      tree.prefetch(card, card + 32)
+      tree.prefetch(card.offset, card.offset + 32)
     }
   }
 }

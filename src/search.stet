@@ -1,7 +1,7 @@
 // Finds books in the tree.
 import masks
 import ./books { Loans }
-import ./cards
+import ./cards { Card }
 import ./listing { Listing }
 import ./nodes { Fault, Node, Nodes, Reader }
 import ./packing { Entry }
@@ -37,8 +37,8 @@ inline fn checked_listing(
 ) -> Listing {
   var found = Listing.new(), last_loans: Loans? = none, last_text = List<u8>()
   for entry in best {
-    (loans, offset) = (tree.loans(entry), tree.find_card(entry))
-    card = tree.card_at(offset)
+    (loans, place) = (tree.loans(entry), tree.find_card(entry))
+    card = tree.card_at(place)
     is_in_order = last_loans is not some(last)
       or last > loans
       or (last == loans and cards.is_before(last_text, card.text))
@@ -176,33 +176,44 @@ pub fn find_by_scan(edit tree: Nodes, wanted: Str) -> Listing {
   listing_of(tree, found.first_items(tree.settings.places))
 }
 
-fn word_matches(edit tree: Nodes, wanted: Str) -> List<(Loans, Size)> {
+// A scan may hold one of these for every book, so it has the card's offset and not a `FoundCard`.
+data Match { loans: Loans, offset: Size }
+
+inline fn Match.card(self, tree: Nodes) -> Card {
+  from tree
+
+  cards.read(tree.card_bytes(), @offset)
+}
+
+fn word_matches(edit tree: Nodes, wanted: Str) -> List<Match> {
   all_matches(edit tree, text => has_words(text, wanted))
 }
 
-// Returns the loans and the card's offset of each book whose text matches, best first.
-fn all_matches(edit tree: Nodes, is_match: fn([u8]) -> Bool fails Damaged) -> List<(Loans, Size)> {
-  var found = List<(Loans, Size)>(), waiting: List<Node> = [tree.root_node()]
+// Returns each book whose text matches, best first.
+fn all_matches(edit tree: Nodes, is_match: fn([u8]) -> Bool fails Damaged) -> List<Match> {
+  var found = List<Match>(), waiting: List<Node> = [tree.root_node()]
   while waiting.pop() is some(node) {
     for index in 0..node.links { waiting.push(tree.child(node, index)) }
     for entry in tree.words(node, :loose) {
-      offset = tree.find_card(entry)
-      if is_match(tree.card_at(offset).text) { found.push((tree.loans(entry), offset)) }
+      place = tree.find_card(entry)
+      if is_match(tree.card_at(place).text) {
+        found.push(Match { loans: tree.loans(entry), offset: place.offset })
+      }
     }
   }
 
-  found.sort_with((first, second) => if first.0 != second.0 {
-    first.0 > second.0
+  found.sort_with((first, second) => if first.loans != second.loans {
+    first.loans > second.loans
   } else {
-    cards.is_before(tree.card_at(first.1).text, tree.card_at(second.1).text)
+    cards.is_before(first.card(tree).text, second.card(tree).text)
   })
 
   found
 }
 
-fn listing_of(tree: Nodes, found: [(Loans, Size)]) -> Listing {
+fn listing_of(tree: Nodes, found: [Match]) -> Listing {
   var ranked = Listing.new()
-  for (loans, offset) in found { ranked.add(loans, tree.card_at(offset).title) }
+  for book in found { ranked.add(book.loans, book.card(tree).title) }
   ranked
 }
 

@@ -148,7 +148,7 @@ inline fn beats(edit tree: Nodes, listed: Entry, book: Contender) -> Bool {
 }
 
 fn wins_tie(edit tree: Nodes, listed: Entry, text: [u8]) -> Bool {
-  book = tree.locate(listed)
+  book = tree.find_card(listed)
   cards.is_before(tree.text_of(book), text)
 }
 

@@ -22,7 +22,7 @@ pub fn LongTitles.new() -> LongTitles { LongTitles {} }
 
 fn LongTitles.phrases_of(edit self, edit tree: Nodes, book: Entry) -> Frozen<Sorted> {
   if @by_card.get(packing.address_of(book)) is some(known) { return known }
-  text = tree.text_of(tree.locate(book))
+  text = tree.text_of(tree.find_card(book))
   sorted = Frozen.of(Sorted.of(words.wording_of(text)))
   if text.size > phrases.max_words_size { @by_card[packing.address_of(book)] = sorted }
   sorted
@@ -281,7 +281,7 @@ fn position(edit tree: Nodes, leaf: Node, entry: Entry) -> Size {
   start = if leaf.loose <= search.max_tags_to_read {
     0
   } else {
-    search.loose_before(edit tree, leaf, copy tree.text_of(tree.locate(entry)))
+    search.loose_before(edit tree, leaf, copy tree.text_of(tree.find_card(entry)))
   }
 
   for index in start..leaf.loose {
@@ -319,7 +319,7 @@ fn dissolve(edit tree: Nodes, node: Node, count: Size) -> Node {
   }
 
   if held.size != count { fail tree.damaged(node, :wrong_count) }
-  var found = held.map(entry => tree.locate(entry))
+  var found = held.map(entry => tree.find_card(entry))
   found.sort_with((first, second) => cards.is_before(tree.text_of(first), tree.text_of(second)))
   tree.remove_node(node)
   tree.add_node("", count, loose: found.map(book => book.entry))
