@@ -10,7 +10,6 @@ import ./packing { Entry, Link }
 import ./pages { Address }
 import ./rankings { Ranking }
 import ./shelf { Shelf }
-import ./tree as changes
 
 // How many books ahead of the one in hand to ask the processor for.
 const prefetch_distance = 48
@@ -171,7 +170,7 @@ fn Adds.build(
   }
 
   best = rankings.gather(edit tree, loose, lists)
-  prefix = changes.prefix_of(@text(start), depth)
+  prefix = cards.prefix_of(@text(start), depth)
   address = tree.add_node(prefix, end - start, links, best.entries, best.is_whole, loose).address
   tree.space.pages.spill()
   (address, best)

@@ -195,6 +195,11 @@ pub fn shared_characters_size(first: [u8], second: [u8]) -> Size {
   size
 }
 
+// Returns the start of a text's key. It's a Text, so it can't end in the middle of a character.
+pub fn prefix_of(text: [u8], size: Size) -> Text {
+  text[..size].lower_ascii().into_text() else fail Damaged { detail: "a title isn't UTF-8" }
+}
+
 // Returns the code point of the key's character at this offset, and its size in bytes.
 pub inline fn letter_at(text: [u8], at: Size) -> (Int, Size) {
   if text[at] < 0x80 { return (Int(text[at].lower_ascii()), 1) }

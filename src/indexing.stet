@@ -4,6 +4,7 @@
 // But a book can be under several of a node's links, so a node counts each book once, and has none
 // loose. A link whose books are too few for a list leads to a *leaf*, which has just those books,
 // in the order of their keys. A leaf doesn't say which of a book's phrases led to it.
+import ./cards
 import ./nodes { Node, Nodes, Reader }
 import ./packing { Entry, Link }
 import ./pages { Address }
@@ -11,7 +12,6 @@ import ./phrases { Phrase }
 import ./rankings { Ranking }
 import ./search
 import ./shelf { Shelf }
-import ./tree as changes
 import ./words
 
 // Gives the catalog a word tree that has all its books.
@@ -102,7 +102,7 @@ pub fn build(edit tree: Nodes, take held: List<Phrase>, depth: Size) -> (Address
   }
 
   size = shared_size(held, depth)
-  prefix = changes.prefix_of(held[0].spelled(), size)
+  prefix = cards.prefix_of(held[0].spelled(), size)
   var groups = grouped(held, size), links = List<Link>(), lists = List<Ranking>()
   spec all = groups
   for at, group in take groups {

@@ -6,6 +6,7 @@ import ./bulk
 import ./catalog_settings { Settings }
 import ./pages { Pages }
 import ./problems
+import ./tree as changes
 
 with Fs, Disk, FileInfo, FileControl = FakeDisk.new()
 

@@ -118,6 +118,31 @@ pub fn Nodes.add_node(
   node
 }
 
+// Returns a new parent for the node, at the character where the text leaves its prefix.
+pub fn Nodes.fork(edit self, node: Node, text: [u8]) -> Node {
+  proved require @allows(node)
+  claim if succeeds { @allows(result) }
+
+  // It covers just the node's books, so it has the same count and the same list.
+  claim if succeeds {
+    result.count == node.count and result.links == 1 and result.loose == 0
+  }
+
+  claim before Nodes.add_node(listed: listed, is_whole: is_whole) {
+    listed == (old self).list(node) and is_whole == node.is_whole
+  }
+
+  size = cards.shared_characters_size(@prefix(node), text)
+  (letter, _) = cards.letter_at(@prefix(node), size)
+  @add_node(
+    cards.prefix_of(text, size),
+    node.count,
+    links: [packing.link_to(letter, node.address)],
+    listed: @words(node, :listed),
+    is_whole: node.is_whole,
+  )
+}
+
 pub fn Nodes.remove_node(edit self, node: Node) {
   @reshapings += 1
   @space.free(:node, node.address, node.words())

@@ -10,6 +10,9 @@ import ./shelf { Shelf }
 // A book that has just been added or recounted.
 pub data Contender { entry: Entry, loans: Loans, text: [u8] }
 
+// Returns 1 for an add, -1 for a withdrawal, and 0 for a new count.
+pub fn growth(was: Entry?, now: Contender?) -> Int { Int(now is not none) - Int(was is not none) }
+
 // Records that the book whose entry `was` that is `now` this, and refills the list if it runs
 // short.
 pub inline fn adjust(edit tree: Nodes, edit node: Node, was: Entry?, now: Contender?) {

@@ -8,7 +8,6 @@ import ./cards
 import ./nodes { Node, Nodes, Reader }
 import ./packing { Entry }
 import ./pages { Address }
-import ./problems { Damaged }
 import ./rankings
 import ./reordering
 import ./routes { Route, Routes, Step, group_size }
@@ -108,7 +107,7 @@ inline fn apply_one(
       Contender { entry, loans, text }
     }
     (none, some(loans)) => {
-      if not cards.starts_with(text, tree.prefix(node)) { node = fork(edit tree, node, text) }
+      if not cards.starts_with(text, tree.prefix(node)) { node = tree.fork(node, text) }
       entry = tree.add_book(text, change.card.title, loans)
       insert(edit tree, edit node, entry, text)
       Contender { entry, loans, text }
@@ -220,7 +219,9 @@ fn ascend_for_title(
   }
 
   if not tree.is_busy(changed) {
-    return tree.set_root(recount_quiet_root(edit tree, changed, growth(was, now)).address)
+    return tree.set_root(
+      recount_quiet_root(edit tree, changed, shortlists.growth(was, now)).address
+    )
   }
 
   var node = copy changed, at = bottom
@@ -236,8 +237,6 @@ fn ascend_for_title(
     (node, at) = (above else node_of(tree, steps[parent]), parent)
   }
 }
-
-pub fn growth(was: Entry?, now: Contender?) -> Int { Int(now is not none) - Int(was is not none) }
 
 // Returns the node's parent if that has taken its books, since the parent may then have moved.
 fn mend_node(
@@ -266,7 +265,7 @@ fn mend_node(
   }
 
   var node = changed
-  (step, titles) = (steps[at], node.count + growth(was, now))
+  (step, titles) = (steps[at], node.count + shortlists.growth(was, now))
   if not tree.is_busy(node) or (node.links == 0 and node.loose != titles) {
     fail tree.damaged(node, :wrong_count)
   }
@@ -293,31 +292,6 @@ fn relink(edit tree: Nodes, steps: [Step], step: Step, address: Address) {
   parent = tree.node_at(above.address, above.offset)
   letter = packing.letter_of(tree.get(parent, :links, step.link))
   tree.set(parent, :links, step.link, packing.link_to(letter, address))
-}
-
-// Returns a new parent for the node, at the character where the text leaves its prefix.
-pub fn fork(edit tree: Nodes, node: Node, text: [u8]) -> Node {
-  proved require tree.allows(node)
-  claim if succeeds { tree.allows(result) }
-
-  // It covers just the node's books, so it has the same count and the same list.
-  claim if succeeds {
-    result.count == node.count and result.links == 1 and result.loose == 0
-  }
-
-  claim before Nodes.add_node(listed: listed, is_whole: is_whole) {
-    listed == (old tree).list(node) and is_whole == node.is_whole
-  }
-
-  size = cards.shared_characters_size(tree.prefix(node), text)
-  (letter, _) = cards.letter_at(tree.prefix(node), size)
-  tree.add_node(
-    prefix_of(text, size),
-    node.count,
-    links: [packing.link_to(letter, node.address)],
-    listed: tree.words(node, :listed),
-    is_whole: node.is_whole,
-  )
 }
 
 // Adds a loose book. If that makes its next letter busy, those books move to a new child.
@@ -370,7 +344,7 @@ fn split(edit tree: Nodes, held: [Entry]) -> Node {
 
   (first, last) = (tree.find_card(held[0]), tree.find_card(held[held.size - 1]))
   text = tree.card_at(first).text
-  prefix = prefix_of(text, cards.shared_characters_size(text, tree.card_at(last).text))
+  prefix = cards.prefix_of(text, cards.shared_characters_size(text, tree.card_at(last).text))
   best = rankings.best_of(edit tree, held, tree.settings.capacity())
   tree.add_node(prefix, held.size, listed: best.entries, is_whole: best.is_whole, loose: held)
 }
@@ -420,9 +394,4 @@ fn dissolve(edit tree: Nodes, node: Node, steps: [Step], step: Step) -> Node? {
   tree.splice(edit above, :links, step.link, step.link + 1, [])
   tree.splice(edit above, :loose, at, at, held)
   above
-}
-
-// Returns the start of a text's key. It's a Text, so it can't end in the middle of a character.
-pub fn prefix_of(text: [u8], size: Size) -> Text {
-  text[..size].lower_ascii().into_text() else fail Damaged { detail: "a title isn't UTF-8" }
 }

@@ -17,6 +17,7 @@ import ./plain/nodes as plain_nodes
 import ./plain/pager { Pager }
 import ./plain/records { Records }
 import ./plain/tree as plain_tree
+import ./problems { Damaged }
 
 with Fs, Disk, FileInfo, FileControl = FakeDisk.new()
 

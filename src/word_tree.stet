@@ -11,7 +11,6 @@ import ./phrases { Phrase, Sorted }
 import ./problems { Damaged }
 import ./search
 import ./shortlists { Contender }
-import ./tree as changes
 import ./words
 
 // The phrases of the long titles that a batch has met, by the addresses of their cards. A long
@@ -114,16 +113,14 @@ fn mend(
   for phrase in [own[0], own[own.size - 1]] {
     invariant tree.allows(node) and node.count == found.count
 
-    if not phrase.starts_with(tree.prefix(node), depth) {
-      node = changes.fork(edit tree, node, phrase.spelled())
-    }
+    if not phrase.starts_with(tree.prefix(node), depth) { node = tree.fork(node, phrase.spelled()) }
   }
 
   var start: Size = 0
   while start < own.size {
     invariant every phrase in own[..start] { is_taken_down(phrase, was, now) }
 
-    end = start + group_size(own[start..], node.prefix_size)
+    end = start + count_same_letter(own[start..], node.prefix_size)
     mend_link(edit tree, edit long, edit node, own[start..end], was, now)
     start = end
   }
@@ -138,7 +135,7 @@ spec fn is_taken_down(phrase: Phrase, was: Entry?, now: Contender?) -> Bool {
 }
 
 // Returns how many of the first phrases have the same letter at this offset.
-fn group_size(own: [Phrase], at: Size) -> Size {
+fn count_same_letter(own: [Phrase], at: Size) -> Size {
   letter = own[0].letter_at(at)
   own.find_where(phrase => phrase.letter_at(at) != letter) else own.size
 }
@@ -164,7 +161,7 @@ fn mend_busy(edit tree: Nodes, changed: Node, was: Entry?, now: Contender?) -> N
   }
 
   var node = copy changed
-  count = node.count + changes.growth(was, now)
+  count = node.count + shortlists.growth(was, now)
   if count < tree.settings.threshold { return dissolve(edit tree, node, count) }
   if node.links == 1 {
     // All its phrases now share a longer prefix, so that one takes its place.

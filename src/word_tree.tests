@@ -16,6 +16,7 @@ import ./plain/pager { Pager }
 import ./plain/records { Records }
 import ./plain/tree as plain_tree
 import ./plain/words as plain_words
+import ./tree as changes
 
 with Fs, Disk, FileInfo, FileControl = FakeDisk.new()
 
