@@ -1,11 +1,11 @@
 import io
 import system { FakeDisk }
+import ./applying
 import ./batch { Batch }
 import ./books { Change }
 import ./catalog_settings { Settings }
 import ./indexing
 import ./pages { Pages }
-import ./tree as changes
 import ./nodes { Reader }
 
 with Fs, Disk, FileInfo, FileControl = FakeDisk.new()
@@ -15,7 +15,7 @@ fn sound_tree() -> Nodes {
   io.make_folders("db")
   var tree = Nodes.create(Pages.new("db"), Settings { places: 2, reserves: 0, threshold: 2 })
   for title in ["a", "b", "c1", "c2", "d1", "d2"] {
-    changes.apply(edit tree, Batch.of([Change { title, action: :add(1) }]))
+    applying.apply(edit tree, Batch.of([Change { title, action: :add(1) }]))
   }
 
   tree
@@ -95,7 +95,7 @@ fn word_fault_after(
 test "a sound word tree passes, and only its word prefixes are reported" {
   var tree = sound_tree()
   for title in ["x a", "y a a", "z a", "?", "!"] {
-    changes.apply(edit tree, Batch.of([Change { title, action: :add(1) }]))
+    applying.apply(edit tree, Batch.of([Change { title, action: :add(1) }]))
   }
 
   indexing.index_all(edit tree)

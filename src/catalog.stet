@@ -1,6 +1,7 @@
 // The storage engine's front door. A catalog is a folder, and each call here is one transaction.
 // opening.stet says what becomes of a catalog in an earlier format.
 import io
+import ./applying
 import ./audit
 import ./batch { Batch }
 import ./books
@@ -19,7 +20,6 @@ import ./plain/tree as plain_tree
 import ./plain/words as plain_words
 import ./reports { Report }
 import ./search
-import ./tree
 import ./words
 
 // A commit that counts. If `still_in_journal` has a cause, the next commit finishes its copying.
@@ -35,11 +35,11 @@ pub fn create(folder: Path, settings: Settings) -> Committed {
 // Makes these changes in order, and all or none of them.
 pub fn commit(folder: Path, changes: Batch) -> Committed {
   claim before Nodes.commit(_) {
-    bulk.load returned _ and tree.apply returned _ and tree.apply never failed
+    bulk.load returned _ and applying.apply returned _ and applying.apply never failed
   }
 
   // The books of a first load are indexed in the same commit.
-  claim before tree.apply(_, _, start) {
+  claim before applying.apply(_, _, start) {
     start == 0 or indexing.index_first_load returned _ or Nodes.is_indexed returned false
   }
 
@@ -54,7 +54,7 @@ pub fn commit(folder: Path, changes: Batch) -> Committed {
     indexing.index_first_load(edit titles)
   }
 
-  tree.apply(edit titles, changes, start)
+  applying.apply(edit titles, changes, start)
   Committed { still_in_journal: titles.commit() }
 }
 

@@ -1,12 +1,12 @@
 import io
 import system { FakeDisk }
+import ./applying
 import ./batch { Batch }
 import ./books { Change }
 import ./bulk
 import ./catalog_settings { Settings }
 import ./pages { Pages }
 import ./problems
-import ./tree as changes
 
 with Fs, Disk, FileInfo, FileControl = FakeDisk.new()
 
@@ -17,7 +17,7 @@ fn indexed(titles: [Text], threshold: Int) -> Nodes {
   var adds = Batch.new()
   for loans, title in titles { adds.add(Change { title, action: :add(loans) }) }
   start = bulk.load(edit tree, adds)
-  changes.apply(edit tree, adds, start)
+  applying.apply(edit tree, adds, start)
   index_all(edit tree)
   tree
 }

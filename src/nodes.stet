@@ -14,6 +14,7 @@ import ./catalog_settings { Settings }
 import ./packing { Entry, Link, address_of, capped_loans, is_filed, many_loans, tag_of }
 import ./pages { Address, Offset, Pages }
 import ./problems { Damaged, Problem }
+import ./refill_cost { RefillCost }
 import ./shelf { Shelf }
 import ./space { Extent, Space }
 
@@ -21,8 +22,8 @@ pub type Nodes {
   pub space: Space,
   pub readonly settings: Settings,
   pub readonly reshapings: Size = 0,  // how many times a node has been added, moved or removed
-  pub refill_work: Size = 0,          // about how many entries have been read to refill lists
-  draft: List<u8> = [],               // only kept so that adding a book needn't allocate
+  pub refill_cost: RefillCost = RefillCost.new(),
+  draft: List<u8> = [],  // only kept so that adding a book needn't allocate
 }
 
 pub Nodes is Reader {

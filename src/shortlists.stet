@@ -428,7 +428,7 @@ fn refilled(edit tree: Nodes, node: Node) -> Ranking {
   }
 
   fresh = gather(edit tree, loose, lists)
-  tree.refill_work += loose.size + lists.size * fresh.entries.size
+  tree.refill_cost.add_refill(loose.size, children: lists.size, listed: fresh.entries.size)
   fresh
 }
 
@@ -460,6 +460,6 @@ fn leaf_ranking(edit tree: Nodes, leaf: Node) -> Ranking {
   }
 
   best = rankings.best_of(edit tree, tree.words(leaf, :loose), tree.settings.capacity())
-  tree.refill_work += leaf.loose
+  tree.refill_cost.add_leaf(leaf.loose)
   best
 }

@@ -3,6 +3,7 @@
 import io
 import random
 import system { FakeDisk }
+import ./applying
 import ./audit
 import ./batch { Batch }
 import ./books { Action, Change }
@@ -16,7 +17,6 @@ import ./plain/pager { Pager }
 import ./plain/records { Records }
 import ./plain/tree as plain_tree
 import ./plain/words as plain_words
-import ./tree as changes
 
 with Fs, Disk, FileInfo, FileControl = FakeDisk.new()
 
@@ -31,7 +31,7 @@ fn Pair.new(settings: Settings) -> Pair {
 }
 
 fn Pair.apply(edit self, title: Str, action: Action) {
-  changes.apply(edit @fast, Batch.of([Change { title, action }]))
+  applying.apply(edit @fast, Batch.of([Change { title, action }]))
   plain_tree.apply(edit @plain, Change { title, action })
 }
 
@@ -152,7 +152,7 @@ test "a long title isn't taken for the one whose card was there earlier in the b
     Change { title: "x y", action: :add(3) },
   ]
 
-  changes.apply(edit pair.fast, Batch.of(batch))
+  applying.apply(edit pair.fast, Batch.of(batch))
   for change in batch { plain_tree.apply(edit pair.plain, change) }
   for typed in ["a", "b", "x", "y"] { pair.expect_same_finds(typed) }
   expect pair.checked_prefixes().has("y ")

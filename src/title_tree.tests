@@ -2,9 +2,10 @@
 import io
 import random
 import system { FakeDisk }
+import ./applying
 import ./audit
-import ./batch { Refused }
-import ./books { Action, Change }
+import ./batch { Batch, Refused }
+import ./books { Change, Refusal }
 import ./bulk
 import ./catalog_settings { Settings }
 import ./glance
@@ -42,7 +43,7 @@ fn Pair.reopened(take self) -> Pair {
 }
 
 fn make(edit tree: Nodes, change: Change) {
-  apply(edit tree, Batch.of([change])) catch Refused(refused) { fail refused.reason }
+  applying.apply(edit tree, Batch.of([change])) catch Refused(refused) { fail refused.reason }
 }
 
 fn Pair.apply(edit self, title: Str, action: Action) {
@@ -225,13 +226,13 @@ test "changes whose routes are found together give the plain tree's answers" {
   var pair = Pair.new(Settings { places, reserves, threshold })
   for round in 0..20 {
     var changes = Batch.new()
-    for _ in 0..rng.below(3 * group_size) {
+    for _ in 0..rng.below(3 * routes.group_size) {
       change = pair.random_change(edit rng, 0, is_growing: round < 12)
       changes.add(change)
       plain_tree.apply(edit pair.plain, change)
     }
 
-    apply(edit pair.fast, changes)
+    applying.apply(edit pair.fast, changes)
     pair = pair.reopened()
     pair.expect_same_contents()
   }
@@ -308,8 +309,8 @@ test "however a batch is ordered, its refills read a limited number of entries f
     for lowered in lowering.actions(loans) { changes.add(Change { title, action: lowered }) }
   }
 
-  apply(edit tree, changes)
-  expect tree.refill_work <= 250 * changes.count
+  applying.apply(edit tree, changes)
+  expect tree.refill_cost.entries <= 250 * changes.count
   expect audit.check(edit tree).titles
     == if lowering is :withdrawn | :added_again { 0 } else { size }
 }
@@ -324,7 +325,7 @@ test "a batch that's reordered leaves the plain tree's books, or is refused at t
   for round in 0..12 {
     pair = pair.reopened()
     var changes = Batch.new(), expected: Refused? = none
-    for _ in 0..rng.below(3 * group_size) {
+    for _ in 0..rng.below(3 * routes.group_size) {
       change = pair.random_change(edit rng, least_loans, is_growing: round % 4 < 3)
       changes.add(change)
       plain_tree.apply(edit pair.plain, change)
@@ -345,10 +346,10 @@ test "a batch that's reordered leaves the plain tree's books, or is refused at t
 
     var other = Nodes.open(Pages.open("fast", to_write: true) else panic("it was committed"))
     var reported: Refused? = none
-    apply(edit other, spoiled, patience: 0) catch Refused(refused) { reported = refused }
+    applying.apply(edit other, spoiled, patience: 0) catch Refused(refused) { reported = refused }
     expect reported == expected
 
-    apply(edit pair.fast, changes, patience: 0)
+    applying.apply(edit pair.fast, changes, patience: 0)
     expect search.scan(edit pair.fast, "") == Listing.of(plain_tree.scan(pair.plain, ""))
     pair.expect_same_suggestions(random_title(edit rng))
     _ = audit.check(edit pair.fast)

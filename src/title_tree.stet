@@ -1,74 +1,23 @@
-// Makes a change to its book, and mends each node from there up to the root.
+// Makes one change to its book, and mends each node from there up to the title tree's root. In an
+// indexed catalog it passes the change on to the word tree.
 //
 // The tree's shape depends only on the titles that it has. A prefix has a node while it covers
 // enough of them, and otherwise its books are loose in the node above.
-import ./batch { Batch, Item }
-import ./books { Action, Refusal }
+import ./batch { Item }
+import ./books { Action }
 import ./cards
 import ./nodes { Node, Nodes, Reader }
 import ./packing { Entry }
 import ./pages { Address }
 import ./rankings
-import ./reordering
-import ./routes { Route, Routes, Step, group_size }
+import ./routes { Route, Step }
 import ./search
 import ./shelf { Shelf }
 import ./shortlists { Contender }
 import ./word_tree { LongTitles }
 
-// Refills read about this many entries in the time that it takes to reorder one change.
-const usual_patience = 24
-
-// However short a batch is, its refills may take about a millisecond.
-const grace_changes = 8000
-
-// Makes a batch's changes from this offset on, as if in order. Once their refills have cost more
-// than reordering them would, the rest are made from the bottom up. If this fails, the tree may be
-// half changed, and mustn't be committed.
-pub fn apply(edit tree: Nodes, batch: Batch, start: Size = 0, patience: Size = usual_patience) {
-  claim if succeeds { apply_one never failed and Action.loans_after never failed }
-
-  max_work = tree.refill_work + patience * (batch.count + grace_changes)
-  rest = apply_in_order(edit tree, batch, start, max_work) else return
-  reordered = reordering.bottom_up(edit tree, batch, rest)
-  _ = apply_in_order(edit tree, reordered, 0, max_work: none)
-}
-
-// Stops early if the tree's `refill_work` passes `max_work`, and then returns the next offset.
-fn apply_in_order(edit tree: Nodes, batch: Batch, start: Size, max_work: Int?) -> Size? {
-  claim if succeeds { apply_one never failed and Action.loans_after never failed }
-  claim if succeeds and max_work is none { result is none }
-
-  var group = Routes.new(batch), single = Routes.new(batch), offset = start
-  var long = LongTitles.new()
-  while offset < batch.bytes.size {
-    group.find(edit tree, offset, group_size)
-    reshapings = copy tree.reshapings
-    for planned in group.routes {
-      if max_work is some(most) and tree.refill_work > most { return offset }
-
-      // Once a node has moved, the rest of the group's routes may be wrong.
-      is_stale = tree.reshapings != reshapings
-      if is_stale { single.find(edit tree, offset, 1) }
-      (route, steps) = if is_stale {
-        (single.routes[0], single.steps[..])
-      } else {
-        (planned, group.steps[..])
-      }
-
-      change = batch.item(offset)
-      apply_one(edit tree, edit long, change, route, steps) catch Refusal(reason) {
-        fail batch.refused(offset, reason)
-      }
-
-      offset = change.end
-    }
-  }
-
-  none
-}
-
-inline fn apply_one(
+// `route` and `steps` have to have been found since a node last moved.
+pub inline fn apply(
   edit tree: Nodes,
   edit long: LongTitles,
   change: Item,
