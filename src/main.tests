@@ -14,6 +14,8 @@ import ./plain/nodes { Nodes }
 import ./plain/records { Records }
 import ./plain/tree
 
+fn with_empty_disk(scene: fn()) { scenarios.run(main, autostart: false, scene) }
+
 fn run_quietly(arguments: Str, input: Str = "") {
   expect run_command(arguments, input) == CommandResult {}
 }
@@ -30,7 +32,7 @@ fn expect_failure(arguments: Str, exit_code: Int, message: Str, input: Str = "")
 
 // The catalog in db has one shortlist, at "em". It has no reserves, and leaves out Emil.
 fn with_catalog(scene: fn()) {
-  scenarios.run(main, autostart: false, () => {
+  with_empty_disk(() => {
     run_quietly("db create --places 2 --reserves 0 --threshold 3")
     run_quietly("db add Emma 5")
     run_quietly("db add 'Empire Falls' 3")
@@ -98,7 +100,7 @@ const village_changes = """
   """
 
 test "a visitor finds the most borrowed titles by any of their words" with scenarios {
-  scenarios.run(main, autostart: false, () => {
+  with_empty_disk(() => {
     run_quietly("db create --places 3 --reserves 1 --threshold 3")
 
     // It's indexed while it's empty, once it has books, or never.
@@ -188,7 +190,7 @@ test "the shortcut reads a command line as the parser does" (other: Text) {
 }
 
 test "a catalog's name can't be empty, or start with a dash" with scenarios {
-  scenarios.run(main, autostart: false, () => {
+  with_empty_disk(() => {
     expect_failure("'' suggest e", 2, "CATALOG: the path is empty (see --help)")
     expect_failure("-3 create", 2, "unknown option -3 (see --help)")
     expect run_command(each("- create", "-- db create", "-x db create", "")).exit_code == 2
@@ -218,7 +220,7 @@ const no_newline = "its newline is missing, so the input may have been cut off"
 
 test "a batch that's cut off doesn't withdraw another book, or save part of a count"
     with scenarios {
-  scenarios.run(main, autostart: false, () => {
+  with_empty_disk(() => {
     run_quietly("desk create --places 4 --reserves 0 --threshold 2")
     run_quietly("desk apply", "add\tDune\t40\nadd\tDune Messiah\t30\nadd\tDuel\nadd\tDracula\n")
     before = output_of("desk scan")
@@ -251,7 +253,7 @@ test "wherever a batch is cut, it's refused unless that's just after a newline" 
 
 test "after a batch that works from the top down, the suggestions and finds are the top of a scan"
     with scenarios {
-  scenarios.run(main, autostart: false, () => {
+  with_empty_disk(() => {
     run_quietly("desk create --places 4 --reserves 0 --threshold 2")
     run_quietly(
       "desk apply",
@@ -279,7 +281,7 @@ test "after a batch that works from the top down, the suggestions and finds are 
 
 test "a first load is refused at its earliest repeat, and may be followed by other changes"
     with scenarios {
-  scenarios.run(main, autostart: false, () => {
+  with_empty_disk(() => {
     run_quietly("db create --threshold 2")
     title = each("Emma", "Emmas", "The Old Curiosity Shop", "Émile")
     adds = "add\tDune\t4\nadd\t{title}\nadd\t{title} II\t1\n"
@@ -340,7 +342,7 @@ test "whatever fails, a batch of many corrections is made whole or not at all" w
     corrections.add("correct\t{number}\t1\n")
   }
 
-  scenarios.run(main, autostart: false, () => {
+  with_empty_disk(() => {
     run_quietly("db create --threshold 1000")
     run_quietly("db apply", adds)
 
@@ -353,7 +355,7 @@ test "whatever fails, a batch of many corrections is made whole or not at all" w
 
 test "whatever fails, a first load is made whole or not at all" with scenarios {
   set_time_limit(120s)
-  scenarios.run(main, autostart: false, () => {
+  with_empty_disk(() => {
     run_quietly("db create --threshold 2")
     check_all_or_nothing("db apply", "add\tEmma\t2\nadd\tDune\nadd\tEmil\n", reads: reads)
   })
@@ -361,9 +363,7 @@ test "whatever fails, a first load is made whole or not at all" with scenarios {
 
 test "whatever fails, a catalog is created whole or not at all" with scenarios {
   set_time_limit(120s)
-  scenarios.run(main, autostart: false, () => check_all_or_nothing("db create", reads: [
-    "db check",
-  ]))
+  with_empty_disk(() => check_all_or_nothing("db create", reads: ["db check"]))
 }
 
 test "whatever fails, the exit code tells the truth about a loan" with scenarios {
@@ -398,9 +398,7 @@ test "a visitor who may only read is never shown a loan that a power cut takes b
     expect output_of("db suggest emma") == "5\tEmma\n"
     set_journal_mode(0o644)
 
-    main_host().edit_disk(disk => { disk.syncs_before_failure = 0 })
-    expect run_command("db loan Emma").exit_code == Exit.in_doubt.code
-    main_host().edit_disk(disk => { disk.syncs_before_failure = none })
+    expect interrupt("db loan Emma", after_syncs: 0).exit_code == Exit.in_doubt.code
     set_journal_mode(0o444)
     expect_failure(each(reads), Exit.io_failed.code, unsettled_message)
 
@@ -443,7 +441,7 @@ test "two commands at once act as if one ran after the other" (
 }
 
 test "of two commands that create a catalog at once, one wins" with scenarios {
-  scenarios.run(main, autostart: false, () => {
+  with_empty_disk(() => {
     check_concurrent("db create", "db create --places 1", ["db check"])
   })
 }
@@ -459,59 +457,103 @@ test "no loan is lost when many are made at once" with scenarios {
 test "damage is reported, and never gives a wrong answer" (position: u16, flipped: u8?)
     with scenarios {
   with_catalog(() => {
-    var saved = read_file_bytes("db/pages") else panic("the catalog was just created")
+    var saved = saved_file("pages")
     at = Int(position) % saved.size
     if flipped is some(bits) { saved[at] ^= max(bits, 1) } else { saved.truncate(at) }
     write_file("db/pages", saved)
 
     outcome = run_command(each("db suggest e", "db loan Emma", "db check"))
     expect outcome.exit_code == Exit.damaged.code and outcome.stdout == ""
-    expect read_file_bytes("db/pages") == saved
+    expect saved_file("pages") == saved
   })
 }
 
-// Puts back one page at a time as it was before the favorites were withdrawn.
+// How many pages were put back, and how many commands reported damage in all.
+data Noticed { pages: Size = 0, reports: Size = 0 }
+
+// Puts back one page at a time from this copy of the file, wherever it differs. `check` has to
+// report each, and each command has to report it too or else give its usual answer.
+fn expect_each_page_noticed(older: [u8], commands: [Str] = []) -> Noticed {
+  (latest, answers) = (saved_file("pages"), commands.map(command => output_of(command)))
+  var noticed = Noticed {}
+  for start in 0..min(older.size, latest.size) by page_size {
+    page = older[start..][..page_size]
+    if page == latest[start..][..page_size] { continue }
+    noticed.pages += 1
+    write_file("db/pages", latest[..start] + page + latest[start + page_size..])
+    expect run_command("db check").exit_code == Exit.damaged.code
+    for index, command in commands {
+      outcome = run_command(command)
+      if outcome == CommandResult { stdout: answers[index] } { continue }
+      expect outcome.exit_code == Exit.damaged.code and outcome.stdout == ""
+      noticed.reports += 1
+    }
+  }
+
+  write_file("db/pages", latest)
+  noticed
+}
+
+// Loads this many volumes, and withdraws the favorites. Returns the pages as they were in between.
+fn withdraw_favorites(count: Size, kept: Size, is_indexed: Bool) -> List<u8> {
+  var adds = "", withdrawals = ""
+  for number in 0..count {
+    adds.add("add\tVolume {number}\t{number}\n")
+    if number >= kept { withdrawals.add("withdraw\tVolume {number}\n") }
+  }
+
+  run_quietly("db create")
+  run_quietly("db apply", adds)
+  if is_indexed { run_quietly("db index") }
+  older = saved_file("pages")
+  run_quietly("db apply", withdrawals)
+  older
+}
+
 test "an old copy of a page is reported, and never gives a wrong answer" with scenarios {
   set_time_limit(120s)
   run_as_written()
-  var adds = "", withdrawals = ""
-  for number in 0..900 {
-    adds.add("add\tVolume {number}\t{number}\n")
-    if number >= 700 { withdrawals.add("withdraw\tVolume {number}\n") }
-  }
-
-  scenarios.run(main, autostart: false, () => {
-    run_quietly("db create")
-    run_quietly("db apply", adds)
-    older = read_file_bytes("db/pages") else panic("the catalog was just created")
-    run_quietly("db apply", withdrawals)
-    latest = read_file_bytes("db/pages") else panic("the catalog was just created")
+  with_empty_disk(() => {
+    older = withdraw_favorites(900, kept: 700, is_indexed: false)
     commands = ["db suggest v", "db suggest 'volume 7'", "db suggest 'volume 85'", "db scan"]
-    answers = commands.map(command => output_of(command))
-    var tried = 0
-    for start in 0..older.size by page_size {
-      if older[start..][..page_size] == latest[start..][..page_size] { continue }
-      tried += 1
-      write_file(
-        "db/pages",
-        latest[..start] + older[start..][..page_size] + latest[start + page_size..],
-      )
-      expect run_command("db check").exit_code == Exit.damaged.code
-      for index, command in commands {
-        outcome = run_command(command)
-        expect outcome == CommandResult { stdout: answers[index] }
-          or (outcome.exit_code == Exit.damaged.code and outcome.stdout == "")
-      }
+    expect expect_each_page_noticed(older, commands).pages >= 5
+  })
+}
+
+test "a damaged or old page of the word lists is reported, and never gives a wrong answer"
+    with scenarios {
+  set_time_limit(120s)
+  run_as_written()
+  is_spoiled = each(false, true)
+  with_empty_disk(() => {
+    var older = withdraw_favorites(400, kept: 250, is_indexed: true)
+    if is_spoiled {
+      latest = saved_file("pages")
+      for at in 100..older.size by page_size { older[at] = ~latest[at] }
     }
 
-    expect tried >= 5
+    // Page 0 and the ledger only account for two of each command's reports.
+    commands = ["db find v", "db find 2", "db find 'volume 24'", "db find 35"]
+    expect expect_each_page_noticed(older, commands).reports > 2 * commands.size
+  })
+}
+
+test "from an upgrade on, an old copy of any page is reported, even one from before it"
+    with scenarios {
+  with_each_earlier_format(() => {
+    var copies = List<List<u8>>()
+    for input in ["", "add\t{"Long ".repeat(1000)}\nloan\tEmma\n"] {
+      copies.push(saved_file("pages"))
+      run_quietly("db apply", input)
+      expect copies.sum(older => expect_each_page_noticed(older).pages) > 0
+    }
   })
 }
 
 test "a catalog whose journal is lost or spoiled is reported, and isn't overwritten"
     with scenarios {
   with_catalog(() => {
-    saved = read_file_bytes("db/pages") else panic("the catalog was just created")
+    saved = saved_file("pages")
     write_file("other/pages", saved)
     if each(true, false) { write_file("other/pages.journal", "x".repeat(each(0, 9000))) }
     outcome = run_command(each("other suggest e", "other loan Emma", "other check"))
@@ -523,21 +565,22 @@ test "a catalog whose journal is lost or spoiled is reported, and isn't overwrit
 test "a catalog whose pages are lost or emptied is reported, and its journal isn't overwritten"
     with scenarios {
   with_catalog(() => {
-    saved = read_file_bytes("db/pages.journal") else panic("the catalog was just created")
+    saved = saved_file("pages.journal")
     write_file("other/pages.journal", saved)
     if each(true, false) { write_file("other/pages", "") }
     outcome = run_command(each("other create", "other suggest e"))
     expect outcome.exit_code == Exit.damaged.code and outcome.stdout == ""
 
     // With the pages put back, the latest commits are all there.
-    write_file("other/pages", read_file_bytes("db/pages") else panic("it was just created"))
+    write_file("other/pages", saved_file("pages"))
     expect output_of("other scan") == output_of("db scan")
   })
 }
 
 test "creating a catalog doesn't overwrite someone's file that has the same name" with scenarios {
   path = each("db/pages", "db/pages.journal", "db/journal")
-  scenarios.run(main, autostart: false, files: [(path, "my notes")], () => {
+  with_empty_disk(() => {
+    write_file(path, "my notes")
     expect run_command("db create").exit_code == Exit.damaged.code
     expect read_file_bytes(path) == "my notes".bytes
   })
@@ -545,7 +588,7 @@ test "creating a catalog doesn't overwrite someone's file that has the same name
 
 // Returns the files that the plain engine writes for these titles, each with as many loans as
 // bytes, once the first has been withdrawn. If `is_unfinished`, that's still only in its journal.
-fn old_files(titles: [Text], is_unfinished: Bool) -> Map<Text, List<u8>> {
+fn first_format_files(titles: [Text], is_unfinished: Bool) -> Map<Text, List<u8>> {
   with Fs, Disk, FileInfo, FileControl = FakeDisk.new() {
     store = Records.create(Pager.open_to_write("db", create: true))
     var plain = Nodes.create(store, Settings { places: 2, reserves: 1, threshold: 3 })
@@ -566,18 +609,18 @@ fn old_files(titles: [Text], is_unfinished: Bool) -> Map<Text, List<u8>> {
   }
 }
 
-const old_titles: List<Text> = ["Empire Falls", "Emma", "Em", "Emil", "Embers", "Émile", "Dune"]
+const sample_titles: List<Text> = ["Empire Falls", "Emma", "Em", "Emil", "Embers", "Émile", "Dune"]
 
-fn with_old_catalog(titles: [Text], is_unfinished: Bool = false, scene: fn()) {
-  files = old_files(titles, is_unfinished)
-  scenarios.run(main, autostart: false, () => {
+fn with_first_format(titles: [Text], is_unfinished: Bool = false, scene: fn()) {
+  files = first_format_files(titles, is_unfinished)
+  with_empty_disk(() => {
     for path, saved in files { write_file(path, saved) }
     scene()
   })
 }
 
 test "a catalog in the first format reads the same before and after its upgrade" with scenarios {
-  with_old_catalog(old_titles.first_items(each(1, 3, 7)), each(true, false), () => {
+  with_first_format(sample_titles.first_items(each(1, 3, 7)), each(true, false), () => {
     commands = [
       "db suggest em",
       "db suggest É",
@@ -602,25 +645,41 @@ test "a catalog in the first format reads the same before and after its upgrade"
 
 test "whatever fails, an upgrade is made whole or not at all" with scenarios {
   set_time_limit(120s)
-  with_old_catalog(old_titles, () => check_all_or_nothing("db correct Emma 9", reads: reads))
+  with_first_format(sample_titles, () => check_all_or_nothing("db correct Emma 9", reads: reads))
 }
 
 test "a command that runs during an upgrade acts as if it ran before or after" with scenarios {
   set_time_limit(120s)
-  with_old_catalog(old_titles, () => {
+  with_first_format(sample_titles, () => {
     check_concurrent("db loan Emma", each("db loan Emma", "db suggest e"), reads)
   })
 }
 
-// The files that the last version left after adding `old_titles`, a withdrawal and a loan. The last
-// two are only in the journal.
+// The files that the second format's program left after adding `sample_titles`, a withdrawal and a
+// loan. The last two are only in the journal.
 const second_format = embed "samples/second_format/"
 
-fn with_second_format(scene: fn()) {
-  scenarios.run(main, autostart: false, () => {
-    for (name, saved) in second_format { write_file("db/{name}", saved) }
+// That program withdrew 260 of 300 titles, and then page 0 was put back as it had been.
+const stale_second_format = embed "samples/stale_second_format/"
+
+fn with_second_format(scene: fn()) { with_files(second_format, scene) }
+fn with_stale_second_format(scene: fn()) { with_files(stale_second_format, scene) }
+
+fn with_files(files: [(Str, [u8])], scene: fn()) {
+  with_empty_disk(() => {
+    for (name, saved) in files { write_file("db/{name}", saved) }
     scene()
   })
+}
+
+// Runs the scene once in the first format and once in the second, with `sample_titles` in each.
+// With `unfinished_too`, it also runs in the first format with a commit still in its journal.
+fn with_each_earlier_format(unfinished_too: Bool = false, scene: fn()) {
+  if each(true, false) {
+    with_first_format(sample_titles, is_unfinished: unfinished_too and each(true, false), scene)
+  } else {
+    with_second_format(scene)
+  }
 }
 
 test "a catalog in the second format reads the same before and after its upgrade" with scenarios {
@@ -633,7 +692,7 @@ test "a catalog in the second format reads the same before and after its upgrade
     ]
 
     expect commands.map(command => output_of(command)) == expected
-    for (name, saved) in second_format { expect read_file_bytes("db/{name}") == saved }
+    for (name, saved) in second_format { expect saved_file(name) == saved }
     run_quietly("db apply")
     expect commands.map(command => output_of(command)) == expected
     run_quietly("db add Emu 20")
@@ -647,64 +706,23 @@ test "whatever fails, an upgrade from the second format is made whole or not at 
   with_second_format(() => check_all_or_nothing("db correct Emma 9", reads: reads))
 }
 
-// The last version withdrew 260 of 300 titles, and then page 0 was put back as it had been.
-const stale_second_format = embed "samples/stale_second_format/"
-
 test "an upgrade from the second format is refused if an old page doesn't fit" with scenarios {
-  scenarios.run(main, autostart: false, () => {
-    for (name, saved) in stale_second_format { write_file("db/{name}", saved) }
-    saved = read_file_bytes("db/pages")
+  with_stale_second_format(() => {
+    saved = saved_file("pages")
     expect run_command(each("db apply", "db index", "db halve")).exit_code == Exit.damaged.code
-    expect read_file_bytes("db/pages") == saved
+    expect saved_file("pages") == saved
   })
 }
 
-test "from an upgrade on, an old copy of any page is reported, even one from before it"
-    with scenarios {
-  if each(true, false) {
-    with_old_catalog(old_titles, () => expect_old_copies_noticed())
-  } else {
-    with_second_format(() => expect_old_copies_noticed())
-  }
-}
-
-fn expect_old_copies_noticed() {
-  var copies: List<List<u8>> = [saved_file("pages")]
-  for input in ["", "add\t{"Long ".repeat(1000)}\nloan\tEmma\n"] {
-    run_quietly("db apply", input)
-    latest = saved_file("pages")
-    var tried = 0
-    for older in copies {
-      for start in 0..min(older.size, latest.size) by page_size {
-        page = older[start..][..page_size]
-        if page == latest[start..][..page_size] { continue }
-        write_file("db/pages", latest[..start] + page + latest[start + page_size..])
-        expect run_command("db check").exit_code == Exit.damaged.code
-        tried += 1
-      }
-    }
-
-    expect tried > 0
-    write_file("db/pages", latest)
-    copies.push(latest)
-  }
-}
-
 test "an index upgrades a catalog in an earlier format, as any change does" with scenarios {
-  if each(true, false) {
-    with_old_catalog(old_titles, each(true, false), () => expect_index_upgrades())
-  } else {
-    with_second_format(() => expect_index_upgrades())
-  }
-}
-
-fn expect_index_upgrades() {
-  commands = ["db find emi", "db scan --words emi", "db suggest em", "db check"]
-  before = commands.map(command => output_of(command))
-  expect before[0] == "6\tÉmile\n4\tEmil\n" and before[1] == before[0]
-  run_quietly("db index")
-  expect commands.map(command => output_of(command)) == before
-  expect output_of("db check --prefixes").contains("words \"em\" lists 3 of 5\n")
+  with_each_earlier_format(unfinished_too: true, () => {
+    commands = ["db find emi", "db scan --words emi", "db suggest em", "db check"]
+    before = commands.map(command => output_of(command))
+    expect before[0] == "6\tÉmile\n4\tEmil\n" and before[1] == before[0]
+    run_quietly("db index")
+    expect commands.map(command => output_of(command)) == before
+    expect output_of("db check --prefixes").contains("words \"em\" lists 3 of 5\n")
+  })
 }
 
 const word_reads: List<Text> = ["db find em", "db find f", "db scan --words", "db check --prefixes"]
@@ -723,11 +741,7 @@ test "whatever fails, an index is made whole or not at all" with scenarios {
 
 test "whatever fails, an index and its upgrade are made whole or not at all" with scenarios {
   set_time_limit(120s)
-  if each(true, false) {
-    with_old_catalog(old_titles, () => check_all_or_nothing("db index", reads: word_reads))
-  } else {
-    with_second_format(() => check_all_or_nothing("db index", reads: word_reads))
-  }
+  with_each_earlier_format(() => check_all_or_nothing("db index", reads: word_reads))
 }
 
 test "whatever fails, a change and its word lists are made whole or not at all" with scenarios {
@@ -737,7 +751,7 @@ test "whatever fails, a change and its word lists are made whole or not at all" 
 
 test "whatever fails, a first load and its word lists are made whole or not at all" with scenarios {
   set_time_limit(120s)
-  scenarios.run(main, autostart: false, () => {
+  with_empty_disk(() => {
     run_quietly("db create --threshold 2")
     run_quietly("db index")
     check_all_or_nothing("db apply", "add\tEmma\t2\nadd\tFor Emil\nadd\tFoe\n", reads: word_reads)
@@ -766,47 +780,6 @@ test "no loan is lost from the word lists when many are made at once" with scena
   })
 }
 
-// Spoils one page at a time, or puts it back as it was before the favorites were withdrawn.
-test "a damaged or old page of the word lists is reported, and never gives a wrong answer"
-    with scenarios {
-  set_time_limit(120s)
-  run_as_written()
-  var adds = "", withdrawals = ""
-  for number in 0..400 {
-    adds.add("add\tVolume {number}\t{number}\n")
-    if number >= 250 { withdrawals.add("withdraw\tVolume {number}\n") }
-  }
-
-  is_old_copy = each(true, false)
-  scenarios.run(main, autostart: false, () => {
-    run_quietly("db create")
-    run_quietly("db apply", adds)
-    run_quietly("db index")
-    older = read_file_bytes("db/pages") else panic("the catalog was just created")
-    run_quietly("db apply", withdrawals)
-    latest = read_file_bytes("db/pages") else panic("the catalog was just created")
-    commands = ["db find v", "db find 2", "db find 'volume 24'", "db find 35"]
-    answers = commands.map(command => output_of(command))
-    var reported = 0
-    for start in 0..older.size by page_size {
-      var page = copy older[start..][..page_size]
-      if not is_old_copy { page[100] = ~latest[start + 100] }
-      if page == latest[start..][..page_size] { continue }
-      write_file("db/pages", latest[..start] + page + latest[start + page_size..])
-      expect run_command("db check").exit_code == Exit.damaged.code
-      for index, command in commands {
-        outcome = run_command(command)
-        if outcome == CommandResult { stdout: answers[index] } { continue }
-        expect outcome.exit_code == Exit.damaged.code and outcome.stdout == ""
-        reported += 1
-      }
-    }
-
-    // Page 0 and the ledger only account for two of each command's reports.
-    expect reported > 2 * commands.size
-  })
-}
-
 const favorites = """
   add\tThe Hobbit\t300
   add\tThe Help\t41
@@ -818,7 +791,7 @@ const favorites = """
   """
 
 test "each halving halves every count, indexed or not" with scenarios {
-  scenarios.run(main, autostart: false, () => {
+  with_empty_disk(() => {
     run_quietly("room create --places 3 --reserves 1 --threshold 3")
     run_quietly("room apply", favorites)
     run_quietly("room halve")
@@ -854,7 +827,7 @@ test "a tie that halving makes is in text order, even if its winner wasn't liste
 }
 
 test "an empty catalog can be halved" with scenarios {
-  scenarios.run(main, autostart: false, () => {
+  with_empty_disk(() => {
     run_quietly("db create")
     if each(true, false) { run_quietly("db index") }
     before = saved_files()
@@ -874,23 +847,17 @@ test "halving takes no operands, and isn't a line for a batch" with scenarios {
 }
 
 test "halving upgrades a catalog in an earlier format, as any change does" with scenarios {
-  if each(true, false) {
-    with_old_catalog(old_titles, each(true, false), () => expect_halving_upgrades())
-  } else {
-    with_second_format(() => expect_halving_upgrades())
-  }
-}
+  with_each_earlier_format(unfinished_too: true, () => {
+    run_quietly("db halve")
+    expect output_of("db scan") == "3\tEmbers\n3\tÉmile\n2\tDune\n2\tEmil\n2\tEmma\n1\tEm\n"
+    expect output_of("db suggest em") == "3\tEmbers\n2\tEmil\n"
+    expect output_of("db check") == "ok: 6 titles, 2 shortlists\n"
 
-fn expect_halving_upgrades() {
-  run_quietly("db halve")
-  expect output_of("db scan") == "3\tEmbers\n3\tÉmile\n2\tDune\n2\tEmil\n2\tEmma\n1\tEm\n"
-  expect output_of("db suggest em") == "3\tEmbers\n2\tEmil\n"
-  expect output_of("db check") == "ok: 6 titles, 2 shortlists\n"
-
-  // There's no upgrade left for this to make.
-  before = saved_files()
-  run_quietly("db apply")
-  expect saved_files() == before
+    // There's no upgrade left for this to make.
+    before = saved_files()
+    run_quietly("db apply")
+    expect saved_files() == before
+  })
 }
 
 // Returns what's shown of the catalog, by titles and by words.
@@ -912,7 +879,7 @@ test "whatever fails, every count is halved once or none is, and the exit code t
     with scenarios {
   set_time_limit(120s)
   volumes = each(0, 130)
-  scenarios.run(main, autostart: false, () => {
+  with_empty_disk(() => {
     load_to_halve("db", volumes, divisor: 1)
     load_to_halve("halved", volumes, divisor: 2)
     before = shown("db")
@@ -930,7 +897,7 @@ test "whatever fails, every count is halved once or none is, and the exit code t
 // `check_all_or_nothing` repeats the command, which is only safe while no count is above 1.
 test "whatever fails, a halving and its upgrade are made whole or not at all" with scenarios {
   set_time_limit(120s)
-  with_old_catalog(["a", "b", "c", "e"], () => check_all_or_nothing("db halve", reads: word_reads))
+  with_first_format(["a", "b", "c", "e"], () => check_all_or_nothing("db halve", reads: word_reads))
 }
 
 test "a command that runs during a halving acts as if it ran before or after" with scenarios {
@@ -953,7 +920,7 @@ test "a halving reports a damaged page that it needs, and leaves any other to be
   (page, loans) = (each(0..4), each(5, Int.max_value()))
   with_catalog(() => {
     run_quietly("db correct Emma {loans}")
-    sound = read_file_bytes("db/pages") else panic("the catalog was just created")
+    sound = saved_file("pages")
     expect sound.size == 4 * page_size
     var spoiled = copy sound
     spoiled[page * page_size + each(0, 12, page_size - 1)] ^= 1
@@ -962,7 +929,7 @@ test "a halving reports a damaged page that it needs, and leaves any other to be
     is_needed = page < 3 or loans > 5
     expect run_command("db halve").exit_code == if is_needed { Exit.damaged.code } else { 0 }
     expect run_command("db check").exit_code == Exit.damaged.code
-    expect read_file_bytes("db/pages") == spoiled
+    expect saved_file("pages") == spoiled
     write_file("db/pages", sound)
     expect output_of("db scan")
       == if is_needed {
@@ -980,19 +947,20 @@ fn adds_of(first: Int, count: Size) -> Text {
 }
 
 // Runs a command on a disk whose syncs fail after this many.
-fn interrupt(arguments: Str, input: Str = "", after_syncs: Int) {
+fn interrupt(arguments: Str, input: Str = "", after_syncs: Int) -> CommandResult {
   main_host().edit_disk(disk => { disk.syncs_before_failure = after_syncs })
-  _ = run_command(arguments, input)
+  outcome = run_command(arguments, input)
   main_host().edit_disk(disk => { disk.syncs_before_failure = none })
+  outcome
 }
 
 test "a loan doesn't destroy newer books after the wrong journal is put back" with scenarios {
   set_time_limit(120s)
   run_as_written()
-  scenarios.run(main, autostart: false, () => {
+  with_empty_disk(() => {
     run_quietly("db create")
     run_quietly("db apply", adds_of(0, 1000))
-    interrupt("db apply", adds_of(1000, 2000), after_syncs: 3)
+    _ = interrupt("db apply", adds_of(1000, 2000), after_syncs: 3)
     wrong = saved_file("pages.journal")
     run_quietly("db apply", adds_of(3000, 2000))
     right = saved_file("pages.journal")
@@ -1032,11 +1000,11 @@ fn expect_changes_refused(name: Str, spoiled: [u8]) {
 test "whichever sync an old journal was left at, no change harms the newer pages" with scenarios {
   set_time_limit(120s)
   run_as_written()
-  scenarios.run(main, autostart: false, () => {
+  with_empty_disk(() => {
     run_quietly("db create")
     run_quietly("db apply", adds_of(0, 600))
     if each(true, false) { run_quietly("db index") }
-    interrupt("db apply", adds_of(600, 300), after_syncs: each(0..5))
+    _ = interrupt("db apply", adds_of(600, 300), after_syncs: each(0..5))
     wrong = saved_file("pages.journal")
 
     // This changes pages that the old journal doesn't have.
@@ -1052,11 +1020,11 @@ test "whichever sync a commit was left at, no change finishes it beside a damage
     with scenarios {
   set_time_limit(120s)
   run_as_written()
-  scenarios.run(main, autostart: false, () => {
+  with_empty_disk(() => {
     run_quietly("db create")
     run_quietly("db apply", "add\t{"Long ".repeat(1000)}\n{adds_of(0, 300)}")
     (input, syncs) = each((adds_of(300, 300), each(0..5)), ("loan\tBook 1\n", 0))
-    interrupt("db apply", input, after_syncs: syncs)
+    _ = interrupt("db apply", input, after_syncs: syncs)
 
     // Nothing but a check reads this title's block.
     (sound, log) = (saved_file("pages"), saved_file("pages.journal"))
@@ -1076,9 +1044,9 @@ test "whichever sync a commit was left at, no change finishes it beside a damage
 test "no change harms the newer pages under an old journal in the first format" with scenarios {
   set_time_limit(120s)
   titles = List.filled_by(300, number => "Book {number}")
-  older = old_files(titles[..150], is_unfinished: true)
+  older = first_format_files(titles[..150], is_unfinished: true)
   wrong = older.get("db/journal") else panic("it's unfinished")
-  with_old_catalog(titles, () => {
+  with_first_format(titles, () => {
     books = output_of("db scan")
     expect_changes_refused("journal", wrong)
     expect output_of("db scan") == books
@@ -1086,8 +1054,7 @@ test "no change harms the newer pages under an old journal in the first format" 
 }
 
 test "no change cuts off the last pages of a damaged catalog in the second format" with scenarios {
-  scenarios.run(main, autostart: false, () => {
-    for (name, saved) in stale_second_format { write_file("db/{name}", saved) }
+  with_stale_second_format(() => {
     expect_changes_refused("pages", saved_file("pages") + List.filled(page_size, u8(1)))
   })
 }
@@ -1102,7 +1069,7 @@ fn metadata_of(name: Str) -> unix.Metadata {
 }
 
 test "an upgrade under a private umask doesn't lock the visitors out" with scenarios {
-  with_old_catalog(old_titles, () => {
+  with_first_format(sample_titles, () => {
     set_mode("db/pages", 0o644)
     main_host().edit_disk(disk => { disk.default_umask = 0o077 })
     run_quietly("db loan Emma")
@@ -1165,40 +1132,36 @@ const no_journal =
   "titles: this needs a new journal, and you can't give one the catalog's owner, group and"
     + " permissions, so its owner or root has to make a change first\n"
 
-fn expect_upgrade_keeps_rights(names: [Text]) {
-  (owner, mode, runner) = (each(Person.librarian, :root), each(modes), each(runners))
-  hand_over(names, owner, mode, to: runner)
-  if runner.rights(names) != 6 { return }
-  (before, files) = (Person.all.map(person => person.rights(names)), saved_files())
-
-  // Only root can give a file away, or to a group that its maker isn't in.
-  keeps_group = runner is :root or runner.group == staff or (mode >> 3) & 7 == mode & 7
-  keeps_owner = runner is :root or runner.user == owner.user or owner is :root or mode == 0o666
-  outcome = run_command("db loan Emma")
-  if keeps_group and keeps_owner {
-    expect outcome == CommandResult {}
-    expect Person.all.map(person => person.rights(both_files)) == before
-  } else {
-    expect outcome.exit_code == Exit.io_failed.code and outcome.stderr.ends_with(no_journal)
-    expect saved_files() == files and Person.all.map(person => person.rights(names)) == before
-  }
-}
-
 test "whoever upgrades a catalog, everyone keeps just their rights, or nothing changes"
     with scenarios {
   set_time_limit(120s)
-  if each(true, false) {
-    with_old_catalog(old_titles, () => expect_upgrade_keeps_rights(["pages"]))
-  } else {
-    with_second_format(() => expect_upgrade_keeps_rights(both_files))
-  }
+  with_each_earlier_format(() => {
+    // The first format has no `pages.journal`.
+    names = both_files.filter(name => read_file_bytes("db/{name}") is not none)
+    (owner, mode, runner) = (each(Person.librarian, :root), each(modes), each(runners))
+    hand_over(names, owner, mode, to: runner)
+    if runner.rights(names) != 6 { return }
+    (before, files) = (Person.all.map(person => person.rights(names)), saved_files())
+
+    // Only root can give a file away, or to a group that its maker isn't in.
+    keeps_group = runner is :root or runner.group == staff or (mode >> 3) & 7 == mode & 7
+    keeps_owner = runner is :root or runner.user == owner.user or owner is :root or mode == 0o666
+    outcome = run_command("db loan Emma")
+    if keeps_group and keeps_owner {
+      expect outcome == CommandResult {}
+      expect Person.all.map(person => person.rights(both_files)) == before
+    } else {
+      expect outcome.exit_code == Exit.io_failed.code and outcome.stderr.ends_with(no_journal)
+      expect saved_files() == files and Person.all.map(person => person.rights(names)) == before
+    }
+  })
 }
 
 test "whoever settles a commit after a crash, everyone keeps just their rights" with scenarios {
   set_time_limit(120s)
   (mode, runner) = (each(modes), each(runners))
   with_catalog(() => {
-    interrupt("db loan Emma", after_syncs: 0)
+    _ = interrupt("db loan Emma", after_syncs: 0)
     hand_over(both_files, :librarian, mode, to: runner)
     if runner.rights(both_files) != 6 { return }
     before = Person.all.map(person => person.rights(both_files))
