@@ -11,6 +11,8 @@ import sys
 import time
 import unicodedata
 
+from program import run
+
 TITLES = int(sys.argv[1]) if len(sys.argv) > 1 else 100_000
 rng = random.Random(1)
 
@@ -25,12 +27,6 @@ def spaced(text):
     bare = re.sub("[\u0300-\u036f'’]", "", unicodedata.normalize("NFD", key_of(text)))
     letters = (c if unicodedata.category(c)[0] in "LMN" else " " for c in unicodedata.normalize("NFC", bare))
     return re.sub(" +", " ", " " + "".join(letters))
-
-
-def run(*arguments, lines=()):
-    command = [os.environ["PROGRAM"], *arguments]
-    text = "".join(line + "\n" for line in lines)
-    return subprocess.run(command, input=text.encode(), stdout=subprocess.PIPE, check=True).stdout.decode()
 
 
 def timed(what, *arguments, lines=()):

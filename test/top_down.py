@@ -2,22 +2,16 @@
 """Times batches that work from the top down against their reverses, with the built program, $PROGRAM.
 It counts the processor's time, which other work on the machine hardly changes. An argument sets the
 number of titles."""
-import os
 import random
 import resource
 import shutil
-import subprocess
 import sys
+
+from program import run
 
 TITLES = int(sys.argv[1]) if len(sys.argv) > 1 else 100_000
 NO_RESERVES = ["--places", "100", "--reserves", "0"]
 rng = random.Random(1)
-
-
-def run(*arguments, lines=()):
-    command = [os.environ["PROGRAM"], *arguments]
-    text = "".join(line + "\n" for line in lines)
-    return subprocess.run(command, input=text.encode(), stdout=subprocess.PIPE, check=True).stdout.decode()
 
 
 def seconds_used():
