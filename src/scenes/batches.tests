@@ -79,6 +79,30 @@ test "after a batch that works from the top down, the suggestions and finds are 
   })
 }
 
+test "a batch's titles are trimmed, and matched by their keys" with scenarios {
+  with_empty_disk(() => {
+    run_quietly("shelf create --places 2 --reserves 1 --threshold 3")
+    run_quietly(
+      "shelf apply",
+      """
+        \u{feff}add\t Straße \t3\nadd\tStrata\t3\nadd\tstray\t1\nadd\tÉmile\t2
+        withdraw\tSTRAY\nadd\tStray\t3
+
+        """,
+    )
+
+    run_quietly("shelf add -- -30- 4")
+    repeat = "loan\tStrata\n\nadd\tSTRASSE\n"
+    expect_failure("shelf apply", 1, "line 3: \"STRASSE\" is already in the catalog", repeat)
+    expect output_of("shelf suggest") == "4\t-30-\n3\tStraße\n"
+    expect output_of("shelf scan STRA") == "3\tStraße\n3\tStrata\n3\tStray\n"
+    expect output_of("shelf check --prefixes")
+      == "\"\" lists 3 of 5\n\"stra\" lists 3 of 3\nok: 5 titles, 2 shortlists\n"
+
+    expect_failure("nowhere loan Stray", 2, "there's no catalog in that folder")
+  })
+}
+
 const no_newline = "its newline is missing, so the input may have been cut off"
 
 test "a batch that's cut off doesn't withdraw another book, or save part of a count"
