@@ -63,20 +63,22 @@ There are none.
   each have a list. One of over 256 bytes has none.
 - The reserves have run out when a place on the shortlist falls empty and no reserve is left to take
   it. `halve` doesn't top them up.
-- `check --prefixes` prints the title lists and then the word lists, each in text order. Its last
-  line counts only the title lists.
+- `check --prefixes` prints the title lists and then the word lists, each in text order, in lines
+  such as `"the " lists 2 of 3` and `words "ho" lists 2 of 3`. Its last line counts only the title
+  lists.
 
 ### Batches
 - A batch gives the books, the suggestions and the refusal that its lines would give one at a time.
   If it needs very many refills, it may leave a list with more or fewer reserves than they would,
   which only `check --prefixes` shows.
 - Blank lines in a batch are skipped, but need their newlines too. A line may end with CR LF, and a
-  byte-order mark at the start is ignored. Of several bad lines, the first is reported.
+  byte-order mark at the start is ignored. Of several bad lines, the first is reported. A missing
+  newline is bad input, with exit code 2.
 
 ### Crashes and failing disks
 - No answer is better than one that a power cut could take back. So if a crash cut a commit short,
   or the power failed soon after one was done, the next command saves the journal again, even if it
-  only reads. Until then, the commands of a visitor who may only read exit with 3.
+  only reads.
 - On a full disk, without the right to write the folder, or if a new journal would change anyone's
   rights, that command mends the journal in place, unless the catalog is still in an earlier format.
   A crash may leave `.pages.journal.draft`, which is never read.
@@ -102,6 +104,8 @@ There are none.
 - Any change upgrades a catalog in an earlier format, even `apply` with no input. It checks all of
   the catalog first, and so is refused as damaged if `check` would report it.
 - `pages` never gives back space that a commit has used. A withdrawn book's is used again, for a
-  title of about the same length. It can grow to 1 TB, and a busy prefix can be up to 4 GB long.
+  title of about the same length. `halve` never makes it larger, apart from an upgrade. It can grow
+  to 1 TB, and a prefix that has a shortlist can be up to 4 GB long.
+- A version from before `index` reports an indexed catalog as damaged.
 - The journal stays about as large as the pages that the largest batch rewrote. What a failed batch
   added to the files is cut off or used again by later changes.
